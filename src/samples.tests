@@ -1,0 +1,14 @@
+// A small made-up volcano that the other tests share.
+import ./volcano { Volcano }
+
+// Its grid has 7 by 7 by 4 nodes, and its tolerance is 274 ms.
+pub fn small_volcano() -> Volcano {
+  Volcano {
+    latitude: 65.0,
+    longitude: -17.0,
+    half_width_m: 3000,
+    max_depth_m: 3000,
+    spacing_m: 1000,
+    wave_speed_m_per_s: 5000,
+  }
+}
