@@ -1,4 +1,5 @@
 // A small made-up volcano that the other tests share.
+import ./stations { Station, Uptime }
 import ./volcano { Volcano }
 
 // Its grid has 7 by 7 by 4 nodes, and its tolerance is 274 ms.
@@ -10,5 +11,16 @@ pub fn small_volcano() -> Volcano {
     max_depth_m: 3000,
     spacing_m: 1000,
     wave_speed_m_per_s: 5000,
+  }
+}
+
+// A station that has always been online, this many meters from the small volcano.
+pub fn station_at(name: Str, north: Int, east: Int) -> Station {
+  Station {
+    name,
+    latitude: 65.0 + F64(north) / 111_493.0,
+    longitude: -17.0 + F64(east) / 47_176.0,
+    elevation_m: 0,
+    online: [Uptime { from: Moment.epoch(), to: none }],
   }
 }

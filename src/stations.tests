@@ -1,0 +1,30 @@
+import ./samples { station_at }
+
+fn site_names(stations: [Station]) -> List<Text> { sites(stations, 100).map(site => site.name()) }
+
+test "a shared station is recognized by its place, whatever its codes and heights" {
+  lower = Station { ..station_at("B.X7", 30, 40), elevation_m: -300 }
+  expect site_names([lower, station_at("A.ASK", 0, 0)]) == ["A.ASK=B.X7"]
+}
+
+test "one code in two places is two stations" {
+  expect site_names([station_at("A.ASK", 0, 0), station_at("B.ASK", 0, 103)]) == ["A.ASK", "B.ASK"]
+}
+
+test "a station between two others joins them" {
+  expect site_names([station_at("A.1", 0, 0), station_at("A.2", 0, 180), station_at("B.1", 0, 90)])
+    == ["A.1=A.2=B.1"]
+}
+
+type Spot = Int where 0 <= it <= 12
+
+test "along a line, sites are the runs of neighboring spots" (spots: List<Spot>) {
+  var stations = List<Station>()
+  for i, spot in spots { stations.push(station_at("A.{i}", 0, spot * 70)) }
+
+  found = sites(stations, 100)
+  expect found.size
+    == Set.of(spots).count(spot => not spots.has(Spot.of(spot - 1) else return true))
+  expect found.sum(site => site.listings.size) == spots.size
+  expect sites(stations.reversed(), 100) == found
+}
