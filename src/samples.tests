@@ -24,3 +24,6 @@ pub fn station_at(name: Str, north: Int, east: Int) -> Station {
     online: [Uptime { from: Moment.epoch(), to: none }],
   }
 }
+
+// Counts from 2027-03-01T00:00:00Z, which is nine hours before a scenario test begins.
+pub fn at_ms(ms: Int) -> Moment { Moment.from_seconds(1_803_859_200) + Duration.from_ms(ms) }

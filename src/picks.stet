@@ -1,0 +1,48 @@
+// Picks, and the arrivals of shaking that they stand for.
+import ./stations { Site }
+
+pub data Pick {
+  id: Text,       // the network's name and its id for the pick, as in VI/1042
+  station: Text,  // the name of a Station
+  time: Moment,
+}
+
+// Shaking that reached a site. If both networks picked it, the two picks stay together, or else
+// the spare ones could form a second copy of the earthquake. Its time is that of the first.
+pub data Arrival {
+  site: Size,  // an index into the list of sites
+  time: Moment,
+  picks: List<Pick>,
+}
+
+pub fn in_time_order(picks: [Pick]) -> List<Pick> {
+  picks.sorted_by(pick => (pick.time, pick.id[..]))
+}
+
+// Two picks from one listing are two arrivals, unless they have the very same time.
+fn Arrival.can_include(self, pick: Pick) -> Bool {
+  @picks.all(other => other.station != pick.station or other.time == pick.time)
+}
+
+// Returns the arrivals in time order. Picks at one site that are up to `max_gap` apart may be the
+// same arrival. Picks from stations that aren't listed are left out.
+pub fn arrivals(picks: [Pick], sites: [Site], max_gap: Duration) -> List<Arrival> {
+  var site_of = Map<Text, Size>()
+  for index, site in sites {
+    for station in site.listings { site_of[station.name] = index }
+  }
+
+  var found = List<Arrival>()
+  for pick in in_time_order(picks) {
+    site = site_of.get(pick.station) else continue
+    recent = found.partition_point(arrival => pick.time - arrival.time > max_gap)
+    match found[recent..].find_where(
+      arrival => arrival.site == site and arrival.can_include(pick)
+    ) {
+      some(offset) => found[recent + offset].picks.push(pick)
+      none => found.push(Arrival { site, time: pick.time, picks: [pick] })
+    }
+  }
+
+  found
+}

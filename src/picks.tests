@@ -1,0 +1,48 @@
+import ./samples { at_ms, station_at }
+import ./stations
+
+fn two_sites() -> List<Site> {
+  stations.sites([station_at("A.1", 0, 0), station_at("B.1", 0, 0), station_at("B.2", 0, 900)], 100)
+}
+
+// Takes each pick's station and time, and numbers the picks from 0.
+fn grouped(times: [(Str, Int)]) -> Text {
+  var picks = List<Pick>()
+  for i, (station, ms) in times { picks.push(Pick { id: "{i}", station, time: at_ms(ms) }) }
+  arrivals(picks, two_sites(), 500ms)
+    .map(arrival => arrival.picks.map(pick => pick.id).join("+"))
+    .join(" ")
+}
+
+test "both networks' picks at a shared station are one arrival" {
+  expect grouped([("A.1", 500), ("B.1", 0)]) == "1+0"
+  expect grouped([("A.1", 501), ("B.1", 0)]) == "1 0"
+  expect grouped([("A.1", 0), ("B.2", 0)]) == "0 1"
+}
+
+test "two quick arrivals at a shared station are paired in order" {
+  expect grouped([("A.1", 0), ("A.1", 100), ("B.1", 120), ("B.1", 200)]) == "0+2 1+3"
+}
+
+test "a pick that was published under two ids is one arrival" {
+  expect grouped([("B.2", 7), ("B.2", 7), ("B.2", 8)]) == "0+1 2"
+}
+
+test "a pick from an unlisted station is no arrival" {
+  expect grouped([("A.9", 0), ("A.1", 1)]) == "1"
+}
+
+type Listing = Int where 0 <= it <= 2
+type Tick = Int where 0 <= it <= 20
+
+test "each pick is in one arrival, in whatever order they come" (times: List<(Listing, Tick)>) {
+  var picks = List<Pick>()
+  for i, (listing, tick) in times {
+    picks.push(Pick { id: "{i}", station: ["A.1", "B.1", "B.2"][listing], time: at_ms(tick * 100) })
+  }
+
+  found = arrivals(picks, two_sites(), 500ms)
+  expect in_time_order(found.flat_map(arrival => arrival.picks)) == in_time_order(picks)
+  expect found.map(arrival => arrival.time).is_sorted()
+  expect arrivals(picks.reversed(), two_sites(), 500ms) == found
+}
