@@ -1,0 +1,116 @@
+// Which stations count against an earthquake by not having felt it.
+import ./period { Period }
+import ./stations { Site, Station }
+
+// What's known of a site around the time of some shaking.
+pub data Record {
+  listening: List<Period>,  // when a pick would have been made and fetched
+  arrivals: List<Moment>,   // in time order
+}
+
+fn overlaps(periods: [Period], station: Station) -> List<Period> {
+  claim every period in result {
+    any uptime in station.online {
+      uptime.from <= period.from and (if uptime.to is some(end) { period.to <= end })
+    }
+  }
+
+  claim every period in result {
+    any outer in periods { outer.from <= period.from and period.to <= outer.to }
+  }
+
+  var found = List<Period>()
+  for period in periods {
+    for uptime in station.online {
+      both = Period {
+        from: max(period.from, uptime.from),
+        to: min(period.to, uptime.to else period.to),
+      }
+
+      if both.from < both.to { found.push(both) }
+    }
+  }
+
+  found
+}
+
+// The network says that the station was recording at this moment.
+pub spec fn was_online(station: Station, moment: Moment) -> Bool {
+  any uptime in station.online {
+    uptime.from <= moment and (if uptime.to is some(end) { moment < end })
+  }
+}
+
+// Returns the parts of `fetched` in which every listing of the site was online.
+pub fn listening(site: Site, fetched: Period) -> List<Period> {
+  claim every period in result {
+    every moment: Moment {
+      if period.has(moment) {
+        fetched.has(moment) and every station in site.listings { was_online(station, moment) }
+      }
+    }
+  }
+
+  var periods: List<Period> = [fetched]
+  for station in site.listings { periods = overlaps(periods, station) }
+  periods
+}
+
+// Whether the site was listening for all of the time in which the shaking could have come, and
+// picked nothing. An arrival that another earthquake has taken still shows that it felt something.
+pub fn Record.is_silent(self, expected: Moment, tolerance: Duration) -> Bool {
+  claim if result {
+    every moment: Moment {
+      if expected - tolerance <= moment <= expected + tolerance {
+        any period in @listening { period.has(moment) }
+      }
+    }
+  }
+
+  (earliest, latest) = (expected - tolerance, expected + tolerance)
+  next = @arrivals.get(@arrivals.partition_point(time => time < earliest))
+  has_felt = next is some(time) and time <= latest
+  not has_felt and @listening.any(period => period.has(earliest) and period.has(latest))
+}
+
+// Returns the sites that count against an origin: the silent ones that the shaking would have
+// reached within `reach`. `travel` has its travel time to each site.
+pub fn silent_sites(
+  records: [Record],
+  travel: [Duration],
+  origin: Moment,
+  reach: Duration,
+  tolerance: Duration,
+) -> List<Size> {
+  require records.size == travel.size
+  claim every site in result {
+    site < records.size
+      and travel[site] < reach
+      and records[site].is_silent(origin + travel[site], tolerance)
+  }
+
+  var silent = List<Size>()
+  for site, record in records {
+    if travel[site] < reach and record.is_silent(origin + travel[site], tolerance) {
+      silent.push(site)
+    }
+  }
+
+  silent
+}
+
+// If either network says that a station was offline at any moment when the shaking could have come,
+// or that moment wasn't fetched, the station isn't silent.
+pub proof fn offline_is_never_silent(
+  site: Site,
+  fetched: Period,
+  arrivals: List<Moment>,
+  expected: Moment,
+  tolerance: Duration,
+  moment: Moment,
+) {
+  require expected - tolerance <= moment <= expected + tolerance
+  require not fetched.has(moment)
+    or any station in site.listings { not was_online(station, moment) }
+  claim not Record { listening: listening(site, fetched), arrivals }.is_silent(expected, tolerance)
+}
