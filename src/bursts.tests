@@ -1,0 +1,21 @@
+import ./samples { at_ms, station_at }
+
+fn arrivals_at(times: [Int]) -> List<Arrival> {
+  times.map(ms => Arrival { site: 1, time: at_ms(ms), picks: [] })
+}
+
+test "only a pause longer than the span ends a burst" {
+  expect split([], 1s) == []
+  expect split(arrivals_at([0, 1000, 2000, 3001, 3001]), 1s)
+    == [arrivals_at([0, 1000, 2000]), arrivals_at([3001, 3001])]
+}
+
+test "a burst records what each site did nearby, as far as that was fetched" {
+  sites = stations.sites([station_at("A.1", 0, 0), station_at("A.2", 0, 900)], 100)
+  fetched = Period { from: at_ms(0), to: at_ms(60_000) }
+  listening = [Period { from: at_ms(0), to: at_ms(1701) }]
+  expect Burst(arrivals_at([500, 700]), sites, fetched, 1s).records == [
+    Record { listening, arrivals: [] },
+    Record { listening, arrivals: [at_ms(500), at_ms(700)] },
+  ]
+}
