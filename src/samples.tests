@@ -1,4 +1,7 @@
 // A small made-up volcano that the other tests share.
+import ./bursts { Burst }
+import ./period { Period }
+import ./picks { Pick }
 import ./stations { Station, Uptime }
 import ./volcano { Volcano }
 
@@ -27,3 +30,46 @@ pub fn station_at(name: Str, north: Int, east: Int) -> Station {
 
 // Counts from 2027-03-01T00:00:00Z, which is nine hours before a scenario test begins.
 pub fn at_ms(ms: Int) -> Moment { Moment.from_seconds(1_803_859_200) + Duration.from_ms(ms) }
+
+pub fn first_hour() -> Period { Period { from: at_ms(0), to: at_ms(3_600_000) } }
+
+// Each station's name, and its meters north and east. B.SH1 and B.SH2 stand beside A's first two.
+pub const layout: List<(Text, Int, Int)> = [
+  ("A.ASK", 500, 1500),
+  ("A.DYN", -2500, -1000),
+  ("A.HER", 4000, -3000),
+  ("A.KRE", -4000, 5000),
+  ("B.MID", 6500, 4000),
+  ("B.OSK", -1000, -8500),
+  ("B.SVA", -10_000, -2000),
+  ("B.VAD", 2000, 12_000),
+  ("B.SH1", 510, 1500),
+  ("B.SH2", -2500, -1010),
+]
+
+pub fn all_stations() -> List<Station> {
+  layout.map(((name, north, east)) => station_at(name, north, east))
+}
+
+// Where and when an earthquake really began, in meters from the volcano.
+pub data Source { ms: Int = 60_000, north: Int = 1000, east: Int = -1000, down: Int = 2000 }
+
+// Exact picks of a source at the stations with these indexes in `layout`. They're worked out on a
+// flat Earth, with none of the program's geometry.
+pub fn picks_of(source: Source, felt_at: [Int] = [0, 1, 2, 3, 4, 5, 6, 7, 8, 9]) -> List<Pick> {
+  felt_at.map(index => {
+    (station, north, east) = layout[index]
+    squared = (north - source.north).pow(2) + (east - source.east).pow(2) + source.down.pow(2)
+    Pick {
+      id: "{station.first_bytes(1)}/{source.ms}-{index}",
+      station,
+      time: at_ms(source.ms + squared.isqrt() / 5),
+    }
+  })
+}
+
+// Treats all the picks as one burst.
+pub fn burst_of(all: [Pick], listed: [Station]) -> Burst {
+  sites = stations.sites(listed, 100)
+  Burst(picks.arrivals(all, sites, 548ms), sites, first_hour(), 1m)
+}

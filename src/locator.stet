@@ -1,0 +1,145 @@
+// Searches the grid for the best origin of an earthquake that begins with a given arrival.
+import ./bursts { Burst }
+import ./fit { Fit, Vote }
+import ./grid { Node }
+import ./picks { Arrival }
+import ./silence
+import ./stations { Site }
+import ./volcano { Volcano }
+
+pub type Locator {
+  pub readonly volcano: Volcano,
+  pub readonly nodes: List<Node>,
+  pub readonly span: Duration,  // no earthquake's arrivals are further apart than this
+  // By site and then by node, so that comparing two sites over the whole grid is one tight loop.
+  travel_ms: List<List<i32>>,
+  // [a][b] is the longest that one earthquake's arrival at site b can come after its arrival at a.
+  max_lags: List<List<Duration>>,
+}
+
+// Arrivals that fit one origin.
+pub data Group { node: Size, fit: Fit, silent_sites: List<Size> }
+
+pub fn Locator.new(volcano: Volcano, sites: [Site]) -> Locator {
+  nodes = grid.nodes(volcano)
+  points = nodes.map(node => node.point())
+  travel_ms =
+    sites.map(site => points.map(point => i32(volcano.travel_time(point, site.point).ms())))
+  slack = volcano.tolerance() * 2
+  longest = travel_ms.filter_map(times => times.max()).max() else 0  // There may be no sites.
+  max_lags = travel_ms.map(from => travel_ms.map(to => max_lag(from, to) + slack))
+  Locator { volcano, nodes, span: Duration.from_ms(longest) + slack, travel_ms, max_lags }
+}
+
+fn max_lag(from: [i32], to: [i32]) -> Duration {
+  var lag = to[0] - from[0]
+  for node, time in to { lag = max(lag, time - from[node]) }
+  Duration.from_ms(lag)
+}
+
+// Returns the free arrivals at other sites that could be in an earthquake that begins with `first`.
+pub fn Locator.followers(self, arrivals: [Arrival], is_taken: [Bool], first: Size) -> List<Size> {
+  claim every index in result { index < is_taken.size and not is_taken[index] }
+
+  start = arrivals[first]
+  var found = List<Size>()
+  for index in first + 1..arrivals.size {
+    arrival = arrivals[index]
+    lag = arrival.time - start.time
+    if lag > @span { break }
+    if not is_taken[index]
+        and arrival.site != start.site
+        and lag <= @max_lags[start.site][arrival.site] {
+      found.push(index)
+    }
+  }
+
+  found
+}
+
+// Counts, for each node, `first` and the followers that agree with it there. No group at that node
+// can be larger, so most nodes need no closer look.
+fn Locator.agreement(self, arrivals: [Arrival], first: Size, followers: [Size]) -> List<i32> {
+  slack = i32(2 * @volcano.tolerance().ms())
+  to_first = @travel_ms[arrivals[first].site]
+  var counts = List.filled(@nodes.size, i32(1))
+  for index in followers {
+    lag = i32((arrivals[index].time - arrivals[first].time).ms())
+    to_follower = @travel_ms[arrivals[index].site]
+    for node, edit count in counts {
+      count += if lag - slack <= to_follower[node] - to_first[node] <= lag + slack { 1 } else { 0 }
+    }
+  }
+
+  counts
+}
+
+// Returns each way to fit `first` and some of its followers at one node.
+fn Locator.fits_at(
+  self,
+  node: Size,
+  arrivals: [Arrival],
+  first: Size,
+  followers: [Size],
+) -> List<Fit> {
+  tolerance_ms = @volcano.tolerance().ms()
+  own = @vote(node, arrivals, first)
+  var votes: List<Vote> = [own]
+  for index in followers {
+    vote = @vote(node, arrivals, index)
+    if (vote.origin_ms - own.origin_ms).abs() <= 2 * tolerance_ms { votes.push(vote) }
+  }
+
+  votes.sort_by(vote => vote.origin_ms)
+
+  var fits = List<Fit>()
+  for vote in votes {
+    if vote.origin_ms > own.origin_ms { break }
+    fits.push(
+      fit.fit_from(votes, vote.origin_ms, @volcano.min_stations, tolerance_ms) else continue
+    )
+  }
+
+  fits
+}
+
+fn Locator.vote(self, node: Size, arrivals: [Arrival], index: Size) -> Vote {
+  site = arrivals[index].site
+  Vote { arrival: index, site, origin_ms: arrivals[index].time.ms() - @travel_ms[site][node] }
+}
+
+// A small earthquake isn't felt far away, so a site's silence only matters if it's nearer than
+// those that make up the required number. A late pick from far away then can't add to the silence.
+fn Locator.silent_sites(self, node: Size, candidate: Fit, burst: Burst) -> List<Size> {
+  travel = @travel_ms.map(times => Duration.from_ms(times[node]))
+  reach = candidate.votes.map(vote => travel[vote.site]).sorted()[@volcano.min_stations - 1]
+  origin = Moment.from_ms(candidate.origin_ms)
+  silence.silent_sites(burst.records, travel, origin, reach, @volcano.tolerance())
+}
+
+// More sites win, and then smaller timing errors.
+fn is_better(a: Fit, b: Fit) -> Bool { (-a.votes.size, a.misfit()) < (-b.votes.size, b.misfit()) }
+
+// Returns the best group of free arrivals that begins with `first`, if there is any.
+pub fn Locator.best_group(self, burst: Burst, is_taken: [Bool], first: Size) -> Group? {
+  followers = @followers(burst.arrivals, is_taken, first)
+  counts = @agreement(burst.arrivals, first, followers)
+  most = try counts.max()
+
+  var best: Group? = none
+  for size in reverse @volcano.min_stations..=Int(most) {
+    if best is some(group) and group.fit.votes.size > size { break }
+    for node, count in counts {
+      if count != size { continue }
+      for candidate in @fits_at(node, burst.arrivals, first, followers) {
+        if best is some(group) and not is_better(candidate, group.fit) { continue }
+        silent_sites = @silent_sites(node, candidate, burst)
+        if silent_sites.size <= @volcano.max_silent_stations {
+          best = Group { node, fit: candidate, silent_sites }
+        }
+      }
+    }
+  }
+
+  best
+}
