@@ -31,7 +31,7 @@ fn one_for_each_site(votes: [Vote]) -> List<Vote> {
 
 // Fits the votes that are from `first_ms` to two tolerances after it, or returns none if too few
 // sites are among them. `votes` are in order of their origin times.
-pub fn fit_from(votes: [Vote], first_ms: Int, min_stations: Int, tolerance_ms: Int) -> Fit? {
+fn fit_from(votes: [Vote], first_ms: Int, min_stations: Int, tolerance_ms: Int) -> Fit? {
   claim if result is some(fit) { is_sound(fit, min_stations, tolerance_ms) }
   claim if result is some(fit) {
     every vote in fit.votes { votes.has(vote) }
@@ -45,4 +45,29 @@ pub fn fit_from(votes: [Vote], first_ms: Int, min_stations: Int, tolerance_ms: I
   latest = (try kept.max_by(vote => vote.origin_ms)).origin_ms
   mean = earliest + kept.sum(vote => vote.origin_ms - earliest) / kept.size
   Fit { origin_ms: mean.clamp(latest - tolerance_ms, earliest + tolerance_ms), votes: kept }
+}
+
+// Returns each way to fit one arrival with others. `votes` are in order of their origin times, and
+// are all within two tolerances of that arrival's.
+pub fn fits_with(arrival: Size, votes: [Vote], min_stations: Int, tolerance_ms: Int) -> List<Fit> {
+  claim every fit in result { is_sound(fit, min_stations, tolerance_ms) }
+  claim every fit in result {
+    every vote in fit.votes { votes.has(vote) }
+  }
+
+  var fits = List<Fit>()
+  for earliest in votes {
+    invariant every fit in fits { is_sound(fit, min_stations, tolerance_ms) }
+    invariant every fit in fits {
+      every vote in fit.votes { votes.has(vote) }
+    }
+
+    if fit_from(votes, earliest.origin_ms, min_stations, tolerance_ms) is some(fit) {
+      fits.push(fit)
+    }
+
+    if earliest.arrival == arrival { break }
+  }
+
+  fits
 }

@@ -74,38 +74,37 @@ fn Locator.agreement(self, arrivals: [Arrival], first: Size, followers: [Size]) 
   counts
 }
 
-// Returns each way to fit `first` and some of its followers at one node.
-fn Locator.fits_at(
+fn Locator.vote(self, node: Size, arrivals: [Arrival], index: Size) -> Vote {
+  claim result.arrival == index and @is_cast_by_arrival(result, node, arrivals)
+
+  site = arrivals[index].site
+  Vote { arrival: index, site, origin_ms: arrivals[index].time.ms() - @travel_ms[site][node] }
+}
+
+// Returns the votes at one node of `first` and the followers that agree with it, earliest first.
+fn Locator.votes_at(
   self,
   node: Size,
   arrivals: [Arrival],
   first: Size,
   followers: [Size],
-) -> List<Fit> {
-  tolerance_ms = @volcano.tolerance().ms()
+) -> List<Vote> {
+  claim every vote in result { @is_cast_by_arrival(vote, node, arrivals) }
+  claim every vote in result { vote.arrival == first or followers.has(vote.arrival) }
+
+  slack = 2 * @volcano.tolerance().ms()
   own = @vote(node, arrivals, first)
   var votes: List<Vote> = [own]
   for index in followers {
-    vote = @vote(node, arrivals, index)
-    if (vote.origin_ms - own.origin_ms).abs() <= 2 * tolerance_ms { votes.push(vote) }
+    invariant every vote in votes { @is_cast_by_arrival(vote, node, arrivals) }
+    invariant every vote in votes { vote.arrival == first or followers.has(vote.arrival) }
+
+    next = @vote(node, arrivals, index)
+    if (next.origin_ms - own.origin_ms).abs() <= slack { votes.push(next) }
   }
 
   votes.sort_by(vote => vote.origin_ms)
-
-  var fits = List<Fit>()
-  for vote in votes {
-    if vote.origin_ms > own.origin_ms { break }
-    fits.push(
-      fit.fit_from(votes, vote.origin_ms, @volcano.min_stations, tolerance_ms) else continue
-    )
-  }
-
-  fits
-}
-
-fn Locator.vote(self, node: Size, arrivals: [Arrival], index: Size) -> Vote {
-  site = arrivals[index].site
-  Vote { arrival: index, site, origin_ms: arrivals[index].time.ms() - @travel_ms[site][node] }
+  votes
 }
 
 // A small earthquake isn't felt far away, so a site's silence only matters if it's nearer than
@@ -120,8 +119,28 @@ fn Locator.silent_sites(self, node: Size, candidate: Fit, burst: Burst) -> List<
 // More sites win, and then smaller timing errors.
 fn is_better(a: Fit, b: Fit) -> Bool { (-a.votes.size, a.misfit()) < (-b.votes.size, b.misfit()) }
 
+// Arrivals from enough different sites fit the group's node and origin time.
+pub spec fn Locator.is_sound(self, group: Group, arrivals: [Arrival]) -> Bool {
+  fit.is_sound(group.fit, @volcano.min_stations, @volcano.tolerance().ms())
+    and every vote in group.fit.votes { @is_cast_by_arrival(vote, group.node, arrivals) }
+}
+
+spec fn Locator.is_cast_by_arrival(self, vote: Vote, node: Size, arrivals: [Arrival]) -> Bool {
+  vote.arrival < arrivals.size
+    and vote.site == arrivals[vote.arrival].site
+    and vote.site < @travel_ms.size
+    and node < @travel_ms[vote.site].size
+    and vote.origin_ms + @travel_ms[vote.site][node] == arrivals[vote.arrival].time.ms()
+}
+
 // Returns the best group of free arrivals that begins with `first`, if there is any.
 pub fn Locator.best_group(self, burst: Burst, is_taken: [Bool], first: Size) -> Group? {
+  require first < is_taken.size and not is_taken[first]
+  claim if result is some(group) { @is_sound(group, burst.arrivals) }
+  claim if result is some(group) {
+    every vote in group.fit.votes { vote.arrival < is_taken.size and not is_taken[vote.arrival] }
+  }
+
   followers = @followers(burst.arrivals, is_taken, first)
   counts = @agreement(burst.arrivals, first, followers)
   most = try counts.max()
@@ -131,7 +150,13 @@ pub fn Locator.best_group(self, burst: Burst, is_taken: [Bool], first: Size) -> 
     if best is some(group) and group.fit.votes.size > size { break }
     for node, count in counts {
       if count != size { continue }
-      for candidate in @fits_at(node, burst.arrivals, first, followers) {
+      votes = @votes_at(node, burst.arrivals, first, followers)
+      for candidate in fit.fits_with(
+        first,
+        votes,
+        @volcano.min_stations,
+        @volcano.tolerance().ms(),
+      ) {
         if best is some(group) and not is_better(candidate, group.fit) { continue }
         silent_sites = @silent_sites(node, candidate, burst)
         if silent_sites.size <= @volcano.max_silent_stations {

@@ -1,0 +1,53 @@
+import ./picks { Pick }
+import ./samples { Source, all_stations, burst_of, picks_of, small_volcano }
+import ./stations
+
+// Returns each group's pick ids.
+fn grouped(felt: [Pick]) -> List<List<Text>> {
+  burst = burst_of(felt, all_stations())
+  groups(Locator(small_volcano(), stations.sites(all_stations(), 100)), burst).map(group => {
+    group.fit.votes.flat_map(vote => ids(burst.arrivals[vote.arrival].picks)).sorted()
+  })
+}
+
+fn ids(felt: [Pick]) -> List<Text> { felt.map(pick => pick.id).sorted() }
+
+test "two earthquakes whose arrivals interleave are told apart" {
+  first = picks_of(Source { ms: 60_000, north: 2000, east: 2000 })
+  second = picks_of(Source { ms: 61_500, north: -2000, east: -2000 })
+  expect grouped(first + second).sorted() == [ids(first), ids(second)]
+}
+
+test "an arrival that fits two earthquakes goes to the better one" {
+  // Both would reach B.MID at the same time, but it made only one pick.
+  weak = picks_of(Source { ms: 60_000, north: -3000, east: -3000, down: 0 }, [0, 1, 2, 3, 5])
+  strong = picks_of(Source { ms: 61_632, north: 3000, east: 3000, down: 0 })
+  expect grouped(weak + strong) == [ids(strong), ids(weak)]
+}
+
+test "an early stray pick doesn't break up an earthquake" {
+  felt = picks_of(Source {})
+  stray = Pick { ..felt[3], id: "stray", time: felt[3].time - 1500ms }
+  expect grouped(felt + [stray]) == [ids(felt)]
+}
+
+type Listing = Int where 0 <= it <= 9
+type Delay = Int where 0 <= it <= 6000
+
+test "no earthquake is left among the leftovers" (noise: [(Listing, Delay); 16]) {
+  listed = all_stations()
+  var felt = List<Pick>()
+  for i, (listing, ms) in noise {
+    felt.push(Pick { id: "{i}", station: listed[listing].name, time: samples.at_ms(ms) })
+  }
+
+  burst = burst_of(felt, listed)
+  search = Locator(small_volcano(), stations.sites(listed, 100))
+  taken = groups(search, burst).flat_map(group => group.fit.votes.map(vote => vote.arrival))
+  expect Set.of(taken).size == taken.size
+
+  is_taken = List.filled_by(burst.arrivals.size, index => taken.has(index))
+  for first in 0..is_taken.size {
+    expect is_taken[first] or search.best_group(burst, is_taken, first) is none
+  }
+}
