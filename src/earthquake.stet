@@ -1,0 +1,34 @@
+// A located earthquake, and the picks that it's made of.
+import ./grid { Node }
+import ./picks { Pick }
+
+// What one physical station contributed. It has a pick from each network that picked the arrival.
+pub data Reading {
+  picks: Picks,
+  error_ms: Int,  // how much later the first pick is than the origin predicts
+}
+
+type Picks = List<Pick> where it.size > 0
+type Readings = List<Reading> where it.size > 0
+
+pub data Earthquake {
+  time: Moment,
+  place: Node,
+  readings: Readings,           // in time order
+  silent_stations: List<Text>,  // those that count against it
+}
+
+pub fn Earthquake.picks(self) -> List<Pick> { @readings.flat_map(reading => reading.picks) }
+
+pub fn Earthquake.first_pick_id(self) -> Str { @readings[0].picks[0].id }
+
+// The root mean square of the timing errors, in seconds.
+pub fn Earthquake.rms_error(self) -> F64 {
+  (@readings.sum(reading => F64(reading.error_ms).powi(2)) / F64(@readings.size)).sqrt() / 1000.0
+}
+
+// The size of the largest timing error, in seconds.
+pub fn Earthquake.worst_error(self) -> F64 {
+  worst = @readings.map(reading => reading.error_ms.abs()).max() else panic("there's a reading")
+  F64(worst) / 1000.0
+}
