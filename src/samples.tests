@@ -1,5 +1,7 @@
 // A small made-up volcano that the other tests share.
 import ./bursts { Burst }
+import ./earthquake { Earthquake, Reading }
+import ./grid { Node }
 import ./period { Period }
 import ./picks { Pick }
 import ./stations { Station, Uptime }
@@ -72,4 +74,19 @@ pub fn picks_of(source: Source, felt_at: [Int] = [0, 1, 2, 3, 4, 5, 6, 7, 8, 9])
 pub fn burst_of(all: [Pick], listed: [Station]) -> Burst {
   sites = stations.sites(listed, 100)
   Burst(picks.arrivals(all, sites, 548ms), sites, first_hour(), 1m)
+}
+
+// An earthquake with a pick for each letter. That's the pick's id, and also its station's name.
+pub fn quake_of(letters: Str) -> Earthquake {
+  Earthquake {
+    time: at_ms(0),
+    place: Node { latitude: 65.0, longitude: -17.0, depth_m: 2000, is_at_edge: false },
+    readings: letters.char_list().map(letter => {
+      Reading {
+        picks: [Pick { id: "{letter}", station: "{letter}", time: at_ms(1000) }],
+        error_ms: 0,
+      }
+    }),
+    silent_stations: [],
+  }
 }

@@ -1,0 +1,72 @@
+import ./samples { quake_of }
+
+// Takes a list for each run, in which a word is an earthquake and its letters are the picks.
+// Describes the last run's changes.
+fn last_changes(runs: [Str]) -> Text {
+  var before = History {}, after = History {}
+  for run in runs {
+    before = after
+    after = before.followed_by(run.words().map(word => quake_of(word)))
+  }
+
+  changes(before, after)
+    .map(change => match change {
+      :added(entry) => "+{entry.number}"
+      :revised(_, entry) => "~{entry.number}"
+      :withdrawn(entry) => "-{entry.number}"
+    })
+    .join(" ")
+}
+
+test "an earthquake keeps its number while it keeps most of its picks" {
+  expect last_changes(["abcd efgh"]) == "+1 +2"
+  expect last_changes(["abcd efgh", "abcd efgh"]) == ""
+  expect last_changes(["abcd efgh", "wxyz abcd efgijk"]) == "+3 ~2"
+  expect last_changes(["abcd", "abxy"]) == "+2 -1"
+}
+
+test "a merge keeps the oldest number, and a split leaves it with the larger part" {
+  expect last_changes(["efgh", "abcd efgh", "abcdefgh"]) == "~1 -2"
+  expect last_changes(["abcdefghi", "abcd efghi"]) == "+2 ~1"
+}
+
+test "a withdrawn number isn't used again" { expect last_changes(["abcd", "", "abcd"]) == "+2" }
+
+test "a move is a revision, and so is a new time" {
+  quake = quake_of("abcd")
+  before = History {}.followed_by([quake])
+  var moved = copy quake
+  if each(true, false) { moved.place.depth_m += 1 } else { moved.time += 1ms }
+  expect changes(before, before.followed_by([moved])) is [:revised(_, _)]
+}
+
+type Holder = Int where 0 <= it <= 3
+
+test "a reader who follows the changes has the list" (runs: List<[Holder?; 8]>) {
+  var history = History {}, followed = Map<Int, Earthquake>(), ever_used = Set<Int>()
+  for holders in runs {
+    var words: List<Text> = ["", "", "", ""]
+    for pick, holder in holders { words[holder else continue].add("{pick}") }
+    found = words.filter(word => word != "").map(word => quake_of(word))
+    next = history.followed_by(found)
+
+    for change in changes(history, next) {
+      match change {
+        :added(entry) => {
+          expect ever_used.add(entry.number)
+          followed[entry.number] = entry.earthquake
+        }
+        :revised(was, now) => {
+          expect followed.get(now.number) == was.earthquake
+          followed[now.number] = now.earthquake
+        }
+        :withdrawn(entry) => expect followed.swap_remove(entry.number) == entry.earthquake
+      }
+    }
+
+    expect followed.size == found.size
+    expect next.entries.filter_map(entry => followed.get(entry.number).map(quake => copy quake))
+      == found
+    history = next
+  }
+}
