@@ -1,6 +1,11 @@
-// Finds the earthquakes in everything that has been fetched.
+// Finds the earthquakes in everything that has been fetched. Only the bursts that have changed
+// since the last survey are searched again, so a late upload reopens just the earthquakes near it.
+import bytes { Bytes }
+import codec
+import sha256
 import ./bursts { Burst }
 import ./earthquake { Earthquake, Reading }
+import ./geo
 import ./grouping
 import ./locator { Group, Locator }
 import ./period { Period }
@@ -9,6 +14,27 @@ import ./stations { Site, Station }
 import ./volcano { Volcano }
 
 pub data Observations { fetched: Period, stations: List<Station>, picks: List<Pick> }
+
+pub data Survey {
+  earthquakes: List<Earthquake> = [],  // in time order
+  settled: List<Text> = [],            // the fingerprints of the bursts that they came from
+}
+
+// Raise this when a change to the search could give another answer, to reopen every saved burst.
+const search_version = 1
+
+// Between them, these two hold all that decides a burst's earthquakes.
+data Setup is Bytes { search_version: Int, volcano: Volcano, sites: List<(Text, geo.Point)> }
+data Question is Bytes { setup: [u8; 32], burst: Burst }
+
+fn setup_digest(volcano: Volcano, sites: [Site]) -> [u8; 32] {
+  places = sites.map(site => (site.name(), site.point))
+  sha256.sha256(bytes.encode(Setup { search_version, volcano, sites: places }))
+}
+
+fn fingerprint(setup: [u8; 32], burst: Burst) -> Text {
+  codec.hex(sha256.sha256(bytes.encode(Question { setup, burst })))
+}
 
 fn earthquake_of(group: Group, burst: Burst, search: Locator, sites: [Site]) -> Earthquake {
   readings = group.fit.votes.sorted_by(vote => vote.arrival).map(vote => Reading {
@@ -24,21 +50,29 @@ fn earthquake_of(group: Group, burst: Burst, search: Locator, sites: [Site]) -> 
   }
 }
 
-// Returns the earthquakes in time order.
-pub fn survey(volcano: Volcano, seen: Observations) -> List<Earthquake> {
+pub fn survey(volcano: Volcano, seen: Observations, last: Survey = Survey {}) -> Survey {
   sites = stations.sites(seen.stations, volcano.same_station_m)
   search = Locator(volcano, sites)
   arrivals = picks.arrivals(seen.picks, sites, volcano.tolerance() * 2)
+  setup = setup_digest(volcano, sites)
+  was_settled = Set.of(last.settled)
+  var by_first_pick = Map<Text, Size>()
+  for index, quake in last.earthquakes { by_first_pick[quake.first_pick_id()] = index }
 
-  var found = List<Earthquake>()
+  var next = Survey {}
   for part in bursts.split(arrivals, search.span) {
     if part.size < volcano.min_stations { continue }
     burst = Burst(part, sites, seen.fetched, search.span)
-    for group in grouping.groups(search, burst) {
-      found.push(earthquake_of(group, burst, search, sites))
+    key = fingerprint(setup, burst)
+    next.earthquakes += if was_settled.has(key) {
+      part.filter_map(arrival => last.earthquakes[try by_first_pick.get(arrival.picks[0].id)])
+    } else {
+      grouping.groups(search, burst).map(group => earthquake_of(group, burst, search, sites))
     }
+
+    next.settled.push(key)
   }
 
-  found.sort_by(quake => (quake.time, quake.first_pick_id()))
-  found
+  next.earthquakes.sort_by(quake => (quake.time, quake.first_pick_id()))
+  next
 }

@@ -6,7 +6,7 @@ fn seen(felt: List<Pick>) -> Observations {
 }
 
 fn found_in(observations: Observations) -> List<Earthquake> {
-  survey(small_volcano(), observations)
+  survey(small_volcano(), observations).earthquakes
 }
 
 test "earthquakes are listed in time order, with their places and errors" {
@@ -63,7 +63,51 @@ test "a station that's offline is as good as one that doesn't exist" (
 
   strict = Volcano { ..small_volcano(), max_silent_stations: 0 }
   observations = seen(picks_of(Source { north, east }, felt_at))
-  found = survey(strict, Observations { ..observations, stations: listed })
-  expect found == survey(strict, Observations { ..observations, stations: working })
+  found = survey(strict, Observations { ..observations, stations: listed }).earthquakes
+  expect found == survey(strict, Observations { ..observations, stations: working }).earthquakes
   expect found.size == if felt_at.size >= 4 { 1 } else { 0 }
+}
+
+test "a late pick reopens only the earthquakes near it" {
+  early = picks_of(Source {}, [0, 1, 2, 3]) + picks_of(Source { ms: 900_000 })
+  var last = survey(small_volcano(), seen(early))
+
+  // This mark is lost by an earthquake that's worked out again.
+  for edit quake in last.earthquakes { quake.silent_stations = ["kept"] }
+  next = survey(small_volcano(), seen(early + picks_of(Source {}, [4])), last)
+  expect next.earthquakes.map(quake => (quake.readings.size, quake.silent_stations.has("kept")))
+    == [(5, false), (8, true)]
+}
+
+type Listing = Int where 0 <= it <= 9
+type Quake = Int where 0 <= it <= 2
+
+type Step =
+  | upload(Quake, [Bool; 10])
+  | correct(Listing)
+  | go_offline(Listing)
+  | move_station(Listing)
+  | change_speed
+  | fetch_earlier
+
+test "reusing the last survey never changes the answer" (steps: [Step; 6]) {
+  sources = [Source {}, Source { ms: 62_000, north: -2000 }, Source { ms: 900_000 }]
+  var volcano = small_volcano(), last = Survey {}
+  var now = seen(picks_of(sources[0], [4, 5, 6, 7]) + picks_of(sources[2], [0, 1, 2, 3]))
+  now.fetched.from = at_ms(61_500)
+  for step in steps {
+    match step {
+      :upload(quake, is_sent) => for i, pick in picks_of(sources[quake]) {
+        if is_sent[i] and now.picks.all(other => other.id != pick.id) { now.picks.push(pick) }
+      }
+      :correct(index) => if edit now.picks.get(index) is some(pick) { pick.time += 200ms }
+      :go_offline(index) => now.stations[index].online = []
+      :move_station(index) => now.stations[index].elevation_m += 500
+      :change_speed => volcano.wave_speed_m_per_s += 200
+      :fetch_earlier => now.fetched = first_hour()
+    }
+
+    last = survey(volcano, now, last)
+    expect last == survey(volcano, now)
+  }
 }
