@@ -1,0 +1,74 @@
+import ./samples { Source, all_stations, at_ms, first_hour, picks_of, small_volcano }
+
+fn empty() -> Catalog { Catalog.starting_at(at_ms(0)) }
+
+fn Catalog.given(
+  self,
+  felt: [Pick],
+  listed: [Station] = all_stations(),
+  fetched: Period = first_hour(),
+) -> Catalog {
+  delivery = Delivery {
+    bookmark: Bookmark { network: "A", cursor: none },
+    stations: listed,
+    picks: felt,
+  }
+
+  @updated(small_volcano(), fetched, [delivery])
+}
+
+fn Catalog.sizes(self) -> List<(Int, Int)> {
+  @history.entries.map(entry => (entry.number, Int(entry.earthquake.readings.size)))
+}
+
+test "late picks turn leftovers into an earthquake, and then revise it" {
+  first = empty().given(picks_of(Source {}, [0, 1, 2]))
+  expect first.sizes() == [] and first.leftovers().size == 3
+  second = first.given(picks_of(Source {}, [3]))
+  expect second.sizes() == [(1, 4)] and second.leftovers() == []
+  expect second.given(picks_of(Source {})).sizes() == [(1, 8)]
+}
+
+test "a pick that's sent again replaces the old one" {
+  felt = picks_of(Source {}, [0, 1, 2, 3])
+  first = empty().given(felt + felt)
+  expect first.seen.picks.size == 4 and first.given(felt) == first
+  corrected = first.given([Pick { ..felt[3], time: at_ms(600_000) }])
+  expect corrected.sizes() == [] and corrected.leftovers().size == 4
+}
+
+test "a pick waits for its station to be listed" {
+  first = empty().given(picks_of(Source {}, [0, 1, 2, 3]), all_stations().first_items(3))
+  expect first.leftovers().size == 4
+  expect first.given([]).sizes() == [(1, 4)]
+}
+
+test "stations that are no longer listed keep their earthquakes, and count against no new one" {
+  first = empty().given(picks_of(Source {}, [0, 1, 2, 3]))
+  far_picks = picks_of(Source { ms: 4_000_000 }, [4, 5, 6, 7])
+  two_hours = Period { from: at_ms(0), to: at_ms(7_200_000) }
+  expect first.given(far_picks, all_stations(), two_hours).sizes() == [(1, 4)]
+  expect first.given(far_picks, all_stations()[4..8], two_hours).sizes() == [(1, 4), (2, 4)]
+}
+
+type Run = Int where 0 <= it <= 2
+type Delay = Int where 0 <= it <= 15_000
+
+test "the list doesn't depend on which run each pick came in" (runs: [Run; 20], delay: Delay) {
+  felt = picks_of(Source {}) + picks_of(Source { ms: 60_001 + delay, north: -2300, east: 700 })
+  var catalog = empty()
+  for run in 0..3 {
+    var sent = List<Pick>()
+    for i, pick in felt {
+      if runs[i] == run { sent.push(pick) }
+    }
+
+    catalog = json.decode_saved<Catalog>(json.encode(catalog.given(sent)))
+  }
+
+  at_once = empty().given(felt)
+  expect catalog.history.entries.map(entry => entry.earthquake)
+    == at_once.history.entries.map(entry => entry.earthquake)
+  used = catalog.history.entries.flat_map(entry => entry.earthquake.picks())
+  expect picks.in_time_order(used + catalog.leftovers()) == picks.in_time_order(felt)
+}
