@@ -1,0 +1,58 @@
+import ./samples { at_ms, first_hour }
+
+const station = `{"code":"ASK","latitude":65.05,"longitude":-16.8,"elevation_m":955.6,"online":[{"from":"2027-03-01T00:00:00Z"}]}`
+
+fn listing_from(body: Str) -> Listing {
+  with Http = web.FakeHttp { replies: [web.reply(200, body)] } { at("http://vi.example").listing() }
+}
+
+fn list_of(stations: Str) -> Text {
+  `{"network":"VI","cursor":"c7","stations":[` + stations + "]\}"
+}
+
+test "stations are named for their network" {
+  listing = listing_from(list_of(station))
+  expect listing.bookmark == Bookmark { network: "VI", cursor: "c7" }
+  online = [Uptime { from: at_ms(0), to: none }]
+  expect listing.stations
+    == [Station { name: "VI.ASK", latitude: 65.05, longitude: -16.8, elevation_m: 956, online }]
+}
+
+test "a list that makes no sense is refused" {
+  expect listing_from(list_of("{station},{station}")) fails _
+  expect listing_from(list_of(station.replace("65.05", "95"))) fails _
+  expect listing_from(list_of(station.replace("955.6", "1e30"))) fails _
+  expect listing_from(list_of(station).replace("VI", "V.I")) fails _
+}
+
+test "the most extreme times that can be sent can also be saved" {
+  time = each("9999-12-31T23:59:59-01:00", "0000-01-01T00:00:00+01:00")
+  start =
+    listing_from(list_of(station.replace("2027-03-01T00:00:00Z", time))).stations[0].online[0].from
+  expect json.try_decode<Moment>(json.encode(start)) == start
+}
+
+test "new time is fetched in windows, and old time is asked for late uploads" {
+  body = `{"picks":[{"id":"9","station":"ASK","time":"2027-03-01T00:29:59.9999Z"}]}`
+  var http = web.FakeHttp { replies: List.filled(4, web.reply(200, body)) }
+  progress = Progress {
+    fetched: Period { from: at_ms(600_000), to: at_ms(1_800_000) },
+    cursor: "c&6",
+  }
+
+  listing = listing_from(list_of(station))
+  with Http = edit http {
+    expect at("http://vi.example").delivery(listing, first_hour(), progress, 20m).picks
+      == [Pick { id: "VI/9", station: "VI.ASK", time: at_ms(1_799_999) }]
+  }
+
+  asked = http.sent.map(
+    call => call.url.replace("2027-03-01T", "").replace("%3A", ":").replace(":00.000Z", "")
+  )
+  expect asked == [
+    "http://vi.example/picks?from=00:10&to=00:30&since=c%266",
+    "http://vi.example/picks?from=00:00&to=00:10",
+    "http://vi.example/picks?from=00:30&to=00:50",
+    "http://vi.example/picks?from=00:50&to=01:00",
+  ]
+}
