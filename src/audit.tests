@@ -1,18 +1,7 @@
-import ./catalog { Bookmark, Delivery }
 import ./earthquake { Reading }
 import ./history { Entry }
 import ./picks { Pick }
-import ./samples { Source, all_stations, at_ms, first_hour, picks_of, small_volcano }
-
-fn catalog_of(felt: List<Pick>) -> Catalog {
-  delivery = Delivery {
-    bookmark: Bookmark { network: "A", cursor: none },
-    stations: all_stations(),
-    picks: felt,
-  }
-
-  Catalog.starting_at(at_ms(0)).updated(small_volcano(), first_hour(), [delivery])
-}
+import ./samples { Source, all_stations, at_ms, catalog_of, picks_of, small_volcano }
 
 type Fault = copied | split_twins | too_few | stale_pick | unlisted | same_number | future_number
 

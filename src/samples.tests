@@ -1,5 +1,6 @@
 // A small made-up volcano that the other tests share.
 import ./bursts { Burst }
+import ./catalog { Bookmark, Catalog, Delivery }
 import ./earthquake { Earthquake, Reading }
 import ./grid { Node }
 import ./period { Period }
@@ -89,4 +90,14 @@ pub fn quake_of(letters: Str) -> Earthquake {
     }),
     silent_stations: [],
   }
+}
+
+pub fn catalog_of(felt: List<Pick>) -> Catalog {
+  delivery = Delivery {
+    bookmark: Bookmark { network: "A", cursor: none },
+    stations: all_stations(),
+    picks: felt,
+  }
+
+  Catalog.starting_at(at_ms(0)).updated(small_volcano(), first_hour(), [delivery])
 }

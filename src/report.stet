@@ -1,0 +1,131 @@
+// Words the earthquake list, the leftover picks and the changes.
+import unicode { Align }
+import ./catalog { Catalog }
+import ./earthquake { Earthquake }
+import ./geo
+import ./history { Change, Entry }
+import ./period { Period }
+
+// A heading with a count, and a table if there's anything to put in it.
+fn section(title: Str, header: [Text], rows: [List<Text>], alignments: [Align] = []) -> Text {
+  heading = "{title}: {rows.size}\n"
+  if rows.is_empty() { return heading }
+  heading + unicode.format_table([copy header] + rows, alignments)
+}
+
+fn kilometers(meters: Int) -> Text { (F64(meters) / 1000.0).to_fixed(1) }
+
+fn seconds(ms: Int) -> Text {
+  (if ms < 0 { "" } else { "+" }) + (F64(ms) / 1000.0).to_fixed(3)
+}
+
+fn cautions(quake: Earthquake) -> Text {
+  var notes = List<Text>()
+  if quake.place.is_at_edge { notes.push("at the grid's edge") }
+  if not quake.silent_stations.is_empty() {
+    notes.push("silent: {quake.silent_stations.join(" ")}")
+  }
+
+  notes.join("; ")
+}
+
+fn earthquake_section(entries: [Entry], shown: Period) -> Text {
+  rows: List<List<Text>> = entries.map(Entry { number, earthquake: quake } => [
+    "#{number}",
+    "{quake.time}",
+    quake.place.latitude.to_fixed(4),
+    quake.place.longitude.to_fixed(4),
+    kilometers(quake.place.depth_m),
+    "{quake.readings.size}",
+    quake.rms_error().to_fixed(3),
+    quake.worst_error().to_fixed(3),
+    cautions(quake),
+  ])
+  section(
+    "Earthquakes from {shown.from} to {shown.to}",
+    [
+      "No.", "Origin time", "Latitude", "Longitude", "Depth km", "Stations", "RMS s", "Worst s",
+      "Notes",
+    ],
+    rows,
+    [:left, :left, :right, :right, :right, :right, :right, :right],
+  )
+}
+
+fn used_pick_section(entries: [Entry]) -> Text {
+  var rows = List<List<Text>>()
+  for entry in entries {
+    for reading in entry.earthquake.readings {
+      for pick in reading.picks {
+        error_ms = reading.error_ms + (pick.time - reading.picks[0].time).ms()
+        rows.push(["#{entry.number}", "{pick.time}", pick.station, pick.id, seconds(error_ms)])
+      }
+    }
+  }
+
+  section("Picks in earthquakes", ["No.", "Time", "Station", "Pick", "Error s"], rows, [
+    :left,
+    :left,
+    :left,
+    :left,
+    :right,
+  ])
+}
+
+fn leftover_section(catalog: Catalog, shown: Period) -> Text {
+  listed = Set.of(catalog.seen.stations.map(station => station.name))
+  rows: List<List<Text>> = catalog.leftovers().filter(pick => shown.has(pick.time)).map(pick => {
+    note = if listed.has(pick.station) { "" } else { "the station isn't listed" }
+    ["{pick.time}", pick.station, pick.id, note]
+  })
+
+  section("Leftover picks", ["Time", "Station", "Pick", "Notes"], rows)
+}
+
+fn differences(was: Earthquake, now: Earthquake) -> Text {
+  (before, after) = (Set.of(was.picks()), Set.of(now.picks()))
+  (gained, lost) = (after.difference(before).size, before.difference(after).size)
+  moved = geo.distance(was.place.point(), now.place.point())
+
+  var parts = List<Text>()
+  if gained > 0 { parts.push("gained {gained.with_noun("pick", "picks")}") }
+  if lost > 0 { parts.push("lost {lost.with_noun("pick", "picks")}") }
+  if was.readings.size != now.readings.size {
+    parts.push("{was.readings.size} to {now.readings.size} stations")
+  }
+
+  if moved > 0 { parts.push("moved {kilometers(moved)} km") }
+  if was.time != now.time {
+    parts.push("origin time {seconds((now.time - was.time).ms())} s")
+  }
+
+  if parts.is_empty() { "recalculated" } else { parts.join(", ") }
+}
+
+fn change_row(change: Change) -> List<Text> {
+  (kind, entry, details) = match change {
+    :added(entry) => ("new", entry, entry.earthquake.readings.size.with_noun("station", "stations"))
+    :revised(was, now) => ("revised", now, differences(was.earthquake, now.earthquake))
+    :withdrawn(entry) => ("withdrawn", entry, "its picks no longer form an earthquake of their own")
+  }
+
+  ["#{entry.number}", "{entry.earthquake.time}", kind, details]
+}
+
+// An earthquake is shown in the period of its first pick, so adjoining periods never share one.
+// Changes are shown whatever their time, since they won't be shown again.
+pub fn report(catalog: Catalog, changes: [Change], shown: Period, lists_picks: Bool) -> Text {
+  entries =
+    catalog.history.entries.filter(entry => shown.has(entry.earthquake.readings[0].picks[0].time))
+  var sections: List<Text> = [earthquake_section(entries, shown)]
+  if lists_picks { sections.push(used_pick_section(entries)) }
+  sections.push(leftover_section(catalog, shown))
+  sections.push(
+    section(
+      "Changes since the last run",
+      ["No.", "Origin time", "Change", "Details"],
+      changes.map(change => change_row(change)),
+    )
+  )
+  sections.join("\n")
+}

@@ -1,0 +1,58 @@
+import ./picks { Pick }
+import ./samples { Source, at_ms, catalog_of, first_hour, picks_of, quake_of }
+
+test "the whole report" {
+  var felt = picks_of(Source { down: 3000 }, [0, 2, 3, 4, 5, 8])
+  felt[5].time += 40ms
+  felt.push(Pick { id: "A/x", station: "A.KRE", time: at_ms(5000) })
+  felt.push(Pick { id: "B/y", station: "B.\u{1b}[2J", time: at_ms(6000) })
+  catalog = catalog_of(felt)
+  expect report(catalog, [:added(catalog.history.entries[0])], first_hour(), true) == """
+    Earthquakes from 2027-03-01T00:00:00.000Z to 2027-03-01T01:00:00.000Z: 1
+    No.  Origin time               Latitude  Longitude  Depth km  Stations  RMS s  Worst s  Notes
+    #1   2027-03-01T00:01:00.000Z   65.0090   -17.0212       3.0         5  0.000    0.001  at the grid's edge; silent: A.DYN=B.SH2
+
+    Picks in earthquakes: 6
+    No.  Time                      Station  Pick       Error s
+    #1   2027-03-01T00:01:00.787Z  A.ASK    A/60000-0   +0.000
+    #1   2027-03-01T00:01:00.827Z  B.SH1    B/60000-8   +0.040
+    #1   2027-03-01T00:01:00.938Z  A.HER    A/60000-2   +0.000
+    #1   2027-03-01T00:01:01.603Z  B.MID    B/60000-4   +0.001
+    #1   2027-03-01T00:01:01.664Z  B.OSK    B/60000-5   +0.000
+    #1   2027-03-01T00:01:01.673Z  A.KRE    A/60000-3   +0.000
+
+    Leftover picks: 2
+    Time                      Station  Pick  Notes
+    2027-03-01T00:00:05.000Z  A.KRE    A/x
+    2027-03-01T00:00:06.000Z  B.\u{fffd}[2J   B/y   the station isn't listed
+
+    Changes since the last run: 1
+    No.  Origin time               Change  Details
+    #1   2027-03-01T00:01:00.000Z  new     5 stations
+
+    """
+}
+
+test "an earthquake that spans two periods is shown in the first" {
+  catalog = catalog_of(picks_of(Source {}))
+  first = Period { from: at_ms(0), to: at_ms(61_000) }
+  second = Period { from: at_ms(61_000), to: at_ms(99_000) }
+  expect report(catalog, [], first, false).contains("#1")
+  expect report(catalog, [], second, false) == """
+    Earthquakes from 2027-03-01T00:01:01.000Z to 2027-03-01T00:01:39.000Z: 0
+
+    Leftover picks: 0
+
+    Changes since the last run: 0
+
+    """
+}
+
+test "a revision says what's different" {
+  var now = quake_of("abcxy")
+  now.place.depth_m += 1500
+  now.time -= 20ms
+  expect differences(quake_of("abcd"), now)
+    == "gained 2 picks, lost 1 pick, 4 to 5 stations, moved 1.5 km, origin time -0.020 s"
+  expect differences(now, now) == "recalculated"
+}
