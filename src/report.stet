@@ -103,12 +103,16 @@ fn differences(was: Earthquake, now: Earthquake) -> Text {
 }
 
 fn change_row(change: Change) -> List<Text> {
-  (kind, entry, details) = match change {
-    :added(entry) => ("new", entry, entry.earthquake.readings.size.with_noun("station", "stations"))
-    :revised(was, now) => ("revised", now, differences(was.earthquake, now.earthquake))
-    :withdrawn(entry) => ("withdrawn", entry, "its picks no longer form an earthquake of their own")
+  match change {
+    :added(entry) =>
+      row_about(entry, "new", entry.earthquake.readings.size.with_noun("station", "stations"))
+    :revised(was, now) => row_about(now, "revised", differences(was.earthquake, now.earthquake))
+    :withdrawn(entry) =>
+      row_about(entry, "withdrawn", "its picks no longer form an earthquake of their own")
   }
+}
 
+fn row_about(entry: Entry, kind: Str, details: Str) -> List<Text> {
   ["#{entry.number}", "{entry.earthquake.time}", kind, details]
 }
 
