@@ -3,10 +3,11 @@
 import time
 import server/scenarios {
   CommandResult, FakeResponse, PeerRequest, Peers, peer_address, read_file, run_command, write_file,
+  Behavior, check_all_or_nothing, checkpoint, set_peer, set_peer_behavior, start_command,
 }
 import ./picks { Pick }
-import ./samples { Source, all_stations, picks_of, small_volcano }
-import ./stations { Station }
+import ./samples { Source, all_stations, at_ms, picks_of, small_volcano }
+import ./stations { Station, Uptime }
 
 with scenarios
 
@@ -16,6 +17,12 @@ with scenarios
 shared type Networks { stations: List<Station> = all_stations(), uploads: List<Pick> = [] }
 
 fn Networks.upload(edit self, more: [Pick]) { @uploads.extend(more) }
+
+fn Networks.lose_power(edit self, indexes: [Int]) {
+  for index in indexes {
+    @stations[index].online = [Uptime { from: at_ms(0), to: at_ms(30_000) }]
+  }
+}
 
 fn Networks.station_list(self, name: Str) -> Text {
   listed = @stations.filter_map(station => {
@@ -125,5 +132,167 @@ test "a mistake in the setup ends the run with 2" {
     misspelled = run_command(command)
     expect misspelled.exit_code == 2 and misspelled.stderr.contains("min_station")
     expect read_file("kept/catalog.json") is none
+  })
+}
+
+// ### Windows and outages
+
+type Cut = Int where 59_000 <= it <= 64_000
+
+test "an earthquake appears once, wherever a window ends" (cut: Cut) {
+  with_tool(() => {
+    Peers.upload(picks_of(Source {}))
+    printed = tremors("--to 2027-03-01T00:03:00Z --picks --window {cut}ms")
+    expect changes_in(printed) == "#1 new"
+    expect printed.contains("Picks in earthquakes: 10\n")
+      and printed.contains("Leftover picks: 0\n")
+  })
+}
+
+test "an earthquake appears once, wherever a run ends" (cut: Cut, starts_with_later_part: Bool) {
+  with_tool(() => {
+    Peers.upload(picks_of(Source {}))
+    part = if starts_with_later_part {
+      "--from {at_ms(cut)} --to {at_ms(180_000)}"
+    } else {
+      "--from {at_ms(0)} --to {at_ms(cut)}"
+    }
+
+    expect run_command("volcano.json kept {part}").exit_code == 0
+
+    printed = tremors("--to 2027-03-01T00:03:00Z --picks")
+    expect printed.contains(".000Z: 1\n") and printed.contains("Picks in earthquakes: 10\n")
+    expect ["", "#1 new", "#1 revised"].has(changes_in(printed))
+  })
+}
+
+test "an outage that's reported late brings back an earthquake, and its denial withdraws it" {
+  with_tool(() => {
+    Peers.upload(picks_of(Source {}, [4, 5, 6, 7]))
+    expect changes_in(tremors()) == ""
+    Peers.lose_power([0, 1])
+    expect changes_in(tremors()) == "#1 new"
+    Peers.stations = all_stations()
+    expect changes_in(tremors()) == "#1 withdrawn"
+  })
+}
+
+test "a later run asks for late uploads once, unless it's told to fetch everything" {
+  with_tool(() => {
+    _ = tremors("--to 2027-03-01T05:00:00Z")
+    since = checkpoint()
+    expect run_command("volcano.json kept --to 2027-03-01T06:00:00Z").exit_code == 0
+    expect since.outgoing_calls("GET /picks").size == 2 * (1 + 1)
+
+    again = checkpoint()
+    _ = tremors("--to 2027-03-01T01:00:00Z --refetch")
+    expect again.outgoing_calls("GET /picks").size == 2 * 6
+  })
+}
+
+test "a pick that's uploaded during a run is found by the next" {
+  with_tool(() => {
+    set_peer("a", :slow(10s))
+    _ = tasks.all(
+      () => tremors(),
+      () => {
+        _ = tasks.sleep(45s)  // Network A has sent the first hour by now.
+        Peers.upload(picks_of(Source {}, [0, 1, 2, 3]))
+      },
+    )
+    expect changes_in(tremors()) == "#1 new"
+  })
+}
+
+// ### Failures
+
+test "if a network fails, nothing is printed or saved" {
+  with_tool(() => {
+    _ = tremors()
+    saved = read_file("kept/catalog.json")
+    Peers.upload(picks_of(Source {}))
+    path: Text = each("/stations", "/picks")
+    set_peer_behavior(
+      "b",
+      each(
+        Behavior { path, response: :status(503) },
+        Behavior { path, response: :stall },
+        Behavior { path, body: "\{\}" },
+        Behavior { path, body: "<html>" },
+      ),
+    )
+
+    failed = run_command(command)
+    expect failed.exit_code == 1 and failed.stdout == "" and failed.stderr.contains("B's")
+    expect read_file("kept/catalog.json") == saved
+  })
+}
+
+test "another network's address is refused" {
+  with_tool(() => {
+    _ = tremors()
+    (name, message) = each(
+      ("A", "both addresses lead to the network A"),
+      ("C", "the catalog is for A and B, not A and C"),
+    )
+    set_peer_behavior("b", Behavior { body: `{"network":"` + name + `","stations":[]}` })
+    expect run_command(command) == CommandResult { exit_code: 2, stderr: "tremors: {message}\n" }
+  })
+}
+
+test "a damaged catalog is left alone" {
+  with_tool(() => {
+    Peers.upload(picks_of(Source {}))
+    _ = tremors()
+    saved = read_file("kept/catalog.json") else panic("it was saved")
+    (damaged, exit_code) = each(
+      (copy saved.first_bytes(99), 2),
+      (saved.replace(`"last_number":1`, `"last_number":0`), 3),
+    )
+    write_file("kept/catalog.json", damaged)
+    expect run_command(command).exit_code == exit_code and read_file("kept/catalog.json") == damaged
+  })
+}
+
+test "changes that couldn't be printed are reported again" {
+  with_tool(() => {
+    Peers.upload(picks_of(Source {}))
+    process = start_command(command)
+    process.close_output()
+    expect process.wait_for_exit(1m) == 3
+    expect changes_in(tremors()) == "#1 new"
+  })
+}
+
+test "whatever fails, the catalog is the old one or the new one" {
+  set_time_limit(120s)
+  with_tool(() => {
+    Peers.upload(picks_of(Source {}, [0, 1, 2, 3]))
+    _ = tremors("--to 2027-03-01T01:00:00Z")
+    Peers.upload(picks_of(Source {}, [5]))
+    check_all_or_nothing("{command} --to 2027-03-01T01:00:00Z")
+  })
+}
+
+test "whatever fails, some run reports the change" {
+  set_time_limit(120s)
+  with_tool(() => {
+    Peers.upload(picks_of(Source {}, [0, 1, 2, 3]))
+    _ = tremors("--to 2027-03-01T01:00:00Z")
+    Peers.upload(picks_of(Source {}, [5]))
+    shaky = simulate(() => run_command("{command} --to 2027-03-01T02:00:00Z"))
+    next = tremors("--to 2027-03-01T02:00:00Z --picks")
+    expect shaky.stdout.contains("revised") or changes_in(next) == "#1 revised"
+    expect next.contains("Picks in earthquakes: 5\n")
+  })
+}
+
+test "two runs at once take turns, so only one reports a change" {
+  with_tool(() => {
+    Peers.upload(picks_of(Source {}))
+    set_peer("a", :slow(1s))
+    reports =
+      simulate(only: [], () => tasks.map_index(2, _ => tremors("--to 2027-03-01T01:00:00Z")))
+    expect reports.map(printed => changes_in(printed)).sorted() == ["", "#1 new"]
   })
 }
