@@ -1,0 +1,68 @@
+#!/usr/bin/env python3
+# Runs the built program on made-up earthquakes, over real sockets, and compares what it finds with
+# what really happened.
+import collections
+import json
+import math
+import os
+import pathlib
+import statistics
+import subprocess
+import sys
+import time
+
+demo = pathlib.Path(__file__).resolve().parent.parent / "demo"
+sys.dont_write_bytecode = True
+sys.path.insert(0, str(demo))
+import networks
+
+
+def run(folder, seconds, window):
+    url = os.environ["URL"]
+    began = time.monotonic()
+    subprocess.run(
+        [os.environ["PROGRAM"], demo / "askja.json", folder, "--window", window,
+         "--from", networks.stamp(0), "--to", networks.stamp(seconds)],
+        env={**os.environ, "NETWORK_A_URL": f"{url}/NORTH", "NETWORK_B_URL": f"{url}/SOUTH"},
+        stdout=subprocess.DEVNULL, check=True)
+    print(f"  {folder}: {time.monotonic() - began:.1f} s")
+    catalog = json.loads(pathlib.Path(folder, "catalog.json").read_text())
+    return [entry["earthquake"] for entry in catalog["history"]["entries"]]
+
+
+def check(name, seconds, quakes, stray_picks, places, least_found, most_false):
+    world = networks.World(seconds, quakes, stray_picks, places)
+    print(f"{name}: {len(world.picks)} picks")
+    server = networks.serve(world, int(os.environ["PORT"]))
+    run(name, seconds / 2, "6h")
+    world.batches = 2
+    found = run(name, seconds, "6h")
+    assert found == run(f"{name}-at-once", seconds, f"{seconds // 97}s"), "the runs made a difference"
+    server.shutdown()
+    server.server_close()
+
+    unused = {f"{pick.station.network}/{pick.id}": pick for pick in world.picks}
+    misses_km = {}
+    for quake in found:
+        picks = [unused.pop(pick["id"]) for reading in quake["readings"] for pick in reading["picks"]]
+        assert len({pick.station.place for pick in picks}) == len(quake["readings"]) >= 5, quake
+        source, share = collections.Counter(pick.quake for pick in picks).most_common(1)[0]
+        if source and 2 * share > len(picks):
+            (latitude, longitude), place = networks.degrees(source.place), quake["place"]
+            misses_km[source] = math.hypot((place["latitude"] - latitude) * 111.5,
+                                           (place["longitude"] - longitude) * 47.1,
+                                           place["depth_m"] / 1000 + source.place[2])
+
+    felt_at = collections.defaultdict(set)
+    for pick in world.picks:
+        felt_at[pick.quake].add(pick.station.place)
+    findable = [quake for quake in world.quakes if len(felt_at[quake]) >= 5]
+    found_share = sum(quake in misses_km for quake in findable) / len(findable)
+    false_share = 1 - len(misses_km) / len(found)  # This includes any that were found twice.
+    miss_km = statistics.median(misses_km.values())
+    print(f"  found {found_share:.2%}, false {false_share:.2%}, typically {miss_km:.2f} km off")
+    assert found_share >= least_found and false_share <= most_false and miss_km < 1
+
+
+check("month", 30 * 86400, 10_000, 50_000, places=16, least_found=0.99, most_false=0.01)
+check("swarm", 6 * 3600, 2_000, 2_000, places=40, least_found=0.95, most_false=0.05)
