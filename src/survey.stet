@@ -1,7 +1,7 @@
 // Finds the earthquakes in everything that has been fetched. Only the bursts that have changed
 // since the last survey are searched again, so a late upload reopens just the earthquakes near it.
-import bytes { Bytes }
 import codec
+import json { Json }
 import sha256
 import ./bursts { Burst }
 import ./earthquake { Earthquake, Reading }
@@ -24,16 +24,16 @@ pub data Survey {
 const search_version = 1
 
 // Between them, these two hold all that decides a burst's earthquakes.
-data Setup is Bytes { search_version: Int, volcano: Volcano, sites: List<(Text, geo.Point)> }
-data Question is Bytes { setup: [u8; 32], burst: Burst }
+data Setup is Json { search_version: Int, volcano: Volcano, sites: List<(Text, geo.Point)> }
+data Question is Json { setup: [u8; 32], burst: Burst }
 
 fn setup_digest(volcano: Volcano, sites: [Site]) -> [u8; 32] {
   places = sites.map(site => (site.name(), site.point))
-  sha256.sha256(bytes.encode(Setup { search_version, volcano, sites: places }))
+  sha256.sha256(json.encode(Setup { search_version, volcano, sites: places }))
 }
 
 fn fingerprint(setup: [u8; 32], burst: Burst) -> Text {
-  codec.hex(sha256.sha256(bytes.encode(Question { setup, burst })))
+  codec.hex(sha256.sha256(json.encode(Question { setup, burst })))
 }
 
 fn earthquake_of(group: Group, burst: Burst, search: Locator, sites: [Site]) -> Earthquake {
