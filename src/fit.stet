@@ -37,7 +37,11 @@ fn fit_from(votes: [Vote], first_ms: Int, min_stations: Int, tolerance_ms: Int) 
     every vote in fit.votes { votes.has(vote) }
   }
 
-  kept = one_for_each_site(votes.filter(vote => 0 <= vote.origin_ms - first_ms <= 2 * tolerance_ms))
+  // Most tries end here, before anything is copied or sorted.
+  last_ms = first_ms + 2 * tolerance_ms
+  if votes.count(vote => first_ms <= vote.origin_ms <= last_ms) < min_stations { return none }
+
+  kept = one_for_each_site(votes.filter(vote => first_ms <= vote.origin_ms <= last_ms))
   if kept.size < min_stations { return none }
 
   // The mean has the least misfit, but it may leave an outlier beyond the tolerance.

@@ -74,6 +74,17 @@ fn Locator.agreement(self, arrivals: [Arrival], first: Size, followers: [Size]) 
   counts
 }
 
+// Lists the nodes at which at least `min_count` arrivals agree.
+fn most_promising_first(counts: [i32], min_count: Int) -> List<Size> {
+  var nodes = List<Size>()
+  for node, count in counts {
+    if count >= min_count { nodes.push(node) }
+  }
+
+  nodes.sort_by_int(node => -counts[node])
+  nodes
+}
+
 fn Locator.vote(self, node: Size, arrivals: [Arrival], index: Size) -> Vote {
   claim result.arrival == index and @is_cast_by_arrival(result, node, arrivals)
 
@@ -143,25 +154,18 @@ pub fn Locator.best_group(self, burst: Burst, is_taken: [Bool], first: Size) -> 
 
   followers = @followers(burst.arrivals, is_taken, first)
   counts = @agreement(burst.arrivals, first, followers)
-  most = try counts.max()
+  tolerance_ms = @volcano.tolerance().ms()
 
   var best: Group? = none
-  for size in reverse @volcano.min_stations..=Int(most) {
-    if best is some(group) and group.fit.votes.size > size { break }
-    for node, count in counts {
-      if count != size { continue }
-      votes = @votes_at(node, burst.arrivals, first, followers)
-      for candidate in fit.fits_with(
-        first,
-        votes,
-        @volcano.min_stations,
-        @volcano.tolerance().ms(),
-      ) {
-        if best is some(group) and not is_better(candidate, group.fit) { continue }
-        silent_sites = @silent_sites(node, candidate, burst)
-        if silent_sites.size <= @volcano.max_silent_stations {
-          best = Group { node, fit: candidate, silent_sites }
-        }
+  for node in most_promising_first(counts, @volcano.min_stations) {
+    needed = max(best?.fit.votes.size else 0, @volcano.min_stations)
+    if counts[node] < needed { break }
+    votes = @votes_at(node, burst.arrivals, first, followers)
+    for candidate in fit.fits_with(first, votes, needed, tolerance_ms) {
+      if best is some(group) and not is_better(candidate, group.fit) { continue }
+      silent_sites = @silent_sites(node, candidate, burst)
+      if silent_sites.size <= @volcano.max_silent_stations {
+        best = Group { node, fit: candidate, silent_sites }
       }
     }
   }
