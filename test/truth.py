@@ -21,7 +21,7 @@ def run(folder, seconds, window):
     url = os.environ["URL"]
     began = time.monotonic()
     subprocess.run(
-        [os.environ["PROGRAM"], demo / "askja.json", folder, "--window", window,
+        [os.environ["PROGRAM"], "volcano.json", folder, "--window", window,
          "--from", networks.stamp(0), "--to", networks.stamp(seconds)],
         env={**os.environ, "NETWORK_A_URL": f"{url}/NORTH", "NETWORK_B_URL": f"{url}/SOUTH"},
         stdout=subprocess.DEVNULL, check=True)
@@ -30,7 +30,9 @@ def run(folder, seconds, window):
     return [entry["earthquake"] for entry in catalog["history"]["entries"]]
 
 
-def check(name, seconds, quakes, stray_picks, places, least_found, most_false):
+def check(name, seconds, quakes, stray_picks, places, spacing_m=1000):
+    volcano = json.loads((demo / "askja.json").read_text())
+    pathlib.Path("volcano.json").write_text(json.dumps({**volcano, "spacing_m": spacing_m}))
     world = networks.World(seconds, quakes, stray_picks, places)
     print(f"{name}: {len(world.picks)} picks")
     server = networks.serve(world, int(os.environ["PORT"]))
@@ -61,8 +63,9 @@ def check(name, seconds, quakes, stray_picks, places, least_found, most_false):
     false_share = 1 - len(misses_km) / len(found)  # This includes any that were found twice.
     miss_km = statistics.median(misses_km.values())
     print(f"  found {found_share:.2%}, false {false_share:.2%}, typically {miss_km:.2f} km off")
-    assert found_share >= least_found and false_share <= most_false and miss_km < 1
+    assert found_share >= 0.99 and false_share <= 0.01 and miss_km < 1
 
 
-check("month", 30 * 86400, 10_000, 50_000, places=16, least_found=0.99, most_false=0.01)
-check("swarm", 6 * 3600, 2_000, 2_000, places=40, least_found=0.95, most_false=0.05)
+check("month", 30 * 86400, 10_000, 50_000, places=16)
+check("swarm", 6 * 3600, 2_000, 2_000, places=40)
+check("finest-grid", 3600, 20, 100, places=16, spacing_m=195)  # 984,375 nodes
