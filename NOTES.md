@@ -1,7 +1,7 @@
 # Notes
 
 ## Open questions
-- **What do the networks' servers look like?** SPEC.md names no protocol, so the program defines a small JSON one. Real feeds would need an adapter.
+- **What do the networks' servers look like?** SPEC.md names no protocol, so the program defines a small JSON one, which README.md gives. Real feeds would need an adapter.
 - **When does a station count against an earthquake?** SPEC.md only says that an offline one doesn't. Here a station counts against one if it was online, picked nothing that fits, and is nearer to the origin than the stations that make up the required number. Two such stations are allowed by default.
 - **What if the networks disagree on whether a shared station was online?** It's taken to be offline, which can't lose an earthquake.
 
@@ -13,3 +13,22 @@
 5. An earthquake appears once, and is the same however its picks were split among windows, runs and late uploads.
 6. I'm told of every change to the list, and an earthquake's number is never given to another.
 7. A run that fails leaves my catalog whole.
+
+## Other rules
+- Where earthquakes compete for a pick, the one with more stations gets it, and then the one with smaller timing errors.
+- Every pick is taken to be the first wave's. Later waves aren't modeled.
+- A chain of stations, each within `same_station_m` of the next, is one physical station. Codes and heights play no part. Its position is that of the listing whose name sorts first.
+- Picks from different listings of one physical station are one arrival if they're within two tolerances of the first.
+- A station counts as online only within one of its `online` periods. With none, it never counts against an earthquake, and its picks are still used.
+- An online station that hasn't uploaded yet looks silent, so it can hold an earthquake back until it does.
+- A station that's no longer listed keeps its old picks, and is offline from the end of the last run that listed it. A changed position applies to all of a station's picks.
+- A pick that's sent again under its id replaces the old one. A network can't withdraw a pick.
+- A pick from a station that isn't listed is left over until the station is.
+- Times are kept to the millisecond, and `--to` stops at the present.
+- A catalog covers one unbroken period, so a run also fetches any gap between that and the time it's asked for.
+- A late or corrected pick reopens its *burst*: the picks around it, as far as a pause that no earthquake could span. A changed outage reopens the bursts that it touches. New settings, or a new or moved station, reopen all of them.
+- An earthquake keeps its number while over half of its picks stay together. If two merge, the older number stays. A corrected pick is reported as one lost and one gained.
+- An earthquake is listed in the period that has its first pick. Changes are listed whatever their time.
+- If either network fails, after three tries where that may help, nothing is printed or saved.
+- The report is printed before the catalog is saved. So a run that's cut short may have its changes reported again, and the numbers that it gave to new earthquakes only hold if it exits with 0.
+- A catalog belongs to the two networks that it began with, by their names. Runs on one catalog take turns.
