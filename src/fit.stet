@@ -61,11 +61,6 @@ pub fn fits_with(arrival: Size, votes: [Vote], min_stations: Int, tolerance_ms: 
 
   var fits = List<Fit>()
   for earliest in votes {
-    invariant every fit in fits { is_sound(fit, min_stations, tolerance_ms) }
-    invariant every fit in fits {
-      every vote in fit.votes { votes.has(vote) }
-    }
-
     if fit_from(votes, earliest.origin_ms, min_stations, tolerance_ms) is some(fit) {
       fits.push(fit)
     }

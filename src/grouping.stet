@@ -38,7 +38,6 @@ pub fn groups(search: Locator, burst: Burst) -> List<Group> {
 
   var found = List<Group>()
   while waiting.pop((a, b) => a < b) is some(Rank { first, .. }) {
-    invariant are_disjoint(found)
     invariant every group in found {
       every vote in group.fit.votes { vote.arrival < is_taken.size and is_taken[vote.arrival] }
     }

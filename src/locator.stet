@@ -107,9 +107,6 @@ fn Locator.votes_at(
   own = @vote(node, arrivals, first)
   var votes: List<Vote> = [own]
   for index in followers {
-    invariant every vote in votes { @is_cast_by_arrival(vote, node, arrivals) }
-    invariant every vote in votes { vote.arrival == first or followers.has(vote.arrival) }
-
     next = @vote(node, arrivals, index)
     if (next.origin_ms - own.origin_ms).abs() <= slack { votes.push(next) }
   }

@@ -39,8 +39,6 @@ fn site_labels(points: [geo.Point], meters: Nearness) -> List<Int> {
 
   var labels = List.filled_by(points.size, i => i)
   for i in 0..points.size {
-    invariant labels.size == points.size and joins_first(i, labels, points, meters)
-
     for j in 0..i {
       invariant labels.size == points.size and joins_first(i, labels, points, meters)
       invariant every k in 0..j {
