@@ -79,12 +79,26 @@ fn check_names(listings: [Listing], before: Catalog) {
 }
 
 fn progress(before: Catalog, name: Str) -> Progress? {
+  claim if result is some(known) { is_own_progress(known, before, name) }
+
   bookmark = try before.bookmarks.first_where(bookmark => bookmark.network == name)
   Progress { fetched: before.seen.fetched, cursor: try bookmark.cursor }
 }
 
+// The cursor is one that this network gave. Another's could make it skip late uploads for good.
+spec fn is_own_progress(known: Progress, before: Catalog, name: Str) -> Bool {
+  known.fetched == before.seen.fetched and any bookmark in before.bookmarks {
+    bookmark.network == name and bookmark.cursor == known.cursor
+  }
+}
+
 // Both networks have to answer, or the missing one's stations would look silent.
 fn fetch(networks: [Network], before: Catalog, wanted: Period, options: Options) -> List<Delivery> {
+  claim before Network.delivery(_, listing, period, earlier, _) {
+    period == wanted
+      and (if earlier is some(known) { is_own_progress(known, before, listing.bookmark.network) })
+  }
+
   listings = tasks.map_index(2, i => networks[i].listing() catch e {
     fail Failure.network_failed(
       "can't get network {["A", "B"][i]}'s stations: {e.operator_message()}"

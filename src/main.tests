@@ -13,10 +13,19 @@ with scenarios
 
 // ## The fake networks
 
-// A cursor is the number of uploads so far. A window includes its end, as some servers' do.
-shared type Networks { stations: List<Station> = all_stations(), uploads: List<Pick> = [] }
+// A cursor is the number of that network's uploads so far. A window includes its end, as some
+// servers' do.
+shared type Networks {
+  stations: List<Station> = all_stations(),
+  uploads: List<Pick> = [],
+  are_swapped: Bool = false,  // whether each answers at the other's address
+}
 
 fn Networks.upload(edit self, more: [Pick]) { @uploads.extend(more) }
+
+fn Networks.uploads_to(self, name: Str) -> List<Pick> {
+  @uploads.filter(pick => pick.station.starts_with("{name}."))
+}
 
 fn Networks.lose_power(edit self, indexes: [Int]) {
   for index in indexes {
@@ -42,7 +51,7 @@ fn Networks.station_list(self, name: Str) -> Text {
 
   json.object()
     .put("network", name)
-    .put("cursor", "{@uploads.size}")
+    .put("cursor", "{@uploads_to(name).size}")
     .raw_list("stations", listed)
     .finish()
 }
@@ -51,8 +60,10 @@ fn Networks.pick_list(self, name: Str, query: Map<Text, Text>) -> Text {
   from = time.parse(query["from"]) else panic("from is a time")
   to = time.parse(query["to"]) else panic("to is a time")
   since = (query.get("since") else "0").to_int() else panic("a cursor is a number")
-  sent = @uploads[since..].filter(pick => from <= pick.time <= to).filter_map(pick => {
-    code = try pick.station.strip_prefix("{name}.")
+  own = @uploads_to(name)
+  latest = Map.of(own[min(since, own.size)..], pick => (pick.id, pick)).values()
+  sent = latest.filter(pick => from <= pick.time <= to).map(pick => {
+    code = pick.station[2..]
     json.object().put("id", pick.id[2..]).put("station", code).put("time", pick.time).finish()
   })
 
@@ -61,7 +72,7 @@ fn Networks.pick_list(self, name: Str, query: Map<Text, Text>) -> Text {
 
 Networks is Peers {
   fn respond(edit self, request: PeerRequest) -> FakeResponse {
-    name = request.peer.upper_ascii()
+    name = if (request.peer == "a") != @are_swapped { "A" } else { "B" }
     match request.route {
       ["GET", "stations"] => FakeResponse { body: @station_list(name) }
       ["GET", "picks"] => FakeResponse { body: @pick_list(name, request.query) }
@@ -187,6 +198,66 @@ test "a later run asks for late uploads once, unless it's told to fetch everythi
     again = checkpoint()
     _ = tremors("--to 2027-03-01T01:00:00Z --refetch")
     expect again.outgoing_calls("GET /picks").size == 2 * 6
+  })
+}
+
+test "each network is asked for what came after its own cursor" {
+  with_tool(() => {
+    // One network's cursor gets ahead, and then the other uploads late.
+    (ahead, behind) = each(([0, 1, 2, 3], [4, 5]), ([4, 5, 8, 9], [2, 3]))
+    Peers.upload(picks_of(Source {}, ahead))
+    expect changes_in(tremors()) == "#1 new"
+
+    Peers.are_swapped = each(false, true)
+    Peers.upload(picks_of(Source {}, behind))
+    expect tremors().contains("gained 2 picks, 4 to 6 stations")
+  })
+}
+
+type Quake = Int where 0 <= it <= 2
+type Digit = Int where 0 <= it <= 9
+
+type Step =
+  | upload(Quake, [Bool; 10])
+  | correct(Digit)
+  | lose_power(Digit)
+  | swap_addresses
+  | run(from: Cut, length: Digit)
+
+fn saved_catalog(folder: Str) -> Catalog {
+  json.decode_saved<Catalog>(read_file("{folder}/catalog.json") else panic("it was saved"))
+}
+
+test "any uploads and runs end with what a single run finds" (steps: [Step; 8]) {
+  set_time_limit(120s)
+  sources = [Source {}, Source { ms: 62_000, north: -2000 }, Source { ms: 66_000, east: 2500 }]
+  with_tool(() => {
+    for step in steps {
+      match step {
+        :upload(quake, is_sent) => for i, pick in picks_of(sources[quake]) {
+          if is_sent[i] { Peers.upload([pick]) }
+        }
+        :correct(index) => if Peers.uploads.get(index) is some(pick) {
+          Peers.upload([Pick { ..pick, time: pick.time + 700ms }])
+        }
+        :lose_power(index) => Peers.lose_power([index])
+        :swap_addresses => Peers.are_swapped = not Peers.are_swapped
+        :run(from, length) => {
+          period = "--from {at_ms(from)} --to {at_ms(from) + 1s * (length + 1)}"
+          expect run_command("volcano.json kept {period} --window 3s").exit_code == 0
+        }
+      }
+    }
+
+    whole = "--from {at_ms(0)} --to {at_ms(180_000)}"
+    for folder in ["kept", "fresh"] {
+      expect run_command("volcano.json {folder} {whole}").exit_code == 0
+    }
+
+    (kept, fresh) = (saved_catalog("kept"), saved_catalog("fresh"))
+    expect kept.seen == fresh.seen
+    expect kept.history.entries.map(entry => entry.earthquake)
+      == fresh.history.entries.map(entry => entry.earthquake)
   })
 }
 
