@@ -24,7 +24,7 @@
 - A station that's no longer listed keeps its old picks, and is offline from the end of the last run that listed it. A changed position applies to all of a station's picks.
 - A pick that's sent again under its id replaces the old one. A network can't withdraw a pick.
 - A pick from a station that isn't listed is left over until the station is.
-- Times are kept to the millisecond, and `--to` stops at the present.
+- Times and `--window` are rounded down to the millisecond, and `--to` stops at the present.
 - A catalog covers one unbroken period, so a run also fetches any gap between that and the time it's asked for.
 - A late or corrected pick reopens its *burst*: the picks around it, as far as a pause that no earthquake could span. A changed outage reopens the bursts that it touches. New settings, or a new or moved station, reopen all of them.
 - An earthquake keeps its number while over half of its picks stay together. If two merge, the older number stays. A corrected pick is reported as one lost and one gained.

@@ -160,6 +160,14 @@ test "an earthquake appears once, wherever a window ends" (cut: Cut) {
   })
 }
 
+test "no pick is lost where a window would end inside a millisecond" {
+  with_tool(() => {
+    time = at_ms(60_000) + each(0us, 400us, 700us)
+    Peers.upload([Pick { id: "A/1", station: "A.ASK", time }])
+    expect tremors("--to 2027-03-01T00:03:00Z --window 60000500us").contains("Leftover picks: 1\n")
+  })
+}
+
 test "an earthquake appears once, wherever a run ends" (cut: Cut, starts_with_later_part: Bool) {
   with_tool(() => {
     Peers.upload(picks_of(Source {}))

@@ -78,6 +78,25 @@ fn Network.picks(self, name: Str, window: Period, since: Str?) -> List<Pick> {
 // What earlier runs fetched from a network, and its cursor at that time.
 pub data Progress { fetched: Period, cursor: Text }
 
+// Returns the windows of `wanted` that earlier runs haven't fetched.
+fn new_windows(wanted: Period, progress: Progress?, length: WindowLength) -> List<Period> {
+  claim every moment: Moment {
+    if wanted.has(moment) and not was_fetched(moment, progress) {
+      any window in result { window.has(moment) }
+    }
+  }
+
+  // Picks are kept to the millisecond, so a window that ended inside one could lose its picks.
+  step = length.round_down(1ms)
+  some(Progress { fetched, .. }) = progress else return wanted.windows(step)
+  Period { from: wanted.from, to: fetched.from }.windows(step)
+    + Period { from: fetched.to, to: wanted.to }.windows(step)
+}
+
+spec fn was_fetched(moment: Moment, progress: Progress?) -> Bool {
+  progress is some(known) and known.fetched.has(moment)
+}
+
 // Fetches the picks of `wanted`, which includes any earlier progress. That part is only asked for
 // its late uploads.
 pub fn Network.delivery(
@@ -87,16 +106,12 @@ pub fn Network.delivery(
   progress: Progress?,
   length: WindowLength,
 ) -> Delivery {
-  name = listing.bookmark.network
-  var found = List<Pick>(), windows = List<Period>()
-  if progress is some(Progress { fetched, cursor }) {
-    found = @picks(name, fetched, cursor)
-    windows = Period { from: wanted.from, to: fetched.from }.windows(length)
-      + Period { from: fetched.to, to: wanted.to }.windows(length)
-  } else {
-    windows = wanted.windows(length)
-  }
+  // The cursor that's kept is the one from before any picks were asked for.
+  claim if succeeds { result.bookmark == listing.bookmark }
 
-  for window in windows { found += @picks(name, window, none) }
+  name = listing.bookmark.network
+  var found = List<Pick>()
+  if progress is some(Progress { fetched, cursor }) { found = @picks(name, fetched, cursor) }
+  for window in new_windows(wanted, progress, length) { found += @picks(name, window, none) }
   Delivery { bookmark: listing.bookmark, stations: listing.stations, picks: found }
 }
