@@ -29,6 +29,30 @@ test "two networks that share every station see one earthquake" {
   expect found.map(quake => (quake.readings.size, quake.picks().size)) == [(8, 16)]
 }
 
+test "the operator's setting decides which stations are the same" {
+  // B.SH1 is 10 m from A.ASK.
+  felt = seen(picks_of(Source {}, [0, 2, 3, 4, 5, 8]))
+  (same_station_m, station_count) = each((0, 6), (8, 6), (12, 5), (100, 5))
+  found = survey(Volcano { ..small_volcano(), same_station_m }, felt).earthquakes
+  expect found.map(quake => (quake.readings.size, quake.picks().size)) == [(station_count, 6)]
+}
+
+test "a larger setting joins stations that are further apart" {
+  var felt = seen(picks_of(Source {}, [0, 2, 3, 8]))
+  felt.stations[8] = samples.station_at("B.SH1", 800, 1500)  // 300 m from A.ASK
+  expect survey(Volcano { ..small_volcano(), same_station_m: 297 }, felt).earthquakes.size == 1
+  expect survey(Volcano { ..small_volcano(), same_station_m: 303 }, felt).earthquakes == []
+}
+
+test "a shared station's picks are one arrival up to two tolerances apart, and no further" {
+  (pick_error_ms, max_gap) = each((100, 548ms), (0, 348ms))
+  (extra, pick_count) = each((0ms, 6), (1ms, 5))
+  felt = picks_of(Source {}, [0, 1, 2, 3, 4])
+  twin = Pick { id: "B/twin", station: "B.SH1", time: felt[0].time + max_gap + extra }
+  found = survey(Volcano { ..small_volcano(), pick_error_ms }, seen(felt + [twin])).earthquakes
+  expect found.map(quake => (quake.readings.size, quake.picks().size)) == [(5, pick_count)]
+}
+
 test "there may be no picks, or no stations" {
   expect found_in(seen([])) == []
   expect found_in(Observations { ..seen(picks_of(Source {})), stations: [] }) == []
