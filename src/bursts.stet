@@ -11,15 +11,49 @@ pub data Burst {
   records: List<Record>,    // one for each site
 }
 
-// Takes arrivals in time order, and splits them at each pause that's longer than `span`.
+// Splits the arrivals at each pause that's longer than `span`.
 pub fn split(arrivals: [Arrival], span: Duration) -> List<List<Arrival>> {
-  var parts = List<List<Arrival>>()
+  proved require picks.are_in_time_order(arrivals)
+  claim result.flat_map(part => part) == arrivals
+  claim are_apart(result, span)
+  claim every arrival in arrivals {
+    any part in result { part.has(arrival) }
+  }
+
+  var parts = List<List<Arrival>>(), start = 0
   for i, arrival in arrivals {
-    if i == 0 or arrival.time - arrivals[i - 1].time > span { parts.push([]) }
-    parts[parts.size - 1].push(arrival)
+    invariant start <= i and parts.flat_map(part => part) == arrivals[..start]
+    invariant if i == arrivals.size { start == i }
+    invariant are_apart(parts, span)
+    invariant every part in parts {
+      every earlier in part {
+        every k in start..arrivals.size { is_long_after(arrivals[k], earlier, span) }
+      }
+    }
+
+    if arrivals.get(i + 1) is some(next) and next.time.ms() - arrival.time.ms() <= span.ms() {
+      continue
+    }
+
+    parts.push(copy arrivals[start..i + 1])
+    start = i + 1
   }
 
   parts
+}
+
+pub spec fn is_long_after(later: Arrival, earlier: Arrival, span: Duration) -> Bool {
+  later.time.ms() - earlier.time.ms() > span.ms()
+}
+
+pub spec fn are_apart(parts: [List<Arrival>], span: Duration) -> Bool {
+  every i in 0..parts.size {
+    every j in 0..i {
+      every later in parts[i] {
+        every earlier in parts[j] { is_long_after(later, earlier, span) }
+      }
+    }
+  }
 }
 
 // Takes one part from `split`. Only the time within `span` of it can matter.

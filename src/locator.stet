@@ -16,6 +16,11 @@ pub type Locator {
   // [a][b] is the longest that one earthquake's arrival at site b can come after its arrival at a.
   max_lags: List<List<Duration>>,
 }
+  claim every times in @travel_ms {
+    every time in times {
+      0 <= time and time + 2 * @volcano.tolerance().ms() <= @span.ms()
+    }
+  }
 
 // Arrivals that fit one origin.
 pub data Group { node: Size, fit: Fit, silent_sites: List<Size> }
@@ -139,6 +144,16 @@ spec fn Locator.is_cast_by_arrival(self, vote: Vote, node: Size, arrivals: [Arri
     and vote.site < @travel_ms.size
     and node < @travel_ms[vote.site].size
     and vote.origin_ms + @travel_ms[vote.site][node] == arrivals[vote.arrival].time.ms()
+}
+
+// However a group was found, its arrivals are within `span` of each other.
+pub proof fn group_is_within_span(search: Locator, group: Group, arrivals: [Arrival]) {
+  require search.is_sound(group, arrivals)
+  claim every a in group.fit.votes {
+    every b in group.fit.votes {
+      arrivals[a.arrival].time.ms() - arrivals[b.arrival].time.ms() <= search.span.ms()
+    }
+  }
 }
 
 // Returns the best group of free arrivals that begins with `first`, if there is any.

@@ -24,16 +24,30 @@ fn Arrival.can_include(self, pick: Pick) -> Bool {
   @picks.all(other => other.station != pick.station or other.time == pick.time)
 }
 
+pub spec fn are_in_time_order(all: [Arrival]) -> Bool {
+  every i in 0..all.size {
+    every j in 0..i { all[j].time <= all[i].time }
+  }
+}
+
 // Returns the arrivals in time order. Picks at one site that are up to `max_gap` apart may be the
 // same arrival. Picks from stations that aren't listed are left out.
 pub fn arrivals(picks: [Pick], sites: [Site], max_gap: Duration) -> List<Arrival> {
+  claim are_in_time_order(result)
+
   var site_of = Map<Text, Size>()
   for index, site in sites {
     for station in site.listings { site_of[station.name] = index }
   }
 
   var found = List<Arrival>()
-  for pick in in_time_order(picks) {
+  sorted = in_time_order(picks)
+  for i, pick in sorted {
+    invariant are_in_time_order(found)
+    invariant every arrival in found {
+      every k in i..sorted.size { arrival.time <= sorted[k].time }
+    }
+
     site = site_of.get(pick.station) else continue
     recent = found.partition_point(arrival => pick.time - arrival.time > max_gap)
     match found[recent..].find_where(

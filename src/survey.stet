@@ -9,7 +9,7 @@ import ./geo
 import ./grouping
 import ./locator { Group, Locator }
 import ./period { Period }
-import ./picks { Pick }
+import ./picks { Arrival, Pick }
 import ./stations { Site, Station }
 import ./volcano { Volcano }
 
@@ -50,6 +50,37 @@ fn earthquake_of(group: Group, burst: Burst, search: Locator, sites: [Site]) -> 
   }
 }
 
+// Splits the arrivals into parts that can each be searched alone.
+fn independent_parts(search: Locator, arrivals: [Arrival]) -> List<List<Arrival>> {
+  proved require picks.are_in_time_order(arrivals)
+
+  // Any arrivals that could make an earthquake are in one part, whether or not the search finds it.
+  claim every group: Group {
+    if search.is_sound(group, arrivals) {
+      any part in result {
+        every vote in group.fit.votes { part.has(arrivals[vote.arrival]) }
+      }
+    }
+  }
+
+  parts = bursts.split(arrivals, search.span)
+  prove every group: Group {
+    if search.is_sound(group, arrivals) {
+      any part in parts {
+        every vote in group.fit.votes { part.has(arrivals[vote.arrival]) }
+      }
+    }
+  } by {
+    locator.group_is_within_span(search, group, arrivals)
+    first = arrivals[group.fit.votes[0].arrival]
+    if parts.find_where(part => part.has(first)) is some(i) {
+      prove every vote in group.fit.votes { parts[i].has(arrivals[vote.arrival]) }
+    }
+  }
+
+  parts
+}
+
 pub fn survey(volcano: Volcano, seen: Observations, last: Survey = Survey {}) -> Survey {
   sites = stations.sites(seen.stations, volcano.same_station_m)
   search = Locator(volcano, sites)
@@ -60,7 +91,7 @@ pub fn survey(volcano: Volcano, seen: Observations, last: Survey = Survey {}) ->
   for index, quake in last.earthquakes { by_first_pick[quake.first_pick_id()] = index }
 
   var next = Survey {}
-  for part in bursts.split(arrivals, search.span) {
+  for part in independent_parts(search, arrivals) {
     if part.size < volcano.min_stations { continue }
     burst = Burst(part, sites, seen.fetched, search.span)
     key = fingerprint(setup, burst)

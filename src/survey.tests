@@ -92,6 +92,51 @@ test "a station that's offline is as good as one that doesn't exist" (
   expect found.size == if felt_at.size >= 4 { 1 } else { 0 }
 }
 
+test "the longest pause that an earthquake can have doesn't split it" {
+  // The only node is at two stations, and the wave takes 2 s to reach the other two.
+  volcano = Volcano { ..small_volcano(), half_width_m: 0, max_depth_m: 0, same_station_m: 0 }
+  listed = [("A.1", 0, 0), ("A.2", 0, 2), ("B.1", 10_000, 0), ("B.2", -10_000, 0)].map(
+    ((name, north, east)) => samples.station_at(name, north, east)
+  )
+  (pause, count) = each((2s + 548ms, 1), (2s + 549ms, 0))
+  felt = listed.map(station => {
+    delay = if station.name.starts_with("A") { 0ms } else { pause }
+    Pick { id: station.name, station: station.name, time: at_ms(60_000) + delay }
+  })
+
+  expect survey(volcano, Observations { ..seen(felt), stations: listed }).earthquakes.size == count
+}
+
+// Searches all the arrivals together, with the stations' whole records.
+fn found_without_bursts(volcano: Volcano, observations: Observations) -> List<Earthquake> {
+  sites = stations.sites(observations.stations, volcano.same_station_m)
+  search = Locator(volcano, sites)
+  arrivals = picks.arrivals(observations.picks, sites, volcano.tolerance() * 2)
+  burst = Burst(arrivals, sites, observations.fetched, 24h)
+  grouping.groups(search, burst)
+    .map(group => earthquake_of(group, burst, search, sites))
+    .sorted_by(quake => (quake.time, quake.first_pick_id()))
+}
+
+type Pause = Int where 0 <= it <= 5000
+type Required = Int where 1 <= it <= 4
+type Allowed = Int where 0 <= it <= 3
+
+test "splitting into bursts never changes the answer" (
+  noise: [(Listing, Pause); 16],
+  min_stations: Required,
+  max_silent_stations: Allowed,
+) {
+  var felt = List<Pick>(), ms = 60_000
+  for i, (listing, pause) in noise {
+    ms += pause
+    felt.push(Pick { id: "{i}", station: samples.layout[listing].0, time: at_ms(ms) })
+  }
+
+  volcano = Volcano { ..small_volcano(), min_stations, max_silent_stations }
+  expect survey(volcano, seen(felt)).earthquakes == found_without_bursts(volcano, seen(felt))
+}
+
 test "a late pick reopens only the earthquakes near it" {
   early = picks_of(Source {}, [0, 1, 2, 3]) + picks_of(Source { ms: 900_000 })
   var last = survey(small_volcano(), seen(early))
