@@ -8,26 +8,89 @@ pub data History {
   last_number: Int = 0,       // Withdrawn earthquakes' numbers stay used.
 }
 
+// No two earthquakes share a number, and each number has been counted as used.
+pub spec fn History.has_own_numbers(self) -> Bool {
+  @entries.all_distinct(entry => entry.number)
+    and every entry in @entries { entry.number <= @last_number }
+}
+
+// `now` has over half of the picks that `was` had.
+pub spec fn continues(now: Earthquake, was: Earthquake) -> Bool {
+  2 * was.picks().count(pick => has_id(now, pick.id)) > was.picks().size
+}
+
+spec fn has_id(quake: Earthquake, id: Text) -> Bool {
+  any pick in quake.picks() { pick.id == id }
+}
+
 pub type Change = added(Entry) | revised(was: Entry, now: Entry) | withdrawn(Entry)
 
-// Maps the index of each earthquake that continues an earlier one to that one's number. It has to
-// have over half of the earlier one's picks. If it has that of several, it continues the oldest.
-fn inherited_numbers(earlier: [Entry], found: [Earthquake]) -> Map<Size, Int> {
+spec fn are_holders(holder_of: Map<Text, Size>, found: [Earthquake]) -> Bool {
+  every id, index in holder_of { index < found.size and has_id(found[index], id) }
+}
+
+// Maps each pick's id to the index of its earthquake.
+fn holders(found: [Earthquake]) -> Map<Text, Size> {
+  claim are_holders(result, found)
+
   var holder_of = Map<Text, Size>()
   for index, quake in found {
     for pick in quake.picks() { holder_of[pick.id] = index }
   }
 
+  holder_of
+}
+
+// Returns the index of the earthquake that has over half of an earlier one's picks, if any does.
+fn successor(was: Earthquake, holder_of: Map<Text, Size>) -> Size? {
+  claim if result is some(index) {
+    2 * was.picks().count(pick => holder_of.get(pick.id) == index) > was.picks().size
+  }
+
+  picks = was.picks()
+  for pick in picks {
+    index = holder_of.get(pick.id) else continue
+    if 2 * picks.count(other => holder_of.get(other.id) == index) > picks.size { return index }
+  }
+
+  none
+}
+
+// Maps the index of each earthquake that continues an earlier one to that one's number. It has to
+// have over half of the earlier one's picks. If it has that of several, it continues the oldest.
+fn inherited_numbers(earlier: [Entry], found: [Earthquake]) -> Map<Size, Int> {
+  claim every index, number in result {
+    index < found.size and any was in earlier {
+      was.number == number and continues(found[index], was.earthquake)
+    }
+  }
+
+  claim if earlier.all_distinct(entry => entry.number) {
+    every a, number in result {
+      every b, other in result { a == b or number != other }
+    }
+  }
+
+  holder_of = holders(found)
   var numbers = Map<Size, Int>()
-  for entry in earlier {
-    picks = entry.earthquake.picks()
-    var shares = Map<Size, Int>()
-    for pick in picks { shares.increment(holder_of.get(pick.id) else continue) }
-    for index, share in shares {
-      if 2 * share > picks.size {
-        numbers[index] = min(entry.number, numbers.get(index) else entry.number)
+  for at, entry in earlier {
+    invariant every index, number in numbers {
+      index < found.size and any was in earlier[..at] {
+        was.number == number and continues(found[index], was.earthquake)
       }
     }
+
+    invariant if earlier.all_distinct(was => was.number) {
+      every a, number in numbers {
+        every b, other in numbers { a == b or number != other }
+      }
+    }
+
+    index = successor(entry.earthquake, holder_of) else continue
+
+    // A pick that `holder_of` gives to an earthquake is one of its own.
+    prove index < found.size and continues(found[index], entry.earthquake)
+    numbers[index] = min(entry.number, numbers.get(index) else entry.number)
   }
 
   numbers
@@ -35,14 +98,45 @@ fn inherited_numbers(earlier: [Entry], found: [Earthquake]) -> Map<Size, Int> {
 
 // Returns the history in which `found` is the whole list.
 pub fn History.followed_by(self, found: [Earthquake]) -> History {
+  claim result.entries.size == found.size
+    and every i, entry in result.entries { identical(entry.earthquake, found[i]) }
+  claim if @has_own_numbers() { result.has_own_numbers() }
+
+  // A number is one that has never been used, or else it stays with the same earthquake.
+  claim result.last_number >= @last_number
+  claim every now in result.entries {
+    now.number > @last_number or any was in @entries {
+      was.number == now.number and continues(now.earthquake, was.earthquake)
+    }
+  }
+
   inherited = inherited_numbers(@entries, found)
   var next = History { last_number: @last_number }
   for index, earthquake in found {
+    invariant next.entries.size == index and next.last_number >= @last_number
+    invariant every i, entry in next.entries {
+      if inherited.get(i) is some(number) {
+        entry.number == number
+      } else {
+        @last_number < entry.number <= next.last_number
+      }
+    }
+
+    invariant if @has_own_numbers() { next.has_own_numbers() }
+
     if not inherited.has(index) { next.last_number += 1 }
     next.entries.push(Entry { number: inherited.get(index) else next.last_number, earthquake })
   }
 
   next
+}
+
+// A number that has been withdrawn is still withdrawn after the next run, and so for good.
+pub proof fn withdrawn_number_never_returns(history: History, found: [Earthquake], number: Int) {
+  require number <= history.last_number and not history.lists(number)
+  claim if history.followed_by(found) returns next {
+    number <= next.last_number and not next.lists(number)
+  }
 }
 
 // The silent stations are left out, since they're no part of the result.
@@ -52,6 +146,9 @@ fn is_revised(was: Earthquake, now: Earthquake) -> Bool {
 
 // Lists the added and revised earthquakes in time order, and then the withdrawn ones.
 pub fn changes(before: History, after: History) -> List<Change> {
+  claim if before.has_own_numbers() { tells_all(result, before, after) }
+  claim every change in result { has_happened(change, before, after) }
+
   earlier = Map.of(before.entries, entry => (entry.number, entry))
   var found = List<Change>()
   for now in after.entries {
@@ -67,4 +164,49 @@ pub fn changes(before: History, after: History) -> List<Change> {
   }
 
   found
+}
+
+spec fn History.lists(self, number: Int) -> Bool {
+  any entry in @entries { entry.number == number }
+}
+
+// They'd be listed with the same time, place, picks and timing errors.
+spec fn are_alike(a: Earthquake, b: Earthquake) -> Bool {
+  a.time == b.time and a.place == b.place and a.readings == b.readings
+}
+
+// Each earthquake that came, went or is different has a change.
+pub spec fn tells_all(told: [Change], before: History, after: History) -> Bool {
+  (every now in after.entries {
+    before.lists(now.number)
+      or any change in told { change is :added(entry) and identical(entry, now) }
+  })
+    and (every was in before.entries {
+      after.lists(was.number)
+        or any change in told { change is :withdrawn(entry) and identical(entry, was) }
+    })
+    and (every now in after.entries {
+      every was in before.entries {
+        if was.number == now.number and not are_alike(was.earthquake, now.earthquake) {
+          any change in told {
+            change is :revised(a, b) and identical(a, was) and identical(b, now)
+          }
+        }
+      }
+    })
+}
+
+spec fn History.holds(self, entry: Entry) -> Bool {
+  any other in @entries { identical(other, entry) }
+}
+
+spec fn has_happened(change: Change, before: History, after: History) -> Bool {
+  match change {
+    :added(now) => after.holds(now) and not before.lists(now.number)
+    :withdrawn(was) => before.holds(was) and not after.lists(was.number)
+    :revised(was, now) => before.holds(was)
+      and after.holds(now)
+      and was.number == now.number
+      and not are_alike(was.earthquake, now.earthquake)
+  }
 }

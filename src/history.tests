@@ -32,11 +32,16 @@ test "a merge keeps the oldest number, and a split leaves it with the larger par
 
 test "a withdrawn number isn't used again" { expect last_changes(["abcd", "", "abcd"]) == "+2" }
 
-test "a move is a revision, and so is a new time" {
+test "a move is a revision, and so is a new time or a new timing error" {
   quake = quake_of("abcd")
   before = History {}.followed_by([quake])
   var moved = copy quake
-  if each(true, false) { moved.place.depth_m += 1 } else { moved.time += 1ms }
+  match each(0..3) {
+    0 => moved.place.depth_m += 1
+    1 => moved.time += 1ms
+    else => moved.readings[0].error_ms += 1
+  }
+
   expect changes(before, before.followed_by([moved])) is [:revised(_, _)]
 }
 
