@@ -24,26 +24,73 @@ fn Arrival.can_include(self, pick: Pick) -> Bool {
   @picks.all(other => other.station != pick.station or other.time == pick.time)
 }
 
-pub spec fn are_in_time_order(all: [Arrival]) -> Bool {
-  every i in 0..all.size {
-    every j in 0..i { all[j].time <= all[i].time }
+// Maps each station's name to the index of its site.
+pub fn site_indexes(sites: [Site]) -> Map<Text, Size> {
+  claim every name, index in result {
+    index < sites.size and any station in sites[index].listings { station.name == name }
   }
-}
-
-// Returns the arrivals in time order. Picks at one site that are up to `max_gap` apart may be the
-// same arrival. Picks from stations that aren't listed are left out.
-pub fn arrivals(picks: [Pick], sites: [Site], max_gap: Duration) -> List<Arrival> {
-  claim are_in_time_order(result)
 
   var site_of = Map<Text, Size>()
   for index, site in sites {
     for station in site.listings { site_of[station.name] = index }
   }
 
+  site_of
+}
+
+pub spec fn are_in_time_order(all: [Arrival]) -> Bool {
+  every i in 0..all.size {
+    every j in 0..i { all[j].time <= all[i].time }
+  }
+}
+
+pub spec fn have_own_ids(picks: [Pick]) -> Bool { picks.all_distinct(pick => pick.id) }
+
+pub spec fn share_no_id(these: [Pick], those: [Pick]) -> Bool {
+  every a in these {
+    every b in those { a.id != b.id }
+  }
+}
+
+pub spec fn share_no_pick(all: [Arrival]) -> Bool {
+  every i in 0..all.size {
+    every j in 0..i { share_no_id(all[i].picks, all[j].picks) }
+  }
+}
+
+pub spec fn is_from(pick: Pick, site: Site) -> Bool {
+  any station in site.listings { station.name == pick.station }
+}
+
+// Its time is its first pick's, and its picks are from its site, within `max_gap` of that time.
+pub spec fn Arrival.is_sound(self, sites: [Site], max_gap: Duration) -> Bool {
+  @site < sites.size and @picks.size > 0 and @time == @picks[0].time and every pick in @picks {
+    is_from(pick, sites[@site]) and 0s <= pick.time - @time <= max_gap
+  }
+}
+
+// Returns the arrivals in time order. Picks at one site that are up to `max_gap` apart may be the
+// same arrival. Picks from stations that aren't listed are left out.
+pub fn arrivals(picks: [Pick], sites: [Site], max_gap: Duration) -> List<Arrival> {
+  proved require max_gap >= 0s
+  claim are_in_time_order(result)
+  claim if have_own_ids(picks) { share_no_pick(result) }
+  claim every arrival in result { arrival.is_sound(sites, max_gap) }
+  claim every arrival in result {
+    every pick in arrival.picks { picks.has(pick) }
+  }
+
+  site_of = site_indexes(sites)
   var found = List<Arrival>()
   sorted = in_time_order(picks)
   for i, pick in sorted {
     invariant are_in_time_order(found)
+    invariant every arrival in found { arrival.is_sound(sites, max_gap) }
+    invariant every arrival in found {
+      every earlier in arrival.picks { sorted[..i].has(earlier) }
+    }
+
+    invariant if have_own_ids(sorted) { share_no_pick(found) }
     invariant every arrival in found {
       every k in i..sorted.size { arrival.time <= sorted[k].time }
     }
