@@ -16,9 +16,11 @@ pub fn split(arrivals: [Arrival], span: Duration) -> List<List<Arrival>> {
   proved require picks.are_in_time_order(arrivals)
   claim result.flat_map(part => part) == arrivals
   claim are_apart(result, span)
-  claim every arrival in arrivals {
-    any part in result { part.has(arrival) }
+  claim every part in result {
+    every arrival in part { arrivals.has(arrival) }
   }
+
+  claim if picks.share_no_pick(arrivals) { share_no_pick(result) }
 
   var parts = List<List<Arrival>>(), start = 0
   for i, arrival in arrivals {
@@ -56,6 +58,12 @@ pub spec fn are_apart(parts: [List<Arrival>], span: Duration) -> Bool {
   }
 }
 
+pub spec fn share_no_pick(parts: [List<Arrival>]) -> Bool {
+  every i, part in parts {
+    picks.share_no_pick(part) and every j in 0..i { picks.have_nothing_in_common(part, parts[j]) }
+  }
+}
+
 // Takes one part from `split`. Only the time within `span` of it can matter.
 pub fn Burst.new(
   take arrivals: List<Arrival>,
@@ -64,6 +72,7 @@ pub fn Burst.new(
   span: Duration,
 ) -> Burst {
   require not arrivals.is_empty()
+  claim identical(result.arrivals, old arrivals)
 
   nearby = Period {
     from: max(fetched.from, arrivals[0].time - span),

@@ -26,6 +26,8 @@ pub type Locator {
 pub data Group { node: Size, fit: Fit, silent_sites: List<Size> }
 
 pub fn Locator.new(volcano: Volcano, sites: [Site]) -> Locator {
+  claim identical(result.volcano, volcano) and result.is_for(sites)
+
   nodes = grid.nodes(volcano)
   points = nodes.map(node => node.point())
   travel_ms =
@@ -34,6 +36,15 @@ pub fn Locator.new(volcano: Volcano, sites: [Site]) -> Locator {
   longest = travel_ms.filter_map(times => times.max()).max() else 0  // There may be no sites.
   max_lags = travel_ms.map(from => travel_ms.map(to => max_lag(from, to) + slack))
   Locator { volcano, nodes, span: Duration.from_ms(longest) + slack, travel_ms, max_lags }
+}
+
+// The table has the travel time from each node to each of these sites.
+pub spec fn Locator.is_for(self, sites: [Site]) -> Bool {
+  @travel_ms.size == sites.size and every site, times in @travel_ms {
+    times.size == @nodes.size and every node, time in times {
+      time == @volcano.travel_time(@nodes[node].point(), sites[site].point).ms()
+    }
+  }
 }
 
 fn max_lag(from: [i32], to: [i32]) -> Duration {

@@ -58,6 +58,12 @@ pub spec fn share_no_pick(all: [Arrival]) -> Bool {
   }
 }
 
+pub spec fn have_nothing_in_common(these: [Arrival], those: [Arrival]) -> Bool {
+  every a in these {
+    every b in those { share_no_id(a.picks, b.picks) }
+  }
+}
+
 pub spec fn is_from(pick: Pick, site: Site) -> Bool {
   any station in site.listings { station.name == pick.station }
 }

@@ -101,16 +101,21 @@ pub spec fn are_different_places(all: [Site], meters: Nearness) -> Bool {
   }
 }
 
+pub spec fn are_listed(all: [Site], listed: [Station]) -> Bool {
+  every site in all {
+    every listing in site.listings {
+      any station in listed { identical(station, listing) }
+    }
+  }
+}
+
 // Only the place on the map decides what's the same station. Networks have their own codes, which
 // may clash, and they often disagree on heights.
 pub fn sites(stations: [Station], same_station_m: Nearness) -> List<Site> {
   claim are_different_places(result, same_station_m)
+  claim are_listed(result, stations)
   claim every site in result {
-    site.listings.size > 0
-      and site.point == site.listings[0].point()
-      and every listing in site.listings {
-        any station in stations { identical(station, listing) }
-      }
+    site.listings.size > 0 and site.point == site.listings[0].point()
   }
 
   sorted = stations.sorted_by(station => station.name[..])

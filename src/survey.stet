@@ -4,12 +4,13 @@ import codec
 import json { Json }
 import sha256
 import ./bursts { Burst }
-import ./earthquake { Earthquake, Reading }
+import ./earthquake { Earthquake }
+import ./findings
 import ./geo
-import ./grouping
 import ./locator { Group, Locator }
 import ./period { Period }
 import ./picks { Arrival, Pick }
+import ./rules
 import ./stations { Site, Station }
 import ./volcano { Volcano }
 
@@ -34,20 +35,6 @@ fn setup_digest(volcano: Volcano, sites: [Site]) -> [u8; 32] {
 
 fn fingerprint(setup: [u8; 32], burst: Burst) -> Text {
   codec.hex(sha256.sha256(json.encode(Question { setup, burst })))
-}
-
-fn earthquake_of(group: Group, burst: Burst, search: Locator, sites: [Site]) -> Earthquake {
-  readings = group.fit.votes.sorted_by(vote => vote.arrival).map(vote => Reading {
-    picks: burst.arrivals[vote.arrival].picks,
-    error_ms: vote.origin_ms - group.fit.origin_ms,
-  })
-
-  Earthquake {
-    time: Moment.from_ms(group.fit.origin_ms),
-    place: search.nodes[group.node],
-    readings,
-    silent_stations: group.silent_sites.map(site => sites[site].name()),
-  }
 }
 
 // Splits the arrivals into parts that can each be searched alone.
@@ -81,7 +68,30 @@ fn independent_parts(search: Locator, arrivals: [Arrival]) -> List<List<Arrival>
   parts
 }
 
+// Returns the earthquakes of `last` that begin with one of these arrivals.
+fn carried_over(part: [Arrival], last: Survey, by_first_pick: Map<Text, Size>) -> List<Earthquake> {
+  claim every quake in result { last.has(quake) }
+
+  part.filter_map(arrival => last.earthquakes[try by_first_pick.get(arrival.picks[0].id)])
+}
+
+fn sort_by_time(edit all: [Earthquake]) {
+  claim every i in 0..all.size {
+    any j in 0..all.size { identical(all[i], (old all)[j]) }
+  }
+
+  claim every last: Survey {
+    if share_no_new_pick(old all, last) { share_no_new_pick(all, last) }
+  }
+
+  all.sort_by(quake => (quake.time, quake.first_pick_id()))
+}
+
 pub fn survey(volcano: Volcano, seen: Observations, last: Survey = Survey {}) -> Survey {
+  // Rules 1 to 3 hold of the earthquakes that aren't carried over unchanged from `last`.
+  claim new_ones_are_sound(result.earthquakes, last, volcano, seen)
+  claim if picks.have_own_ids(seen.picks) { share_no_new_pick(result.earthquakes, last) }
+
   sites = stations.sites(seen.stations, volcano.same_station_m)
   search = Locator(volcano, sites)
   arrivals = picks.arrivals(seen.picks, sites, volcano.tolerance() * 2)
@@ -91,19 +101,131 @@ pub fn survey(volcano: Volcano, seen: Observations, last: Survey = Survey {}) ->
   for index, quake in last.earthquakes { by_first_pick[quake.first_pick_id()] = index }
 
   var next = Survey {}
-  for part in independent_parts(search, arrivals) {
+  parts = independent_parts(search, arrivals)
+  for at, part in parts {
+    invariant new_ones_are_sound(next.earthquakes, last, volcano, seen)
+    invariant new_ones_are_from(next.earthquakes, last, parts, at)
+    invariant if picks.have_own_ids(seen.picks) { share_no_new_pick(next.earthquakes, last) }
+
     if part.size < volcano.min_stations { continue }
     burst = Burst(part, sites, seen.fetched, search.span)
     key = fingerprint(setup, burst)
-    next.earthquakes += if was_settled.has(key) {
-      part.filter_map(arrival => last.earthquakes[try by_first_pick.get(arrival.picks[0].id)])
+    if was_settled.has(key) {
+      next.earthquakes += carried_over(part, last, by_first_pick)
     } else {
-      grouping.groups(search, burst).map(group => earthquake_of(group, burst, search, sites))
+      found = findings.earthquakes_in(burst, search, sites)
+      prove findings.are_sound(part, volcano, sites)
+      prove every arrival in part {
+        every pick in arrival.picks { seen.picks.has(pick) }
+      }
+
+      prove every quake in found { findings.is_among(quake, part) }
+      prove every quake in found { findings.has_enough_sites(quake, volcano, part) }
+      prove every quake in found { rules.fits_its_origin(quake, volcano, sites) }
+      prove every quake in found { rules.is_sound(quake, volcano, seen.stations, seen.picks) } by {
+        findings.follows_rules(quake, part, volcano, seen.stations, sites, seen.picks)
+      }
+
+      proof next_part_shares_no_pick(next.earthquakes, found, last, parts, at)
+      next.earthquakes += found
     }
 
     next.settled.push(key)
   }
 
-  next.earthquakes.sort_by(quake => (quake.time, quake.first_pick_id()))
+  spec unsorted = next.earthquakes
+  sort_by_time(edit next.earthquakes)
+  proof order_is_ignored(next.earthquakes, unsorted, last, volcano, seen)
   next
+}
+
+// ## Terms and lemmas for the claims above
+
+pub spec fn Survey.has(self, quake: Earthquake) -> Bool {
+  opaque
+  any other in @earthquakes { identical(other, quake) }
+}
+
+pub spec fn new_ones_are_sound(
+  all: [Earthquake],
+  last: Survey,
+  volcano: Volcano,
+  seen: Observations,
+) -> Bool {
+  every quake in all {
+    last.has(quake) or rules.is_sound(quake, volcano, seen.stations, seen.picks)
+  }
+}
+
+pub spec fn share_no_new_pick(all: [Earthquake], last: Survey) -> Bool {
+  every i in 0..all.size {
+    every j in 0..i {
+      last.has(all[i]) or last.has(all[j]) or rules.share_no_pick(all[i], all[j])
+    }
+  }
+}
+
+// Each was found in one of the first `count` parts.
+spec fn new_ones_are_from(
+  all: [Earthquake],
+  last: Survey,
+  parts: [List<Arrival>],
+  count: Int,
+) -> Bool {
+  count <= parts.size and every quake in all {
+    last.has(quake) or any k in 0..count { findings.is_among(quake, parts[k]) }
+  }
+}
+
+proof fn next_part_shares_no_pick(
+  all: [Earthquake],
+  found: [Earthquake],
+  last: Survey,
+  parts: [List<Arrival>],
+  at: Size,
+) {
+  require at < parts.size and new_ones_are_from(all, last, parts, at)
+  require every quake in found { findings.is_among(quake, parts[at]) }
+  claim every earlier in all {
+    every quake in found {
+      if bursts.share_no_pick(parts) and not last.has(earlier) {
+        rules.share_no_pick(quake, earlier)
+      }
+    }
+  } by {
+    prove every k in 0..at {
+      if findings.is_among(earlier, parts[k]) { rules.share_no_pick(quake, earlier) }
+    } by {
+      prove picks.have_nothing_in_common(parts[at], parts[k])
+      findings.share_no_pick(quake, parts[at], earlier, parts[k])
+    }
+  }
+}
+
+proof fn order_is_ignored(
+  a: [Earthquake],
+  b: [Earthquake],
+  last: Survey,
+  volcano: Volcano,
+  seen: Observations,
+) {
+  require every i in 0..a.size {
+    any j in 0..b.size { identical(a[i], b[j]) }
+  }
+
+  require new_ones_are_sound(b, last, volcano, seen)
+  claim new_ones_are_sound(a, last, volcano, seen)
+
+  prove every one in a {
+    every other in b {
+      if identical(one, other) {
+        last.has(one) or rules.is_sound(one, volcano, seen.stations, seen.picks)
+      }
+    }
+  } by {
+    prove last.has(other) or rules.is_sound(other, volcano, seen.stations, seen.picks)
+    prove last.has(one) == last.has(other)
+    prove rules.is_sound(one, volcano, seen.stations, seen.picks)
+      == rules.is_sound(other, volcano, seen.stations, seen.picks)
+  }
 }

@@ -113,8 +113,7 @@ fn found_without_bursts(volcano: Volcano, observations: Observations) -> List<Ea
   search = Locator(volcano, sites)
   arrivals = picks.arrivals(observations.picks, sites, volcano.tolerance() * 2)
   burst = Burst(arrivals, sites, observations.fetched, 24h)
-  grouping.groups(search, burst)
-    .map(group => earthquake_of(group, burst, search, sites))
+  findings.earthquakes_in(burst, search, sites)
     .sorted_by(quake => (quake.time, quake.first_pick_id()))
 }
 

@@ -1,0 +1,179 @@
+// Turns the groups that are found in a burst into earthquakes, which stand without the burst.
+import ./bursts { Burst }
+import ./earthquake { Earthquake, Reading }
+import ./grouping
+import ./locator { Group, Locator }
+import ./picks { Arrival, Pick }
+import ./rules
+import ./stations { Site, Station }
+import ./volcano { Volcano }
+
+// The arrivals were made with these sites and these settings.
+pub spec fn are_sound(arrivals: [Arrival], volcano: Volcano, sites: [Site]) -> Bool {
+  every arrival in arrivals { arrival.is_sound(sites, volcano.tolerance() * 2) }
+}
+
+// Each reading is one of these arrivals.
+pub spec fn is_among(quake: Earthquake, arrivals: [Arrival]) -> Bool {
+  opaque
+  every reading in quake.readings {
+    any arrival in arrivals { reading.picks == arrival.picks }
+  }
+}
+
+// Each reading is one of the group's arrivals.
+spec fn is_made_from(quake: Earthquake, group: Group, arrivals: [Arrival]) -> Bool {
+  every reading in quake.readings {
+    any vote in group.fit.votes {
+      vote.arrival < arrivals.size and reading.picks == arrivals[vote.arrival].picks
+    }
+  }
+}
+
+// There are enough readings, and any two are arrivals at different sites.
+pub spec fn has_enough_sites(quake: Earthquake, volcano: Volcano, arrivals: [Arrival]) -> Bool {
+  quake.readings.size >= volcano.min_stations and every i in 0..quake.readings.size {
+    every j in 0..i {
+      any a in arrivals {
+        any b in arrivals {
+          a.site != b.site
+            and quake.readings[i].picks == a.picks
+            and quake.readings[j].picks == b.picks
+        }
+      }
+    }
+  }
+}
+
+fn earthquake_of(group: Group, burst: Burst, search: Locator, sites: [Site]) -> Earthquake {
+  proved require search.is_for(sites) and are_sound(burst.arrivals, search.volcano, sites)
+  proved require search.is_sound(group, burst.arrivals)
+  claim is_made_from(result, group, burst.arrivals)
+  claim has_enough_sites(result, search.volcano, burst.arrivals)
+  claim rules.fits_its_origin(result, search.volcano, sites)
+
+  votes = group.fit.votes.sorted_by(vote => vote.arrival)
+  prove votes.all_distinct(vote => vote.site)
+  readings = votes.map(vote => Reading {
+    picks: burst.arrivals[vote.arrival].picks,
+    error_ms: vote.origin_ms - group.fit.origin_ms,
+  })
+
+  quake = Earthquake {
+    time: Moment.from_ms(group.fit.origin_ms),
+    place: search.nodes[group.node],
+    readings,
+    silent_stations: group.silent_sites.map(site => sites[site].name()),
+  }
+
+  prove every i, reading in quake.readings {
+    rules.fits_at(sites[votes[i].site], reading, quake, search.volcano)
+  } by {
+    vote = votes[i]
+    prove group.fit.votes.has(vote)
+    prove burst.arrivals[vote.arrival].is_sound(sites, search.volcano.tolerance() * 2)
+  }
+
+  quake
+}
+
+pub fn earthquakes_in(burst: Burst, search: Locator, sites: [Site]) -> List<Earthquake> {
+  proved require search.is_for(sites) and are_sound(burst.arrivals, search.volcano, sites)
+  claim every quake in result {
+    is_among(quake, burst.arrivals)
+      and has_enough_sites(quake, search.volcano, burst.arrivals)
+      and rules.fits_its_origin(quake, search.volcano, sites)
+  }
+
+  claim if picks.share_no_pick(burst.arrivals) {
+    every i in 0..result.size {
+      every j in 0..i { rules.share_no_pick(result[i], result[j]) }
+    }
+  }
+
+  grouping.groups(search, burst).map(group => earthquake_of(group, burst, search, sites))
+}
+
+// What's claimed above of arrivals and sites is what the rules ask of picks and stations.
+pub proof fn follows_rules(
+  quake: Earthquake,
+  arrivals: [Arrival],
+  volcano: Volcano,
+  listed: [Station],
+  sites: [Site],
+  known: [Pick],
+) {
+  require identical(sites, stations.sites(listed, volcano.same_station_m))
+  require are_sound(arrivals, volcano, sites)
+  require every arrival in arrivals {
+    every pick in arrival.picks { known.has(pick) }
+  }
+
+  require is_among(quake, arrivals)
+    and has_enough_sites(quake, volcano, arrivals)
+    and rules.fits_its_origin(quake, volcano, sites)
+  claim rules.is_sound(quake, volcano, listed, known)
+
+  prove rules.is_made_of(quake, known)
+  prove every one in arrivals {
+    every other in arrivals {
+      if one.site != other.site {
+        every a in one.picks {
+          every b in other.picks { rules.were_picked_apart(a, b, volcano, listed) }
+        }
+      }
+    }
+  } by {
+    prove every a in one.picks {
+      every b in other.picks { rules.were_picked_apart(a, b, volcano, listed) }
+    } by {
+      picked_apart(a, b, one.site, other.site, volcano, listed, sites)
+    }
+  }
+
+  prove every one in arrivals {
+    every other in arrivals {
+      every a in quake.readings {
+        every b in quake.readings {
+          if one.site != other.site and a.picks == one.picks and b.picks == other.picks {
+            rules.are_apart(a, b, volcano, listed)
+          }
+        }
+      }
+    }
+  }
+
+  prove rules.has_enough_stations(quake, volcano, listed)
+}
+
+proof fn picked_apart(
+  a: Pick,
+  b: Pick,
+  i: Size,
+  j: Size,
+  volcano: Volcano,
+  listed: [Station],
+  sites: [Site],
+) {
+  require stations.are_different_places(sites, volcano.same_station_m)
+    and stations.are_listed(sites, listed)
+  require i != j
+    and i < sites.size
+    and j < sites.size
+    and picks.is_from(a, sites[i])
+    and picks.is_from(b, sites[j])
+  claim rules.were_picked_apart(a, b, volcano, listed)
+
+  if sites[i].listings.first_where(station => station.name == a.station) is some(one)
+      and sites[j].listings.first_where(station => station.name == b.station) is some(other) {
+    prove stations.are_apart(one, other, volcano.same_station_m)
+  }
+}
+
+pub proof fn share_no_pick(a: Earthquake, these: [Arrival], b: Earthquake, those: [Arrival]) {
+  claim if is_among(a, these)
+      and is_among(b, those)
+      and picks.have_nothing_in_common(these, those) {
+    rules.share_no_pick(a, b)
+  }
+}

@@ -1,0 +1,83 @@
+// What the rules in NOTES.md ask of a finished list of earthquakes. The search and the audit are
+// both proved against these, which say nothing of how either works.
+import ./earthquake { Earthquake, Reading }
+import ./picks { Pick }
+import ./stations { Site, Station }
+import ./volcano { Volcano }
+
+// ## Rule 1: a pick belongs to at most one earthquake
+
+pub spec fn share_no_pick(a: Earthquake, b: Earthquake) -> Bool {
+  opaque
+  every one in a.readings {
+    every other in b.readings { picks.share_no_id(one.picks, other.picks) }
+  }
+}
+
+pub spec fn is_made_of(quake: Earthquake, known: [Pick]) -> Bool {
+  every reading in quake.readings {
+    every pick in reading.picks { known.has(pick) }
+  }
+}
+
+// ## Rule 2: enough physically different stations
+
+pub spec fn were_picked_apart(a: Pick, b: Pick, volcano: Volcano, listed: [Station]) -> Bool {
+  opaque
+  any one in listed {
+    any other in listed {
+      one.name == a.station
+        and other.name == b.station
+        and stations.are_apart(one, other, volcano.same_station_m)
+    }
+  }
+}
+
+pub spec fn are_apart(one: Reading, other: Reading, volcano: Volcano, listed: [Station]) -> Bool {
+  opaque
+  every a in one.picks {
+    every b in other.picks { were_picked_apart(a, b, volcano, listed) }
+  }
+}
+
+pub spec fn has_enough_stations(quake: Earthquake, volcano: Volcano, listed: [Station]) -> Bool {
+  quake.readings.size >= volcano.min_stations and every i in 0..quake.readings.size {
+    every j in 0..i {
+      are_apart(quake.readings[i], quake.readings[j], volcano, listed)
+    }
+  }
+}
+
+// ## Rule 3: every station fits the one origin
+
+// The first pick has the timing error that's shown, and any others are the same shaking there.
+pub spec fn fits_at(site: Site, reading: Reading, quake: Earthquake, volcano: Volcano) -> Bool {
+  first = reading.picks[0]
+  expected_ms = quake.time.ms() + volcano.travel_time(quake.place.point(), site.point).ms()
+  reading.error_ms == first.time.ms() - expected_ms
+    and reading.error_ms.abs() <= volcano.tolerance().ms()
+    and every pick in reading.picks {
+      picks.is_from(pick, site) and 0s <= pick.time - first.time <= volcano.tolerance() * 2
+    }
+}
+
+pub spec fn fits_its_origin(quake: Earthquake, volcano: Volcano, sites: [Site]) -> Bool {
+  opaque
+  every reading in quake.readings {
+    any site in sites { fits_at(site, reading, quake, volcano) }
+  }
+}
+
+// ## All that's asked of a single earthquake
+
+pub spec fn is_sound(
+  quake: Earthquake,
+  volcano: Volcano,
+  listed: [Station],
+  known: [Pick],
+) -> Bool {
+  opaque
+  is_made_of(quake, known)
+    and has_enough_stations(quake, volcano, listed)
+    and fits_its_origin(quake, volcano, stations.sites(listed, volcano.same_station_m))
+}
