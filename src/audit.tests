@@ -3,7 +3,19 @@ import ./history { Entry }
 import ./picks { Pick }
 import ./samples { Source, all_stations, at_ms, catalog_of, picks_of, small_volcano }
 
-type Fault = copied | split_twins | too_few | stale_pick | unlisted | same_number | future_number
+type Fault =
+  | copied
+  | split_twins
+  | too_few
+  | stale_pick
+  | unlisted
+  | same_number
+  | future_number
+  | wrong_time
+  | wrong_place
+  | wrong_error
+  | moved_station
+  | mixed_reading
 
 test "each kind of fault is caught" {
   var broken = catalog_of(picks_of(Source {}, [0, 1, 2, 3, 8]) + picks_of(Source { ms: 900_000 }))
@@ -23,9 +35,40 @@ test "each kind of fault is caught" {
     :unlisted => broken.seen.stations.truncate(9)
     :same_number => entries[1].number = 1
     :future_number => entries[1].number = 3
+    :wrong_time => entries[0].earthquake.time += 1ms
+    :wrong_place => entries[0].earthquake.place.depth_m += 1000
+    :wrong_error => entries[0].earthquake.readings[3].error_ms += 1
+    :moved_station => broken.seen.stations[0].elevation_m += 500
+    :mixed_reading => {
+      // Two neighboring arrivals at different stations are passed off as one.
+      edit readings = entries[1].earthquake.readings
+      last = readings.remove(2)
+      readings[1].picks += last.picks
+    }
   }
 
   expect not passes(broken, small_volcano())
+}
+
+test "an honest timing error passes up to the tolerance, and no further" {
+  var catalog = catalog_of(picks_of(Source {}, [0, 1, 2, 3]))
+  edit quake = catalog.history.entries[0].earthquake
+  errors = quake.readings.map(reading => reading.error_ms).sorted()
+  (extra, is_allowed) = each((0, true), (1, false))
+  shift = each(274 + extra - errors[3], -274 - extra - errors[0])
+  quake.time -= 1ms * shift
+  for edit reading in quake.readings { reading.error_ms += shift }
+  expect passes(catalog, small_volcano()) == is_allowed
+}
+
+test "a reading's other picks pass up to two tolerances after its first, and never before it" {
+  var catalog = catalog_of(picks_of(Source {}, [0, 1, 2, 3]))
+  edit reading = catalog.history.entries[0].earthquake.readings[0]
+  (gap, is_allowed) = each((-1ms, false), (0ms, true), (548ms, true), (549ms, false))
+  twin = Pick { id: "B/twin", station: "B.SH1", time: reading.picks[0].time + gap }
+  reading.picks.push(twin)
+  catalog.seen.picks.push(twin)
+  expect passes(catalog, small_volcano()) == is_allowed
 }
 
 type Listing = Int where 0 <= it <= 9

@@ -24,11 +24,15 @@ fn Arrival.can_include(self, pick: Pick) -> Bool {
   @picks.all(other => other.station != pick.station or other.time == pick.time)
 }
 
-// Maps each station's name to the index of its site.
-pub fn site_indexes(sites: [Site]) -> Map<Text, Size> {
-  claim every name, index in result {
+pub spec fn are_site_indexes(site_of: Map<Text, Size>, sites: [Site]) -> Bool {
+  every name, index in site_of {
     index < sites.size and any station in sites[index].listings { station.name == name }
   }
+}
+
+// Maps each station's name to the index of its site.
+pub fn site_indexes(sites: [Site]) -> Map<Text, Size> {
+  claim are_site_indexes(result, sites)
 
   var site_of = Map<Text, Size>()
   for index, site in sites {

@@ -1,6 +1,8 @@
 // What the rules in NOTES.md ask of a finished list of earthquakes. The search and the audit are
 // both proved against these, which say nothing of how either works.
+import ./catalog { Catalog }
 import ./earthquake { Earthquake, Reading }
+import ./history { Entry }
 import ./picks { Pick }
 import ./stations { Site, Station }
 import ./volcano { Volcano }
@@ -11,6 +13,12 @@ pub spec fn share_no_pick(a: Earthquake, b: Earthquake) -> Bool {
   opaque
   every one in a.readings {
     every other in b.readings { picks.share_no_id(one.picks, other.picks) }
+  }
+}
+
+pub spec fn use_picks_once(entries: [Entry]) -> Bool {
+  every i in 0..entries.size {
+    every j in 0..i { share_no_pick(entries[i].earthquake, entries[j].earthquake) }
   }
 }
 
@@ -68,7 +76,7 @@ pub spec fn fits_its_origin(quake: Earthquake, volcano: Volcano, sites: [Site]) 
   }
 }
 
-// ## All that's asked of a single earthquake
+// ## All together
 
 pub spec fn is_sound(
   quake: Earthquake,
@@ -80,4 +88,12 @@ pub spec fn is_sound(
   is_made_of(quake, known)
     and has_enough_stations(quake, volcano, listed)
     and fits_its_origin(quake, volcano, stations.sites(listed, volcano.same_station_m))
+}
+
+pub spec fn hold(catalog: Catalog, volcano: Volcano) -> Bool {
+  use_picks_once(catalog.history.entries)
+    and catalog.history.has_own_numbers()
+    and every entry in catalog.history.entries {
+      is_sound(entry.earthquake, volcano, catalog.seen.stations, catalog.seen.picks)
+    }
 }
