@@ -1,8 +1,10 @@
 // All that's kept from one run to the next, and how a run's deliveries are added to it.
 import json { Json }
+import ./earthquake { Earthquake }
 import ./history { History }
 import ./period { Period }
 import ./picks { Pick }
+import ./rules
 import ./stations { Station, Uptime }
 import ./survey { Observations, Survey }
 import ./volcano { Volcano }
@@ -38,36 +40,117 @@ fn unlisted(station: Station, last_known: Moment) -> Station {
   Station { ..station, online }
 }
 
-fn merge(old: Observations, fetched: Period, deliveries: [Delivery]) -> Observations {
-  var by_name = Map.of(old.stations, station => (station.name, unlisted(station, old.fetched.to)))
-  var by_id = Map.of(old.picks, pick => (pick.id, pick))
+spec fn has_id(all: [Pick], id: Text) -> Bool {
+  any pick in all { pick.id == id }
+}
+
+// Every pick that was there or has been delivered is there now, or has been replaced under its id.
+spec fn keeps_every_pick(now: [Pick], earlier: [Pick], deliveries: [Delivery]) -> Bool {
+  (every pick in earlier { has_id(now, pick.id) }) and every delivery in deliveries {
+    every pick in delivery.picks { has_id(now, pick.id) }
+  }
+}
+
+fn merge_picks(earlier: [Pick], deliveries: [Delivery]) -> List<Pick> {
+  claim picks.have_own_ids(result)
+  claim keeps_every_pick(result, earlier, deliveries)
+
+  var by_id = Map.of(earlier, pick => (pick.id, pick))
+  for at, delivery in deliveries {
+    invariant every id, pick in by_id { pick.id == id }
+    invariant every pick in earlier { by_id.has(pick.id) }
+    invariant every done in deliveries[..at] {
+      every pick in done.picks { by_id.has(pick.id) }
+    }
+
+    for pick in delivery.picks { by_id[pick.id] = pick }
+  }
+
+  merged = by_id.values()
+  prove picks.have_own_ids(merged)
+  prove every id, _ in by_id { has_id(merged, id) }
+  sorted = picks.in_time_order(merged)
+  prove every id, _ in by_id { has_id(sorted, id) }
+  sorted
+}
+
+fn merge(earlier: Observations, fetched: Period, deliveries: [Delivery]) -> Observations {
+  claim result.fetched == fetched and picks.have_own_ids(result.picks)
+  claim keeps_every_pick(result.picks, earlier.picks, deliveries)
+
+  var by_name =
+    Map.of(earlier.stations, station => (station.name, unlisted(station, earlier.fetched.to)))
   for delivery in deliveries {
     for station in delivery.stations { by_name[station.name] = station }
-    for pick in delivery.picks { by_id[pick.id] = pick }
   }
 
   Observations {
     fetched,
     stations: by_name.values().sorted_by(station => station.name[..]),
-    picks: picks.in_time_order(by_id.values()),
+    picks: merge_picks(earlier.picks, deliveries),
   }
+}
+
+spec fn Catalog.has(self, quake: Earthquake) -> Bool {
+  any entry in @history.entries { identical(entry.earthquake, quake) }
 }
 
 // Returns the catalog after a run. With the deliveries, all of `fetched` has been fetched.
 pub fn Catalog.updated(self, volcano: Volcano, fetched: Period, deliveries: [Delivery]) -> Catalog {
+  claim result.seen.fetched == fetched
+    and keeps_every_pick(result.seen.picks, @seen.picks, deliveries)
+  claim result.bookmarks == deliveries.map(delivery => delivery.bookmark)
+  claim result.history.keeps_numbers_of(@history)
+  claim if @history.has_own_numbers() { result.history.has_own_numbers() }
+
+  // Rules 1 to 3 hold of the earthquakes that aren't carried over unchanged.
+  claim every entry in result.history.entries {
+    @has(entry.earthquake)
+      or rules.is_sound(entry.earthquake, volcano, result.seen.stations, result.seen.picks)
+  }
+
+  claim every i, entry in result.history.entries {
+    every other in result.history.entries[..i] {
+      @has(entry.earthquake)
+        or @has(other.earthquake)
+        or rules.share_no_pick(entry.earthquake, other.earthquake)
+    }
+  }
+
   seen = merge(@seen, fetched, deliveries)
   last = Survey { earthquakes: @history.entries.map(entry => entry.earthquake), settled: @settled }
   next = survey.survey(volcano, seen, last)
+  numbered = @history.followed_by(next.earthquakes)
+  prove every i, entry in numbered.entries {
+    @has(entry.earthquake) or rules.is_sound(entry.earthquake, volcano, seen.stations, seen.picks)
+  } by {
+    quake = next.earthquakes[i]
+    prove if last.has(quake) { @has(entry.earthquake) }
+    prove last.has(quake) or rules.is_sound(quake, volcano, seen.stations, seen.picks)
+    rules.copy_is_as_sound(quake, entry.earthquake, volcano, seen.stations, seen.picks)
+  }
+
   Catalog {
-    history: @history.followed_by(next.earthquakes),
+    history: numbered,
     seen,
     bookmarks: deliveries.map(delivery => delivery.bookmark),
     settled: next.settled,
   }
 }
 
+spec fn Catalog.uses(self, id: Text) -> Bool {
+  any entry in @history.entries {
+    any reading in entry.earthquake.readings {
+      any pick in reading.picks { pick.id == id }
+    }
+  }
+}
+
 // Returns the picks that belong to no earthquake, in time order.
 pub fn Catalog.leftovers(self) -> List<Pick> {
+  claim every pick in result { @seen.picks.has(pick) and not @uses(pick.id) }
+  claim every pick in @seen.picks { @uses(pick.id) or result.has(pick) }
+
   var used = Set<Text>()
   for entry in @history.entries {
     for pick in entry.earthquake.picks() { used.add(pick.id) }

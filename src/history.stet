@@ -96,19 +96,21 @@ fn inherited_numbers(earlier: [Entry], found: [Earthquake]) -> Map<Size, Int> {
   numbers
 }
 
+// Each number has never been used before, or else it has stayed with the same earthquake.
+pub spec fn History.keeps_numbers_of(self, earlier: History) -> Bool {
+  @last_number >= earlier.last_number and every now in @entries {
+    now.number > earlier.last_number or any was in earlier.entries {
+      was.number == now.number and continues(now.earthquake, was.earthquake)
+    }
+  }
+}
+
 // Returns the history in which `found` is the whole list.
 pub fn History.followed_by(self, found: [Earthquake]) -> History {
   claim result.entries.size == found.size
     and every i, entry in result.entries { identical(entry.earthquake, found[i]) }
   claim if @has_own_numbers() { result.has_own_numbers() }
-
-  // A number is one that has never been used, or else it stays with the same earthquake.
-  claim result.last_number >= @last_number
-  claim every now in result.entries {
-    now.number > @last_number or any was in @entries {
-      was.number == now.number and continues(now.earthquake, was.earthquake)
-    }
-  }
+  claim result.keeps_numbers_of(self)
 
   inherited = inherited_numbers(@entries, found)
   var next = History { last_number: @last_number }

@@ -97,3 +97,21 @@ pub spec fn hold(catalog: Catalog, volcano: Volcano) -> Bool {
       is_sound(entry.earthquake, volcano, catalog.seen.stations, catalog.seen.picks)
     }
 }
+
+// An earthquake holds floats, so the prover has to be told that a copy of it is as good.
+pub proof fn copy_is_as_sound(
+  a: Earthquake,
+  b: Earthquake,
+  volcano: Volcano,
+  listed: [Station],
+  known: [Pick],
+) {
+  require identical(a, b)
+  claim if is_sound(a, volcano, listed, known) { is_sound(b, volcano, listed, known) }
+
+  sites = stations.sites(listed, volcano.same_station_m)
+  prove if is_made_of(a, known) { is_made_of(b, known) }
+  prove if has_enough_stations(a, volcano, listed) { has_enough_stations(b, volcano, listed) }
+  prove a.place.point() == b.place.point()
+  prove if fits_its_origin(a, volcano, sites) { fits_its_origin(b, volcano, sites) }
+}

@@ -225,7 +225,6 @@ proof fn order_is_ignored(
   } by {
     prove last.has(other) or rules.is_sound(other, volcano, seen.stations, seen.picks)
     prove last.has(one) == last.has(other)
-    prove rules.is_sound(one, volcano, seen.stations, seen.picks)
-      == rules.is_sound(other, volcano, seen.stations, seen.picks)
+    rules.copy_is_as_sound(other, one, volcano, seen.stations, seen.picks)
   }
 }
