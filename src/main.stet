@@ -11,7 +11,7 @@ import system
 import tasks
 import ./audit
 import ./catalog { Catalog, Delivery }
-import ./history
+import ./history { History }
 import ./network { Listing, Network, Progress }
 import ./period { Period, WindowLength }
 import ./report
@@ -38,6 +38,10 @@ Options is cli.Cli {
 
 // The ways that a run can fail. Each one holds the message for the user.
 type Failure = network_failed(Text) | bad_setup(Text) | not_saved(Text)
+
+// The only way to change the catalog is `save`, and `run` claims when that's called.
+claim never uses files except [files.read, io.make_folders, io.lock, save]
+claim never uses save except [run]
 
 fn configured_networks() -> List<Network> {
   a = settings.url("NETWORK_A_URL") else fail error.other("NETWORK_A_URL isn't set")
@@ -116,12 +120,36 @@ fn fetch(networks: [Network], before: Catalog, wanted: Period, options: Options)
   })
 }
 
+spec fn history_in(loaded: Catalog?) -> History {
+  if loaded is some(catalog) { catalog.history } else { History {} }
+}
+
 fn run(options: Options) {
-  // Nothing is saved unless it has passed the audit.
-  claim before save(_, saved) { audit.passes(saved, _) returned true }
+  // Nothing is saved unless it has passed the audit, with the operator's settings.
+  claim before save(_, saved) {
+    any settings.json_file<Volcano> returned operators {
+      audit.passes(saved, operators) returned true
+    }
+  }
+
+  // What's saved follows from the catalog that was loaded, so no number goes to another earthquake.
+  claim before save(_, saved) {
+    last load returned loaded and saved.history.keeps_numbers_of(history_in(loaded))
+  }
 
   // The report comes first, so a run that's cut short repeats its changes and never hides them.
-  claim before save(_, _) { io.write_stdout returned _ }
+  claim before save(_, saved) {
+    last load returned loaded and any report.report(reported, told, _, _) returned text {
+      identical(reported, saved)
+        and io.write_stdout(text.bytes) returned _
+        and (if history_in(loaded).has_own_numbers() {
+          history.tells_all(told, history_in(loaded), saved.history)
+        })
+    }
+  }
+
+  // Nothing is reported unless it has passed the audit either.
+  claim before report.report(reported, _, _, _) { audit.passes(reported, _) returned true }
 
   networks = configured_networks() catch e { fail Failure.bad_setup("{e}") }
   rules = settings.json_file<Volcano>(options.volcano.path()) catch e {
