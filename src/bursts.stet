@@ -64,6 +64,12 @@ pub spec fn share_no_pick(parts: [List<Arrival>]) -> Bool {
   }
 }
 
+// Each site has its own record.
+pub spec fn Burst.is_true_of(self, sites: [Site], fetched: Period) -> Bool {
+  @records.size == sites.size
+    and every i, record in @records { record.is_true_of(sites[i], fetched) }
+}
+
 // Takes one part from `split`. Only the time within `span` of it can matter.
 pub fn Burst.new(
   take arrivals: List<Arrival>,
@@ -73,6 +79,7 @@ pub fn Burst.new(
 ) -> Burst {
   require not arrivals.is_empty()
   claim identical(result.arrivals, old arrivals)
+  claim result.is_true_of(sites, fetched)
 
   nearby = Period {
     from: max(fetched.from, arrivals[0].time - span),

@@ -2,6 +2,7 @@
 import ./bursts { Burst }
 import ./fit { Fit, Vote }
 import ./grid { Node }
+import ./period { Period }
 import ./picks { Arrival }
 import ./silence
 import ./stations { Site }
@@ -131,13 +132,52 @@ fn Locator.votes_at(
   votes
 }
 
+// By its record, the site was listening at every moment when this origin's shaking could have come.
+spec fn Locator.was_listening(self, site: Size, node: Size, origin: Fit, burst: Burst) -> Bool {
+  site < burst.records.size
+    and site < @travel_ms.size
+    and node < @travel_ms[site].size
+    and every moment: Moment {
+      if @could_arrive(site, node, origin, moment) {
+        any period in burst.records[site].listening { period.has(moment) }
+      }
+    }
+}
+
+spec fn Locator.could_arrive(self, site: Size, node: Size, origin: Fit, moment: Moment) -> Bool {
+  if site >= @travel_ms.size or node >= @travel_ms[site].size { return false }
+  start = Moment.checked_from_ms(origin.origin_ms) else return false
+  expected = start + Duration.from_ms(@travel_ms[site][node])
+  expected - @volcano.tolerance() <= moment <= expected + @volcano.tolerance()
+}
+
 // A small earthquake isn't felt far away, so a site's silence only matters if it's nearer than
 // those that make up the required number. A late pick from far away then can't add to the silence.
 fn Locator.silent_sites(self, node: Size, candidate: Fit, burst: Burst) -> List<Size> {
+  claim every site in result { @was_listening(site, node, candidate, burst) }
+
   travel = @travel_ms.map(times => Duration.from_ms(times[node]))
   reach = candidate.votes.map(vote => travel[vote.site]).sorted()[@volcano.min_stations - 1]
   origin = Moment.from_ms(candidate.origin_ms)
   silence.silent_sites(burst.records, travel, origin, reach, @volcano.tolerance())
+}
+
+// If either network had a site offline when an origin's shaking could have come, or that moment
+// wasn't fetched, the site doesn't count against that origin.
+pub proof fn offline_site_never_counts(
+  search: Locator,
+  burst: Burst,
+  sites: [Site],
+  fetched: Period,
+  node: Size,
+  origin: Fit,
+  site: Size,
+  moment: Moment,
+) {
+  require burst.is_true_of(sites, fetched) and site < sites.size
+  require search.could_arrive(site, node, origin, moment)
+    and not silence.was_listening(sites[site], fetched, moment)
+  claim if search.silent_sites(node, origin, burst) returns against { not against.has(site) }
 }
 
 // More sites win, and then smaller timing errors.

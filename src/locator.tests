@@ -98,3 +98,59 @@ test "the search finds as many sites as trying everything does" (noise: [(Listin
     most_sites_by_trying_all(burst_of(felt, listed).arrivals, stations.sites(listed, 100), settings)
   expect locate(felt, listed, settings)?.fit.votes.size == if most >= 4 { some(most) } else { none }
 }
+
+// Works out from NOTES.md which sites count against a group, with none of the search's code.
+fn sites_against(group: Group, felt: [Arrival], sites: [Site], settings: Volcano) -> List<Size> {
+  source = grid.nodes(settings)[group.node].point()
+  travel = sites.map(site => settings.travel_time(source, site.point))
+  felt_travel = group.fit.votes.map(vote => travel[vote.site])
+  var against = List<Size>()
+  for index, site in sites {
+    expected = Moment.from_ms(group.fit.origin_ms) + travel[index]
+    (from, to) = (expected - settings.tolerance(), expected + settings.tolerance())
+    is_near = felt_travel.count(other => other <= travel[index]) < settings.min_stations
+    has_felt = felt.any(arrival => arrival.site == index and from <= arrival.time <= to)
+    was_online = site.listings.all(station => {
+      station.online.any(uptime => uptime.from <= from and to < (uptime.to else to + 1ms))
+    })
+
+    if is_near and was_online and not has_felt { against.push(index) }
+  }
+
+  against
+}
+
+type Allowed = Int where 0 <= it <= 4
+
+test "just the near, online and silent stations count against an earthquake" (
+  north: Across,
+  east: Across,
+  has_picked: [Bool; 10],
+  outages: [Delay?; 10],
+  max_silent_stations: Allowed,
+) {
+  var listed = all_stations(), felt = List<Pick>()
+  for i, pick in picks_of(Source { north, east }) {
+    if has_picked[i] or 5 <= i <= 7 { felt.push(pick) }
+    if outages[i] is some(ms) {
+      listed[i].online = [
+        Uptime { from: at_ms(0), to: at_ms(60_000 + ms) },
+        Uptime { from: at_ms(60_200 + ms), to: none },
+      ]
+    }
+  }
+
+  // The best group is only passed over if too many stations count against it.
+  lenient = Volcano { ..small_volcano(), max_silent_stations: 9 }
+  best = locate(felt, listed, lenient) else return
+  (arrivals, sites) = (burst_of(felt, listed).arrivals, stations.sites(listed, 100))
+  expect best.silent_sites == sites_against(best, arrivals, sites, lenient)
+
+  strict = Volcano { ..lenient, max_silent_stations }
+  found = locate(felt, listed, strict)
+  if best.silent_sites.size <= max_silent_stations {
+    expect found == best
+  } else if found is some(group) {
+    expect sites_against(group, arrivals, sites, strict).size <= max_silent_stations
+  }
+}

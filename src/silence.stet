@@ -56,6 +56,19 @@ pub fn listening(site: Site, fetched: Period) -> List<Period> {
   periods
 }
 
+// The site is only recorded as listening when its picks were fetched and every listing was online.
+pub spec fn Record.is_true_of(self, site: Site, fetched: Period) -> Bool {
+  every period in @listening {
+    every moment: Moment {
+      if period.has(moment) { was_listening(site, fetched, moment) }
+    }
+  }
+}
+
+pub spec fn was_listening(site: Site, fetched: Period, moment: Moment) -> Bool {
+  fetched.has(moment) and every station in site.listings { was_online(station, moment) }
+}
+
 // Whether the site was listening for all of the time in which the shaking could have come, and
 // picked nothing. An arrival that another earthquake has taken still shows that it felt something.
 pub fn Record.is_silent(self, expected: Moment, tolerance: Duration) -> Bool {
