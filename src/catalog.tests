@@ -37,6 +37,31 @@ test "a pick that's sent again replaces the old one" {
   expect corrected.sizes() == [] and corrected.leftovers().size == 4
 }
 
+test "of two versions of a pick in one run, the last counts" {
+  felt = picks_of(Source {}, [0])
+  corrected = Pick { ..felt[0], time: at_ms(600_000) }
+  expect empty().given(felt + [corrected]).seen.picks == [corrected]
+}
+
+test "a run that brings nothing near an earthquake doesn't search for it again" {
+  var first = empty().given(picks_of(Source {}))
+  first.history.entries[0].earthquake.silent_stations = ["kept"]
+  next = first.given(picks_of(Source { ms: 900_000 }))
+  expect next.history.entries[0] == first.history.entries[0]
+}
+
+test "a station that's no longer listed keeps its outages, and is offline from then on" {
+  var listed = all_stations().first_items(1).map(station => station)
+  before_outage = Uptime { from: at_ms(0), to: at_ms(1000) }
+  listed[0].online = [before_outage, Uptime { from: at_ms(2000), to: none }]
+  var catalog = empty().given([], listed)
+  for hours in 2..4 {
+    catalog = catalog.given([], [], Period { from: at_ms(0), to: at_ms(0) + 1h * hours })
+    expect catalog.seen.stations[0].online
+      == [before_outage, Uptime { from: at_ms(2000), to: first_hour().to }]
+  }
+}
+
 test "a pick waits for its station to be listed" {
   first = empty().given(picks_of(Source {}, [0, 1, 2, 3]), all_stations().first_items(3))
   expect first.leftovers().size == 4

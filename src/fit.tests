@@ -20,6 +20,11 @@ test "a site counts once, with its most typical vote" {
   expect fit_from(votes, 0, 3, 100)?.origin_ms == 3
 }
 
+test "each fit includes the arrival that was asked about" {
+  fits = fits_with(1, votes_of([(0, 0), (1, 150), (2, 190), (3, 300)]), 2, 100)
+  expect fits.map(fit => fit.votes.map(vote => vote.arrival).sorted()) == [[0, 1, 2], [1, 2, 3]]
+}
+
 type SiteIndex = Int where 0 <= it <= 5
 type Time = Int where -10 <= it <= 30
 

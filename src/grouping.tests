@@ -25,6 +25,21 @@ test "an arrival that fits two earthquakes goes to the better one" {
   expect grouped(weak + strong) == [ids(strong), ids(weak)]
 }
 
+test "of two earthquakes with as many stations, the one with smaller errors gets a shared arrival" {
+  // Both would reach B.MID at the same time, but it made only one pick.
+  var early =
+    picks_of(Source { ms: 60_000, north: -3000, east: -3000, down: 0 }, [0, 1, 2, 3, 5, 6])
+  var late = picks_of(Source { ms: 61_632, north: 3000, east: 3000, down: 0 }, [0, 1, 2, 3, 5, 6])
+  shared = picks_of(Source { ms: 60_000, north: -3000, east: -3000, down: 0 }, [4])
+  if each(true, false) {
+    early[3].time += 60ms
+    expect grouped(early + late + shared) == [ids(late + shared), ids(early)]
+  } else {
+    late[3].time += 60ms
+    expect grouped(early + late + shared) == [ids(early + shared), ids(late)]
+  }
+}
+
 test "an early stray pick doesn't break up an earthquake" {
   felt = picks_of(Source {})
   stray = Pick { ..felt[3], id: "stray", time: felt[3].time - 1500ms }

@@ -27,6 +27,7 @@ test "an earthquake keeps its number while it keeps most of its picks" {
 
 test "a merge keeps the oldest number, and a split leaves it with the larger part" {
   expect last_changes(["efgh", "abcd efgh", "abcdefgh"]) == "~1 -2"
+  expect last_changes(["abcd", "abcd efgh", "abcdefgh"]) == "~1 -2"
   expect last_changes(["abcdefghi", "abcd efghi"]) == "+2 ~1"
 }
 

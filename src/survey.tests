@@ -107,6 +107,22 @@ test "the longest pause that an earthquake can have doesn't split it" {
   expect survey(volcano, Observations { ..seen(felt), stations: listed }).earthquakes.size == count
 }
 
+test "a burst knows of silence as early as its earthquake's origin" {
+  // The wave would reach the silent station 2 s before any of the others.
+  volcano = Volcano { ..small_volcano(), half_width_m: 0, max_depth_m: 0, min_stations: 2 }
+  listed = [("A.1", 0), ("B.1", 10_000), ("B.2", -10_000)].map(
+    ((name, north)) => samples.station_at(name, north, 0)
+  )
+  felt = listed[1..].map(station => Pick {
+    id: station.name,
+    station: station.name,
+    time: at_ms(60_000),
+  })
+
+  found = survey(volcano, Observations { ..seen(felt), stations: listed }).earthquakes
+  expect found.map(quake => quake.silent_stations.join(" ")) == ["A.1"]
+}
+
 // Searches all the arrivals together, with the stations' whole records.
 fn found_without_bursts(volcano: Volcano, observations: Observations) -> List<Earthquake> {
   sites = stations.sites(observations.stations, volcano.same_station_m)
@@ -145,6 +161,33 @@ test "a late pick reopens only the earthquakes near it" {
   next = survey(small_volcano(), seen(early + picks_of(Source {}, [4])), last)
   expect next.earthquakes.map(quake => (quake.readings.size, quake.silent_stations.has("kept")))
     == [(5, false), (8, true)]
+}
+
+test "a change to any setting reopens every earthquake" {
+  felt = seen(picks_of(Source {}))
+  var volcano = small_volcano(), last = survey(volcano, felt)
+  last.earthquakes[0].silent_stations = ["kept"]
+  match each(0..10) {
+    0 => volcano.latitude += 0.0001
+    1 => volcano.longitude += 0.0001
+    2 => volcano.half_width_m -= 1
+    3 => volcano.max_depth_m -= 1
+    4 => volcano.spacing_m += 1
+    5 => volcano.wave_speed_m_per_s += 1
+    6 => volcano.pick_error_ms += 1
+    7 => volcano.min_stations += 1
+    8 => volcano.max_silent_stations += 1
+    else => volcano.same_station_m += 1
+  }
+
+  expect survey(volcano, felt, last) == survey(volcano, felt)
+}
+
+test "a renamed station is reported under its new name" {
+  var felt = seen(picks_of(Source {}, [0, 1, 3, 4, 5]))
+  last = survey(small_volcano(), felt)
+  felt.stations[2].name = "A.HES"
+  expect survey(small_volcano(), felt, last).earthquakes[0].silent_stations == ["A.HES"]
 }
 
 type Listing = Int where 0 <= it <= 9
