@@ -146,7 +146,32 @@ test "a mistake in the setup ends the run with 2" {
   })
 }
 
+test "only the time that's asked for is shown" {
+  with_tool(() => {
+    Peers.upload(picks_of(Source {}))
+    _ = tremors()
+    printed = run_command("volcano.json kept --from {at_ms(120_000)} --to {at_ms(180_000)}").stdout
+    expect printed.starts_with("Earthquakes from {at_ms(120_000)} to {at_ms(180_000)}: 0\n")
+  })
+}
+
 // ### Windows and outages
+
+test "the future never counts as fetched" {
+  with_tool(() => {
+    _ = tremors("--to 2027-03-02T00:00:00Z")
+    expect saved_catalog("kept").seen.fetched.to <= Clock.now()
+  })
+}
+
+test "no pick is lost where a run would start or end inside a millisecond" {
+  with_tool(() => {
+    Peers.upload([Pick { id: "A/1", station: "A.ASK", time: at_ms(60_000) + 700us }])
+    (from, to) = each((at_ms(0), at_ms(60_000) + 500us), (at_ms(60_000) + 500us, at_ms(180_000)))
+    expect run_command("volcano.json kept --from {from} --to {to}").exit_code == 0
+    expect tremors("--to 2027-03-01T00:03:00Z").contains("Leftover picks: 1\n")
+  })
+}
 
 type Cut = Int where 59_000 <= it <= 64_000
 
@@ -266,6 +291,16 @@ test "any uploads and runs end with what a single run finds" (steps: [Step; 8]) 
     expect kept.seen == fresh.seen
     expect kept.history.entries.map(entry => entry.earthquake)
       == fresh.history.entries.map(entry => entry.earthquake)
+  })
+}
+
+test "a network that gives no cursor is asked for everything again" {
+  with_tool(() => {
+    set_peer_behavior("b", Behavior { path: "/stations", body: `{"network":"B","stations":[]}` })
+    _ = tremors("--to 2027-03-01T05:00:00Z")
+    since = checkpoint()
+    _ = tremors("--to 2027-03-01T05:00:00Z")
+    expect since.outgoing_calls("GET /picks").size == 1 + 5
   })
 }
 

@@ -56,3 +56,31 @@ test "new time is fetched in windows, and old time is asked for late uploads" {
     "http://vi.example/picks?from=00:50&to=01:00",
   ]
 }
+
+fn picks_from(replies: List<web.SendResult>) -> List<Pick> {
+  listing = listing_from(list_of(station))
+  with Http = web.FakeHttp { replies } {
+    at("http://vi.example").delivery(listing, first_hour(), none, 30m).picks
+  }
+}
+
+fn pick_at(time: Moment) -> Text {
+  `{"picks":[{"id":"9","station":"ASK","time":"` + "{time}" + `"}]}`
+}
+
+test "a pick that's corrected between two requests has its correction last" {
+  times = [at_ms(1_799_000), at_ms(1_801_000)]
+  expect picks_from(times.map(time => web.reply(200, pick_at(time)))).map(pick => pick.time)
+    == times
+}
+
+test "a busy network gets three tries" {
+  (busy, good) = (web.reply(503, ""), web.reply(200, pick_at(at_ms(0))))
+  expect picks_from([busy, busy, good, good]).size == 1
+  expect picks_from([busy, busy, busy, good, good]) fails _
+}
+
+test "a window may hold over 16 MB" {
+  large = web.reply(200, pick_at(at_ms(0)) + " ".repeat(17 << 20))
+  expect picks_from([large, web.reply(200, `{"picks":[]}`)]).size == 1
+}

@@ -48,6 +48,56 @@ test "an earthquake that spans two periods is shown in the first" {
     """
 }
 
+test "an earthquake is shown in the period of its first pick, and not of its origin time" {
+  catalog = catalog_of(picks_of(Source {}))
+  before_picks = Period { from: at_ms(0), to: at_ms(60_300) }
+  expect not report(catalog, [], before_picks, true).contains("#1")
+  expect report(catalog, [], Period { ..first_hour(), from: at_ms(60_300) }, false).contains("#1")
+}
+
+test "a leftover pick is shown in its own period" {
+  catalog =
+    catalog_of([0, 999, 1000].map(ms => Pick { id: "A/{ms}", station: "A.KRE", time: at_ms(ms) }))
+  printed = report(catalog, [], Period { from: at_ms(1), to: at_ms(1000) }, false)
+  expect printed.contains("Leftover picks: 1\n") and printed.contains("A/999")
+}
+
+test "each earthquake is shown under its own number, with its own errors" {
+  var catalog = catalog_of(picks_of(Source {}) + picks_of(Source { ms: 900_000 }))
+  for i, edit entry in catalog.history.entries {
+    entry.number = [7, 3][i]
+    for edit reading in entry.earthquake.readings { reading.error_ms = 0 }
+    entry.earthquake.readings[0].error_ms = [-200, 100][i]
+  }
+
+  printed = report(catalog, [], first_hour(), true)
+  rows = printed.lines()[2..4].map(line => line.words().list())
+  expect rows.map(words => "{words[0]} {words[6]} {words[7]}")
+    == ["#7 0.071 0.200", "#3 0.035 0.100"]
+  expect printed.count("#7 ") == 1 + 10 and printed.count("#3 ") == 1 + 10
+}
+
+test "every kind of change is shown, whatever its time" {
+  changes: List<Change> = [
+    :added(Entry { number: 9, earthquake: quake_of("wxyz") }),
+    :revised(
+      Entry { number: 4, earthquake: quake_of("abcd") },
+      Entry { number: 4, earthquake: quake_of("abcde") },
+    ),
+    :withdrawn(Entry { number: 2, earthquake: quake_of("klmn") }),
+  ]
+
+  later = Period { ..first_hour(), from: at_ms(60_000) }
+  expect report(catalog_of([]), changes, later, false).ends_with("""
+    Changes since the last run: 3
+    No.  Origin time               Change     Details
+    #9   2027-03-01T00:00:00.000Z  new        4 stations
+    #4   2027-03-01T00:00:00.000Z  revised    gained 1 pick, 4 to 5 stations
+    #2   2027-03-01T00:00:00.000Z  withdrawn  its picks no longer form an earthquake of their own
+
+    """)
+}
+
 test "a revision says what's different" {
   var now = quake_of("abcxy")
   now.place.depth_m += 1500
