@@ -168,8 +168,8 @@ test "a change to any setting reopens every earthquake" {
   var volcano = small_volcano(), last = survey(volcano, felt)
   last.earthquakes[0].silent_stations = ["kept"]
   match each(0..10) {
-    0 => volcano.latitude += 0.0001
-    1 => volcano.longitude += 0.0001
+    0 => volcano.latitude += 1e-9
+    1 => volcano.longitude += 1e-9
     2 => volcano.half_width_m -= 1
     3 => volcano.max_depth_m -= 1
     4 => volcano.spacing_m += 1

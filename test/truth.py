@@ -17,17 +17,48 @@ sys.path.insert(0, str(demo))
 import networks
 
 
+def saved(folder):
+    """Returns the catalog's earthquakes by their numbers as printed, and its picks' ids."""
+    path = pathlib.Path(folder, "catalog.json")
+    if not path.exists():
+        return {}, []
+    catalog = json.loads(path.read_text())
+    return ({f"#{entry['number']}": entry["earthquake"] for entry in catalog["history"]["entries"]},
+            [pick["id"] for pick in catalog["seen"]["picks"]])
+
+
+def check_report(report, before, after, pick_ids):
+    """The report shows what was saved, and how that differs from what was there before."""
+    listed, leftovers, changes = (
+        [line.split() for line in section.splitlines()[2:]] for section in report.split("\n\n"))
+    assert [(row[0], float(row[4]), int(row[5])) for row in listed] == [
+        (number, round(quake["place"]["depth_m"] / 1000, 1), len(quake["readings"]))
+        for number, quake in after.items()]
+
+    used = [pick["id"] for quake in after.values()
+            for reading in quake["readings"] for pick in reading["picks"]]
+    assert sorted(used + [row[2] for row in leftovers]) == sorted(pick_ids)
+
+    expected = [(number, "new") for number in after.keys() - before.keys()]
+    expected += [(number, "withdrawn") for number in before.keys() - after.keys()]
+    expected += [(number, "revised") for number in after.keys() & before.keys()
+                 if any(before[number][key] != after[number][key] for key in ("time", "place", "readings"))]
+    assert sorted((row[0], row[2]) for row in changes) == sorted(expected)
+
+
 def run(folder, seconds, window):
+    before, _ = saved(folder)
     url = os.environ["URL"]
     began = time.monotonic()
-    subprocess.run(
+    report = subprocess.run(
         [os.environ["PROGRAM"], "volcano.json", folder, "--window", window,
          "--from", networks.stamp(0), "--to", networks.stamp(seconds)],
         env={**os.environ, "NETWORK_A_URL": f"{url}/NORTH", "NETWORK_B_URL": f"{url}/SOUTH"},
-        stdout=subprocess.DEVNULL, check=True)
+        stdout=subprocess.PIPE, text=True, check=True).stdout
     print(f"  {folder}: {time.monotonic() - began:.1f} s")
-    catalog = json.loads(pathlib.Path(folder, "catalog.json").read_text())
-    return [entry["earthquake"] for entry in catalog["history"]["entries"]]
+    after, pick_ids = saved(folder)
+    check_report(report, before, after, pick_ids)
+    return list(after.values())
 
 
 def check(name, seconds, quakes, stray_picks, places, spacing_m=1000):
