@@ -129,8 +129,6 @@ fn fits_its_origin(
     if not is_one_arrival or error_ms != reading.error_ms or error_ms.abs() > tolerance.ms() {
       return false
     }
-
-    prove rules.fits_at(sites[index], reading, quake, volcano)
   }
 
   true

@@ -25,8 +25,6 @@ pub fn split(arrivals: [Arrival], span: Duration) -> List<List<Arrival>> {
   var parts = List<List<Arrival>>(), start = 0
   for i, arrival in arrivals {
     invariant start <= i and parts.flat_map(part => part) == arrivals[..start]
-    invariant if i == arrivals.size { start == i }
-    invariant are_apart(parts, span)
     invariant every part in parts {
       every earlier in part {
         every k in start..arrivals.size { is_long_after(arrivals[k], earlier, span) }

@@ -126,7 +126,6 @@ pub fn Catalog.updated(self, volcano: Volcano, fetched: Period, deliveries: [Del
   } by {
     quake = next.earthquakes[i]
     prove if last.has(quake) { @has(entry.earthquake) }
-    prove last.has(quake) or rules.is_sound(quake, volcano, seen.stations, seen.picks)
     rules.copy_is_as_sound(quake, entry.earthquake, volcano, seen.stations, seen.picks)
   }
 

@@ -68,10 +68,6 @@ fn earthquake_of(group: Group, burst: Burst, search: Locator, sites: [Site]) -> 
 
   prove every i, reading in quake.readings {
     rules.fits_at(sites[votes[i].site], reading, quake, search.volcano)
-  } by {
-    vote = votes[i]
-    prove group.fit.votes.has(vote)
-    prove burst.arrivals[vote.arrival].is_sound(sites, search.volcano.tolerance() * 2)
   }
 
   quake
@@ -114,7 +110,6 @@ pub proof fn follows_rules(
     and rules.fits_its_origin(quake, volcano, sites)
   claim rules.is_sound(quake, volcano, listed, known)
 
-  prove rules.is_made_of(quake, known)
   prove every one in arrivals {
     every other in arrivals {
       if one.site != other.site {
@@ -142,8 +137,6 @@ pub proof fn follows_rules(
       }
     }
   }
-
-  prove rules.has_enough_stations(quake, volcano, listed)
 }
 
 proof fn picked_apart(
@@ -167,13 +160,5 @@ proof fn picked_apart(
   if sites[i].listings.first_where(station => station.name == a.station) is some(one)
       and sites[j].listings.first_where(station => station.name == b.station) is some(other) {
     prove stations.are_apart(one, other, volcano.same_station_m)
-  }
-}
-
-pub proof fn share_no_pick(a: Earthquake, these: [Arrival], b: Earthquake, those: [Arrival]) {
-  claim if is_among(a, these)
-      and is_among(b, those)
-      and picks.have_nothing_in_common(these, those) {
-    rules.share_no_pick(a, b)
   }
 }

@@ -124,8 +124,6 @@ pub fn History.followed_by(self, found: [Earthquake]) -> History {
       }
     }
 
-    invariant if @has_own_numbers() { next.has_own_numbers() }
-
     if not inherited.has(index) { next.last_number += 1 }
     next.entries.push(Entry { number: inherited.get(index) else next.last_number, earthquake })
   }

@@ -22,7 +22,6 @@ pub fn Period.windows(self, length: WindowLength) -> List<Period> {
 
   var all = List<Period>(), start = @from
   while start < @to {
-    invariant @from <= start <= max(@from, @to)
     invariant every window in all { window.to <= start }
 
     end = min(start + length, @to)

@@ -101,9 +101,6 @@ pub fn arrivals(picks: [Pick], sites: [Site], max_gap: Duration) -> List<Arrival
     }
 
     invariant if have_own_ids(sorted) { share_no_pick(found) }
-    invariant every arrival in found {
-      every k in i..sorted.size { arrival.time <= sorted[k].time }
-    }
 
     site = site_of.get(pick.station) else continue
     recent = found.partition_point(arrival => pick.time - arrival.time > max_gap)

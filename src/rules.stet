@@ -109,9 +109,5 @@ pub proof fn copy_is_as_sound(
   require identical(a, b)
   claim if is_sound(a, volcano, listed, known) { is_sound(b, volcano, listed, known) }
 
-  sites = stations.sites(listed, volcano.same_station_m)
-  prove if is_made_of(a, known) { is_made_of(b, known) }
   prove if has_enough_stations(a, volcano, listed) { has_enough_stations(b, volcano, listed) }
-  prove a.place.point() == b.place.point()
-  prove if fits_its_origin(a, volcano, sites) { fits_its_origin(b, volcano, sites) }
 }

@@ -71,10 +71,7 @@ fn site_labels(points: [geo.Point], meters: Nearness) -> List<Int> {
 
   var labels = List.filled_by(points.size, i => i)
   for i in 0..points.size {
-    invariant joins_only_chains(labels, points, meters)
-
     for j in 0..i {
-      invariant joins_only_chains(labels, points, meters)
       invariant labels.size == points.size and joins_first(i, labels, points, meters)
       invariant every k in 0..j {
         if are_near(points[i], points[k], meters) { labels[i] == labels[k] }

@@ -192,13 +192,6 @@ proof fn next_part_shares_no_pick(
         rules.share_no_pick(quake, earlier)
       }
     }
-  } by {
-    prove every k in 0..at {
-      if findings.is_among(earlier, parts[k]) { rules.share_no_pick(quake, earlier) }
-    } by {
-      prove picks.have_nothing_in_common(parts[at], parts[k])
-      findings.share_no_pick(quake, parts[at], earlier, parts[k])
-    }
   }
 }
 
@@ -223,8 +216,6 @@ proof fn order_is_ignored(
       }
     }
   } by {
-    prove last.has(other) or rules.is_sound(other, volcano, seen.stations, seen.picks)
-    prove last.has(one) == last.has(other)
     rules.copy_is_as_sound(other, one, volcano, seen.stations, seen.picks)
   }
 }
