@@ -4,6 +4,7 @@
 - **What do the networks' servers look like?** SPEC.md names no protocol, so the program defines a small JSON one, which README.md gives. Real feeds would need an adapter.
 - **When does a station count against an earthquake?** SPEC.md only says that an offline one doesn't. Here a station counts against one if it was online, picked nothing that fits, and is nearer to the origin than the stations that make up the required number. Two such stations are allowed by default.
 - **What if the networks disagree on whether a shared station was online?** It's taken to be offline, which can't lose an earthquake.
+- **Is a change in an earthquake's silent stations a change to the list (rule 6)?** It's taken not to be. The note beside the earthquake is brought up to date, but no change is listed unless its time, place, picks or timing errors differ.
 
 ## Rules that must always hold
 1. A pick belongs to at most one earthquake, and one that belongs to none is shown as left over.
@@ -22,7 +23,7 @@
 - A station counts as online only within one of its `online` periods. With none, it never counts against an earthquake, and its picks are still used.
 - An online station that hasn't uploaded yet looks silent, so it can hold an earthquake back until it does.
 - A station that's no longer listed keeps its old picks, and is offline from the end of the last run that listed it. A changed position applies to all of a station's picks.
-- A pick that's sent again under its id replaces the old one. A network can't withdraw a pick.
+- A pick that's sent again under its id replaces the old one. A network can't withdraw a pick. If a correction moves a pick out of the catalog's period, the old one stays until the new time is fetched.
 - A pick from a station that isn't listed is left over until the station is.
 - Times and `--window` are rounded down to the millisecond, and `--to` stops at the present.
 - A catalog covers one unbroken period, so a run also fetches any gap between that and the time it's asked for.

@@ -70,15 +70,26 @@ It exits with 1 if a network fails, with 2 for a mistake in the setup or a catal
     {"picks": [{"id": "1042", "station": "N01", "time": "2025-06-01T00:12:03.250Z"}]}
 
 ## What's proved, checked and tested
-An *arrival* is one shaking at one physical station, with each network's pick of it. Its time is that of its first pick.
+An *arrival* is one shaking at one physical station, with each network's pick of it. Its time is that of its first pick. The rules are numbered as in NOTES.md, and src/rules.stet states rules 1 to 3 for a finished list.
 
 **Proved:**
-- The search never puts an arrival in two earthquakes. Each earthquake that it finds has arrivals at the required number of different stations, and each of those is within the tolerance of the origin time plus its travel time. Working out the tolerance and the travel times, and joining picks into arrivals, are only tested.
-- Two listings that are within `same_station_m` get the same physical station's label. That distant ones don't, and the geometry, are only tested.
-- A station isn't called silent if either network had it offline at any moment when the shaking could have come, or if that moment wasn't fetched. That the search uses the right station's record, and holds nothing else against an earthquake, is only tested.
-- A period's windows cover it exactly, with no overlap.
-- The catalog is only saved after it has passed the audit, and the report has been written.
+- *Rules 1 to 3, for each new or revised earthquake in the catalog.* It's made of picks that the catalog holds, and shares none with another such earthquake. It has the required number of stations, each over `same_station_m` from the rest. Each station's timing error is its first pick's time less the origin time and the travel time, and is within the tolerance. Its other picks are within two tolerances of that one. Earthquakes that are just as the last run saved them are left to the audit, below.
+- *Rule 1.* The leftovers are exactly the catalog's picks that are in no earthquake. Adding a run's picks to the catalog drops none, unless another with its id replaces it.
+- *Rule 2.* Two listings within `same_station_m` are never two physical stations, and listings only get the same station's label if a chain of such pairs links them. That each label then becomes a station of its own is only tested.
+- *Rule 4.* A station isn't among those that count against an origin if either network had it offline at any moment when the shaking could have come, or if that moment wasn't fetched. That the search is told the right fetched time, and holds nothing else against an earthquake, is only tested.
+- *Rule 5.* Any arrivals that could make an earthquake lie in one burst. The windows cover all the time that earlier runs didn't fetch. The cursor that's chosen for a network is one that was saved under its own name.
+- *Rule 6.* A saved number is either higher than any saved before, or stays with an earthquake that has over half of its earlier picks. So a withdrawn number never returns. The list of changes has every earthquake that's new, is withdrawn, or has another time, place, pick or timing error, and has no others. That assumes that the loaded catalog's numbers weren't damaged. That an earthquake does keep its number when it should is only tested.
+- *Rule 7.* The catalog is only saved after it has passed the audit, and after a report that was made from it and from those changes has been written. Apart from making and locking the folder, nothing else writes a file.
 
-**Checked on every run,** by that audit of the whole catalog: no pick is in two earthquakes, every earthquake has the required number of stations in different places, and no two share a number.
+These proofs cover the calls that return, so they don't rule out a panic, and they don't say that any earthquake is found. They take the geometry, the travel times and the tolerance as the code works them out. They stop at the values that are handed to the report and to the JSON encoder.
 
-**Only tested:** that earthquakes are found, and in the right place; that each appears once and is the same however its picks were split among windows and runs; the leftovers and the changes; and that crashes, network failures and two runs at once leave the catalog whole. test/truth.py runs the built program on a made-up month (176,000 picks, about 3 s) and a swarm (2,000 earthquakes in six hours, about 8 s). It finds over 99% of the earthquakes, typically within 0.7 km. Those picks are made with the same single wave speed, and no real data has been tried.
+**Checked on every run,** before anything is printed or saved, by an audit of the whole catalog that includes the earthquakes carried over: rules 1 to 3 as above, and that no two earthquakes share a number. It's proved that a catalog that breaks one of those can't pass. That a good one does pass is only tested.
+
+**Only tested:**
+- That earthquakes are found, in the right place, and that the better one gets a pick that two could use.
+- That each appears once and is the same however its picks were split among windows and runs. Generated tests compare a series of runs with a single one, a survey that reuses the last with one that doesn't, and a search in bursts with one over everything.
+- The geometry, the travel times and the tolerance, and which picks are joined into one arrival.
+- The report's text, the requests and replies, and that a catalog reads back as it was saved.
+- That crashes, network failures and two runs at once leave the catalog whole.
+
+test/truth.py runs the built program on a made-up month (176,000 picks, about 3 s) and a swarm (2,000 earthquakes in six hours, about 8 s), and compares each report with the saved catalog. It finds over 99% of the earthquakes, typically within 0.7 km. Those picks are made with the same single wave speed, and no real data has been tried.
