@@ -210,6 +210,18 @@ test "an earthquake appears once, wherever a run ends" (cut: Cut, starts_with_la
   })
 }
 
+test "an earthquake that spans two runs' times is listed by the run that finds it" {
+  with_tool(() => {
+    // The shaking has only reached three stations by the time that the first run ends.
+    Peers.upload(picks_of(Source {}))
+    first = tremors("--to {at_ms(61_000)} --picks")
+    second = run_command("volcano.json kept --from {at_ms(61_000)} --to {at_ms(180_000)} --picks")
+    expect changes_in(first) == "" and changes_in(second.stdout) == "#1 new"
+    expect second.stdout.count("65.0090   -17.0212") == 1
+    expect second.stdout.contains("Picks in earthquakes: 10\n")
+  })
+}
+
 test "an outage that's reported late brings back an earthquake, and its denial withdraws it" {
   with_tool(() => {
     Peers.upload(picks_of(Source {}, [4, 5, 6, 7]))
