@@ -5,6 +5,7 @@ import server/scenarios {
   CommandResult, FakeResponse, PeerRequest, Peers, peer_address, read_file, run_command, write_file,
   Behavior, check_all_or_nothing, checkpoint, set_peer, set_peer_behavior, start_command,
 }
+import ./earthquake { Earthquake }
 import ./picks { Pick }
 import ./samples { Source, all_stations, at_ms, picks_of, small_volcano }
 import ./stations { Station, Uptime }
@@ -273,26 +274,33 @@ fn saved_catalog(folder: Str) -> Catalog {
   json.decode_saved<Catalog>(read_file("{folder}/catalog.json") else panic("it was saved"))
 }
 
-test "any uploads and runs end with what a single run finds" (steps: [Step; 8]) {
-  set_time_limit(120s)
+// Passes the report of each run to `read_report`.
+fn take_steps(steps: [Step], read_report: fn(Str)) {
   sources = [Source {}, Source { ms: 62_000, north: -2000 }, Source { ms: 66_000, east: 2500 }]
-  with_tool(() => {
-    for step in steps {
-      match step {
-        :upload(quake, is_sent) => for i, pick in picks_of(sources[quake]) {
-          if is_sent[i] { Peers.upload([pick]) }
-        }
-        :correct(index) => if Peers.uploads.get(index) is some(pick) {
-          Peers.upload([Pick { ..pick, time: pick.time + 700ms }])
-        }
-        :lose_power(index) => Peers.lose_power([index])
-        :swap_addresses => Peers.are_swapped = not Peers.are_swapped
-        :run(from, length) => {
-          period = "--from {at_ms(from)} --to {at_ms(from) + 1s * (length + 1)}"
-          expect run_command("volcano.json kept {period} --window 3s").exit_code == 0
-        }
+  for step in steps {
+    match step {
+      :upload(quake, is_sent) => for i, pick in picks_of(sources[quake]) {
+        if is_sent[i] { Peers.upload([pick]) }
+      }
+      :correct(index) => if Peers.uploads.get(index) is some(pick) {
+        Peers.upload([Pick { ..pick, time: pick.time + 700ms }])
+      }
+      :lose_power(index) => Peers.lose_power([index])
+      :swap_addresses => Peers.are_swapped = not Peers.are_swapped
+      :run(from, length) => {
+        period = "--from {at_ms(from)} --to {at_ms(from) + 1s * (length + 1)}"
+        result = run_command("volcano.json kept {period} --window 3s")
+        expect result.exit_code == 0
+        read_report(result.stdout)
       }
     }
+  }
+}
+
+test "any uploads and runs end with what a single run finds" (steps: [Step; 8]) {
+  set_time_limit(120s)
+  with_tool(() => {
+    take_steps(steps, _ => {})
 
     whole = "--from {at_ms(0)} --to {at_ms(180_000)}"
     for folder in ["kept", "fresh"] {
@@ -303,6 +311,34 @@ test "any uploads and runs end with what a single run finds" (steps: [Step; 8]) 
     expect kept.seen == fresh.seen
     expect kept.history.entries.map(entry => entry.earthquake)
       == fresh.history.entries.map(entry => entry.earthquake)
+  })
+}
+
+// The start of an earthquake's row in a list, with single spaces.
+fn row_of(quake: Earthquake) -> Text {
+  place = "{quake.place.latitude.to_fixed(4)} {quake.place.longitude.to_fixed(4)}"
+  depth = (F64(quake.place.depth_m) / 1000.0).to_fixed(1)
+  "{quake.time} {place} {depth} {quake.readings.size} {quake.rms_error().to_fixed(3)}"
+}
+
+test "whoever reads every report has seen each earthquake as it is now" (
+  steps: [Step; 8],
+  last_from: Cut,
+) {
+  set_time_limit(120s)
+  with_tool(() => {
+    var latest_rows = Map<Text, Text>()
+    Peers.upload(picks_of(Source {}, [0, 2, 4, 6]))
+    take_steps(steps + [Step.run(last_from, 9)], printed => {
+      lists = printed.cut_text("Changes since the last run").0
+      rows = lists.lines().filter(line => line.starts_with("#")).map(line => line.words().list())
+      expect Set.of(rows.map(words => words[0])).size == rows.size
+      for words in rows { latest_rows[words[0]] = words[1..7].join(" ") }
+
+      for entry in saved_catalog("kept").history.entries {
+        expect latest_rows.get("#{entry.number}") == row_of(entry.earthquake)
+      }
+    })
   })
 }
 
