@@ -29,7 +29,7 @@
 - A catalog covers one unbroken period, so a run also fetches any gap between that and the time it's asked for.
 - A late or corrected pick reopens its *burst*: the picks around it, as far as a pause that no earthquake could span. A changed outage reopens the bursts that it touches. New settings, or a new or moved station, reopen all of them.
 - An earthquake keeps its number while over half of its picks stay together. If two merge, the older number stays. A corrected pick is reported as one lost and one gained.
-- An earthquake is listed in the period that has its first pick. Changes are listed whatever their time.
+- An earthquake is listed in the period that has its first pick. Changes are listed whatever their time, and an earthquake that's new or revised outside the period is given in full, in a second list under the same number. Leftover picks are only shown for the period.
 - If either network fails, after three tries where that may help, nothing is printed or saved.
 - The report is printed before the catalog is saved. So a run that's cut short may have its changes reported again, and the numbers that it gave to new earthquakes only hold if it exits with 0.
 - A catalog belongs to the two networks that it began with, by their names. Runs on one catalog take turns.

@@ -45,6 +45,8 @@ The two operands are the volcano's settings and a folder, where the catalog is k
 | `--picks` | Also list each earthquake's picks and their timing errors. |
 | `--refetch` | Fetch all of the catalog's time again, and not just its late uploads. |
 
+If a run finds or revises an earthquake outside the time that's shown, such as one that began just before `--from`, it lists it under "New or revised outside that time".
+
 It exits with 1 if a network fails, with 2 for a mistake in the setup or a catalog that can't be read, and with 3 if the result fails its audit or can't be printed or saved.
 
 | Setting | Meaning | Default |
@@ -89,7 +91,8 @@ These proofs cover the calls that return, so they don't rule out a panic, and th
 - That earthquakes are found, in the right place, and that the better one gets a pick that two could use.
 - That each appears once and is the same however its picks were split among windows and runs. Generated tests compare a series of runs with a single one, a survey that reuses the last with one that doesn't, and a search in bursts with one over everything.
 - The geometry, the travel times and the tolerance, and which picks are joined into one arrival.
-- The report's text, the requests and replies, and that a catalog reads back as it was saved.
+- The report's text, and that someone who reads every report has seen each earthquake's latest place.
+- The requests and replies, and that a catalog reads back as it was saved.
 - That crashes, network failures and two runs at once leave the catalog whole.
 
 test/truth.py runs the built program on a made-up month (176,000 picks, about 3 s) and a swarm (2,000 earthquakes in six hours, about 8 s), and compares each report with the saved catalog. It finds over 99% of the earthquakes, typically within 0.7 km. Those picks are made with the same single wave speed, and no real data has been tried.

@@ -29,7 +29,7 @@ fn cautions(quake: Earthquake) -> Text {
   notes.join("; ")
 }
 
-fn earthquake_section(entries: [Entry], shown: Period) -> Text {
+fn earthquake_section(title: Str, entries: [Entry]) -> Text {
   rows: List<List<Text>> = entries.map(Entry { number, earthquake: quake } => [
     "#{number}",
     "{quake.time}",
@@ -42,7 +42,7 @@ fn earthquake_section(entries: [Entry], shown: Period) -> Text {
     cautions(quake),
   ])
   section(
-    "Earthquakes from {shown.from} to {shown.to}",
+    title,
     [
       "No.", "Origin time", "Latitude", "Longitude", "Depth km", "Stations", "RMS s", "Worst s",
       "Notes",
@@ -116,13 +116,31 @@ fn row_about(entry: Entry, kind: Str, details: Str) -> List<Text> {
   ["#{entry.number}", "{entry.earthquake.time}", kind, details]
 }
 
-// An earthquake is shown in the period of its first pick, so adjoining periods never share one.
-// Changes are shown whatever their time, since they won't be shown again.
+// An earthquake belongs to the period of its first pick, so adjoining periods never share one.
+fn begins_in(period: Period, entry: Entry) -> Bool {
+  period.has(entry.earthquake.readings[0].picks[0].time)
+}
+
+fn new_or_revised(changes: [Change]) -> List<Entry> {
+  changes.filter_map(change => match change {
+    :added(now) | :revised(_, now) => some(now)
+    :withdrawn(_) => none
+  })
+}
+
+// Changes are shown whatever their time, since they won't be shown again. So is an earthquake that
+// they add or revise, since the report for its own period may have been printed already.
 pub fn report(catalog: Catalog, changes: [Change], shown: Period, lists_picks: Bool) -> Text {
-  entries =
-    catalog.history.entries.filter(entry => shown.has(entry.earthquake.readings[0].picks[0].time))
-  var sections: List<Text> = [earthquake_section(entries, shown)]
-  if lists_picks { sections.push(used_pick_section(entries)) }
+  inside = catalog.history.entries.filter(entry => begins_in(shown, entry))
+  outside = new_or_revised(changes).filter(entry => not begins_in(shown, entry))
+  var sections: List<Text> = [
+    earthquake_section("Earthquakes from {shown.from} to {shown.to}", inside),
+  ]
+  if not outside.is_empty() {
+    sections.push(earthquake_section("New or revised outside that time", outside))
+  }
+
+  if lists_picks { sections.push(used_pick_section(inside + outside)) }
   sections.push(leftover_section(catalog, shown))
   sections.push(
     section(

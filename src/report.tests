@@ -55,6 +55,25 @@ test "an earthquake is shown in the period of its first pick, and not of its ori
   expect report(catalog, [], Period { ..first_hour(), from: at_ms(60_300) }, false).contains("#1")
 }
 
+test "an earthquake from another time is listed apart, if it's new or revised" {
+  catalog = catalog_of(picks_of(Source {}) + picks_of(Source { ms: 900_000 }))
+  [early, late] = catalog.history.entries else panic("there are two")
+  change = each(Change.added(early), :revised(Entry { ..early, earthquake: quake_of("ab") }, early))
+  later = Period { ..first_hour(), from: at_ms(120_000) }
+  expect report(catalog, [change, :added(late)], later, false).starts_with("""
+    Earthquakes from 2027-03-01T00:02:00.000Z to 2027-03-01T01:00:00.000Z: 1
+    No.  Origin time               Latitude  Longitude  Depth km  Stations  RMS s  Worst s  Notes
+    #2   2027-03-01T00:14:59.999Z   65.0090   -17.0212       2.0         8  0.001    0.002
+
+    New or revised outside that time: 1
+    No.  Origin time               Latitude  Longitude  Depth km  Stations  RMS s  Worst s  Notes
+    #1   2027-03-01T00:00:59.999Z   65.0090   -17.0212       2.0         8  0.001    0.002
+
+    Leftover picks: 0
+    """)
+  expect not report(catalog, [:withdrawn(early)], later, false).contains("outside")
+}
+
 test "a leftover pick is shown in its own period" {
   catalog =
     catalog_of([0, 999, 1000].map(ms => Pick { id: "A/{ms}", station: "A.KRE", time: at_ms(ms) }))
