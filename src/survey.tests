@@ -53,6 +53,17 @@ test "a shared station's picks are one arrival up to two tolerances apart, and n
   expect found.map(quake => (quake.readings.size, quake.picks().size)) == [(5, pick_count)]
 }
 
+test "a shared station isn't silent if its second pick fits" {
+  // B.SH1 picks the shaking 100 ms early, and A.ASK beside it picks some noise before that.
+  var felt = picks_of(Source { north: 0, east: 0, down: 0 }, [8, 1, 2, 3, 4, 5, 6, 7])
+  felt[0].time -= 100ms
+  felt.push(Pick { id: "A/noise", station: "A.ASK", time: felt[0].time - 540ms })
+  max_silent_stations = each(2, 0)
+  one_node = Volcano { ..small_volcano(), half_width_m: 0, max_depth_m: 0, max_silent_stations }
+  found = survey(one_node, seen(felt)).earthquakes
+  expect found.map(quake => quake.silent_stations.join(" ")) == [""]
+}
+
 test "there may be no picks, or no stations" {
   expect found_in(seen([])) == []
   expect found_in(Observations { ..seen(picks_of(Source {})), stations: [] }) == []
