@@ -109,7 +109,10 @@ fn sites_against(group: Group, felt: [Arrival], sites: [Site], settings: Volcano
     expected = Moment.from_ms(group.fit.origin_ms) + travel[index]
     (from, to) = (expected - settings.tolerance(), expected + settings.tolerance())
     is_near = felt_travel.count(other => other <= travel[index]) < settings.min_stations
-    has_felt = felt.any(arrival => arrival.site == index and from <= arrival.time <= to)
+    has_felt = felt.any(arrival => {
+      arrival.site == index and arrival.picks.any(pick => from <= pick.time <= to)
+    })
+
     was_online = site.listings.all(station => {
       station.online.any(uptime => uptime.from <= from and to < (uptime.to else to + 1ms))
     })

@@ -103,6 +103,36 @@ test "a station that's offline is as good as one that doesn't exist" (
   expect found.size == if felt_at.size >= 4 { 1 } else { 0 }
 }
 
+type Tenths = Int where -8 <= it <= 8
+type Error = Int where -270 <= it <= 270
+
+test "a station that picked anything in time never counts against an earthquake" (
+  offsets: [(Tenths, Tenths?); 4],
+  errors: [Error; 6],
+) {
+  // The two shared stations pick once or twice in each network, around the right time.
+  source = Source { north: 0, east: 0, down: 0 }
+  var felt = picks_of(source, [2, 3, 4, 5, 6, 7])
+  for i, edit pick in felt { pick.time += 1ms * errors[i] }
+  for i, exact in picks_of(source, [0, 8, 1, 9]) {
+    (first, second) = offsets[i]
+    felt.push(Pick { ..exact, time: exact.time + 100ms * first })
+    felt.push(Pick { ..exact, id: "{i}", time: exact.time + 100ms * (second else continue) })
+  }
+
+  volcano = Volcano { ..small_volcano(), half_width_m: 0, max_depth_m: 0 }
+  found = survey(volcano, seen(felt)).earthquakes
+  expect not found.is_empty()
+  for quake in found {
+    for names in quake.silent_stations.map(site => site.split('=').list()) {
+      station = all_stations().first_where(station => station.name == names[0]) else panic("listed")
+      expected = quake.time + volcano.travel_time(quake.place.point(), station.point())
+      (from, to) = (expected - volcano.tolerance(), expected + volcano.tolerance())
+      expect felt.filter(pick => names.has(pick.station) and from <= pick.time <= to) == []
+    }
+  }
+}
+
 test "the longest pause that an earthquake can have doesn't split it" {
   // The only node is at two stations, and the wave takes 2 s to reach the other two.
   volcano = Volcano { ..small_volcano(), half_width_m: 0, max_depth_m: 0, same_station_m: 0 }
@@ -132,6 +162,21 @@ test "a burst knows of silence as early as its earthquake's origin" {
 
   found = survey(volcano, Observations { ..seen(felt), stations: listed }).earthquakes
   expect found.map(quake => quake.silent_stations.join(" ")) == ["A.1"]
+}
+
+test "a burst knows of a shared station's second pick, however early its first was" {
+  // The wave would reach the shared station at 58 s, and its first pick is long before the others.
+  volcano = Volcano { ..small_volcano(), half_width_m: 0, max_depth_m: 0, min_stations: 2 }
+  listed = [("A.1", 0), ("B.0", 0), ("B.1", 10_000), ("B.2", -10_000)].map(
+    ((name, north)) => samples.station_at(name, north, 0)
+  )
+  (second_ms, silent) = each((57_726, ""), (57_725, "A.1=B.0"))
+  felt = [("A.1", second_ms - 548), ("B.0", second_ms), ("B.1", 60_000), ("B.2", 60_000)].map(
+    ((name, ms)) => Pick { id: name, station: name, time: at_ms(ms) }
+  )
+
+  found = survey(volcano, Observations { ..seen(felt), stations: listed }).earthquakes
+  expect found.map(quake => quake.silent_stations.join(" ")) == [silent]
 }
 
 // Searches all the arrivals together, with the stations' whole records.
