@@ -78,7 +78,7 @@ An *arrival* is one shaking at one physical station, with each network's pick of
 - *Rules 1 to 3, for each new or revised earthquake in the catalog.* It's made of picks that the catalog holds, and shares none with another such earthquake. It has the required number of stations, each over `same_station_m` from the rest. Each station's timing error is its first pick's time less the origin time and the travel time, and is within the tolerance. Its other picks are within two tolerances of that one. Earthquakes that are just as the last run saved them are left to the audit, below.
 - *Rule 1.* The leftovers are exactly the catalog's picks that are in no earthquake. Adding a run's picks to the catalog drops none, unless another with its id replaces it.
 - *Rule 2.* Two listings within `same_station_m` are never two physical stations, and listings only get the same station's label if a chain of such pairs links them. That each label then becomes a station of its own is only tested.
-- *Rule 4.* A station isn't among those that count against an origin if either network had it offline at any moment when the shaking could have come, or if that moment wasn't fetched. That the search is told the right fetched time, and holds nothing else against an earthquake, is only tested.
+- *Rule 4.* A station isn't among those that count against an origin if either network had it offline at any moment when the shaking could have come, or if that moment wasn't fetched. That the search is told the right fetched time, that a station which picked something in time doesn't count either, and that nothing else is held against an earthquake, are only tested.
 - *Rule 5.* Any arrivals that could make an earthquake lie in one burst. The windows cover all the time that earlier runs didn't fetch. The cursor that's chosen for a network is one that was saved under its own name.
 - *Rule 6.* A saved number is either higher than any saved before, or stays with an earthquake that has over half of its earlier picks. So a withdrawn number never returns. The list of changes has every earthquake that's new, is withdrawn, or has another time, place, pick or timing error, and has no others. That assumes that the loaded catalog's numbers weren't damaged. That an earthquake does keep its number when it should is only tested.
 - *Rule 7.* The catalog is only saved after it has passed the audit, and after a report that was made from it and from those changes has been written. Apart from making and locking the folder, nothing else writes a file.

@@ -84,8 +84,15 @@ pub fn Burst.new(
     to: min(fetched.to, arrivals[arrivals.size - 1].time + span + 1ms),
   }
 
-  var records =
-    sites.map(site => Record { listening: silence.listening(site, nearby), arrivals: [] })
-  for arrival in arrivals { records[arrival.site].arrivals.push(arrival.time) }
+  var pick_times = List.filled(sites.size, List<Moment>())
+  for arrival in arrivals {
+    pick_times[arrival.site] += arrival.picks.map(pick => pick.time)
+  }
+
+  records = List.filled_by(sites.size, i => Record {
+    listening: silence.listening(sites[i], nearby),
+    pick_times: pick_times[i].sorted(),
+  })
+
   Burst { arrivals, records }
 }

@@ -11,7 +11,7 @@ import ./volcano { Volcano }
 pub type Locator {
   pub readonly volcano: Volcano,
   pub readonly nodes: List<Node>,
-  pub readonly span: Duration,  // no earthquake's arrivals are further apart than this
+  pub readonly span: Duration,  // arrivals that are further apart than this don't affect each other
   // By site and then by node, so that comparing two sites over the whole grid is one tight loop.
   travel_ms: List<List<i32>>,
   // [a][b] is the longest that one earthquake's arrival at site b can come after its arrival at a.
@@ -36,7 +36,11 @@ pub fn Locator.new(volcano: Volcano, sites: [Site]) -> Locator {
   slack = volcano.tolerance() * 2
   longest = travel_ms.filter_map(times => times.max()).max() else 0  // There may be no sites.
   max_lags = travel_ms.map(from => travel_ms.map(to => max_lag(from, to) + slack))
-  Locator { volcano, nodes, span: Duration.from_ms(longest) + slack, travel_ms, max_lags }
+
+  // An earthquake's arrivals may be `longest` and `slack` apart. A pick that shows that a station
+  // wasn't silent may be as far from them, and its arrival may have begun another `slack` earlier.
+  span = Duration.from_ms(longest) + slack * 2
+  Locator { volcano, nodes, span, travel_ms, max_lags }
 }
 
 // The table has the travel time from each node to each of these sites.

@@ -4,8 +4,8 @@ import ./stations { Site, Station }
 
 // What's known of a site around the time of some shaking.
 pub data Record {
-  listening: List<Period>,  // when a pick would have been made and fetched
-  arrivals: List<Moment>,   // in time order
+  listening: List<Period>,   // when a pick would have been made and fetched
+  pick_times: List<Moment>,  // from every listing, in order
 }
 
 fn overlaps(periods: [Period], station: Station) -> List<Period> {
@@ -70,7 +70,7 @@ pub spec fn was_listening(site: Site, fetched: Period, moment: Moment) -> Bool {
 }
 
 // Whether the site was listening for all of the time in which the shaking could have come, and
-// picked nothing. An arrival that another earthquake has taken still shows that it felt something.
+// picked nothing. A pick that this earthquake can't use still shows that it felt something.
 pub fn Record.is_silent(self, expected: Moment, tolerance: Duration) -> Bool {
   claim if result {
     every moment: Moment {
@@ -81,7 +81,7 @@ pub fn Record.is_silent(self, expected: Moment, tolerance: Duration) -> Bool {
   }
 
   (earliest, latest) = (expected - tolerance, expected + tolerance)
-  next = @arrivals.get(@arrivals.partition_point(time => time < earliest))
+  next = @pick_times.get(@pick_times.partition_point(time => time < earliest))
   has_felt = next is some(time) and time <= latest
   not has_felt and @listening.any(period => period.has(earliest) and period.has(latest))
 }
@@ -117,7 +117,7 @@ pub fn silent_sites(
 pub proof fn offline_is_never_silent(
   site: Site,
   fetched: Period,
-  arrivals: List<Moment>,
+  pick_times: List<Moment>,
   expected: Moment,
   tolerance: Duration,
   moment: Moment,
@@ -125,5 +125,7 @@ pub proof fn offline_is_never_silent(
   require expected - tolerance <= moment <= expected + tolerance
   require not fetched.has(moment)
     or any station in site.listings { not was_online(station, moment) }
-  claim not Record { listening: listening(site, fetched), arrivals }.is_silent(expected, tolerance)
+  claim not Record { listening: listening(site, fetched), pick_times }.is_silent(
+    expected, tolerance,
+  )
 }

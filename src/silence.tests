@@ -22,7 +22,7 @@ test "a site listens while all its listings are online and its picks were fetche
 }
 
 test "a site is silent if it listened throughout and picked nothing in time" {
-  record = Record { listening: [between(0, 1000)], arrivals: [at_ms(300), at_ms(600)] }
+  record = Record { listening: [between(0, 1000)], pick_times: [at_ms(300), at_ms(600)] }
   for ms in -200..1200 {
     expect record.is_silent(at_ms(ms), 100ms)
       == (100 <= ms < 200 or 400 < ms < 500 or 700 < ms < 900)
@@ -30,11 +30,11 @@ test "a site is silent if it listened throughout and picked nothing in time" {
 }
 
 test "only sites within reach count against an origin" {
-  quiet = Record { listening: [between(0, 9000)], arrivals: [] }
+  quiet = Record { listening: [between(0, 9000)], pick_times: [] }
   records = [
     quiet,
     Record { ..quiet, listening: [] },
-    Record { ..quiet, arrivals: [at_ms(2000)] },
+    Record { ..quiet, pick_times: [at_ms(2000)] },
     quiet,
     quiet,
   ]
