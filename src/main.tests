@@ -416,6 +416,34 @@ test "a damaged catalog is left alone" {
   })
 }
 
+test "a catalog with an impossible depth or count is refused" {
+  with_tool(() => {
+    Peers.upload(picks_of(Source {}))
+    _ = tremors()
+    Peers.upload(picks_of(Source { ms: 900_000 }))
+    saved = read_file("kept/catalog.json") else panic("it was saved")
+    (damaged, exit_code) = each(
+      (saved.replace(`"depth_m":2000`, `"depth_m":2000000`), 2),
+      (saved.replace(`"last_number":1`, `"last_number":9223372036854775807`), 3),
+    )
+    write_file("kept/catalog.json", damaged)
+    expect run_command(command).exit_code == exit_code and read_file("kept/catalog.json") == damaged
+  })
+}
+
+test "a damaged count can't give a withdrawn earthquake's number to a new one" {
+  with_tool(() => {
+    felt = picks_of(Source {}, [0, 1, 2, 3])
+    Peers.upload(felt)
+    _ = tremors()
+    saved = read_file("kept/catalog.json") else panic("it was saved")
+    write_file("kept/catalog.json", saved.replace(`"last_number":1`, `"last_number":0`))
+    Peers.upload([Pick { ..felt[0], time: at_ms(0) }] + picks_of(Source { ms: 900_000 }))
+    result = run_command(command)
+    expect result.stdout == "" and result.exit_code == 3
+  })
+}
+
 test "changes that couldn't be printed are reported again" {
   with_tool(() => {
     Peers.upload(picks_of(Source {}))
