@@ -142,9 +142,8 @@ fn run(options: Options) {
     last load returned loaded and any report.report(reported, told, _, _) returned text {
       identical(reported, saved)
         and io.write_stdout(text.bytes) returned _
-        and (if history_in(loaded).has_own_numbers() {
-          history.tells_all(told, history_in(loaded), saved.history)
-        })
+        and history_in(loaded).has_own_numbers()
+        and history.tells_all(told, history_in(loaded), saved.history)
     }
   }
 

@@ -444,6 +444,31 @@ test "a damaged count can't give a withdrawn earthquake's number to a new one" {
   })
 }
 
+test "no number in the catalog can crash a run" {
+  set_time_limit(120s)
+  with_tool(() => {
+    Peers.upload(picks_of(Source {}, [0, 1, 2, 3]))
+    _ = tremors("--to {at_ms(180_000)}")
+    saved = read_file("kept/catalog.json") else panic("it was saved")
+    Peers.upload(picks_of(Source { ms: 120_000 }) + picks_of(Source {}, each([], [4])))
+    value = each(Int.min_value(), -20_000, 0, 2_000_000, Int.max_value())
+    for at in 2..saved.size {
+      end = saved.bytes.skip(at, ascii_set("-.0123456789"))
+      if end == at or not saved.bytes[..at].ends_with(`":`) { continue }
+
+      // Some damage is mended by the run, and the rest has to be refused.
+      damaged = "{saved[..at]}{value}{saved[end..]}"
+      write_file("kept/catalog.json", damaged)
+      result = run_command("{command} --to {at_ms(180_000)}")
+      if result.exit_code == 0 {
+        expect saved_catalog("kept").history.entries.size == 2
+      } else {
+        expect result.exit_code is 2 | 3 and read_file("kept/catalog.json") == damaged
+      }
+    }
+  })
+}
+
 test "changes that couldn't be printed are reported again" {
   with_tool(() => {
     Peers.upload(picks_of(Source {}))
