@@ -47,7 +47,7 @@ The two operands are the volcano's settings and a folder, where the catalog is k
 
 If a run finds or revises an earthquake outside the time that's shown, such as one that began just before `--from`, it lists it under "New or revised outside that time".
 
-It exits with 1 if a network fails, with 2 for a mistake in the setup or a catalog that can't be read, and with 3 if the result fails its audit or can't be printed or saved.
+It exits with 1 if a network fails, with 2 for a mistake in the setup or a catalog that can't be read, and with 3 if the catalog fails its audit or can't be printed or saved.
 
 | Setting | Meaning | Default |
 |-|-|-|
@@ -80,7 +80,7 @@ An *arrival* is one shaking at one physical station, with each network's pick of
 - *Rule 2.* Two listings within `same_station_m` are never two physical stations, and listings only get the same station's label if a chain of such pairs links them. That each label then becomes a station of its own is only tested.
 - *Rule 4.* A station isn't among those that count against an origin if either network had it offline at any moment when the shaking could have come, or if that moment wasn't fetched. That the search is told the right fetched time, that a station which picked something in time doesn't count either, and that nothing else is held against an earthquake, are only tested.
 - *Rule 5.* Any arrivals that could make an earthquake lie in one burst. The windows cover all the time that earlier runs didn't fetch. The cursor that's chosen for a network is one that was saved under its own name.
-- *Rule 6.* A saved number is either higher than any saved before, or stays with an earthquake that has over half of its earlier picks. So a withdrawn number never returns. The list of changes has every earthquake that's new, is withdrawn, or has another time, place, pick or timing error, and has no others. That assumes that the loaded catalog's numbers weren't damaged. That an earthquake does keep its number when it should is only tested.
+- *Rule 6.* A saved number is either higher than any saved before, or stays with an earthquake that has over half of its earlier picks. So a withdrawn number never returns. The list of changes has every earthquake that's new, is withdrawn, or has another time, place, pick or timing error, and has no others. A loaded catalog is refused if two earthquakes share a number, or one is above its count. That an earthquake does keep its number when it should is only tested.
 - *Rule 7.* The catalog is only saved after it has passed the audit, and after a report that was made from it and from those changes has been written. Apart from making and locking the folder, nothing else writes a file.
 
 These proofs cover the calls that return, so they don't rule out a panic, and they don't say that any earthquake is found. They take the geometry, the travel times and the tolerance as the code works them out. They stop at the values that are handed to the report and to the JSON encoder.

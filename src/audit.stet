@@ -145,6 +145,18 @@ fn has_own_numbers(history: History) -> Bool {
   true
 }
 
+// No catalog has really counted this far, and there's room to go on counting from here.
+const max_number = 1 << 62
+
+// Checks what a run begins with, for damage that would crash an update or be hidden by it.
+pub fn can_continue(history: History) -> Bool {
+  claim if result { history.has_own_numbers() }
+
+  0 <= history.last_number <= max_number
+    and has_own_numbers(history)
+    and history.entries.all(entry => entry.earthquake.place.is_underground())
+}
+
 pub fn passes(catalog: Catalog, volcano: Volcano) -> Bool {
   claim if result { rules.hold(catalog, volcano) }
 

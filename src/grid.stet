@@ -9,6 +9,9 @@ pub data Node {
   is_at_edge: Bool,  // on a side or the bottom, where earthquakes outside the grid also end up
 }
 
+// It's no deeper than `point` can place. That's true of every node, unless a saved one is damaged.
+pub fn Node.is_underground(self) -> Bool { 0 <= @depth_m <= 1_000_000 }
+
 pub fn Node.point(self) -> geo.Point { geo.point(@latitude, @longitude, -@depth_m) }
 
 fn wrap_longitude(degrees: F64) -> geo.Longitude {

@@ -162,6 +162,10 @@ fn run(options: Options) {
 
   asked = asked_period(options, saved, Clock.now())
   before = saved else Catalog.starting_at(asked.from)
+  if not audit.can_continue(before.history) {
+    fail Failure.not_saved("the catalog's earthquake numbers or depths are damaged")
+  }
+
   wanted = before.seen.fetched.joined_with(asked)
   after = before.updated(rules, wanted, fetch(networks, before, wanted, options))
   if not audit.passes(after, rules) {

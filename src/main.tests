@@ -422,12 +422,12 @@ test "a catalog with an impossible depth or count is refused" {
     _ = tremors()
     Peers.upload(picks_of(Source { ms: 900_000 }))
     saved = read_file("kept/catalog.json") else panic("it was saved")
-    (damaged, exit_code) = each(
-      (saved.replace(`"depth_m":2000`, `"depth_m":2000000`), 2),
-      (saved.replace(`"last_number":1`, `"last_number":9223372036854775807`), 3),
+    damaged = each(
+      saved.replace(`"depth_m":2000`, `"depth_m":2000000`),
+      saved.replace(`"last_number":1`, `"last_number":9223372036854775807`),
     )
     write_file("kept/catalog.json", damaged)
-    expect run_command(command).exit_code == exit_code and read_file("kept/catalog.json") == damaged
+    expect run_command(command).exit_code == 3 and read_file("kept/catalog.json") == damaged
   })
 }
 
