@@ -49,15 +49,22 @@ test "an early stray pick doesn't break up an earthquake" {
 type Listing = Int where 0 <= it <= 9
 type Delay = Int where 0 <= it <= 6000
 
-test "no earthquake is left among the leftovers" (noise: [(Listing, Delay); 16]) {
-  listed = all_stations()
+// Takes each pick's index in `samples.layout`, and its time.
+fn burst_of_noise(noise: [(Listing, Delay)]) -> Burst {
   var felt = List<Pick>()
   for i, (listing, ms) in noise {
-    felt.push(Pick { id: "{i}", station: listed[listing].name, time: samples.at_ms(ms) })
+    felt.push(Pick { id: "{i}", station: samples.layout[listing].0, time: samples.at_ms(ms) })
   }
 
-  burst = burst_of(felt, listed)
-  search = Locator(small_volcano(), stations.sites(listed, 100))
+  burst_of(felt, all_stations())
+}
+
+fn small_search() -> Locator {
+  Locator(small_volcano(), stations.sites(all_stations(), 100))
+}
+
+fn expect_none_left(noise: [(Listing, Delay)]) {
+  (search, burst) = (small_search(), burst_of_noise(noise))
   taken = groups(search, burst).flat_map(group => group.fit.votes.map(vote => vote.arrival))
   expect Set.of(taken).size == taken.size
 
@@ -65,4 +72,24 @@ test "no earthquake is left among the leftovers" (noise: [(Listing, Delay); 16])
   for first in 0..is_taken.size {
     expect is_taken[first] or search.best_group(burst, is_taken, first) is none
   }
+}
+
+test "no earthquake is left among the leftovers" (noise: [(Listing, Delay); 16]) {
+  expect_none_left(noise)
+}
+
+test "an earthquake is found if it only fits once another has taken its picks" {
+  expect_none_left([
+    (2, 0),
+    (5, 0),
+    (0, 0),
+    (1, 0),
+    (4, 1803),
+    (5, 1952),
+    (0, 1),
+    (7, 1952),
+    (1, 4),
+    (0, 2),
+    (0, 127),
+  ])
 }
