@@ -1,6 +1,8 @@
+import random
 import ./picks { Pick }
 import ./samples { Source, all_stations, burst_of, picks_of, small_volcano }
 import ./stations
+import ./volcano { Volcano }
 
 // Returns each group's pick ids.
 fn grouped(felt: [Pick]) -> List<List<Text>> {
@@ -92,4 +94,50 @@ test "an earthquake is found if it only fits once another has taken its picks" {
     (0, 2),
     (0, 127),
   ])
+}
+
+// Searches from every free arrival again after each earthquake, and guesses nothing.
+fn groups_by_trying_all(search: Locator, burst: Burst) -> List<Group> {
+  var is_taken = List.filled(burst.arrivals.size, false), found = List<Group>()
+  loop {
+    var offers = List<Group>()
+    for first in 0..is_taken.size {
+      if not is_taken[first] and search.best_group(burst, is_taken, first) is some(group) {
+        offers.push(group)
+      }
+    }
+
+    best = offers.min_by(group => (-group.fit.votes.size, group.fit.misfit())) else return found
+    for vote in best.fit.votes { is_taken[vote.arrival] = true }
+    found.push(best)
+  }
+}
+
+type Required = Int where 2 <= it <= 4
+type Allowed = Int where 0 <= it <= 2
+
+test "the best group that's on offer always goes next" (
+  seed: u32,
+  min_stations: Required,
+  max_silent_stations: Allowed,
+  is_one_node: Bool,
+) {
+  half_width_m = if is_one_node { 0 } else { 1000 }
+  volcano = Volcano {
+    ..small_volcano(),
+    half_width_m,
+    max_depth_m: 0,
+    min_stations,
+    max_silent_stations,
+  }
+
+  search = Locator(volcano, stations.sites(all_stations(), 100))
+
+  // Taking one group seldom improves another, so this tries many bursts, each crowded with picks.
+  var rng = random.new(seed)
+  for _ in 0..10 {
+    burst =
+      burst_of_noise(List.filled_by(40, _ => (Listing(rng.below(10)), Delay(rng.below(2500)))))
+    expect groups(search, burst) == groups_by_trying_all(search, burst)
+  }
 }
