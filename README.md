@@ -88,7 +88,7 @@ These proofs cover the calls that return, so they don't rule out a panic, and th
 **Checked on every run,** before anything is printed or saved, by an audit of the whole catalog that includes the earthquakes carried over: rules 1 to 3 as above, and that no two earthquakes share a number. It's proved that a catalog that breaks one of those can't pass. That a good one does pass is only tested.
 
 **Only tested:**
-- That earthquakes are found, in the right place, and that the better one gets a pick that two could use.
+- That earthquakes are found, in the right place, and that the better one gets a pick that two could use. A generated test compares the grouping with one that searches everything again after each earthquake.
 - That each appears once and is the same however its picks were split among windows and runs. Generated tests compare a series of runs with a single one, a survey that reuses the last with one that doesn't, and a search in bursts with one over everything.
 - The geometry, the travel times and the tolerance, and which picks are joined into one arrival.
 - The report's text, and that someone who reads every report has seen each earthquake's latest place.

@@ -15,6 +15,53 @@ fn best_possible_rank(search: Locator, burst: Burst, is_taken: [Bool], first: Si
   Rank { minus_sites: -(other_sites.size + 1), misfit: 0, first }
 }
 
+// The arrivals that may still begin a group. None of their real ranks is better than the one here.
+type Queue {
+  heap: Heap<Rank>,
+  ranks: List<Rank?>,  // by arrival; any other rank that the heap has for it is out of date
+}
+
+fn Queue.new(size: Size) -> Queue { Queue { heap: Heap(), ranks: List.filled(size, none) } }
+
+fn Queue.push(edit self, rank: Rank) {
+  @ranks[rank.first] = rank
+  @heap.push(rank, (a, b) => a < b)
+}
+
+fn Queue.pop(edit self) -> Size? {
+  loop {
+    rank = try @heap.pop((a, b) => a < b)
+    if @ranks[rank.first] == rank {
+      @ranks[rank.first] = none
+      return rank.first
+    }
+  }
+}
+
+// Has an arrival wait with its best possible rank, unless it's waiting with one as good already.
+fn Queue.offer(edit self, search: Locator, burst: Burst, is_taken: [Bool], first: Size) {
+  rank = best_possible_rank(search, burst, is_taken, first)
+  if -rank.minus_sites < search.volcano.min_stations { return }
+  if @ranks[first] is some(waiting) and waiting <= rank { return }
+  @push(rank)
+}
+
+// Returns the free arrivals whose own group could have used one of this group's. Losing that can
+// make theirs better, since it may have pulled the origin time to where more sites were silent.
+fn rivals(search: Locator, burst: Burst, is_taken: [Bool], group: Group) -> List<Size> {
+  var found = Set<Size>()
+  for vote in group.fit.votes {
+    taken = burst.arrivals[vote.arrival]
+    for first in reverse 0..vote.arrival {
+      start = burst.arrivals[first]
+      if taken.time - start.time > search.span { break }
+      if not is_taken[first] and search.can_follow(start, taken) { found.add(first) }
+    }
+  }
+
+  found.keys()
+}
+
 fn mark_taken(edit is_taken: [Bool], group: Group) {
   claim every vote in group.fit.votes { vote.arrival < is_taken.size and is_taken[vote.arrival] }
   claim every index in 0..is_taken.size {
@@ -30,14 +77,11 @@ pub fn groups(search: Locator, burst: Burst) -> List<Group> {
   claim every group in result { search.is_sound(group, burst.arrivals) }
 
   var is_taken = List.filled(burst.arrivals.size, false)
-  var waiting = Heap<Rank>()
-  for first in 0..burst.arrivals.size {
-    rank = best_possible_rank(search, burst, is_taken, first)
-    if -rank.minus_sites >= search.volcano.min_stations { waiting.push(rank, (a, b) => a < b) }
-  }
+  var waiting = Queue(burst.arrivals.size)
+  for first in 0..burst.arrivals.size { waiting.offer(search, burst, is_taken, first) }
 
   var found = List<Group>()
-  while waiting.pop((a, b) => a < b) is some(Rank { first, .. }) {
+  while waiting.pop() is some(first) {
     invariant every group in found {
       every vote in group.fit.votes { vote.arrival < is_taken.size and is_taken[vote.arrival] }
     }
@@ -47,12 +91,16 @@ pub fn groups(search: Locator, burst: Burst) -> List<Group> {
     // Its rank was a guess, or other groups may have taken some of its arrivals since.
     group = search.best_group(burst, is_taken, first) else continue
     rank = Rank { minus_sites: -group.fit.votes.size, misfit: group.fit.misfit(), first }
-    if waiting.peek() is some(rival) and rival < rank {
-      waiting.push(rank, (a, b) => a < b)
+    if waiting.heap.peek() is some(rival) and rival < rank {
+      waiting.push(rank)
       continue
     }
 
     mark_taken(edit is_taken, group)
+    for rival in rivals(search, burst, is_taken, group) {
+      waiting.offer(search, burst, is_taken, rival)
+    }
+
     found.push(group)
   }
 

@@ -58,7 +58,12 @@ fn max_lag(from: [i32], to: [i32]) -> Duration {
   Duration.from_ms(lag)
 }
 
-// Returns the free arrivals at other sites that could be in an earthquake that begins with `first`.
+// Whether an earthquake that begins with `start` could include `later`.
+pub fn Locator.can_follow(self, start: Arrival, later: Arrival) -> Bool {
+  later.site != start.site and later.time - start.time <= @max_lags[start.site][later.site]
+}
+
+// Returns the free arrivals that could be in an earthquake that begins with `first`.
 pub fn Locator.followers(self, arrivals: [Arrival], is_taken: [Bool], first: Size) -> List<Size> {
   claim every index in result { index < is_taken.size and not is_taken[index] }
 
@@ -66,13 +71,8 @@ pub fn Locator.followers(self, arrivals: [Arrival], is_taken: [Bool], first: Siz
   var found = List<Size>()
   for index in first + 1..arrivals.size {
     arrival = arrivals[index]
-    lag = arrival.time - start.time
-    if lag > @span { break }
-    if not is_taken[index]
-        and arrival.site != start.site
-        and lag <= @max_lags[start.site][arrival.site] {
-      found.push(index)
-    }
+    if arrival.time - start.time > @span { break }
+    if not is_taken[index] and @can_follow(start, arrival) { found.push(index) }
   }
 
   found
