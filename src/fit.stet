@@ -45,8 +45,8 @@ fn fit_from(votes: [Vote], first_ms: Int, min_stations: Int, tolerance_ms: Int) 
   if kept.size < min_stations { return none }
 
   // The mean has the least misfit, but it may leave an outlier beyond the tolerance.
-  earliest = (try kept.min_by(vote => vote.origin_ms)).origin_ms
-  latest = (try kept.max_by(vote => vote.origin_ms)).origin_ms
+  earliest = (kept.min_by(vote => vote.origin_ms) else panic("a site is required")).origin_ms
+  latest = (kept.max_by(vote => vote.origin_ms) else panic("a site is required")).origin_ms
   mean = earliest + kept.sum(vote => vote.origin_ms - earliest) / kept.size
   Fit { origin_ms: mean.clamp(latest - tolerance_ms, earliest + tolerance_ms), votes: kept }
 }
