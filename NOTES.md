@@ -1,8 +1,13 @@
 # Notes
 
 ## Open questions
+- **Which pick should a shared station go by?** It goes by the earlier network's, at the position of the listing whose name sorts first, even if that one is offline. So one network's pick that's 0.5 s early can move an earthquake by 2 km, or leave the other's good pick unused. A late one is kept in the earthquake, but isn't in "RMS s" or "Worst s". The alternative is to use whichever pick fits best, at its own position, which gives noise more ways to fit.
+- **Can a network publish a second pick of one shaking under a new id?** It's taken not to. If enough stations do, even 10 ms apart, the earthquake is listed twice. The alternative is to join a station's close picks, which would hide a real second earthquake.
+- **Should a pick be dropped when a network stops sending it?** It's kept, even by `--refetch`. So a pick that's corrected to a time outside the catalog's period still holds up its earthquake, which a fresh catalog wouldn't have (rule 5). The alternative is for `--refetch` to drop such picks, which would lose old ones if a network keeps only recent time.
+- **Must a number hold if the run that printed it failed (rule 6)?** It doesn't: after a full disk, the next run may give it to another earthquake. The alternative is to save the count before printing, so that a failed run changes the catalog and uses up numbers.
+- **Should a station that's offline still join its neighbors?** It does. Two stations 180 m apart become one when a third is listed between them, even one that was never online, and that can withdraw an earthquake (rule 4). The alternative is to join only stations that were online at the time, so that they'd differ from one earthquake to the next.
 - **What do the networks' servers look like?** SPEC.md names no protocol, so the program defines a small JSON one, which README.md gives. Real feeds would need an adapter.
-- **When does a station count against an earthquake?** SPEC.md only says that an offline one doesn't. Here a station counts against one if it was online, picked nothing that fits, and is nearer to the origin than the stations that make up the required number. Two such stations are allowed by default.
+- **When does a station count against an earthquake?** SPEC.md only says that an offline one doesn't. Here a station counts against one if it was online, picked nothing that fits, and is nearer to the origin than the stations that make up the required number. Two such stations are allowed by default. One that's online but hasn't uploaded yet counts too, since nothing says how far each station's uploads have come.
 - **What if the networks disagree on whether a shared station was online?** It's taken to be offline, which can't lose an earthquake.
 - **Is a change in an earthquake's silent stations a change to the list (rule 6)?** It's taken not to be. The note beside the earthquake is brought up to date, but no change is listed unless its time, place, picks or timing errors differ.
 
@@ -17,6 +22,8 @@
 
 ## Other rules
 - Where earthquakes compete for a pick, the one with more stations gets it, and then the one with smaller timing errors.
+- If a station has several picks that fit, the one nearest the middle of all that fit is used, which may not have the smallest error.
+- The grid's top is at sea level. An earthquake above that is put below it, with no note.
 - Every pick is taken to be the first wave's. Later waves aren't modeled.
 - A chain of stations, each within `same_station_m` of the next, is one physical station. Codes and heights play no part. Its position is that of the listing whose name sorts first.
 - Picks from different listings of one physical station are one arrival if they're within two tolerances of the first.
@@ -27,9 +34,10 @@
 - A pick from a station that isn't listed is left over until the station is.
 - Times and `--window` are rounded down to the millisecond, and `--to` stops at the present.
 - A catalog covers one unbroken period, so a run also fetches any gap between that and the time it's asked for.
-- A late or corrected pick reopens its *burst*: the picks around it, as far as a pause that no earthquake could span. A changed outage reopens the bursts that it touches. New settings, or a new or moved station, reopen all of them.
+- A late or corrected pick reopens its *burst*: the picks around it, as far as a pause so long that the two sides can't affect each other. A changed outage reopens the bursts that it touches. New settings, or a new or moved station, reopen all of them.
 - An earthquake keeps its number while over half of its picks stay together. If two merge, the older number stays. A corrected pick is reported as one lost and one gained.
 - An earthquake is listed in the period that has its first pick. Changes are listed whatever their time, and an earthquake that's new or revised outside the period is given in full, in a second list under the same number. Leftover picks are only shown for the period.
 - If either network fails, after three tries where that may help, nothing is printed or saved.
 - The report is printed before the catalog is saved. So a run that's cut short may have its changes reported again, and the numbers that it gave to new earthquakes only hold if it exits with 0.
+- An earthquake that's deleted from catalog.json by hand stays away until its burst is reopened. `--refetch` alone doesn't do that.
 - A catalog belongs to the two networks that it began with, by their names. Runs on one catalog take turns.

@@ -41,7 +41,7 @@ The two operands are the volcano's settings and a folder, where the catalog is k
 | Option | Meaning |
 |-|-|
 | `--from TIME`, `--to TIME` | The time to fetch and show. By default it's from the catalog's start until now, so only the first run needs `--from`. |
-| `--window LENGTH` | How much time to ask for in one request. The default is `1h`. |
+| `--window LENGTH` | How much new time to ask for in one request. The default is `1h`. Late uploads are asked for in one request, for all of the catalog's time. |
 | `--picks` | Also list each earthquake's picks and their timing errors. |
 | `--refetch` | Fetch all of the catalog's time again, and not just its late uploads. |
 
@@ -67,7 +67,7 @@ It exits with 1 if a network fails, with 2 for a mistake in the setup or a catal
        "online": [{"from": "2025-01-01T00:00:00Z", "to": "2025-03-01T00:00:00Z"},
                   {"from": "2025-04-01T00:00:00Z"}]}]}
 
-`GET /picks?from=TIME&to=TIME` gives the picks in that time. With `&since=CURSOR`, it may leave out those that were uploaded before that cursor.
+`GET /picks?from=TIME&to=TIME` gives the picks in that time, which has to include any at exactly `from`. Each has an id that the network never uses for another pick. With `&since=CURSOR`, it may leave out those that were uploaded before that cursor.
 
     {"picks": [{"id": "1042", "station": "N01", "time": "2025-06-01T00:12:03.250Z"}]}
 
@@ -85,7 +85,7 @@ An *arrival* is one shaking at one physical station, with each network's pick of
 
 These proofs cover the calls that return, so they don't rule out a panic, and they don't say that any earthquake is found. They take the geometry, the travel times and the tolerance as the code works them out. They stop at the values that are handed to the report and to the JSON encoder.
 
-**Checked on every run,** before anything is printed or saved, by an audit of the whole catalog that includes the earthquakes carried over: rules 1 to 3 as above, and that no two earthquakes share a number. It's proved that a catalog that breaks one of those can't pass. That a good one does pass is only tested.
+**Checked on every run,** before anything is printed or saved, by an audit of the whole catalog that includes the earthquakes carried over: rules 1 to 3 as above, and that no two earthquakes share a number. It's proved that a catalog that breaks one of those can't pass. That a good one does pass is only tested. The audit doesn't look at silent stations, and can't tell that an earthquake is missing.
 
 **Only tested:**
 - That earthquakes are found, in the right place, and that the better one gets a pick that two could use. A generated test compares the grouping with one that searches everything again after each earthquake.
@@ -95,4 +95,4 @@ These proofs cover the calls that return, so they don't rule out a panic, and th
 - The requests and replies, and that a catalog reads back as it was saved.
 - That crashes, network failures and two runs at once leave the catalog whole.
 
-test/truth.py runs the built program on a made-up month (176,000 picks, about 3 s) and a swarm (2,000 earthquakes in six hours, about 8 s), and compares each report with the saved catalog. It finds over 99% of the earthquakes, typically within 0.7 km. Those picks are made with the same single wave speed, and no real data has been tried.
+test/truth.py runs the built program on a made-up month (176,000 picks, about 3 s) and a swarm (2,000 earthquakes in six hours, about 8 s), and compares each report with the saved catalog. It finds over 99% of the earthquakes, typically within 0.7 km. Those picks are made with the same single wave speed, and no real data has been tried. Steady noise is much slower, and makes false earthquakes: ten minutes of random picks at four stations, with `min_stations` at 4, take about 1 s at one pick a second each, 12 s at two, and minutes at five.
