@@ -7,7 +7,7 @@ import server/scenarios {
 }
 import ./earthquake { Earthquake }
 import ./picks { Pick }
-import ./samples { Source, all_stations, at_ms, picks_of, small_volcano }
+import ./samples { Source, all_stations, at_ms, picks_of, small_volcano, station_at }
 import ./stations { Station, Uptime }
 
 with scenarios
@@ -17,6 +17,7 @@ with scenarios
 // A cursor is the number of that network's uploads so far. A window includes its end, as some
 // servers' do.
 shared type Networks {
+  names: (Text, Text) = ("A", "B"),
   stations: List<Station> = all_stations(),
   uploads: List<Pick> = [],
   are_swapped: Bool = false,  // whether each answers at the other's address
@@ -64,8 +65,8 @@ fn Networks.pick_list(self, name: Str, query: Map<Text, Text>) -> Text {
   own = @uploads_to(name)
   latest = Map.of(own[min(since, own.size)..], pick => (pick.id, pick)).values()
   sent = latest.filter(pick => from <= pick.time <= to).map(pick => {
-    code = pick.station[2..]
-    json.object().put("id", pick.id[2..]).put("station", code).put("time", pick.time).finish()
+    (id, code) = (pick.id[name.size + 1..], pick.station[name.size + 1..])
+    json.object().put("id", id).put("station", code).put("time", pick.time).finish()
   })
 
   json.object().raw_list("picks", sent).finish()
@@ -73,7 +74,7 @@ fn Networks.pick_list(self, name: Str, query: Map<Text, Text>) -> Text {
 
 Networks is Peers {
   fn respond(edit self, request: PeerRequest) -> FakeResponse {
-    name = if (request.peer == "a") != @are_swapped { "A" } else { "B" }
+    name = if (request.peer == "a") != @are_swapped { @names.0 } else { @names.1 }
     match request.route {
       ["GET", "stations"] => FakeResponse { body: @station_list(name) }
       ["GET", "picks"] => FakeResponse { body: @pick_list(name, request.query) }
@@ -363,6 +364,182 @@ test "a pick that's uploaded during a run is found by the next" {
       },
     )
     expect changes_in(tremors()) == "#1 new"
+  })
+}
+
+// ### Repeated picks
+
+// NORTH has five stations in a cross, and SOUTH has one at its center. The tolerance is 274 ms,
+// unless the pick error is changed.
+fn with_cross(scene: fn(), pick_error_ms: Int = 100) {
+  with_tool(() => {
+    volcano = Volcano { ..small_volcano(), half_width_m: 2000, max_depth_m: 4000, pick_error_ms }
+    write_file("volcano.json", json.encode(volcano))
+    Peers.names = ("NORTH", "SOUTH")
+    Peers.stations = [
+      ("NORTH.N1", 65.0, -17.0),
+      ("NORTH.N2", 65.03588, -17.0),
+      ("NORTH.N3", 64.96412, -17.0),
+      ("NORTH.N4", 65.0, -16.91521),
+      ("NORTH.N5", 65.0, -17.08479),
+      ("SOUTH.S1", 65.0, -17.0),
+    ].map(((name, latitude, longitude)) => Station {
+      ..station_at(name, 0, 0),
+      latitude,
+      longitude,
+    })
+
+    Peers.stations[5].online = []
+    scene()
+  })
+}
+
+// Counts from 2026-03-01T00:10:00Z.
+fn after_origin(ms: Int) -> Moment { Moment.from_seconds(1_772_323_800) + Duration.from_ms(ms) }
+
+// NORTH's picks of an earthquake 3 km below the cross, all this late, under ids of their own.
+fn cross_picks(late_ms: Int, numbers: [Int] = [1, 2, 3, 4, 5]) -> List<Pick> {
+  numbers.map(number => Pick {
+    id: "NORTH/N{number}+{late_ms}",
+    station: "NORTH.N{number}",
+    time: after_origin(late_ms + if number == 1 { 600 } else { 1000 }),
+  })
+}
+
+const cross_command =
+  "volcano.json kept --from 2026-03-01T00:00:00Z --to 2026-03-01T01:00:00Z --picks"
+
+// The rows of a report, with single spaces.
+data Rows {
+  earthquakes: List<Text>,
+  picks: List<Text>,           // each one's earthquake, id and timing error, sorted
+  leftovers: List<Text> = [],  // their ids
+  changes: List<Text>,
+}
+
+fn run_on_cross() -> Rows {
+  result = run_command(cross_command)
+  expect result.exit_code == 0
+  [earthquakes, used, leftovers, changes] = result.stdout.split_text("\n\n").map(section => {
+    lines = section.lines()
+    lines[min(2, lines.size)..].map(line => line.words().list())
+  }) else panic("there are four sections")
+
+  Rows {
+    earthquakes: earthquakes.map(words => words.join(" ")),
+    picks: used.map(words => "{words[0]} {words[3]} {words[4]}").sorted(),
+    leftovers: leftovers.map(words => copy words[2]),
+    changes: changes.map(words => words.join(" ")),
+  }
+}
+
+fn cross_row(number: Int, late_ms: Int) -> Text {
+  "#{number} {after_origin(late_ms)} 65.0000 -17.0000 3.0 5 0.000 0.000"
+}
+
+// Takes each set of picks with its earthquake's number and its timing error.
+fn pick_rows(sets: [(Int, List<Pick>, Str)]) -> List<Text> {
+  sets.flat_map(((number, felt, error)) => felt.map(pick => "#{number} {pick.id} {error}")).sorted()
+}
+
+fn one_earthquake_picked_twice(changes: List<Text>) -> Rows {
+  Rows {
+    earthquakes: ["#1 2026-03-01T00:10:00.000Z 65.0000 -17.0000 3.0 5 0.000 0.000"],
+    picks: pick_rows([(1, cross_picks(0), "+0.000"), (1, cross_picks(10), "+0.010")]),
+    changes,
+  }
+}
+
+test "an earthquake that's picked again gains the picks, whichever come first" {
+  with_cross(() => {
+    (first, second, details) =
+      each((0, 10, "gained 5 picks"), (10, 0, "gained 5 picks, origin time -0.010 s"))
+    Peers.upload(cross_picks(first))
+    expect run_on_cross().earthquakes == [cross_row(1, first)]
+    Peers.upload(cross_picks(second))
+    expect run_on_cross()
+      == one_earthquake_picked_twice(["#1 2026-03-01T00:10:00.000Z revised {details}"])
+  })
+}
+
+test "picks that are twice the pick error apart are repeats" {
+  with_cross(() => {
+    Peers.upload(cross_picks(0) + cross_picks(200))
+    rows = run_on_cross()
+    expect rows.earthquakes == [cross_row(1, 0)]
+    expect rows.picks == pick_rows([(1, cross_picks(0), "+0.000"), (1, cross_picks(200), "+0.200")])
+  })
+}
+
+test "picks that are further apart are another earthquake" {
+  (pick_error_ms, late_ms) = each((100, 201), (0, 10))
+  with_cross(pick_error_ms: pick_error_ms, scene: () => {
+    Peers.upload(cross_picks(0) + cross_picks(late_ms))
+    rows = run_on_cross()
+    expect rows.earthquakes == [cross_row(1, 0), cross_row(2, late_ms)]
+    expect rows.picks
+      == pick_rows([(1, cross_picks(0), "+0.000"), (2, cross_picks(late_ms), "+0.000")])
+  })
+}
+
+test "repeats are measured from the earliest pick, so they don't form a chain" {
+  with_cross(() => {
+    Peers.upload(cross_picks(0) + cross_picks(150) + cross_picks(300))
+    rows = run_on_cross()
+    expect rows.earthquakes == [cross_row(1, 0), cross_row(2, 300)]
+    expect rows.picks == pick_rows([
+      (1, cross_picks(0), "+0.000"),
+      (1, cross_picks(150), "+0.150"),
+      (2, cross_picks(300), "+0.000"),
+    ])
+  })
+}
+
+test "repeats add no stations, and are left over with their arrivals" {
+  with_cross(() => {
+    felt = cross_picks(0, [1, 2, 3]) + cross_picks(10, [1, 2, 3])
+    Peers.upload(felt)
+    rows = run_on_cross()
+    expect rows.earthquakes == [] and rows.leftovers.sorted() == felt.map(pick => pick.id).sorted()
+  })
+}
+
+test "a repeat at a shared station has to be within two tolerances of the first pick there" {
+  with_cross(() => {
+    (second_ms, is_joined) = each((1050, true), (1149, false))
+    [first, second] = [1000, second_ms].map(ms => Pick {
+      id: "SOUTH/{ms}",
+      station: "SOUTH.S1",
+      time: after_origin(ms),
+    }) else panic("there are two")
+
+    Peers.upload(cross_picks(0) + [first, second])
+    rows = run_on_cross()
+    expect rows.earthquakes == [cross_row(1, 0)]
+
+    others = pick_rows([(1, cross_picks(0), "+0.000"), (1, [first], "+0.400")])
+    if is_joined {
+      expect rows.picks == others + ["#1 SOUTH/1050 +0.450"] and rows.leftovers == []
+    } else {
+      expect rows.picks == others and rows.leftovers == ["SOUTH/1149"]
+    }
+  })
+}
+
+// A release that didn't join repeats saved this, with #1 and its copy 10 ms later as #2.
+const catalog_with_copy: [u8] = embed "../test/catalog-with-copy.json"
+
+test "a saved copy is withdrawn by the next run, and its number stays used" {
+  with_cross(() => {
+    Peers.upload(cross_picks(0) + cross_picks(10))
+    write_file("kept/catalog.json", catalog_with_copy)
+    expect run_on_cross() == one_earthquake_picked_twice([
+      "#1 2026-03-01T00:10:00.000Z revised gained 5 picks",
+      "#2 2026-03-01T00:10:00.010Z withdrawn its picks no longer form an earthquake of their own",
+    ])
+
+    Peers.upload(cross_picks(60_000))
+    expect run_on_cross().changes == ["#3 2026-03-01T00:11:00.000Z new 5 stations"]
   })
 }
 
