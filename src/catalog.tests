@@ -97,3 +97,30 @@ test "the list doesn't depend on which run each pick came in" (runs: [Run; 20], 
   used = catalog.history.entries.flat_map(entry => entry.earthquake.picks())
   expect picks.in_time_order(used + catalog.leftovers()) == picks.in_time_order(felt)
 }
+
+type Across = Int where -3000 <= it <= 3000
+type Down = Int where 0 <= it <= 3000
+type Error = Int where -100 <= it <= 100
+
+test "an earthquake is listed once, under its number, however often it's picked" (
+  north: Across,
+  east: Across,
+  down: Down,
+  errors: [[Error?; 10]; 4],
+) {
+  // Every listing picks it in the first round, and any may again in the others, earlier or later.
+  var catalog = empty(), felt = List<Pick>()
+  for round, round_errors in errors {
+    var sent = List<Pick>()
+    for i, exact in picks_of(Source { north, east, down }) {
+      if round > 0 and round_errors[i] is none { continue }
+      time = exact.time + 1ms * (round_errors[i] else 0)
+      sent.push(Pick { ..exact, id: "{exact.id}-{round}", time })
+    }
+
+    catalog = catalog.given(sent)
+    felt += sent
+    expect catalog.sizes() == [(1, 8)] and catalog.leftovers() == []
+    expect catalog.history == empty().given(felt.reversed()).history
+  }
+}

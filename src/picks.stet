@@ -79,10 +79,28 @@ pub spec fn Arrival.is_sound(self, sites: [Site], max_gap: Duration) -> Bool {
   }
 }
 
+// Any two arrivals at one site are over `gap` apart.
+spec fn are_spaced(all: [Arrival], gap: Duration) -> Bool {
+  every i in 0..all.size {
+    every j in 0..i {
+      all[i].site != all[j].site or all[i].time - all[j].time > gap
+    }
+  }
+}
+
 // Returns the arrivals in time order. Picks at one site that are up to `max_gap` apart may be the
-// same arrival. Picks from stations that aren't listed are left out.
-pub fn arrivals(picks: [Pick], sites: [Site], max_gap: Duration) -> List<Arrival> {
-  proved require max_gap >= 0s
+// same arrival, or up to `repeat_gap` if they're from one listing. Picks from stations that aren't
+// listed are left out.
+pub fn arrivals(
+  picks: [Pick],
+  sites: [Site],
+  max_gap: Duration,
+  repeat_gap: Duration,
+) -> List<Arrival> {
+  proved require 0s <= repeat_gap <= max_gap
+
+  // However often one shaking is picked, there's no spare arrival to make a copy of its earthquake.
+  claim are_spaced(result, repeat_gap)
   claim are_in_time_order(result)
   claim if have_own_ids(picks) { share_no_pick(result) }
   claim every arrival in result { arrival.is_sound(sites, max_gap) }

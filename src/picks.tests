@@ -9,7 +9,7 @@ fn two_sites() -> List<Site> {
 fn grouped(times: [(Str, Int)]) -> Text {
   var picks = List<Pick>()
   for i, (station, ms) in times { picks.push(Pick { id: "{i}", station, time: at_ms(ms) }) }
-  arrivals(picks, two_sites(), 500ms)
+  arrivals(picks, two_sites(), 500ms, 50ms)
     .map(arrival => arrival.picks.map(pick => pick.id).join("+"))
     .join(" ")
 }
@@ -41,8 +41,8 @@ test "each pick is in one arrival, in whatever order they come" (times: List<(Li
     picks.push(Pick { id: "{i}", station: ["A.1", "B.1", "B.2"][listing], time: at_ms(tick * 100) })
   }
 
-  found = arrivals(picks, two_sites(), 500ms)
+  found = arrivals(picks, two_sites(), 500ms, 50ms)
   expect in_time_order(found.flat_map(arrival => arrival.picks)) == in_time_order(picks)
   expect found.map(arrival => arrival.time).is_sorted()
-  expect arrivals(picks.reversed(), two_sites(), 500ms) == found
+  expect arrivals(picks.reversed(), two_sites(), 500ms, 50ms) == found
 }

@@ -71,10 +71,10 @@ pub fn picks_of(source: Source, felt_at: [Int] = [0, 1, 2, 3, 4, 5, 6, 7, 8, 9])
   })
 }
 
-// Treats all the picks as one burst.
+// Treats all the picks as one burst. Repeats aren't joined, so that a test can crowd its arrivals.
 pub fn burst_of(all: [Pick], listed: [Station]) -> Burst {
   sites = stations.sites(listed, 100)
-  Burst(picks.arrivals(all, sites, 548ms), sites, first_hour(), 1m)
+  Burst(picks.arrivals(all, sites, 548ms, 0ms), sites, first_hour(), 1m)
 }
 
 // An earthquake with a pick for each letter. That's the pick's id, and also its station's name.

@@ -45,6 +45,9 @@ pub fn Volcano.tolerance(self) -> Duration {
   Duration.from_ms(@pick_error_ms + (@spacing_m * 867).ceil_div(@wave_speed_m_per_s))
 }
 
+// How far apart two picks of one shaking may be at one listing, if each is as wrong as it may be.
+pub fn Volcano.repeat_gap(self) -> Duration { Duration.from_ms(2 * @pick_error_ms) }
+
 // To the nearest millisecond, along a straight line.
 pub fn Volcano.travel_time(self, from: geo.Point, to: geo.Point) -> Duration {
   Duration.from_ms((geo.distance(from, to) * 1000 + @wave_speed_m_per_s / 2) / @wave_speed_m_per_s)

@@ -6,6 +6,7 @@ import json
 import math
 import os
 import pathlib
+import random
 import statistics
 import subprocess
 import sys
@@ -61,10 +62,22 @@ def run(folder, seconds, window):
     return list(after.values())
 
 
-def check(name, seconds, quakes, stray_picks, places, spacing_m=1000):
+def pick_again(world, network):
+    """Has a network repeat each of its picks under a new id, among the late uploads."""
+    rng = random.Random(2)
+    repeats = [pick._replace(time=pick.time + rng.uniform(-0.04, 0.04), id=f"{pick.id}-again",
+                             station=pick.station._replace(is_late=True))
+               for pick in world.picks if pick.station.network == network]
+    world.picks = sorted(world.picks + repeats, key=lambda pick: pick.time)
+    world.times = [pick.time for pick in world.picks]
+
+
+def check(name, seconds, quakes, stray_picks, places, spacing_m=1000, picked_again_by=None):
     volcano = json.loads((demo / "askja.json").read_text())
     pathlib.Path("volcano.json").write_text(json.dumps({**volcano, "spacing_m": spacing_m}))
     world = networks.World(seconds, quakes, stray_picks, places)
+    if picked_again_by:
+        pick_again(world, picked_again_by)
     print(f"{name}: {len(world.picks)} picks")
     server = networks.serve(world, int(os.environ["PORT"]))
     run(name, seconds / 2, "6h")
@@ -99,4 +112,5 @@ def check(name, seconds, quakes, stray_picks, places, spacing_m=1000):
 
 check("month", 30 * 86400, 10_000, 50_000, places=16)
 check("swarm", 6 * 3600, 2_000, 2_000, places=40)
+check("picked-again", 86400, 300, 1_500, places=16, picked_again_by="NORTH")
 check("finest-grid", 3600, 20, 100, places=16, spacing_m=195)  # 984,375 nodes
