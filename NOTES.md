@@ -2,7 +2,6 @@
 
 ## Open questions
 - **Which pick should a shared station go by?** It goes by the earlier network's, at the position of the listing whose name sorts first, even if that one is offline. So one network's pick that's 0.5 s early can move an earthquake by 2 km, or leave the other's good pick unused. A late one is kept in the earthquake, but isn't in "RMS s" or "Worst s". The alternative is to use whichever pick fits best, at its own position, which gives noise more ways to fit.
-- **Can a network publish a second pick of one shaking under a new id?** It's taken not to. If enough stations do, even 10 ms apart, the earthquake is listed twice. The alternative is to join a station's close picks, which would hide a real second earthquake.
 - **Should a pick be dropped when a network stops sending it?** It's kept, even by `--refetch`. So a pick that's corrected to a time outside the catalog's period still holds up its earthquake, which a fresh catalog wouldn't have (rule 5). The alternative is for `--refetch` to drop such picks, which would lose old ones if a network keeps only recent time.
 - **Must a number hold if the run that printed it failed (rule 6)?** It doesn't: after a full disk, the next run may give it to another earthquake. The alternative is to save the count before printing, so that a failed run changes the catalog and uses up numbers.
 - **Should a station that's offline still join its neighbors?** It does. Two stations 180 m apart become one when a third is listed between them, even one that was never online, and that can withdraw an earthquake (rule 4). The alternative is to join only stations that were online at the time, so that they'd differ from one earthquake to the next.
@@ -13,10 +12,10 @@
 
 ## Rules that must always hold
 1. A pick belongs to at most one earthquake, and one that belongs to none is shown as left over.
-2. Every earthquake was felt by the required number of physically different stations. A station that both networks list counts once.
+2. Every earthquake was felt by the required number of physically different stations. A station counts once, even if both networks list it, and however many picks it has there.
 3. Every station of an earthquake fits its one origin, within the timing tolerance.
 4. A station that was offline never counts against an earthquake.
-5. An earthquake appears once, and is the same however its picks were split among windows, runs and late uploads.
+5. An earthquake appears once, and is the same however its picks were split among windows, runs and late uploads. It's still listed once, under its number, when its picks are repeated within README.md's limits, and the list is the same whether a repeat comes before its twin, with it or in a later run.
 6. I'm told of every change to the list, and an earthquake's number is never given to another.
 7. A run that fails leaves my catalog whole.
 
@@ -26,7 +25,6 @@
 - The grid's top is at sea level. An earthquake above that is put below it, with no note.
 - Every pick is taken to be the first wave's. Later waves aren't modeled.
 - A chain of stations, each within `same_station_m` of the next, is one physical station. Codes and heights play no part. Its position is that of the listing whose name sorts first.
-- Picks from different listings of one physical station are one arrival if they're within two tolerances of the first.
 - A station counts as online only within one of its `online` periods. With none, it never counts against an earthquake, and its picks are still used.
 - An online station that hasn't uploaded yet looks silent, so it can hold an earthquake back until it does.
 - A station that's no longer listed keeps its old picks, and is offline from the end of the last run that listed it. A changed position applies to all of a station's picks.

@@ -59,6 +59,17 @@ It exits with 1 if a network fails, with 2 for a mistake in the setup or a catal
 | `max_silent_stations` | How many online stations may have missed an earthquake, of those nearer to it than its nearest `min_stations` | 2 |
 | `same_station_m` | Stations this close on the map are one physical station | 100 |
 
+## Several picks of one shaking
+Both networks may pick a shaking at a station that they share, and one may pick it again under a new id. An *arrival* is one shaking at one physical station, with all its picks. A station's picks are taken in time order, and a pick joins an arrival there if both of these hold:
+- It's within two tolerances of the arrival's first pick.
+- If the arrival already has picks from the pick's own listing, it's at most twice `pick_error_ms` after the earliest of those.
+
+If several arrivals could take it, the earliest does. If none can, it begins a new one.
+
+An arrival counts as one station, and goes by its first pick. Its other picks stay with it, in an earthquake or among the leftovers. `--picks` lists each with its own timing error, but they aren't in "RMS s" or "Worst s". A saved catalog that lists an earthquake twice because of such repeats loses the copy at its next run, and the older number stays.
+
+The picks alone can't tell a repeat from a second earthquake. So two real earthquakes that reach a station that close together share one arrival there, and repeats that are further apart can still make a copy.
+
 ## What a network serves
 `GET /stations` gives the network's name, its stations, and when each was online. The `cursor` marks how far the uploads have come. If it's left out, every run fetches everything again.
 
@@ -72,7 +83,7 @@ It exits with 1 if a network fails, with 2 for a mistake in the setup or a catal
     {"picks": [{"id": "1042", "station": "N01", "time": "2025-06-01T00:12:03.250Z"}]}
 
 ## What's proved, checked and tested
-An *arrival* is one shaking at one physical station, with each network's pick of it. Its time is that of its first pick. The rules are numbered as in NOTES.md, and src/rules.stet states rules 1 to 3 for a finished list.
+The rules are numbered as in NOTES.md, and src/rules.stet states rules 1 to 3 for a finished list.
 
 **Proved:**
 - *Rules 1 to 3, for each new or revised earthquake in the catalog.* It's made of picks that the catalog holds, and shares none with another such earthquake. It has the required number of stations, each over `same_station_m` from the rest. Each station's timing error is its first pick's time less the origin time and the travel time, and is within the tolerance. Its other picks are within two tolerances of that one. Earthquakes that are just as the last run saved them are left to the audit, below.

@@ -2,7 +2,7 @@
 import ./grid { Node }
 import ./picks { Pick }
 
-// What one physical station contributed. It has a pick from each network that picked the arrival.
+// What one physical station contributed. It has every pick of one arrival, from either network.
 pub data Reading {
   picks: Picks,
   error_ms: Int,  // how much later the first pick is than the origin predicts

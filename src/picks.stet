@@ -7,8 +7,8 @@ pub data Pick {
   time: Moment,
 }
 
-// Shaking that reached a site. If both networks picked it, the two picks stay together, or else
-// the spare ones could form a second copy of the earthquake. Its time is that of the first.
+// Shaking that reached a site. If both networks picked it, or one did again, the picks stay
+// together, or else the spare ones could form a copy of the earthquake. Its time is the first's.
 pub data Arrival {
   site: Size,  // an index into the list of sites
   time: Moment,
@@ -19,9 +19,10 @@ pub fn in_time_order(picks: [Pick]) -> List<Pick> {
   picks.sorted_by(pick => (pick.time, pick.id[..]))
 }
 
-// Two picks from one listing are two arrivals, unless they have the very same time.
-fn Arrival.can_include(self, pick: Pick) -> Bool {
-  @picks.all(other => other.station != pick.station or other.time == pick.time)
+// A repeat is measured from its listing's earliest pick, so that repeats can't form a long chain.
+fn Arrival.can_include(self, pick: Pick, repeat_gap: Duration) -> Bool {
+  earliest = @picks.first_where(other => other.station == pick.station) else return true
+  pick.time - earliest.time <= repeat_gap
 }
 
 pub spec fn are_site_indexes(site_of: Map<Text, Size>, sites: [Site]) -> Bool {
@@ -112,7 +113,7 @@ pub fn arrivals(
   var found = List<Arrival>()
   sorted = in_time_order(picks)
   for i, pick in sorted {
-    invariant are_in_time_order(found)
+    invariant are_in_time_order(found) and are_spaced(found, repeat_gap)
     invariant every arrival in found { arrival.is_sound(sites, max_gap) }
     invariant every arrival in found {
       every earlier in arrival.picks { sorted[..i].has(earlier) }
@@ -123,7 +124,7 @@ pub fn arrivals(
     site = site_of.get(pick.station) else continue
     recent = found.partition_point(arrival => pick.time - arrival.time > max_gap)
     match found[recent..].find_where(
-      arrival => arrival.site == site and arrival.can_include(pick)
+      arrival => arrival.site == site and arrival.can_include(pick, repeat_gap)
     ) {
       some(offset) => found[recent + offset].picks.push(pick)
       none => found.push(Arrival { site, time: pick.time, picks: [pick] })

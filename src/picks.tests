@@ -24,8 +24,15 @@ test "two quick arrivals at a shared station are paired in order" {
   expect grouped([("A.1", 0), ("A.1", 100), ("B.1", 120), ("B.1", 200)]) == "0+2 1+3"
 }
 
-test "a pick that was published under two ids is one arrival" {
-  expect grouped([("B.2", 7), ("B.2", 7), ("B.2", 8)]) == "0+1 2"
+test "a listing's picks are one arrival up to the repeat gap after its earliest" {
+  expect grouped([("B.2", 7), ("B.2", 7), ("B.2", 8)]) == "0+1+2"
+  expect grouped([("B.2", 7), ("B.2", 8), ("B.2", 57), ("B.2", 58)]) == "0+1+2 3"
+  expect grouped([("A.1", 0), ("B.1", 300), ("B.1", 350), ("B.1", 351)]) == "0+1+2 3"
+  expect grouped([("A.1", 0), ("B.1", 480), ("B.1", 500), ("B.1", 501)]) == "0+1+2 3"
+}
+
+test "a repeat that two arrivals could take joins the earlier" {
+  expect grouped([("A.1", 0), ("A.1", 100), ("B.1", 120), ("B.1", 130)]) == "0+2+3 1"
 }
 
 test "a pick from an unlisted station is no arrival" {
