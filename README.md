@@ -91,6 +91,7 @@ The rules are numbered as in NOTES.md, and src/rules.stet states rules 1 to 3 fo
 - *Rule 2.* Two listings within `same_station_m` are never two physical stations, and listings only get the same station's label if a chain of such pairs links them. That each label then becomes a station of its own is only tested.
 - *Rule 4.* A station isn't among those that count against an origin if either network had it offline at any moment when the shaking could have come, or if that moment wasn't fetched. That the search is told the right fetched time, that a station which picked something in time doesn't count either, and that nothing else is held against an earthquake, are only tested.
 - *Rule 5.* Any arrivals that could make an earthquake lie in one burst. The windows cover all the time that earlier runs didn't fetch. The cursor that's chosen for a network is one that was saved under its own name.
+- *Rules 2 and 5, for repeats.* Every pick from a listed station is in one arrival, the earliest that the rule above lets it join. Two arrivals at one station are over twice `pick_error_ms` apart, so picks that close to an arrival's first leave no spare one to make a copy. That the two limits are worked out rightly from the settings, and that the earthquake is then listed once, under its number, are only tested.
 - *Rule 6.* A saved number is either higher than any saved before, or stays with an earthquake that has over half of its earlier picks. So a withdrawn number never returns. The list of changes has every earthquake that's new, is withdrawn, or has another time, place, pick or timing error, and has no others. A loaded catalog is refused if two earthquakes share a number, or one is above its count. That an earthquake does keep its number when it should is only tested.
 - *Rule 7.* The catalog is only saved after it has passed the audit, and after a report that was made from it and from those changes has been written. Apart from making and locking the folder, nothing else writes a file.
 
@@ -100,8 +101,8 @@ These proofs cover the calls that return, so they don't rule out a panic, and th
 
 **Only tested:**
 - That earthquakes are found, in the right place, and that the better one gets a pick that two could use. A generated test compares the grouping with one that searches everything again after each earthquake.
-- That each appears once and is the same however its picks were split among windows and runs. Generated tests compare a series of runs with a single one, a survey that reuses the last with one that doesn't, and a search in bursts with one over everything.
-- The geometry, the travel times and the tolerance, and which picks are joined into one arrival.
+- That each appears once and is the same however its picks were split among windows and runs. Generated tests compare a series of runs with a single one, a survey that reuses the last with one that doesn't, and a search in bursts with one over everything. Another repeats any of an earthquake's picks over several runs.
+- The geometry, the travel times and the tolerance.
 - The report's text, and that someone who reads every report has seen each earthquake's latest place.
 - The requests and replies, and that a catalog reads back as it was saved.
 - That crashes, network failures and two runs at once leave the catalog whole.

@@ -34,6 +34,9 @@ pub spec fn are_site_indexes(site_of: Map<Text, Size>, sites: [Site]) -> Bool {
 // Maps each station's name to the index of its site.
 pub fn site_indexes(sites: [Site]) -> Map<Text, Size> {
   claim are_site_indexes(result, sites)
+  claim every site in sites {
+    every station in site.listings { result.has(station.name) }
+  }
 
   var site_of = Map<Text, Size>()
   for index, site in sites {
@@ -82,11 +85,38 @@ pub spec fn Arrival.is_sound(self, sites: [Site], max_gap: Duration) -> Bool {
 
 // Any two arrivals at one site are over `gap` apart.
 spec fn are_spaced(all: [Arrival], gap: Duration) -> Bool {
+  opaque
   every i in 0..all.size {
     every j in 0..i {
       all[i].site != all[j].site or all[i].time - all[j].time > gap
     }
   }
+}
+
+// The pick is too long after this arrival's first, or after one of its own listing's there.
+spec fn Arrival.is_over_for(self, pick: Pick, max_gap: Duration, repeat_gap: Duration) -> Bool {
+  pick.time - @time > max_gap or any other in @picks {
+    other.station == pick.station and pick.time - other.time > repeat_gap
+  }
+}
+
+// No arrival has a pick that it was over for, or one that an earlier arrival could have taken.
+spec fn are_joined_by_rule(all: [Arrival], max_gap: Duration, repeat_gap: Duration) -> Bool {
+  opaque
+  every i, arrival in all {
+    every pick in arrival.picks {
+      not arrival.is_over_for(pick, max_gap, repeat_gap) and every j in 0..i {
+        all[j].site != arrival.site or all[j].is_over_for(pick, max_gap, repeat_gap)
+      }
+    }
+  }
+}
+
+// The pick is in one of the arrivals, unless its station isn't listed.
+spec fn is_placed(pick: Pick, all: [Arrival], sites: [Site]) -> Bool {
+  opaque
+  (any arrival in all { arrival.picks.has(pick) })
+    or every site in sites { not is_from(pick, site) }
 }
 
 // Returns the arrivals in time order. Picks at one site that are up to `max_gap` apart may be the
@@ -102,6 +132,8 @@ pub fn arrivals(
 
   // However often one shaking is picked, there's no spare arrival to make a copy of its earthquake.
   claim are_spaced(result, repeat_gap)
+  claim are_joined_by_rule(result, max_gap, repeat_gap)
+  claim every pick in picks { is_placed(pick, result, sites) }
   claim are_in_time_order(result)
   claim if have_own_ids(picks) { share_no_pick(result) }
   claim every arrival in result { arrival.is_sound(sites, max_gap) }
@@ -114,6 +146,14 @@ pub fn arrivals(
   sorted = in_time_order(picks)
   for i, pick in sorted {
     invariant are_in_time_order(found) and are_spaced(found, repeat_gap)
+    invariant every done in sorted[..i] { is_placed(done, found, sites) }
+    invariant are_joined_by_rule(found, max_gap, repeat_gap)
+    invariant every arrival in found {
+      every k, later in arrival.picks {
+        every earlier in arrival.picks[..k] { earlier.time <= later.time }
+      }
+    }
+
     invariant every arrival in found { arrival.is_sound(sites, max_gap) }
     invariant every arrival in found {
       every earlier in arrival.picks { sorted[..i].has(earlier) }
