@@ -3,7 +3,6 @@
 ## Open questions
 - **Which pick should a shared station go by?** It goes by the earlier network's, at the position of the listing whose name sorts first, even if that one is offline. So one network's pick that's 0.5 s early can move an earthquake by 2 km, or leave the other's good pick unused. A late one is kept in the earthquake, but isn't in "RMS s" or "Worst s". The alternative is to use whichever pick fits best, at its own position, which gives noise more ways to fit.
 - **Should a pick be dropped when a network stops sending it?** It's kept, even by `--refetch`. So a pick that's corrected to a time outside the catalog's period still holds up its earthquake, which a fresh catalog wouldn't have (rule 5). The alternative is for `--refetch` to drop such picks, which would lose old ones if a network keeps only recent time.
-- **Must a number hold if the run that printed it failed (rule 6)?** It doesn't: after a full disk, the next run may give it to another earthquake. The alternative is to save the count before printing, so that a failed run changes the catalog and uses up numbers.
 - **Should a station that's offline still join its neighbors?** It does. Two stations 180 m apart become one when a third is listed between them, even one that was never online, and that can withdraw an earthquake (rule 4). The alternative is to join only stations that were online at the time, so that they'd differ from one earthquake to the next.
 - **What do the networks' servers look like?** SPEC.md names no protocol, so the program defines a small JSON one, which README.md gives. Real feeds would need an adapter.
 - **When does a station count against an earthquake?** SPEC.md only says that an offline one doesn't. Here a station counts against one if it was online, picked nothing that fits, and is nearer to the origin than the stations that make up the required number. Two such stations are allowed by default. One that's online but hasn't uploaded yet counts too, since nothing says how far each station's uploads have come.
@@ -16,7 +15,7 @@
 3. Every station of an earthquake fits its one origin, within the timing tolerance.
 4. A station that was offline never counts against an earthquake.
 5. An earthquake appears once, and is the same however its picks were split among windows, runs and late uploads. It's still listed once, under its number, when its picks are repeated within README.md's limits, and the list is the same whether a repeat comes before its twin, with it or in a later run.
-6. I'm told of every change to the list, and an earthquake's number is never given to another.
+6. I'm told of every change to the list, and an earthquake's number is never given to another. New numbers only hold if the run exits with 0.
 7. A run that fails leaves my catalog whole.
 
 ## Other rules
@@ -36,6 +35,6 @@
 - An earthquake keeps its number while over half of its picks stay together. If two merge, the older number stays. A corrected pick is reported as one lost and one gained.
 - An earthquake is listed in the period that has its first pick. Changes are listed whatever their time, and an earthquake that's new or revised outside the period is given in full, in a second list under the same number. Leftover picks are only shown for the period.
 - If either network fails, after three tries where that may help, nothing is printed or saved.
-- The report is printed before the catalog is saved. So a run that's cut short may have its changes reported again, and the numbers that it gave to new earthquakes only hold if it exits with 0.
+- The report is printed before the catalog is saved, so a run that's cut short may have its changes reported again.
 - An earthquake that's deleted from catalog.json by hand stays away until its burst is reopened. `--refetch` alone doesn't do that.
 - A catalog belongs to the two networks that it began with, by their names. Runs on one catalog take turns.

@@ -47,7 +47,7 @@ The two operands are the volcano's settings and a folder, where the catalog is k
 
 If a run finds or revises an earthquake outside the time that's shown, such as one that began just before `--from`, it lists it under "New or revised outside that time".
 
-It exits with 1 if a network fails, with 2 for a mistake in the setup or a catalog that can't be read, and with 3 if the catalog fails its audit or can't be printed or saved.
+It exits with 1 if a network fails, with 2 for a mistake in the setup or a catalog that can't be read, and with 3 if the catalog fails its audit or can't be printed or saved. New numbers only hold if the run exits with 0. If the save fails after the report has been printed, the message says "the numbers of new earthquakes in this report don't hold".
 
 | Setting | Meaning | Default |
 |-|-|-|

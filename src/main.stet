@@ -177,7 +177,11 @@ fn run(options: Options) {
     fail Failure.not_saved("can't print the report, so nothing was saved: {e}")
   }
 
-  save(folder, after) catch e { fail Failure.not_saved("can't save the catalog: {e}") }
+  save(folder, after) catch e {
+    fail Failure.not_saved(
+      "can't save the catalog: {e}, so the numbers of new earthquakes in this report don't hold"
+    )
+  }
 }
 
 fn report_error(exit_code: u8, message: Str) -> u8 {

@@ -3,7 +3,7 @@
 import time
 import server/scenarios {
   CommandResult, FakeResponse, PeerRequest, Peers, peer_address, read_file, run_command, write_file,
-  Behavior, check_all_or_nothing, checkpoint, set_peer, set_peer_behavior, start_command,
+  Behavior, check_all_or_nothing, checkpoint, main_host, set_peer, set_peer_behavior, start_command,
 }
 import ./earthquake { Earthquake }
 import ./picks { Pick }
@@ -653,6 +653,18 @@ test "changes that couldn't be printed are reported again" {
     process.close_output()
     expect process.wait_for_exit(1m) == 3
     expect changes_in(tremors()) == "#1 new"
+  })
+}
+
+test "a report whose catalog can't be saved is followed by a warning about its numbers" {
+  with_cross(() => {
+    Peers.upload(cross_picks(0))
+    main_host().edit_disk(disk => { disk.free_bytes = 0 })
+    result = run_command(cross_command)
+    expect result.exit_code == 3 and changes_in(result.stdout) == "#1 new"
+    expect result.stderr.starts_with("tremors: can't save the catalog: ")
+    expect result.stderr.ends_with("the numbers of new earthquakes in this report don't hold\n")
+    expect read_file("kept/catalog.json") is none
   })
 }
 
