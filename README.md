@@ -59,6 +59,8 @@ It exits with 1 if a network fails, with 2 for a mistake in the setup or a catal
 | `max_silent_stations` | How many online stations may have missed an earthquake, of those nearer to it than its nearest `min_stations` | 2 |
 | `same_station_m` | Stations this close on the map are one physical station | 100 |
 
+Which listings are one physical station depends on their places alone, whether or not they were online, and one that's between two others can join them. If you have a dense array, lower `same_station_m`.
+
 ## Several picks of one shaking
 Both networks may pick a shaking at a station that they share, and one may pick it again under a new id. An *arrival* is one shaking at one physical station, with all its picks. A station's picks are taken in time order, and a pick joins an arrival there if both of these hold:
 - It's within two tolerances of the arrival's first pick.
@@ -81,6 +83,8 @@ The picks alone can't tell a repeat from a second earthquake. So two real earthq
 `GET /picks?from=TIME&to=TIME` gives the picks in that time, which has to include any at exactly `from`. Each has an id that the network never uses for another pick. With `&since=CURSOR`, it may leave out those that were uploaded before that cursor.
 
     {"picks": [{"id": "1042", "station": "N01", "time": "2025-06-01T00:12:03.250Z"}]}
+
+A pick that's sent again under its id replaces the old one. A pick stays when a network stops sending it, even with `--refetch`, since old picks may exist nowhere else. So one that's corrected to a time outside the catalog's period stays at its old time, and can hold up an earthquake that a fresh catalog wouldn't have.
 
 ## What's proved, checked and tested
 The rules are numbered as in NOTES.md, and src/rules.stet states rules 1 to 3 for a finished list.

@@ -235,6 +235,32 @@ test "an outage that's reported late brings back an earthquake, and its denial w
   })
 }
 
+test "a change in the silent note alone is no change to the list" {
+  with_tool(() => {
+    Peers.upload(picks_of(Source {}, [0, 1, 3, 4, 5]))
+    expect tremors().contains("silent: A.HER")
+    Peers.lose_power([2])
+    printed = tremors()
+    expect changes_in(printed) == "" and not printed.contains("silent")
+  })
+}
+
+test "a pick stays if it's no longer sent, or is corrected to outside the catalog's period" {
+  with_tool(() => {
+    felt = picks_of(Source {}, [0, 1, 2, 3])
+    Peers.upload(felt)
+    expect changes_in(tremors()) == "#1 new"
+    if each(true, false) {
+      Peers.uploads = []
+    } else {
+      Peers.upload([Pick { ..felt[0], time: at_ms(-1000) }])
+    }
+
+    expect changes_in(tremors("--refetch")) == ""
+    expect saved_catalog("kept").seen.picks == picks.in_time_order(felt)
+  })
+}
+
 test "a later run asks for late uploads once, unless it's told to fetch everything" {
   with_tool(() => {
     _ = tremors("--to 2027-03-01T05:00:00Z")

@@ -29,6 +29,12 @@ test "a station between two others joins them" {
     == ["A.1=A.2=B.1"]
 }
 
+test "a station that was never online still joins its neighbors" {
+  between = Station { ..station_at("B.1", 0, 90), online: [] }
+  expect site_names([station_at("A.1", 0, 0), station_at("A.2", 0, 180), between])
+    == ["A.1=A.2=B.1"]
+}
+
 type Spot = Int where 0 <= it <= 12
 
 test "along a line, sites are the runs of neighboring spots" (spots: List<Spot>) {
