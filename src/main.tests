@@ -552,6 +552,19 @@ test "a repeat at a shared station has to be within two tolerances of the first 
   })
 }
 
+test "an earthquake keeps its number if a repeat puts its most picked station out of it" {
+  with_cross(() => {
+    // N2 has half of the picks. They're so early that they only just fit.
+    early = [-800, -799, -798, -797].flat_map(ms => cross_picks(ms, [2]))
+    Peers.upload(cross_picks(0, [1, 3, 4, 5]) + early)
+    expect run_on_cross().picks.size == 8
+    Peers.upload(cross_picks(-950, [2]))
+    rows = run_on_cross()
+    expect rows.earthquakes == ["#1 2026-03-01T00:10:00.000Z 65.0000 -17.0000 3.0 4 0.000 0.000"]
+    expect rows.leftovers.size == 5
+  })
+}
+
 // A release that didn't join repeats saved this, with #1 and its copy 10 ms later as #2.
 const catalog_with_copy: [u8] = embed "../test/catalog-with-copy.json"
 
