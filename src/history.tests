@@ -1,3 +1,4 @@
+import ./picks { Pick }
 import ./samples { quake_of }
 
 // Takes a list for each run, in which a word is an earthquake and its letters are the picks.
@@ -48,12 +49,17 @@ test "a move is a revision, and so is a new time or a new timing error" {
 
 type Holder = Int where 0 <= it <= 3
 
+// Takes the earthquake that each pick is in, if any. A pick's id is its index.
+fn quakes_of(holders: [Holder?]) -> List<Earthquake> {
+  var words: List<Text> = ["", "", "", ""]
+  for pick, holder in holders { words[holder else continue].add("{pick}") }
+  words.filter(word => word != "").map(word => quake_of(word))
+}
+
 test "a reader who follows the changes has the list" (runs: List<[Holder?; 8]>) {
   var history = History {}, followed = Map<Int, Earthquake>(), ever_used = Set<Int>()
   for holders in runs {
-    var words: List<Text> = ["", "", "", ""]
-    for pick, holder in holders { words[holder else continue].add("{pick}") }
-    found = words.filter(word => word != "").map(word => quake_of(word))
+    found = quakes_of(holders)
     next = history.followed_by(found)
 
     for change in changes(history, next) {
@@ -74,5 +80,30 @@ test "a reader who follows the changes has the list" (runs: List<[Holder?; 8]>) 
     expect next.entries.filter_map(entry => followed.get(entry.number).map(quake => copy quake))
       == found
     history = next
+  }
+}
+
+type Repeats = Int where 0 <= it <= 6
+
+test "repeats that stay with their picks make no difference to any number" (
+  runs: [[Holder?; 8]; 3],
+  repeats: [Repeats; 8],
+) {
+  var plain = History {}, repeated = History {}
+  for run, holders in runs {
+    var found = quakes_of(holders)
+    plain = plain.followed_by(found)
+
+    // Each run brings more of them.
+    for edit quake in found {
+      for edit reading in quake.readings {
+        first = copy reading.picks[0]
+        count = (run + 1) * repeats[first.id.to_int() else panic("it's a digit")]
+        reading.picks += List.filled_by(count, i => Pick { ..first, id: "{first.id}-{i}" })
+      }
+    }
+
+    repeated = repeated.followed_by(found)
+    expect repeated.entries.map(entry => entry.number) == plain.entries.map(entry => entry.number)
   }
 }
