@@ -26,7 +26,7 @@
 - Times and `--window` are rounded down to the millisecond, and `--to` stops at the present.
 - A catalog covers one unbroken period, so a run also fetches any gap between that and the time it's asked for.
 - A late or corrected pick reopens its *burst*: the picks around it, as far as a pause so long that the two sides can't affect each other. A changed outage reopens the bursts that it touches. New settings, or a new or moved station, reopen all of them.
-- An earthquake keeps its number while over half of its picks stay together. If two merge, the older number stays. A corrected pick is reported as one lost and one gained.
+- An earthquake keeps its number while more of its listings stay together than leave. Each counts once, however often it picked: it goes where over half of its picks do, and counts for neither side if just half stay. If two merge, the older number stays. A corrected pick is reported as one lost and one gained.
 - An earthquake is listed in the period that has its first pick. Changes are listed whatever their time, and an earthquake that's new or revised outside the period is given in full, in a second list under the same number. Leftover picks are only shown for the period.
 - If either network fails, after three tries where that may help, nothing is printed or saved.
 - The report is printed before the catalog is saved, so a run that's cut short may have its changes reported again.

@@ -70,7 +70,7 @@ If several arrivals could take it, the earliest does. If none can, it begins a n
 
 An arrival counts as one station, and goes by its first pick. Its other picks stay with it, in an earthquake or among the leftovers. `--picks` lists each with its own timing error, but they aren't in "RMS s" or "Worst s". A saved catalog that lists an earthquake twice because of such repeats loses the copy at its next run, and the older number stays.
 
-The picks alone can't tell a repeat from a second earthquake. So two real earthquakes that reach a station that close together share one arrival there, and repeats that are further apart can still make a copy.
+The picks alone can't tell a repeat from a second earthquake. So two real earthquakes that reach a station that close together share one arrival there, and repeats that are further apart can still make a copy. A repeat that's earlier than its twin gives the arrival its time, so it can move an earthquake, or leave that station out of it.
 
 ## What a network serves
 `GET /stations` gives the network's name, its stations, and when each was online. The `cursor` marks how far the uploads have come. If it's left out, every run fetches everything again.
@@ -96,7 +96,7 @@ The rules are numbered as in NOTES.md, and src/rules.stet states rules 1 to 3 fo
 - *Rule 4.* A station isn't among those that count against an origin if either network had it offline at any moment when the shaking could have come, or if that moment wasn't fetched. That the search is told the right fetched time, that a station which picked something in time doesn't count either, and that nothing else is held against an earthquake, are only tested.
 - *Rule 5.* Any arrivals that could make an earthquake lie in one burst. The windows cover all the time that earlier runs didn't fetch. The cursor that's chosen for a network is one that was saved under its own name.
 - *Rules 2 and 5, for repeats.* Every pick from a listed station is in one arrival, the earliest that the rule above lets it join. Two arrivals at one station are over twice `pick_error_ms` apart, so picks that close to an arrival's first leave no spare one to make a copy. That the two limits are worked out rightly from the settings, and that the earthquake is then listed once, under its number, are only tested.
-- *Rule 6.* A saved number is either higher than any saved before, or stays with an earthquake that has over half of its earlier picks. So a withdrawn number never returns. The list of changes has every earthquake that's new, is withdrawn, or has another time, place, pick or timing error, and has no others. A loaded catalog is refused if two earthquakes share a number, or one is above its count. That an earthquake does keep its number when it should is only tested.
+- *Rule 6.* A saved number is either higher than any saved before, or stays with an earthquake that has kept more of its earlier listings than it has lost, where each listing goes with most of its picks. So a withdrawn number never returns. The list of changes has every earthquake that's new, is withdrawn, or has another time, place, pick or timing error, and has no others. A loaded catalog is refused if two earthquakes share a number, or one is above its count. Sorting the picks by listing, and that an earthquake does keep its number when it should, are only tested.
 - *Rule 7.* The catalog is only saved after it has passed the audit, and after a report that was made from it and from those changes has been written. Apart from making and locking the folder, nothing else writes a file.
 
 These proofs cover the calls that return, so they don't rule out a panic, and they don't say that any earthquake is found. They take the geometry, the travel times and the tolerance as the code works them out. They stop at the values that are handed to the report and to the JSON encoder.

@@ -1,5 +1,6 @@
 // Numbers the earthquakes so that they can be followed from run to run, and works out what changed.
 import ./earthquake { Earthquake }
+import ./picks { Pick }
 
 pub data Entry { number: Int, earthquake: Earthquake }
 
@@ -14,9 +15,16 @@ pub spec fn History.has_own_numbers(self) -> Bool {
     and every entry in @entries { entry.number <= @last_number }
 }
 
-// `now` has over half of the picks that `was` had.
+// `now` has more of the listings that `was` had than it lacks. Each counts once, so that one
+// station's repeats can't outweigh the other stations.
 pub spec fn continues(now: Earthquake, was: Earthquake) -> Bool {
-  2 * was.picks().count(pick => has_id(now, pick.id)) > was.picks().size
+  was.picks_by_listing().sum(own => support(own, now)) > 0
+}
+
+// Is 1 if `now` has over half of a listing's picks, -1 if it has under half, or else 0.
+spec fn support(own: [Pick], now: Earthquake) -> Int {
+  kept = own.count(pick => has_id(now, pick.id))
+  if 2 * kept > own.size { 1 } else if 2 * kept < own.size { -1 } else { 0 }
 }
 
 spec fn has_id(quake: Earthquake, id: Text) -> Bool {
@@ -41,23 +49,28 @@ fn holders(found: [Earthquake]) -> Map<Text, Size> {
   holder_of
 }
 
-// Returns the index of the earthquake that has over half of an earlier one's picks, if any does.
+// A listing's support for the earthquake at `index`.
+fn vote(own: [Pick], index: Size, holder_of: Map<Text, Size>) -> Int {
+  (2 * own.count(pick => holder_of.get(pick.id) == index) - own.size).sign()
+}
+
+// Returns the index of the earthquake that continues an earlier one, if any does.
 fn successor(was: Earthquake, holder_of: Map<Text, Size>) -> Size? {
   claim if result is some(index) {
-    2 * was.picks().count(pick => holder_of.get(pick.id) == index) > was.picks().size
+    was.picks_by_listing().sum(own => vote(own, index, holder_of)) > 0
   }
 
-  picks = was.picks()
-  for pick in picks {
+  by_listing = was.picks_by_listing()
+  for pick in was.picks() {
     index = holder_of.get(pick.id) else continue
-    if 2 * picks.count(other => holder_of.get(other.id) == index) > picks.size { return index }
+    if by_listing.sum(own => vote(own, index, holder_of)) > 0 { return index }
   }
 
   none
 }
 
-// Maps the index of each earthquake that continues an earlier one to that one's number. It has to
-// have over half of the earlier one's picks. If it has that of several, it continues the oldest.
+// Maps the index of each earthquake that continues an earlier one to that one's number. If it
+// continues several, it gets the oldest number.
 fn inherited_numbers(earlier: [Entry], found: [Earthquake]) -> Map<Size, Int> {
   claim every index, number in result {
     index < found.size and any was in earlier {
@@ -89,7 +102,11 @@ fn inherited_numbers(earlier: [Entry], found: [Earthquake]) -> Map<Size, Int> {
     index = successor(entry.earthquake, holder_of) else continue
 
     // A pick that `holder_of` gives to an earthquake is one of its own.
-    prove index < found.size and continues(found[index], entry.earthquake)
+    spec by_listing = entry.earthquake.picks_by_listing()
+    prove index < found.size
+    prove every own in by_listing { vote(own, index, holder_of) <= support(own, found[index]) }
+    proof sum_le(by_listing, own => vote(own, index, holder_of), own => support(own, found[index]))
+    prove continues(found[index], entry.earthquake)
     numbers[index] = min(entry.number, numbers.get(index) else entry.number)
   }
 

@@ -1,4 +1,4 @@
-import ./picks { Pick }
+import ./earthquake { Reading }
 import ./samples { quake_of }
 
 // Takes a list for each run, in which a word is an earthquake and its letters are the picks.
@@ -30,6 +30,25 @@ test "a merge keeps the oldest number, and a split leaves it with the larger par
   expect last_changes(["efgh", "abcd efgh", "abcdefgh"]) == "~1 -2"
   expect last_changes(["abcd", "abcd efgh", "abcdefgh"]) == "~1 -2"
   expect last_changes(["abcdefghi", "abcd efghi"]) == "+2 ~1"
+}
+
+// A word is a listing, and its letters are its picks.
+fn quake_picked_by(listings: Str) -> Earthquake {
+  readings = listings.words().map(word => {
+    Reading {
+      picks: quake_of(word).picks().map(pick => Pick { ..pick, station: word }),
+      error_ms: 0,
+    }
+  })
+
+  Earthquake { ..quake_of("a"), readings }
+}
+
+test "a listing goes with most of its picks, and counts for neither side if they're split evenly" {
+  was = quake_picked_by("abc de fg h")
+  (now, number) = each(("ab h", 2), ("ab d h", 1), ("a de fg", 2), ("a d fg h", 1), ("abc d f", 2))
+  expect History {}.followed_by([was]).followed_by([quake_picked_by(now)]).entries[0].number
+    == number
 }
 
 test "a withdrawn number isn't used again" { expect last_changes(["abcd", "", "abcd"]) == "+2" }
