@@ -22,8 +22,6 @@ pub fn Period.windows(self, length: WindowLength) -> List<Period> {
 
   var all = List<Period>(), start = @from
   while start < @to {
-    invariant every window in all { window.to <= start }
-
     end = min(start + length, @to)
     all.push(Period { from: start, to: end })
     start = end

@@ -58,6 +58,7 @@ fn independent_parts(search: Locator, arrivals: [Arrival]) -> List<List<Arrival>
       }
     }
   } by {
+    // No pause among a group's arrivals is long enough to end a part.
     locator.group_is_within_span(search, group, arrivals)
     first = arrivals[group.fit.votes[0].arrival]
     if parts.find_where(part => part.has(first)) is some(i) {
@@ -114,6 +115,8 @@ pub fn survey(volcano: Volcano, seen: Observations, last: Survey = Survey {}) ->
       next.earthquakes += carried_over(part, last, by_first_pick)
     } else {
       found = findings.earthquakes_in(burst, search, sites)
+
+      // These are what `follows_rules` asks for.
       prove findings.are_sound(part, volcano, sites)
       prove every arrival in part {
         every pick in arrival.picks { seen.picks.has(pick) }
