@@ -111,4 +111,4 @@ These proofs cover the calls that return, so they don't rule out a panic, and th
 - The requests and replies, and that a catalog reads back as it was saved.
 - That crashes, network failures and two runs at once leave the catalog whole.
 
-test/truth.py runs the built program on a made-up month (176,000 picks, about 3 s) and a swarm (2,000 earthquakes in six hours, about 8 s), and compares each report with the saved catalog. It finds over 99% of the earthquakes, typically within 0.7 km. Those picks are made with the same single wave speed, and no real data has been tried. Steady noise is much slower, and makes false earthquakes: ten minutes of random picks at four stations, with `min_stations` at 4, take about 1 s at one pick a second each, 12 s at two, and minutes at five.
+test/truth.py runs the built program on a made-up month (176,000 picks, about 3 s), a swarm (2,000 earthquakes in six hours, about 8 s) and a day that one network picks again, and compares each report with the saved catalog. It finds over 99% of the earthquakes, typically within 0.7 km. Those picks are made with the same single wave speed, and no real data has been tried. Steady noise is much slower, and makes false earthquakes: ten minutes of random picks at four stations, with `min_stations` at 4, take about 1 s at one pick a second each, 12 s at two, and minutes at five.
