@@ -2,32 +2,32 @@
 
 ## Rules that must always hold
 1. A pick belongs to at most one earthquake, and one that belongs to none is shown as left over.
-2. Every earthquake was felt by the required number of physically different stations. A station counts once, even if both networks list it, and however many picks it has there.
-3. Every station of an earthquake fits its one origin, within the timing tolerance.
+2. Every earthquake has P arrivals at the required number of physically different stations, so S picks alone never make one. A station counts once, even if both networks list it, and however many picks it has there. It gives an earthquake at most one P arrival and one S arrival.
+3. Every arrival in an earthquake fits its one origin, by its own wave's speed and tolerance.
 4. A station that was offline never counts against an earthquake.
-5. An earthquake appears once, and is the same however its picks were split among windows, runs and late uploads. It's still listed once, under its number, when its picks are repeated within README.md's limits, and the list is the same whether a repeat comes before its twin, with it or in a later run. This rule doesn't cover a pick that's corrected to a time outside the catalog's period.
+5. An earthquake appears once, and is the same however its P and S picks were split among windows, runs and late uploads. It's still listed once, under its number, when its picks are repeated within README.md's limits, and the list is the same whether a repeat comes before its twin, with it or in a later run. This rule doesn't cover a pick that's corrected to a time outside the catalog's period.
 6. I'm told of every change to the list, and an earthquake's number is never given to another. New numbers only hold if the run exits with 0. A change in the silent note alone is no change to the list, though the note is brought up to date.
 7. A run that fails leaves my catalog whole.
 
 ## Other rules
-- Where earthquakes compete for a pick, the one with more stations gets it, and then the one with smaller timing errors.
-- If a station has several picks that fit, the one nearest the middle of all that fit is used, which may not have the smallest error.
+- In choosing a place, and where earthquakes compete for a pick, more stations win, then more S arrivals, then smaller timing errors.
+- If a station has several arrivals of one wave that fit, the one nearest the middle of all that fit, P and S alike, is used, which may not have the smallest error.
 - The grid's top is at sea level. An earthquake above that is put below it, with no note.
-- Every pick is taken to be the first wave's. Later waves aren't modeled.
+- A phase has to be spelled exactly, so "p", "Pn" and "" are neither P nor S. The catalog only keeps whether it's P, S or neither, so a change from "P" to "Pg" is no correction.
 - A chain of stations, each within `same_station_m` of the next, is one physical station. That depends on their places alone, whether or not they were online. Codes and heights play no part.
-- A shared station goes by its earliest pick, at the position of the listing whose name sorts first. It's offline if either network says so.
+- A shared station goes by its earliest pick of each wave, at the position of the listing whose name sorts first. It's offline if either network says so.
 - The networks serve the JSON protocol that README.md gives.
-- A station counts against an earthquake if it was online, picked nothing that fits, and is nearer to the origin than the stations that make up the required number. `max_silent_stations` of those are allowed.
+- A station counts against an earthquake if it was online when the P wave could have come, picked neither wave when that wave could have come, and is nearer to the origin than the stations whose P arrivals make up the required number. `max_silent_stations` of those are allowed. A pick that's neither P nor S never shows that a station felt something, and nor does an S pick if no S speed is set.
 - A station counts as online only within one of its `online` periods. With none, it never counts against an earthquake, and its picks are still used.
 - An online station that hasn't uploaded yet looks silent, so it can hold an earthquake back until it does.
 - A station that's no longer listed keeps its old picks, and is offline from the end of the last run that listed it. A changed position applies to all of a station's picks.
-- A pick that's sent again under its id replaces the old one. A pick stays when a network stops sending it, even with `--refetch`, since old picks may exist nowhere else. If a correction moves a pick out of the catalog's period, the old one stays until the new time is fetched.
+- A pick that's sent again under its id replaces the old one, phase and all. A pick stays when a network stops sending it, even with `--refetch`, since old picks may exist nowhere else. If a correction moves a pick out of the catalog's period, the old one stays until the new time is fetched.
 - A pick from a station that isn't listed is left over until the station is.
 - Times and `--window` are rounded down to the millisecond, and `--to` stops at the present.
 - A catalog covers one unbroken period, so a run also fetches any gap between that and the time it's asked for.
 - A late or corrected pick reopens its *burst*: the picks around it, as far as a pause so long that the two sides can't affect each other. A changed outage reopens the bursts that it touches. New settings, or a new or moved station, reopen all of them.
-- An earthquake keeps its number while more of its listings stay together than leave. Each counts once, however often it picked: it goes where over half of its picks do, and counts for neither side if just half stay. If two merge, the older number stays. A corrected pick is reported as one lost and one gained.
-- An earthquake is listed in the period that has its first pick. Changes are listed whatever their time, and an earthquake that's new or revised outside the period is given in full, in a second list under the same number. Leftover picks are only shown for the period.
+- An earthquake keeps its number while more of its listings stay together than leave. That goes by its P picks alone, and one that's no longer a P counts as lost. Each listing counts once, however often it picked: it goes where over half of its P picks do, and counts for neither side if just half stay. If two merge, the older number stays. A corrected pick is reported as one lost and one gained.
+- An earthquake is listed in the period that has its first pick, of either wave. Changes are listed whatever their time, and an earthquake that's new or revised outside the period is given in full, in a second list under the same number. Leftover picks are only shown for the period.
 - If either network fails, after three tries where that may help, nothing is printed or saved.
 - The report is printed before the catalog is saved, so a run that's cut short may have its changes reported again.
 - An earthquake that's deleted from catalog.json by hand stays away until its burst is reopened. `--refetch` alone doesn't do that.
