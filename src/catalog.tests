@@ -37,6 +37,14 @@ test "a pick that's sent again replaces the old one" {
   expect corrected.sizes() == [] and corrected.leftovers().size == 4
 }
 
+test "a pick that's sent again with another phase is corrected, and its phase is saved" {
+  felt = picks_of(Source {}, [0, 1, 2, 3])
+  corrected = Pick { ..felt[3], phase: each(:s, :other) }
+  catalog = json.decode_saved<Catalog>(json.encode(empty().given(felt).given([corrected])))
+  expect catalog.sizes() == [] and catalog.leftovers().has(corrected)
+  expect catalog.given(felt).sizes() == [(2, 4)]
+}
+
 test "of two versions of a pick in one run, the last counts" {
   felt = picks_of(Source {}, [0])
   corrected = Pick { ..felt[0], time: at_ms(600_000) }

@@ -7,6 +7,7 @@ import ./geo
 import ./period { Period, WindowLength }
 import ./picks { Pick }
 import ./stations { Station, Uptime }
+import ./waves { Phase }
 
 pub type Network { api: web.Client }
 
@@ -26,7 +27,7 @@ data SentStation {
 }
 
 data StationList is Json { network: NetworkName, cursor: Text?, stations: List<SentStation> }
-data SentPick { id: Text, station: Text, time: Moment }
+data SentPick { id: Text, station: Text, time: Moment, phase: Text? }
 data PickList is Json { picks: List<SentPick> }
 
 // A network's name and stations, and how far its uploads had come when they were read.
@@ -56,6 +57,14 @@ pub fn Network.listing(self) -> Listing {
   }
 }
 
+fn phase_of(sent: SentPick) -> Phase {
+  match sent.phase {
+    none | some("P" | "Pg") => :p
+    some("S" | "Sg") => :s
+    some(_) => :other
+  }
+}
+
 // A server may round a window outward, so picks outside it are left for their own window.
 fn Network.picks(self, name: Str, window: Period, since: Str?) -> List<Pick> {
   // A station that was cut off in a swarm may upload far more than the usual 16 MB at once.
@@ -71,6 +80,7 @@ fn Network.picks(self, name: Str, window: Period, since: Str?) -> List<Pick> {
       id: "{name}/{pick.id}",
       station: "{name}.{pick.station}",
       time: pick.time.round_down(1ms),
+      phase: phase_of(pick),
     })
     .filter(pick => window.has(pick.time))
 }

@@ -84,3 +84,19 @@ test "a window may hold over 16 MB" {
   large = web.reply(200, pick_at(at_ms(0)) + " ".repeat(17 << 20))
   expect picks_from([large, web.reply(200, `{"picks":[]}`)]).size == 1
 }
+
+fn phase_from(member: Str) -> Phase {
+  reply = web.reply(200, pick_at(at_ms(0)).replace(`"id"`, member + `"id"`))
+  picks_from([reply, reply])[0].phase
+}
+
+test "a pick is a P unless its phase says otherwise" {
+  expect phase_from("") == :p
+  for sent in ["null", `"P"`, `"Pg"`] { expect phase_from(`"phase":` + "{sent},") == :p }
+  for sent in ["S", "Sg"] { expect phase_from("\"phase\":\"{sent}\",") == :s }
+  for sent in ["IAML", "Pn", "s", "S ", ""] { expect phase_from("\"phase\":\"{sent}\",") == :other }
+}
+
+test "a phase that isn't text is refused" {
+  expect phase_from(`"phase":` + each("7,", "true,", `["S"],`, "\{\},")) fails _
+}

@@ -1,10 +1,12 @@
 // Picks, and the arrivals of shaking that they stand for.
 import ./stations { Site }
+import ./waves { Phase }
 
 pub data Pick {
   id: Text,       // the network's name and its id for the pick, as in VI/1042
   station: Text,  // the name of a Station
   time: Moment,
+  phase: Phase = :p,
 }
 
 // Shaking that reached a site. If both networks picked it, or one did again, the picks stay
@@ -112,16 +114,17 @@ spec fn are_joined_by_rule(all: [Arrival], max_gap: Duration, repeat_gap: Durati
   }
 }
 
-// The pick is in one of the arrivals, unless its station isn't listed.
+// The pick is in one of the arrivals, unless it's no P or its station isn't listed.
 spec fn is_placed(pick: Pick, all: [Arrival], sites: [Site]) -> Bool {
   opaque
   (any arrival in all { arrival.picks.has(pick) })
+    or pick.phase != :p
     or every site in sites { not is_from(pick, site) }
 }
 
 // Returns the arrivals in time order. Picks at one site that are up to `max_gap` apart may be the
 // same arrival, or up to `repeat_gap` if they're from one listing. Picks from stations that aren't
-// listed are left out.
+// listed are left out, and so are those that aren't P.
 pub fn arrivals(
   picks: [Pick],
   sites: [Site],
@@ -161,6 +164,7 @@ pub fn arrivals(
 
     invariant if have_own_ids(sorted) { share_no_pick(found) }
 
+    if pick.phase != :p { continue }
     site = site_of.get(pick.station) else continue
     recent = found.partition_point(arrival => pick.time - arrival.time > max_gap)
     match found[recent..].find_where(

@@ -5,6 +5,7 @@ import ./earthquake { Earthquake }
 import ./geo
 import ./history { Change, Entry }
 import ./period { Period }
+import ./waves { Phase }
 
 // A heading with a count, and a table if there's anything to put in it.
 fn section(title: Str, header: [Text], rows: [List<Text>], alignments: [Align] = []) -> Text {
@@ -72,10 +73,17 @@ fn used_pick_section(entries: [Entry]) -> Text {
   ])
 }
 
+table leftover_note(is_listed: Bool, phase: Phase) -> Str {
+  false | _      => "the station isn't listed"
+  true  | :other => "the phase isn't P or S"
+  true  | :s     => "no S speed is set"
+  true  | :p     => ""
+}
+
 fn leftover_section(catalog: Catalog, shown: Period) -> Text {
   listed = Set.of(catalog.seen.stations.map(station => station.name))
   rows: List<List<Text>> = catalog.leftovers().filter(pick => shown.has(pick.time)).map(pick => {
-    note = if listed.has(pick.station) { "" } else { "the station isn't listed" }
+    note = leftover_note(listed.has(pick.station), pick.phase)
     ["{pick.time}", pick.station, pick.id, note]
   })
 

@@ -81,6 +81,21 @@ test "a leftover pick is shown in its own period" {
   expect printed.contains("Leftover picks: 1\n") and printed.contains("A/999")
 }
 
+test "a leftover pick says why it can't be used" {
+  felt = [("A.KRE", Phase.s), ("A.KRE", :other), ("A.NEW", :s), ("A.NEW", :other)].map(
+    ((station, phase)) => Pick { id: "{station}-{phase.name}", station, time: at_ms(0), phase }
+  )
+  expect leftover_section(catalog_of(felt), first_hour()) == """
+    Leftover picks: 4
+    Time                      Station  Pick         Notes
+    2027-03-01T00:00:00.000Z  A.KRE    A.KRE-other  the phase isn't P or S
+    2027-03-01T00:00:00.000Z  A.KRE    A.KRE-s      no S speed is set
+    2027-03-01T00:00:00.000Z  A.NEW    A.NEW-other  the station isn't listed
+    2027-03-01T00:00:00.000Z  A.NEW    A.NEW-s      the station isn't listed
+
+    """
+}
+
 test "each earthquake is shown under its own number, with its own errors" {
   var catalog = catalog_of(picks_of(Source {}) + picks_of(Source { ms: 900_000 }))
   for i, edit entry in catalog.history.entries {
