@@ -20,9 +20,11 @@ pub data Earthquake {
 
 pub fn Earthquake.picks(self) -> List<Pick> { @readings.flat_map(reading => reading.picks) }
 
-// Each list is one listing's pick and its repeats.
-pub fn Earthquake.picks_by_listing(self) -> List<List<Pick>> {
-  @picks().group_by(pick => pick.station).values()
+pub fn Earthquake.p_picks(self) -> List<Pick> { @picks().filter(pick => pick.phase == :p) }
+
+// Each list is one listing's P pick and its repeats.
+pub fn Earthquake.p_picks_by_listing(self) -> List<List<Pick>> {
+  @p_picks().group_by(pick => pick.station).values()
 }
 
 pub fn Earthquake.first_pick_id(self) -> Str { @readings[0].picks[0].id }

@@ -16,34 +16,34 @@ pub spec fn History.has_own_numbers(self) -> Bool {
 }
 
 // `now` has more of the listings that `was` had than it lacks. Each counts once, so that one
-// station's repeats can't outweigh the other stations.
+// station's repeats can't outweigh the other stations. Only P picks count, then and now.
 pub spec fn continues(now: Earthquake, was: Earthquake) -> Bool {
-  was.picks_by_listing().sum(own => support(own, now)) > 0
+  was.p_picks_by_listing().sum(own => support(own, now)) > 0
 }
 
 // Is 1 if `now` has over half of a listing's picks, -1 if it has under half, or else 0.
 spec fn support(own: [Pick], now: Earthquake) -> Int {
-  kept = own.count(pick => has_id(now, pick.id))
+  kept = own.count(pick => has_p_pick(now, pick.id))
   if 2 * kept > own.size { 1 } else if 2 * kept < own.size { -1 } else { 0 }
 }
 
-spec fn has_id(quake: Earthquake, id: Text) -> Bool {
-  any pick in quake.picks() { pick.id == id }
+spec fn has_p_pick(quake: Earthquake, id: Text) -> Bool {
+  any pick in quake.picks() { pick.id == id and pick.phase == :p }
 }
 
 pub type Change = added(Entry) | revised(was: Entry, now: Entry) | withdrawn(Entry)
 
 spec fn are_holders(holder_of: Map<Text, Size>, found: [Earthquake]) -> Bool {
-  every id, index in holder_of { index < found.size and has_id(found[index], id) }
+  every id, index in holder_of { index < found.size and has_p_pick(found[index], id) }
 }
 
-// Maps each pick's id to the index of its earthquake.
+// Maps each P pick's id to the index of its earthquake.
 fn holders(found: [Earthquake]) -> Map<Text, Size> {
   claim are_holders(result, found)
 
   var holder_of = Map<Text, Size>()
   for index, quake in found {
-    for pick in quake.picks() { holder_of[pick.id] = index }
+    for pick in quake.p_picks() { holder_of[pick.id] = index }
   }
 
   holder_of
@@ -57,11 +57,11 @@ fn vote(own: [Pick], index: Size, holder_of: Map<Text, Size>) -> Int {
 // Returns the index of the earthquake that continues an earlier one, if any does.
 fn successor(was: Earthquake, holder_of: Map<Text, Size>) -> Size? {
   claim if result is some(index) {
-    was.picks_by_listing().sum(own => vote(own, index, holder_of)) > 0
+    was.p_picks_by_listing().sum(own => vote(own, index, holder_of)) > 0
   }
 
-  by_listing = was.picks_by_listing()
-  for pick in was.picks() {
+  by_listing = was.p_picks_by_listing()
+  for pick in was.p_picks() {
     index = holder_of.get(pick.id) else continue
     if by_listing.sum(own => vote(own, index, holder_of)) > 0 { return index }
   }
@@ -102,7 +102,7 @@ fn inherited_numbers(earlier: [Entry], found: [Earthquake]) -> Map<Size, Int> {
     index = successor(entry.earthquake, holder_of) else continue
 
     // A pick that `holder_of` gives to an earthquake is one of its own.
-    spec by_listing = entry.earthquake.picks_by_listing()
+    spec by_listing = entry.earthquake.p_picks_by_listing()
     prove index < found.size
     prove every own in by_listing { vote(own, index, holder_of) <= support(own, found[index]) }
     proof sum_le(by_listing, own => vote(own, index, holder_of), own => support(own, found[index]))

@@ -51,6 +51,28 @@ test "a listing goes with most of its picks, and counts for neither side if they
     == number
 }
 
+// The picks that are named in `letters` become S picks.
+fn with_s(take quake: Earthquake, letters: Str) -> Earthquake {
+  for edit reading in quake.readings {
+    if letters.contains(reading.picks[0].id) { reading.picks[0].phase = :s }
+  }
+
+  quake
+}
+
+test "only P picks decide a number, and one that's no longer a P is lost" {
+  was = with_s(quake_of("abcduvwxy"), "uvwxy")
+  (now, s_picks, number) = each(
+    ("abcd", "", 1),
+    ("abcduvwxy", "auvwxy", 1),
+    ("abcduvwxy", "abuvwxy", 2),
+    ("abefuvwxy", "uvwxy", 2),
+    ("uvwxy", "", 2),
+  )
+  next = History {}.followed_by([was]).followed_by([with_s(quake_of(now), s_picks)])
+  expect next.entries[0].number == number
+}
+
 test "a withdrawn number isn't used again" { expect last_changes(["abcd", "", "abcd"]) == "+2" }
 
 test "a move is a revision, and so is a new time or a new timing error" {
@@ -124,5 +146,26 @@ test "repeats that stay with their picks make no difference to any number" (
 
     repeated = repeated.followed_by(found)
     expect repeated.entries.map(entry => entry.number) == plain.entries.map(entry => entry.number)
+  }
+}
+
+test "S picks make no difference to any number, wherever they go" (
+  runs: [([Holder?; 8], [Holder; 8]); 3],
+) {
+  var plain = History {}, both = History {}
+  for (p_holders, s_holders) in runs {
+    var found = quakes_of(p_holders)
+    plain = plain.followed_by(found)
+
+    // Each listing has an S pick too, which needn't be where its P pick is.
+    for listing, holder in s_holders {
+      pick = Pick { id: "S{listing}", station: "{listing}", time: samples.at_ms(2000), phase: :s }
+      if edit found.get(holder) is some(quake) {
+        quake.readings.push(Reading { picks: [pick], error_ms: 0 })
+      }
+    }
+
+    both = both.followed_by(found)
+    expect both.entries.map(entry => entry.number) == plain.entries.map(entry => entry.number)
   }
 }
