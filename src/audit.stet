@@ -113,7 +113,7 @@ fn fits_its_origin(
   claim if result { rules.fits_its_origin(quake, volcano, sites) }
 
   source = quake.place.point()
-  tolerance = volcano.tolerance()
+  tolerance = volcano.p_wave().tolerance
   for at, reading in quake.readings {
     invariant every done in quake.readings[..at] {
       any site in sites { rules.fits_at(site, done, quake, volcano) }
@@ -121,7 +121,7 @@ fn fits_its_origin(
 
     first = reading.picks[0]
     index = site_of.get(first.station) else return false
-    expected_ms = quake.time.ms() + volcano.travel_time(source, sites[index].point).ms()
+    expected_ms = quake.time.ms() + volcano.p_wave().travel_time(source, sites[index].point).ms()
     error_ms = first.time.ms() - expected_ms
     is_one_arrival = reading.picks.all(
       pick => site_of.get(pick.station) == index and 0s <= pick.time - first.time <= tolerance * 2

@@ -19,7 +19,7 @@ pub type Locator {
 }
   claim every times in @travel_ms {
     every time in times {
-      0 <= time and time + 2 * @volcano.tolerance().ms() <= @span.ms()
+      0 <= time and time + 2 * @volcano.p_wave().tolerance.ms() <= @span.ms()
     }
   }
 
@@ -31,9 +31,10 @@ pub fn Locator.new(volcano: Volcano, sites: [Site]) -> Locator {
 
   nodes = grid.nodes(volcano)
   points = nodes.map(node => node.point())
-  travel_ms =
-    sites.map(site => points.map(point => i32(volcano.travel_time(point, site.point).ms())))
-  slack = volcano.tolerance() * 2
+  travel_ms = sites.map(
+    site => points.map(point => i32(volcano.p_wave().travel_time(point, site.point).ms()))
+  )
+  slack = volcano.p_wave().tolerance * 2
   longest = travel_ms.filter_map(times => times.max()).max() else 0  // There may be no sites.
   max_lags = travel_ms.map(from => travel_ms.map(to => max_lag(from, to) + slack))
 
@@ -47,7 +48,7 @@ pub fn Locator.new(volcano: Volcano, sites: [Site]) -> Locator {
 pub spec fn Locator.is_for(self, sites: [Site]) -> Bool {
   @travel_ms.size == sites.size and every site, times in @travel_ms {
     times.size == @nodes.size and every node, time in times {
-      time == @volcano.travel_time(@nodes[node].point(), sites[site].point).ms()
+      time == @volcano.p_wave().travel_time(@nodes[node].point(), sites[site].point).ms()
     }
   }
 }
@@ -81,7 +82,7 @@ pub fn Locator.followers(self, arrivals: [Arrival], is_taken: [Bool], first: Siz
 // Counts, for each node, `first` and the followers that agree with it there. No group at that node
 // can be larger, so most nodes need no closer look.
 fn Locator.agreement(self, arrivals: [Arrival], first: Size, followers: [Size]) -> List<i32> {
-  slack = i32(2 * @volcano.tolerance().ms())
+  slack = i32(2 * @volcano.p_wave().tolerance.ms())
   to_first = @travel_ms[arrivals[first].site]
   var counts = List.filled(@nodes.size, i32(1))
   for index in followers {
@@ -124,7 +125,7 @@ fn Locator.votes_at(
   claim every vote in result { @is_cast_by_arrival(vote, node, arrivals) }
   claim every vote in result { vote.arrival == first or followers.has(vote.arrival) }
 
-  slack = 2 * @volcano.tolerance().ms()
+  slack = 2 * @volcano.p_wave().tolerance.ms()
   own = @vote(node, arrivals, first)
   var votes: List<Vote> = [own]
   for index in followers {
@@ -152,7 +153,7 @@ spec fn Locator.could_arrive(self, site: Size, node: Size, origin: Fit, moment: 
   if site >= @travel_ms.size or node >= @travel_ms[site].size { return false }
   start = Moment.checked_from_ms(origin.origin_ms) else return false
   expected = start + Duration.from_ms(@travel_ms[site][node])
-  expected - @volcano.tolerance() <= moment <= expected + @volcano.tolerance()
+  expected - @volcano.p_wave().tolerance <= moment <= expected + @volcano.p_wave().tolerance
 }
 
 // A small earthquake isn't felt far away, so a site's silence only matters if it's nearer than
@@ -163,7 +164,7 @@ fn Locator.silent_sites(self, node: Size, candidate: Fit, burst: Burst) -> List<
   travel = @travel_ms.map(times => Duration.from_ms(times[node]))
   reach = candidate.votes.map(vote => travel[vote.site]).sorted()[@volcano.min_stations - 1]
   origin = Moment.from_ms(candidate.origin_ms)
-  silence.silent_sites(burst.records, travel, origin, reach, @volcano.tolerance())
+  silence.silent_sites(burst.records, travel, origin, reach, @volcano.p_wave().tolerance)
 }
 
 // If either network had a site offline when an origin's shaking could have come, or that moment
@@ -189,7 +190,7 @@ fn is_better(a: Fit, b: Fit) -> Bool { (-a.votes.size, a.misfit()) < (-b.votes.s
 
 // Arrivals from enough different sites fit the group's node and origin time.
 pub spec fn Locator.is_sound(self, group: Group, arrivals: [Arrival]) -> Bool {
-  fit.is_sound(group.fit, @volcano.min_stations, @volcano.tolerance().ms())
+  fit.is_sound(group.fit, @volcano.min_stations, @volcano.p_wave().tolerance.ms())
     and every vote in group.fit.votes { @is_cast_by_arrival(vote, group.node, arrivals) }
 }
 
@@ -221,7 +222,7 @@ pub fn Locator.best_group(self, burst: Burst, is_taken: [Bool], first: Size) -> 
 
   followers = @followers(burst.arrivals, is_taken, first)
   counts = @agreement(burst.arrivals, first, followers)
-  tolerance_ms = @volcano.tolerance().ms()
+  tolerance_ms = @volcano.p_wave().tolerance.ms()
 
   var best: Group? = none
   for node in most_promising_first(counts, @volcano.min_stations) {

@@ -68,11 +68,14 @@ fn most_sites_by_trying_all(arrivals: [Arrival], sites: [Site], settings: Volcan
   var most = 0
   for node in grid.nodes(settings) {
     origins = arrivals.map(arrival => {
-      (arrival.site, arrival.time - settings.travel_time(node.point(), sites[arrival.site].point))
+      (
+        arrival.site,
+        arrival.time - settings.p_wave().travel_time(node.point(), sites[arrival.site].point),
+      )
     })
 
     for (_, earliest) in origins {
-      latest = earliest + settings.tolerance() * 2
+      latest = earliest + settings.p_wave().tolerance * 2
       if earliest <= origins[0].1 <= latest {
         fitting = origins.filter(((_, origin)) => earliest <= origin <= latest)
         most = max(most, Set.of(fitting.map(((site, _)) => site)).size)
@@ -102,12 +105,12 @@ test "the search finds as many sites as trying everything does" (noise: [(Listin
 // Works out from NOTES.md which sites count against a group, with none of the search's code.
 fn sites_against(group: Group, felt: [Arrival], sites: [Site], settings: Volcano) -> List<Size> {
   source = grid.nodes(settings)[group.node].point()
-  travel = sites.map(site => settings.travel_time(source, site.point))
+  travel = sites.map(site => settings.p_wave().travel_time(source, site.point))
   felt_travel = group.fit.votes.map(vote => travel[vote.site])
   var against = List<Size>()
   for index, site in sites {
     expected = Moment.from_ms(group.fit.origin_ms) + travel[index]
-    (from, to) = (expected - settings.tolerance(), expected + settings.tolerance())
+    (from, to) = (expected - settings.p_wave().tolerance, expected + settings.p_wave().tolerance)
     is_near = felt_travel.count(other => other <= travel[index]) < settings.min_stations
     has_felt = felt.any(arrival => {
       arrival.site == index and arrival.picks.any(pick => from <= pick.time <= to)

@@ -61,11 +61,11 @@ pub spec fn has_enough_stations(quake: Earthquake, volcano: Volcano, listed: [St
 // The first pick has the timing error that's shown, and any others are the same shaking there.
 pub spec fn fits_at(site: Site, reading: Reading, quake: Earthquake, volcano: Volcano) -> Bool {
   first = reading.picks[0]
-  expected_ms = quake.time.ms() + volcano.travel_time(quake.place.point(), site.point).ms()
+  expected_ms = quake.time.ms() + volcano.p_wave().travel_time(quake.place.point(), site.point).ms()
   reading.error_ms == first.time.ms() - expected_ms
-    and reading.error_ms.abs() <= volcano.tolerance().ms()
+    and reading.error_ms.abs() <= volcano.p_wave().tolerance.ms()
     and every pick in reading.picks {
-      picks.is_from(pick, site) and 0s <= pick.time - first.time <= volcano.tolerance() * 2
+      picks.is_from(pick, site) and 0s <= pick.time - first.time <= volcano.p_wave().tolerance * 2
     }
 }
 

@@ -20,6 +20,9 @@ pub fn small_volcano() -> Volcano {
   }
 }
 
+// The S wave's tolerance is 447 ms.
+pub fn two_wave_volcano() -> Volcano { Volcano { ..small_volcano(), s_wave_speed_m_per_s: 2500 } }
+
 // A station that has always been online, this many meters from the small volcano.
 pub fn station_at(name: Str, north: Int, east: Int) -> Station {
   Station {

@@ -126,8 +126,8 @@ test "a station that picked anything in time never counts against an earthquake"
   for quake in found {
     for names in quake.silent_stations.map(site => site.split('=').list()) {
       station = all_stations().first_where(station => station.name == names[0]) else panic("listed")
-      expected = quake.time + volcano.travel_time(quake.place.point(), station.point())
-      (from, to) = (expected - volcano.tolerance(), expected + volcano.tolerance())
+      expected = quake.time + volcano.p_wave().travel_time(quake.place.point(), station.point())
+      (from, to) = (expected - volcano.p_wave().tolerance, expected + volcano.p_wave().tolerance)
       expect felt.filter(pick => names.has(pick.station) and from <= pick.time <= to) == []
     }
   }
@@ -184,7 +184,7 @@ fn found_without_bursts(volcano: Volcano, observations: Observations) -> List<Ea
   sites = stations.sites(observations.stations, volcano.same_station_m)
   search = Locator(volcano, sites)
   arrivals =
-    picks.arrivals(observations.picks, sites, volcano.tolerance() * 2, volcano.repeat_gap())
+    picks.arrivals(observations.picks, sites, volcano.p_wave().tolerance * 2, volcano.repeat_gap())
   burst = Burst(arrivals, sites, observations.fetched, 24h)
   findings.earthquakes_in(burst, search, sites)
     .sorted_by(quake => (quake.time, quake.first_pick_id()))
@@ -224,7 +224,7 @@ test "a change to any setting reopens every earthquake" {
   felt = seen(picks_of(Source {}))
   var volcano = small_volcano(), last = survey(volcano, felt)
   last.earthquakes[0].silent_stations = ["kept"]
-  match each(0..10) {
+  match each(0..11) {
     0 => volcano.latitude += 1e-9
     1 => volcano.longitude += 1e-9
     2 => volcano.half_width_m -= 1
@@ -234,6 +234,7 @@ test "a change to any setting reopens every earthquake" {
     6 => volcano.pick_error_ms += 1
     7 => volcano.min_stations += 1
     8 => volcano.max_silent_stations += 1
+    9 => volcano.s_wave_speed_m_per_s = 2500
     else => volcano.same_station_m += 1
   }
 

@@ -1,6 +1,7 @@
 // The operator's settings: where to search, and what counts as an earthquake.
 import json { Json }
 import ./geo
+import ./waves { Phase, Speed, Wave }
 
 // Travel times are kept for every node and station, so a mistyped spacing could fill the memory.
 const max_nodes = 1_000_000
@@ -11,7 +12,6 @@ type HalfWidth = Int where 0 <= it <= 300_000
 
 type Depth = Int where 0 <= it <= 700_000
 type Spacing = Int where 1 <= it <= 100_000
-type WaveSpeed = Int where 100 <= it <= 20_000
 type PickError = Int where 0 <= it <= 60_000
 type Count = Int where it >= 0
 pub type StationCount = Int where it >= 1
@@ -23,14 +23,17 @@ pub data Volcano {
   half_width_m: HalfWidth,
   max_depth_m: Depth,
   spacing_m: Spacing,
-  wave_speed_m_per_s: WaveSpeed,
+  wave_speed_m_per_s: Speed,
+  s_wave_speed_m_per_s: Speed? = none,
   pick_error_ms: PickError = 100,
   min_stations: StationCount = 4,
   max_silent_stations: Count = 2,
   same_station_m: Nearness = 100,
 }
   where node_count(half_width_m, max_depth_m, spacing_m) <= max_nodes,
-    "the grid has over a million nodes, so make spacing_m larger"
+    "the grid has over a million nodes, so make spacing_m larger",
+    s_wave_speed_m_per_s is not some(speed) or speed < wave_speed_m_per_s,
+    "s_wave_speed_m_per_s must be lower than wave_speed_m_per_s"
 
 pub Volcano is Json
 
@@ -39,16 +42,23 @@ fn node_count(half_width: HalfWidth, max_depth: Depth, spacing: Spacing) -> Int 
   side * side * (max_depth.ceil_div(spacing) + 1)
 }
 
-// How far a pick may be from the time that a node predicts. Besides the pick's own error, the real
-// origin may be half of a cell's diagonal from the nearest node, which is 0.867 spacings.
-pub fn Volcano.tolerance(self) -> Duration {
-  Duration.from_ms(@pick_error_ms + (@spacing_m * 867).ceil_div(@wave_speed_m_per_s))
+// The tolerance allows for the pick's own error, and for the real origin being half of a cell's
+// diagonal from the nearest node, which is 0.867 spacings.
+fn Volcano.wave_at(self, speed_m_per_s: Speed) -> Wave {
+  tolerance_ms = @pick_error_ms + (@spacing_m * 867).ceil_div(speed_m_per_s)
+  Wave { speed_m_per_s, tolerance: Duration.from_ms(tolerance_ms) }
+}
+
+pub fn Volcano.p_wave(self) -> Wave { @wave_at(@wave_speed_m_per_s) }
+
+// Returns none if picks of this phase can't be used.
+pub fn Volcano.wave(self, phase: Phase) -> Wave? {
+  match phase {
+    :p => @p_wave()
+    :s => @wave_at(try @s_wave_speed_m_per_s)
+    :other => none
+  }
 }
 
 // How far apart two picks of one shaking may be at one listing, if each is as wrong as it may be.
 pub fn Volcano.repeat_gap(self) -> Duration { Duration.from_ms(2 * @pick_error_ms) }
-
-// To the nearest millisecond, along a straight line.
-pub fn Volcano.travel_time(self, from: geo.Point, to: geo.Point) -> Duration {
-  Duration.from_ms((geo.distance(from, to) * 1000 + @wave_speed_m_per_s / 2) / @wave_speed_m_per_s)
-}
