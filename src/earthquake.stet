@@ -1,8 +1,10 @@
 // A located earthquake, and the picks that it's made of.
 import ./grid { Node }
 import ./picks { Pick }
+import ./waves { Phase }
 
-// What one physical station contributed. It has every pick of one arrival, from either network.
+// What one physical station felt of one wave. It has every pick of one arrival, from either
+// network.
 pub data Reading {
   picks: Picks,
   error_ms: Int,  // how much later the first pick is than the origin predicts
@@ -17,6 +19,13 @@ pub data Earthquake {
   readings: Readings,           // in time order
   silent_stations: List<Text>,  // those that count against it
 }
+
+pub fn Reading.phase(self) -> Phase { @picks[0].phase }
+
+// A station only counts if it has a P arrival.
+pub fn Earthquake.station_count(self) -> Int { @readings.count(reading => reading.phase() == :p) }
+
+pub fn Earthquake.s_count(self) -> Int { @readings.count(reading => reading.phase() == :s) }
 
 pub fn Earthquake.picks(self) -> List<Pick> { @readings.flat_map(reading => reading.picks) }
 

@@ -139,7 +139,7 @@ fn run(options: Options) {
 
   // The report comes first, so a run that's cut short repeats its changes and never hides them.
   claim before save(_, saved) {
-    last load returned loaded and any report.report(reported, told, _, _) returned text {
+    last load returned loaded and any report.report(reported, told, _, _, _) returned text {
       identical(reported, saved)
         and io.write_stdout(text.bytes) returned _
         and history_in(loaded).has_own_numbers()
@@ -148,7 +148,7 @@ fn run(options: Options) {
   }
 
   // Nothing is reported unless it has passed the audit either.
-  claim before report.report(reported, _, _, _) { audit.passes(reported, _) returned true }
+  claim before report.report(reported, _, _, _, _) { audit.passes(reported, _) returned true }
 
   networks = configured_networks() catch e { fail Failure.bad_setup("{e}") }
   rules = settings.json_file<Volcano>(options.volcano.path()) catch e {
@@ -173,7 +173,8 @@ fn run(options: Options) {
   }
 
   changes = history.changes(before.history, after.history)
-  io.write_stdout(report.report(after, changes, asked, options.picks)) catch e {
+  has_s_speed = rules.s_wave_speed_m_per_s is not none
+  io.write_stdout(report.report(after, changes, asked, options.picks, has_s_speed)) catch e {
     fail Failure.not_saved("can't print the report, so nothing was saved: {e}")
   }
 

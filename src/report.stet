@@ -7,11 +7,25 @@ import ./history { Change, Entry }
 import ./period { Period }
 import ./waves { Phase }
 
-// A heading with a count, and a table if there's anything to put in it.
-fn section(title: Str, header: [Text], rows: [List<Text>], alignments: [Align] = []) -> Text {
+// A heading with a count, and a table if there's anything to put in it. A column is left out if
+// its name is in `hidden`.
+fn section(
+  title: Str,
+  header: [Text],
+  rows: [List<Text>],
+  alignments: [Align] = [],
+  hidden: [Text] = [],
+) -> Text {
   heading = "{title}: {rows.size}\n"
   if rows.is_empty() { return heading }
-  heading + unicode.format_table([copy header] + rows, alignments)
+
+  columns = List.filled_by(header.size, i => i).filter(i => not hidden.has(header[i]))
+  cells = ([copy header] + rows).map(row => columns.map(i => copy row[i]))
+  heading + unicode.format_table(cells, columns.map(i => alignments.get(i) else :left))
+}
+
+fn hidden_columns(has_s_speed: Bool) -> List<Text> {
+  if has_s_speed { [] } else { ["S", "Phase"] }
 }
 
 fn kilometers(meters: Int) -> Text { (F64(meters) / 1000.0).to_fixed(1) }
@@ -30,14 +44,15 @@ fn cautions(quake: Earthquake) -> Text {
   notes.join("; ")
 }
 
-fn earthquake_section(title: Str, entries: [Entry]) -> Text {
+fn earthquake_section(title: Str, entries: [Entry], has_s_speed: Bool) -> Text {
   rows: List<List<Text>> = entries.map(Entry { number, earthquake: quake } => [
     "#{number}",
     "{quake.time}",
     quake.place.latitude.to_fixed(4),
     quake.place.longitude.to_fixed(4),
     kilometers(quake.place.depth_m),
-    "{quake.readings.size}",
+    "{quake.station_count()}",
+    "{quake.s_count()}",
     quake.rms_error().to_fixed(3),
     quake.worst_error().to_fixed(3),
     cautions(quake),
@@ -45,49 +60,62 @@ fn earthquake_section(title: Str, entries: [Entry]) -> Text {
   section(
     title,
     [
-      "No.", "Origin time", "Latitude", "Longitude", "Depth km", "Stations", "RMS s", "Worst s",
-      "Notes",
+      "No.", "Origin time", "Latitude", "Longitude", "Depth km", "Stations", "S", "RMS s",
+      "Worst s", "Notes",
     ],
     rows,
-    [:left, :left, :right, :right, :right, :right, :right, :right],
+    [:left, :left, :right, :right, :right, :right, :right, :right, :right],
+    hidden_columns(has_s_speed),
   )
 }
 
-fn used_pick_section(entries: [Entry]) -> Text {
+fn used_pick_section(entries: [Entry], has_s_speed: Bool) -> Text {
   var rows = List<List<Text>>()
   for entry in entries {
     for reading in entry.earthquake.readings {
       for pick in reading.picks {
         error_ms = reading.error_ms + (pick.time - reading.picks[0].time).ms()
-        rows.push(["#{entry.number}", "{pick.time}", pick.station, pick.id, seconds(error_ms)])
+        rows.push([
+          "#{entry.number}",
+          "{pick.time}",
+          pick.station,
+          pick.id,
+          pick.phase.label,
+          seconds(error_ms),
+        ])
       }
     }
   }
 
-  section("Picks in earthquakes", ["No.", "Time", "Station", "Pick", "Error s"], rows, [
-    :left,
-    :left,
-    :left,
-    :left,
-    :right,
-  ])
+  section(
+    "Picks in earthquakes",
+    ["No.", "Time", "Station", "Pick", "Phase", "Error s"],
+    rows,
+    [:left, :left, :left, :left, :left, :right],
+    hidden_columns(has_s_speed),
+  )
 }
 
-table leftover_note(is_listed: Bool, phase: Phase) -> Str {
-  false | _      => "the station isn't listed"
-  true  | :other => "the phase isn't P or S"
-  true  | :s     => "no S speed is set"
-  true  | :p     => ""
+table leftover_note(is_listed: Bool, phase: Phase, has_s_speed: Bool) -> Str {
+  false | _      | _     => "the station isn't listed"
+  _     | :other | _     => "the phase isn't P or S"
+  _     | :s     | false => "no S speed is set"
+  _     | _      | _     => ""
 }
 
-fn leftover_section(catalog: Catalog, shown: Period) -> Text {
+fn leftover_section(catalog: Catalog, shown: Period, has_s_speed: Bool) -> Text {
   listed = Set.of(catalog.seen.stations.map(station => station.name))
   rows: List<List<Text>> = catalog.leftovers().filter(pick => shown.has(pick.time)).map(pick => {
-    note = leftover_note(listed.has(pick.station), pick.phase)
-    ["{pick.time}", pick.station, pick.id, note]
+    note = leftover_note(listed.has(pick.station), pick.phase, has_s_speed)
+    ["{pick.time}", pick.station, pick.id, pick.phase.label, note]
   })
 
-  section("Leftover picks", ["Time", "Station", "Pick", "Notes"], rows)
+  section(
+    "Leftover picks",
+    ["Time", "Station", "Pick", "Phase", "Notes"],
+    rows,
+    hidden: hidden_columns(has_s_speed),
+  )
 }
 
 fn differences(was: Earthquake, now: Earthquake) -> Text {
@@ -98,8 +126,8 @@ fn differences(was: Earthquake, now: Earthquake) -> Text {
   var parts = List<Text>()
   if gained > 0 { parts.push("gained {gained.with_noun("pick", "picks")}") }
   if lost > 0 { parts.push("lost {lost.with_noun("pick", "picks")}") }
-  if was.readings.size != now.readings.size {
-    parts.push("{was.readings.size} to {now.readings.size} stations")
+  if was.station_count() != now.station_count() {
+    parts.push("{was.station_count()} to {now.station_count()} stations")
   }
 
   if moved > 0 { parts.push("moved {kilometers(moved)} km") }
@@ -113,7 +141,7 @@ fn differences(was: Earthquake, now: Earthquake) -> Text {
 fn change_row(change: Change) -> List<Text> {
   match change {
     :added(entry) =>
-      row_about(entry, "new", entry.earthquake.readings.size.with_noun("station", "stations"))
+      row_about(entry, "new", entry.earthquake.station_count().with_noun("station", "stations"))
     :revised(was, now) => row_about(now, "revised", differences(was.earthquake, now.earthquake))
     :withdrawn(entry) =>
       row_about(entry, "withdrawn", "its picks no longer form an earthquake of their own")
@@ -138,18 +166,27 @@ fn new_or_revised(changes: [Change]) -> List<Entry> {
 
 // Changes are shown whatever their time, since they won't be shown again. So is an earthquake that
 // they add or revise, since the report for its own period may have been printed already.
-pub fn report(catalog: Catalog, changes: [Change], shown: Period, lists_picks: Bool) -> Text {
+pub fn report(
+  catalog: Catalog,
+  changes: [Change],
+  shown: Period,
+  lists_picks: Bool,
+  has_s_speed: Bool,
+) -> Text {
   inside = catalog.history.entries.filter(entry => begins_in(shown, entry))
   outside = new_or_revised(changes).filter(entry => not begins_in(shown, entry))
   var sections: List<Text> = [
-    earthquake_section("Earthquakes from {shown.from} to {shown.to}", inside),
+    earthquake_section("Earthquakes from {shown.from} to {shown.to}", inside, has_s_speed),
   ]
   if not outside.is_empty() {
-    sections.push(earthquake_section("New or revised outside that time", outside))
+    sections.push(earthquake_section("New or revised outside that time", outside, has_s_speed))
   }
 
-  if lists_picks { sections.push(used_pick_section(inside + outside)) }
-  sections.push(leftover_section(catalog, shown))
+  if lists_picks {
+    sections.push(used_pick_section(inside + outside, has_s_speed))
+  }
+
+  sections.push(leftover_section(catalog, shown, has_s_speed))
   sections.push(
     section(
       "Changes since the last run",

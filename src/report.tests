@@ -7,7 +7,7 @@ test "the whole report" {
   felt.push(Pick { id: "A/x", station: "A.KRE", time: at_ms(5000) })
   felt.push(Pick { id: "B/y", station: "B.\u{1b}[2J", time: at_ms(6000) })
   catalog = catalog_of(felt)
-  expect report(catalog, [:added(catalog.history.entries[0])], first_hour(), true) == """
+  expect report(catalog, [:added(catalog.history.entries[0])], first_hour(), true, false) == """
     Earthquakes from 2027-03-01T00:00:00.000Z to 2027-03-01T01:00:00.000Z: 1
     No.  Origin time               Latitude  Longitude  Depth km  Stations  RMS s  Worst s  Notes
     #1   2027-03-01T00:01:00.000Z   65.0090   -17.0212       3.0         5  0.000    0.001  at the grid's edge; silent: A.DYN=B.SH2
@@ -37,8 +37,8 @@ test "an earthquake that spans two periods is shown in the first" {
   catalog = catalog_of(picks_of(Source {}))
   first = Period { from: at_ms(0), to: at_ms(61_000) }
   second = Period { from: at_ms(61_000), to: at_ms(99_000) }
-  expect report(catalog, [], first, false).contains("#1")
-  expect report(catalog, [], second, false) == """
+  expect report(catalog, [], first, false, false).contains("#1")
+  expect report(catalog, [], second, false, false) == """
     Earthquakes from 2027-03-01T00:01:01.000Z to 2027-03-01T00:01:39.000Z: 0
 
     Leftover picks: 0
@@ -51,8 +51,9 @@ test "an earthquake that spans two periods is shown in the first" {
 test "an earthquake is shown in the period of its first pick, and not of its origin time" {
   catalog = catalog_of(picks_of(Source {}))
   before_picks = Period { from: at_ms(0), to: at_ms(60_300) }
-  expect not report(catalog, [], before_picks, true).contains("#1")
-  expect report(catalog, [], Period { ..first_hour(), from: at_ms(60_300) }, false).contains("#1")
+  expect not report(catalog, [], before_picks, true, false).contains("#1")
+  expect report(catalog, [], Period { ..first_hour(), from: at_ms(60_300) }, false, false)
+    .contains("#1")
 }
 
 test "an earthquake from another time is listed apart, if it's new or revised" {
@@ -60,7 +61,7 @@ test "an earthquake from another time is listed apart, if it's new or revised" {
   [early, late] = catalog.history.entries else panic("there are two")
   change = each(Change.added(early), :revised(Entry { ..early, earthquake: quake_of("ab") }, early))
   later = Period { ..first_hour(), from: at_ms(120_000) }
-  expect report(catalog, [change, :added(late)], later, false).starts_with("""
+  expect report(catalog, [change, :added(late)], later, false, false).starts_with("""
     Earthquakes from 2027-03-01T00:02:00.000Z to 2027-03-01T01:00:00.000Z: 1
     No.  Origin time               Latitude  Longitude  Depth km  Stations  RMS s  Worst s  Notes
     #2   2027-03-01T00:14:59.999Z   65.0090   -17.0212       2.0         8  0.001    0.002
@@ -71,13 +72,13 @@ test "an earthquake from another time is listed apart, if it's new or revised" {
 
     Leftover picks: 0
     """)
-  expect not report(catalog, [:withdrawn(early)], later, false).contains("outside")
+  expect not report(catalog, [:withdrawn(early)], later, false, false).contains("outside")
 }
 
 test "a leftover pick is shown in its own period" {
   catalog =
     catalog_of([0, 999, 1000].map(ms => Pick { id: "A/{ms}", station: "A.KRE", time: at_ms(ms) }))
-  printed = report(catalog, [], Period { from: at_ms(1), to: at_ms(1000) }, false)
+  printed = report(catalog, [], Period { from: at_ms(1), to: at_ms(1000) }, false, false)
   expect printed.contains("Leftover picks: 1\n") and printed.contains("A/999")
 }
 
@@ -85,7 +86,7 @@ test "a leftover pick says why it can't be used" {
   felt = [("A.KRE", Phase.s), ("A.KRE", :other), ("A.NEW", :s), ("A.NEW", :other)].map(
     ((station, phase)) => Pick { id: "{station}-{phase.name}", station, time: at_ms(0), phase }
   )
-  expect leftover_section(catalog_of(felt), first_hour()) == """
+  expect leftover_section(catalog_of(felt), first_hour(), false) == """
     Leftover picks: 4
     Time                      Station  Pick         Notes
     2027-03-01T00:00:00.000Z  A.KRE    A.KRE-other  the phase isn't P or S
@@ -96,6 +97,47 @@ test "a leftover pick says why it can't be used" {
     """
 }
 
+test "with an S speed, both lists of earthquakes count S arrivals, and picks have their phases" {
+  var quake = quake_of("abc")
+  quake.readings[2].picks[0].phase = :s
+  quake.readings[2].error_ms = -300
+  var catalog = catalog_of(Phase.all.map(phase => Pick {
+    id: phase.name,
+    station: "A.KRE",
+    time: at_ms(0),
+    phase,
+  }))
+
+  catalog.history.entries = [Entry { number: 1, earthquake: quake }]
+  changes: List<Change> = [:added(catalog.history.entries[0])]
+  list = """
+    No.  Origin time               Latitude  Longitude  Depth km  Stations  S  RMS s  Worst s  Notes
+    #1   2027-03-01T00:00:00.000Z   65.0000   -17.0000       2.0         2  1  0.173    0.300
+    """
+  expect report(catalog, changes, first_hour(), true, true).cut_text(list).1 == """
+
+
+    Picks in earthquakes: 3
+    No.  Time                      Station  Pick  Phase  Error s
+    #1   2027-03-01T00:00:01.000Z  a        a     P       +0.000
+    #1   2027-03-01T00:00:01.000Z  b        b     P       +0.000
+    #1   2027-03-01T00:00:01.000Z  c        c     S       -0.300
+
+    Leftover picks: 3
+    Time                      Station  Pick   Phase  Notes
+    2027-03-01T00:00:00.000Z  A.KRE    other  ?      the phase isn't P or S
+    2027-03-01T00:00:00.000Z  A.KRE    p      P
+    2027-03-01T00:00:00.000Z  A.KRE    s      S
+
+    Changes since the last run: 1
+    No.  Origin time               Change  Details
+    #1   2027-03-01T00:00:00.000Z  new     2 stations
+
+    """
+  later = Period { ..first_hour(), from: at_ms(60_000) }
+  expect report(catalog, changes, later, false, true).contains("outside that time: 1\n{list}")
+}
+
 test "each earthquake is shown under its own number, with its own errors" {
   var catalog = catalog_of(picks_of(Source {}) + picks_of(Source { ms: 900_000 }))
   for i, edit entry in catalog.history.entries {
@@ -104,7 +146,7 @@ test "each earthquake is shown under its own number, with its own errors" {
     entry.earthquake.readings[0].error_ms = [-200, 100][i]
   }
 
-  printed = report(catalog, [], first_hour(), true)
+  printed = report(catalog, [], first_hour(), true, false)
   rows = printed.lines()[2..4].map(line => line.words().list())
   expect rows.map(words => "{words[0]} {words[6]} {words[7]}")
     == ["#7 0.071 0.200", "#3 0.035 0.100"]
@@ -122,7 +164,7 @@ test "every kind of change is shown, whatever its time" {
   ]
 
   later = Period { ..first_hour(), from: at_ms(60_000) }
-  expect report(catalog_of([]), changes, later, false).ends_with("""
+  expect report(catalog_of([]), changes, later, false, false).ends_with("""
     Changes since the last run: 3
     No.  Origin time               Change     Details
     #9   2027-03-01T00:00:00.000Z  new        4 stations
@@ -139,4 +181,11 @@ test "a revision says what's different" {
   expect differences(quake_of("abcd"), now)
     == "gained 2 picks, lost 1 pick, 4 to 5 stations, moved 1.5 km, origin time -0.020 s"
   expect differences(now, now) == "recalculated"
+}
+
+test "a pick that becomes an S is one lost and one gained, and no longer counts as a station" {
+  var now = quake_of("abcde")
+  now.readings[4].picks[0].phase = :s
+  expect differences(quake_of("abcde"), now) == "gained 1 pick, lost 1 pick, 5 to 4 stations"
+  expect differences(quake_of("abcd"), now) == "gained 1 pick"
 }
