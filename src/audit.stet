@@ -1,5 +1,5 @@
 // Checks a whole catalog before it's shown or saved, including the earthquakes that were carried
-// over from earlier runs. Of the search, it shares only the geometry, the tolerance and the sites.
+// over from earlier runs. Of the search, it shares only the geometry, the waves and the sites.
 import ./catalog { Catalog }
 import ./earthquake { Earthquake }
 import ./geo
@@ -8,6 +8,7 @@ import ./picks { Pick }
 import ./rules
 import ./stations { Site, Station }
 import ./volcano { Volcano }
+import ./waves { Phase }
 
 // Takes an earthquake's picks out of `unused`. Returns false if one isn't there, or is different.
 fn use_picks(quake: Earthquake, edit unused: Map<Text, Pick>) -> Bool {
@@ -67,42 +68,46 @@ spec fn are_apart(a: Pick, b: Pick, on_map: Map<Text, geo.Point>, volcano: Volca
     and geo.squared_distance(one, other) > volcano.same_station_m * volcano.same_station_m
 }
 
-// There are enough readings, and no two of them have stations in the same place.
+// There are enough P readings, and no two readings of one wave have stations in the same place.
 fn has_enough_stations(quake: Earthquake, on_map: Map<Text, geo.Point>, volcano: Volcano) -> Bool {
   claim every listed: List<Station> {
     if result and is_map_of(on_map, listed) { rules.has_enough_stations(quake, volcano, listed) }
   }
 
-  var earlier = List<geo.Point>()
+  var earlier = List<(Phase, geo.Point)>()
   for at, reading in quake.readings {
     invariant every j in 0..at {
       every pick in quake.readings[j].picks {
-        on_map.get(pick.station) is some(place) and earlier.has(place)
+        on_map.get(pick.station) is some(place) and earlier.has((quake.readings[j].phase(), place))
       }
     }
 
     invariant every i in 0..at {
       every j in 0..i {
-        every a in quake.readings[i].picks {
-          every b in quake.readings[j].picks { are_apart(a, b, on_map, volcano) }
-        }
+        quake.readings[i].phase() != quake.readings[j].phase()
+          or every a in quake.readings[i].picks {
+            every b in quake.readings[j].picks { are_apart(a, b, on_map, volcano) }
+          }
       }
     }
 
     if not reading.picks.all(pick => on_map.has(pick.station)) { return false }
     places = reading.picks.map(pick => on_map[pick.station])
     limit = volcano.same_station_m * volcano.same_station_m
-    if places.any(place => earlier.any(other => geo.squared_distance(place, other) <= limit)) {
+    if earlier.any(((phase, other)) => {
+      phase == reading.phase() and places.any(place => geo.squared_distance(place, other) <= limit)
+    }) {
       return false
     }
 
-    earlier += places
+    earlier += places.map(place => (reading.phase(), place))
   }
 
-  quake.readings.size >= volcano.min_stations
+  quake.station_count() >= volcano.min_stations
 }
 
-// Each reading's timing error is what its station's position gives, and is within the tolerance.
+// Each reading's timing error is what its station's position gives, and is within its wave's
+// tolerance.
 fn fits_its_origin(
   quake: Earthquake,
   sites: [Site],
@@ -113,7 +118,6 @@ fn fits_its_origin(
   claim if result { rules.fits_its_origin(quake, volcano, sites) }
 
   source = quake.place.point()
-  tolerance = volcano.p_wave().tolerance
   for at, reading in quake.readings {
     invariant every done in quake.readings[..at] {
       any site in sites { rules.fits_at(site, done, quake, volcano) }
@@ -121,12 +125,15 @@ fn fits_its_origin(
 
     first = reading.picks[0]
     index = site_of.get(first.station) else return false
-    expected_ms = quake.time.ms() + volcano.p_wave().travel_time(source, sites[index].point).ms()
+    wave = volcano.wave(first.phase) else return false
+    expected_ms = quake.time.ms() + wave.travel_time(source, sites[index].point).ms()
     error_ms = first.time.ms() - expected_ms
     is_one_arrival = reading.picks.all(
-      pick => site_of.get(pick.station) == index and 0s <= pick.time - first.time <= tolerance * 2
+      pick => site_of.get(pick.station) == index
+        and pick.phase == first.phase
+        and 0s <= pick.time - first.time <= wave.tolerance * 2
     )
-    if not is_one_arrival or error_ms != reading.error_ms or error_ms.abs() > tolerance.ms() {
+    if not is_one_arrival or error_ms != reading.error_ms or error_ms.abs() > wave.tolerance.ms() {
       return false
     }
   }

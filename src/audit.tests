@@ -1,7 +1,9 @@
 import ./earthquake { Reading }
 import ./history { Entry }
 import ./picks { Pick }
-import ./samples { Source, all_stations, at_ms, catalog_of, picks_of, small_volcano }
+import ./samples {
+  Source, all_stations, at_ms, catalog_of, picks_of, s_picks_of, small_volcano, two_wave_volcano,
+}
 
 type Fault =
   | copied
@@ -69,6 +71,57 @@ test "a reading's other picks pass up to two tolerances after its first, and nev
   reading.picks.push(twin)
   catalog.seen.picks.push(twin)
   expect passes(catalog, small_volcano()) == is_allowed
+}
+
+// Four stations have a P. The station with this index in `samples.layout` has an S, this late.
+fn catalog_with_s(index: Int, error_ms: Int = 0) -> Catalog {
+  var catalog = catalog_of(picks_of(Source {}, [0, 1, 2, 3]))
+  edit quake = catalog.history.entries[0].earthquake
+  wave = two_wave_volcano().wave(:s) else panic("there's an S speed")
+  travel = wave.travel_time(quake.place.point(), all_stations()[index].point())
+  pick = Pick { ..s_picks_of(Source {}, [index])[0], time: quake.time + travel + 1ms * error_ms }
+  quake.readings.push(Reading { picks: [pick], error_ms })
+  catalog.seen.picks.push(pick)
+  catalog
+}
+
+test "an S passes up to its own tolerance, with or without a P at its station" {
+  (error_ms, is_allowed) = each((-448, false), (-447, true), (447, true), (448, false))
+  expect passes(catalog_with_s(each(0, 5), error_ms), two_wave_volcano()) == is_allowed
+}
+
+test "an S only passes at its own speed" {
+  volcano = Volcano { ..small_volcano(), s_wave_speed_m_per_s: each(none, some(2490)) }
+  expect not passes(catalog_with_s(0), volcano)
+}
+
+test "an S never stands in for a P, and a station has only one" {
+  var catalog = catalog_with_s(5)
+  edit readings = catalog.history.entries[0].earthquake.readings
+  if each(true, false) {
+    _ = readings.remove(0)
+  } else {
+    twin = Pick { ..readings[4].picks[0], id: "B/twin" }
+    readings.push(Reading { picks: [twin], error_ms: 0 })
+    catalog.seen.picks.push(twin)
+  }
+
+  expect not passes(catalog, two_wave_volcano())
+}
+
+test "an S reading's other picks are S picks, up to two S tolerances after its first" {
+  var catalog = catalog_with_s(0)
+  edit reading = catalog.history.entries[0].earthquake.readings[4]
+  (gap, phase, is_allowed) = each(
+    (894ms, Phase.s, true),
+    (895ms, Phase.s, false),
+    (0ms, Phase.p, false),
+    (0ms, Phase.other, false),
+  )
+  twin = Pick { id: "B/twin", station: "B.SH1", time: reading.picks[0].time + gap, phase }
+  reading.picks.push(twin)
+  catalog.seen.picks.push(twin)
+  expect passes(catalog, two_wave_volcano()) == is_allowed
 }
 
 type Listing = Int where 0 <= it <= 9

@@ -48,24 +48,30 @@ pub spec fn are_apart(one: Reading, other: Reading, volcano: Volcano, listed: [S
   }
 }
 
+// Only P arrivals count, and no station has two arrivals of one wave.
 pub spec fn has_enough_stations(quake: Earthquake, volcano: Volcano, listed: [Station]) -> Bool {
-  quake.readings.size >= volcano.min_stations and every i in 0..quake.readings.size {
-    every j in 0..i {
-      are_apart(quake.readings[i], quake.readings[j], volcano, listed)
+  quake.readings.count(reading => reading.phase() == :p) >= volcano.min_stations
+    and every i in 0..quake.readings.size {
+      every j in 0..i {
+        quake.readings[i].phase() != quake.readings[j].phase()
+          or are_apart(quake.readings[i], quake.readings[j], volcano, listed)
+      }
     }
-  }
 }
 
-// ## Rule 3: every station fits the one origin
+// ## Rule 3: every arrival fits the one origin, by its own wave
 
 // The first pick has the timing error that's shown, and any others are the same shaking there.
 pub spec fn fits_at(site: Site, reading: Reading, quake: Earthquake, volcano: Volcano) -> Bool {
   first = reading.picks[0]
-  expected_ms = quake.time.ms() + volcano.p_wave().travel_time(quake.place.point(), site.point).ms()
+  wave = volcano.wave(first.phase) else return false
+  expected_ms = quake.time.ms() + wave.travel_time(quake.place.point(), site.point).ms()
   reading.error_ms == first.time.ms() - expected_ms
-    and reading.error_ms.abs() <= volcano.p_wave().tolerance.ms()
+    and reading.error_ms.abs() <= wave.tolerance.ms()
     and every pick in reading.picks {
-      picks.is_from(pick, site) and 0s <= pick.time - first.time <= volcano.p_wave().tolerance * 2
+      picks.is_from(pick, site)
+        and pick.phase == first.phase
+        and 0s <= pick.time - first.time <= wave.tolerance * 2
     }
 }
 

@@ -74,6 +74,16 @@ pub fn picks_of(source: Source, felt_at: [Int] = [0, 1, 2, 3, 4, 5, 6, 7, 8, 9])
   })
 }
 
+// The same for the S wave, which takes twice as long.
+pub fn s_picks_of(source: Source, felt_at: [Int] = [0, 1, 2, 3, 4, 5, 6, 7, 8, 9]) -> List<Pick> {
+  picks_of(source, felt_at).map(pick => Pick {
+    ..pick,
+    id: "{pick.id}-S",
+    time: pick.time + (pick.time - at_ms(source.ms)),
+    phase: :s,
+  })
+}
+
 // Treats all the picks as one burst. Repeats aren't joined, so that a test can crowd its arrivals.
 pub fn burst_of(all: [Pick], listed: [Station]) -> Burst {
   sites = stations.sites(listed, 100)
