@@ -53,7 +53,7 @@ fn earthquake_of(group: Group, burst: Burst, search: Locator, sites: [Site]) -> 
   claim rules.fits_its_origin(result, search.volcano, sites)
 
   votes = group.fit.votes.sorted_by(vote => vote.arrival)
-  prove votes.all_distinct(vote => vote.site)
+  prove votes.all_distinct(vote => (vote.site, vote.phase))
   readings = votes.map(vote => Reading {
     picks: burst.arrivals[vote.arrival].picks,
     error_ms: vote.origin_ms - group.fit.origin_ms,

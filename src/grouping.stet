@@ -1,10 +1,11 @@
 // Shares out a burst's arrivals among earthquakes. The best group takes its arrivals first, then
 // the best group of those that are left, and so on.
 import ./bursts { Burst }
+import ./fit { Score }
 import ./locator { Group, Locator }
 
 // How good the group that begins with an arrival could be. Smaller ranks are better.
-data Rank { minus_sites: Int, misfit: Int, first: Size }
+data Rank { score: Score, first: Size }
 Rank is Ordered
 
 // A cheap guess that's never worse than the real rank. It saves searching the grid for the later
@@ -12,7 +13,10 @@ Rank is Ordered
 fn best_possible_rank(search: Locator, burst: Burst, is_taken: [Bool], first: Size) -> Rank {
   followers = search.followers(burst.arrivals, is_taken, first)
   other_sites = Set.of(followers.map(index => burst.arrivals[index].site))
-  Rank { minus_sites: -(other_sites.size + 1), misfit: 0, first }
+  Rank {
+    score: Score { minus_stations: -(other_sites.size + 1), minus_s_arrivals: 0, misfit: 0 },
+    first,
+  }
 }
 
 // The arrivals that may still begin a group. None of their real ranks is better than the one here.
@@ -41,7 +45,7 @@ fn Queue.pop(edit self) -> Size? {
 // Has an arrival wait with its best possible rank, unless it's waiting with one as good already.
 fn Queue.offer(edit self, search: Locator, burst: Burst, is_taken: [Bool], first: Size) {
   rank = best_possible_rank(search, burst, is_taken, first)
-  if -rank.minus_sites < search.volcano.min_stations { return }
+  if -rank.score.minus_stations < search.volcano.min_stations { return }
   if @ranks[first] is some(waiting) and waiting <= rank { return }
   @push(rank)
 }
@@ -90,7 +94,7 @@ pub fn groups(search: Locator, burst: Burst) -> List<Group> {
 
     // Its rank was a guess, or other groups may have taken some of its arrivals since.
     group = search.best_group(burst, is_taken, first) else continue
-    rank = Rank { minus_sites: -group.fit.votes.size, misfit: group.fit.misfit(), first }
+    rank = Rank { score: group.fit.score(), first }
     if waiting.heap.peek() is some(rival) and rival < rank {
       waiting.push(rank)
       continue

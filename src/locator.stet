@@ -111,7 +111,14 @@ fn Locator.vote(self, node: Size, arrivals: [Arrival], index: Size) -> Vote {
   claim result.arrival == index and @is_cast_by_arrival(result, node, arrivals)
 
   site = arrivals[index].site
-  Vote { arrival: index, site, origin_ms: arrivals[index].time.ms() - @travel_ms[site][node] }
+  origin_ms = arrivals[index].time.ms() - @travel_ms[site][node]
+  Vote {
+    arrival: index,
+    site,
+    phase: :p,
+    origin_ms,
+    tolerance_ms: @volcano.p_wave().tolerance.ms(),
+  }
 }
 
 // Returns the votes at one node of `first` and the followers that agree with it, earliest first.
@@ -185,18 +192,17 @@ pub proof fn offline_site_never_counts(
   claim if search.silent_sites(node, origin, burst) returns against { not against.has(site) }
 }
 
-// More sites win, and then smaller timing errors.
-fn is_better(a: Fit, b: Fit) -> Bool { (-a.votes.size, a.misfit()) < (-b.votes.size, b.misfit()) }
-
 // Arrivals from enough different sites fit the group's node and origin time.
 pub spec fn Locator.is_sound(self, group: Group, arrivals: [Arrival]) -> Bool {
-  fit.is_sound(group.fit, @volcano.min_stations, @volcano.p_wave().tolerance.ms())
+  fit.is_sound(group.fit, @volcano.min_stations)
     and every vote in group.fit.votes { @is_cast_by_arrival(vote, group.node, arrivals) }
 }
 
 spec fn Locator.is_cast_by_arrival(self, vote: Vote, node: Size, arrivals: [Arrival]) -> Bool {
   vote.arrival < arrivals.size
     and vote.site == arrivals[vote.arrival].site
+    and vote.phase == :p
+    and vote.tolerance_ms == @volcano.p_wave().tolerance.ms()
     and vote.site < @travel_ms.size
     and node < @travel_ms[vote.site].size
     and vote.origin_ms + @travel_ms[vote.site][node] == arrivals[vote.arrival].time.ms()
@@ -222,15 +228,14 @@ pub fn Locator.best_group(self, burst: Burst, is_taken: [Bool], first: Size) -> 
 
   followers = @followers(burst.arrivals, is_taken, first)
   counts = @agreement(burst.arrivals, first, followers)
-  tolerance_ms = @volcano.p_wave().tolerance.ms()
 
   var best: Group? = none
   for node in most_promising_first(counts, @volcano.min_stations) {
-    needed = max(best?.fit.votes.size else 0, @volcano.min_stations)
+    needed = max(best?.fit.station_count() else 0, @volcano.min_stations)
     if counts[node] < needed { break }
     votes = @votes_at(node, burst.arrivals, first, followers)
-    for candidate in fit.fits_with(first, votes, needed, tolerance_ms) {
-      if best is some(group) and not is_better(candidate, group.fit) { continue }
+    for candidate in fit.fits_with(@vote(node, burst.arrivals, first), votes, needed) {
+      if best is some(group) and group.fit.score() <= candidate.score() { continue }
       silent_sites = @silent_sites(node, candidate, burst)
       if silent_sites.size <= @volcano.max_silent_stations {
         best = Group { node, fit: candidate, silent_sites }
