@@ -86,6 +86,7 @@ pub fn Burst.new(
 
   var pick_times = List.filled(sites.size, List<Moment>())
   for arrival in arrivals {
+    if arrival.phase != :p { continue }
     pick_times[arrival.site] += arrival.picks.map(pick => pick.time)
   }
 

@@ -4,7 +4,7 @@ import ./samples { at_ms, station_at }
 fn pick_at(ms: Int) -> Pick { Pick { id: "{ms}", station: "A.2", time: at_ms(ms) } }
 
 fn arrivals_at(times: [Int]) -> List<Arrival> {
-  times.map(ms => Arrival { site: 1, time: at_ms(ms), picks: [pick_at(ms)] })
+  times.map(ms => Arrival { site: 1, phase: :p, time: at_ms(ms), picks: [pick_at(ms)] })
 }
 
 test "only a pause longer than the span ends a burst" {

@@ -10,7 +10,7 @@ import ./volcano { Volcano }
 
 // The arrivals were made with these sites and these settings.
 pub spec fn are_sound(arrivals: [Arrival], volcano: Volcano, sites: [Site]) -> Bool {
-  every arrival in arrivals { arrival.is_sound(sites, volcano.p_wave().tolerance * 2) }
+  every arrival in arrivals { arrival.is_sound(sites, volcano) }
 }
 
 // Each reading is one of these arrivals.

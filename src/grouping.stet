@@ -44,6 +44,7 @@ fn Queue.pop(edit self) -> Size? {
 
 // Has an arrival wait with its best possible rank, unless it's waiting with one as good already.
 fn Queue.offer(edit self, search: Locator, burst: Burst, is_taken: [Bool], first: Size) {
+  if burst.arrivals[first].phase != :p { return }
   rank = best_possible_rank(search, burst, is_taken, first)
   if -rank.score.minus_stations < search.volcano.min_stations { return }
   if @ranks[first] is some(waiting) and waiting <= rank { return }

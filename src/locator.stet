@@ -61,7 +61,9 @@ fn max_lag(from: [i32], to: [i32]) -> Duration {
 
 // Whether an earthquake that begins with `start` could include `later`.
 pub fn Locator.can_follow(self, start: Arrival, later: Arrival) -> Bool {
-  later.site != start.site and later.time - start.time <= @max_lags[start.site][later.site]
+  later.phase == :p
+    and later.site != start.site
+    and later.time - start.time <= @max_lags[start.site][later.site]
 }
 
 // Returns the free arrivals that could be in an earthquake that begins with `first`.

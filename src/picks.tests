@@ -1,15 +1,28 @@
-import ./samples { at_ms, station_at }
+import ./samples { at_ms, station_at, two_wave_volcano }
 import ./stations
 
 fn two_sites() -> List<Site> {
   stations.sites([station_at("A.1", 0, 0), station_at("B.1", 0, 0), station_at("B.2", 0, 900)], 100)
 }
 
-// Takes each pick's station and time, and numbers the picks from 0.
-fn grouped(times: [(Str, Int)]) -> Text {
+// An arrival's picks may be 500 ms apart, or 950 ms for an S. A repeat may be 50 ms after its twin.
+fn settings() -> Volcano {
+  Volcano { ..two_wave_volcano(), pick_error_ms: 25, spacing_m: 1297 }
+}
+
+// Takes each pick's station and time, and numbers the picks from 0. Those in `s_times` are S picks.
+fn grouped(times: [(Str, Int)], s_times: [(Str, Int)] = []) -> Text {
   var picks = List<Pick>()
-  for i, (station, ms) in times { picks.push(Pick { id: "{i}", station, time: at_ms(ms) }) }
-  arrivals(picks, two_sites(), 500ms, 50ms)
+  for i, (station, ms) in times + s_times {
+    picks.push(Pick {
+      id: "{i}",
+      station,
+      time: at_ms(ms),
+      phase: if i < times.size { :p } else { :s },
+    })
+  }
+
+  arrivals(picks, two_sites(), settings())
     .map(arrival => arrival.picks.map(pick => pick.id).join("+"))
     .join(" ")
 }
@@ -35,6 +48,17 @@ test "a repeat that two arrivals could take joins the earlier" {
   expect grouped([("A.1", 0), ("A.1", 100), ("B.1", 120), ("B.1", 130)]) == "0+2+3 1"
 }
 
+test "S picks form arrivals by the same rule, with their own tolerance" {
+  expect grouped([], [("A.1", 0), ("B.1", 950)]) == "0+1"
+  expect grouped([], [("A.1", 0), ("B.1", 951)]) == "0 1"
+  expect grouped([], [("B.2", 7), ("B.2", 57), ("B.2", 58)]) == "0+1 2"
+}
+
+test "a P and an S never share an arrival" {
+  expect grouped([("A.1", 0), ("B.1", 20)], [("A.1", 10), ("B.1", 900)]) == "0+1 2+3"
+  expect grouped([("B.2", 7)], [("B.2", 7)]) == "0 1"
+}
+
 test "a pick from an unlisted station is no arrival" {
   expect grouped([("A.9", 0), ("A.1", 1)]) == "1"
 }
@@ -42,14 +66,22 @@ test "a pick from an unlisted station is no arrival" {
 type Listing = Int where 0 <= it <= 2
 type Tick = Int where 0 <= it <= 20
 
-test "each pick is in one arrival, in whatever order they come" (times: List<(Listing, Tick)>) {
+test "each pick is in one arrival, in whatever order they come" (
+  times: List<(Listing, Tick, Phase)>,
+) {
   var picks = List<Pick>()
-  for i, (listing, tick) in times {
-    picks.push(Pick { id: "{i}", station: ["A.1", "B.1", "B.2"][listing], time: at_ms(tick * 100) })
+  for i, (listing, tick, phase) in times {
+    picks.push(Pick {
+      id: "{i}",
+      station: ["A.1", "B.1", "B.2"][listing],
+      time: at_ms(tick * 100),
+      phase,
+    })
   }
 
-  found = arrivals(picks, two_sites(), 500ms, 50ms)
-  expect in_time_order(found.flat_map(arrival => arrival.picks)) == in_time_order(picks)
+  found = arrivals(picks, two_sites(), settings())
+  expect in_time_order(found.flat_map(arrival => arrival.picks))
+    == in_time_order(picks.filter(pick => pick.phase != :other))
   expect found.map(arrival => arrival.time).is_sorted()
-  expect arrivals(picks.reversed(), two_sites(), 500ms, 50ms) == found
+  expect arrivals(picks.reversed(), two_sites(), settings()) == found
 }

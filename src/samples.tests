@@ -87,7 +87,10 @@ pub fn s_picks_of(source: Source, felt_at: [Int] = [0, 1, 2, 3, 4, 5, 6, 7, 8, 9
 // Treats all the picks as one burst. Repeats aren't joined, so that a test can crowd its arrivals.
 pub fn burst_of(all: [Pick], listed: [Station]) -> Burst {
   sites = stations.sites(listed, 100)
-  Burst(picks.arrivals(all, sites, 548ms, 0ms), sites, first_hour(), 1m)
+
+  // This keeps the tolerance at 274 ms. The S wave's is 548 ms.
+  exact = Volcano { ..two_wave_volcano(), pick_error_ms: 0, spacing_m: 1580 }
+  Burst(picks.arrivals(all, sites, exact), sites, first_hour(), 1m)
 }
 
 // An earthquake with a pick for each letter. That's the pick's id, and also its station's name.

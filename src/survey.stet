@@ -95,7 +95,7 @@ pub fn survey(volcano: Volcano, seen: Observations, last: Survey = Survey {}) ->
 
   sites = stations.sites(seen.stations, volcano.same_station_m)
   search = Locator(volcano, sites)
-  arrivals = picks.arrivals(seen.picks, sites, volcano.p_wave().tolerance * 2, volcano.repeat_gap())
+  arrivals = picks.arrivals(seen.picks, sites, volcano)
   setup = setup_digest(volcano, sites)
   was_settled = Set.of(last.settled)
   var by_first_pick = Map<Text, Size>()

@@ -183,8 +183,7 @@ test "a burst knows of a shared station's second pick, however early its first w
 fn found_without_bursts(volcano: Volcano, observations: Observations) -> List<Earthquake> {
   sites = stations.sites(observations.stations, volcano.same_station_m)
   search = Locator(volcano, sites)
-  arrivals =
-    picks.arrivals(observations.picks, sites, volcano.p_wave().tolerance * 2, volcano.repeat_gap())
+  arrivals = picks.arrivals(observations.picks, sites, volcano)
   burst = Burst(arrivals, sites, observations.fetched, 24h)
   findings.earthquakes_in(burst, search, sites)
     .sorted_by(quake => (quake.time, quake.first_pick_id()))

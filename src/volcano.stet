@@ -60,5 +60,8 @@ pub fn Volcano.wave(self, phase: Phase) -> Wave? {
   }
 }
 
+// How far apart two picks of one shaking may be at one physical station.
+pub fn Volcano.max_gap(self, phase: Phase) -> Duration? { (try @wave(phase)).tolerance * 2 }
+
 // How far apart two picks of one shaking may be at one listing, if each is as wrong as it may be.
 pub fn Volcano.repeat_gap(self) -> Duration { Duration.from_ms(2 * @pick_error_ms) }
