@@ -30,19 +30,20 @@ spec fn is_made_from(quake: Earthquake, group: Group, arrivals: [Arrival]) -> Bo
   }
 }
 
-// There are enough readings, and any two are arrivals at different sites.
+// There are enough P readings, and any two readings are arrivals of different sites or waves.
 pub spec fn has_enough_sites(quake: Earthquake, volcano: Volcano, arrivals: [Arrival]) -> Bool {
-  quake.readings.size >= volcano.min_stations and every i in 0..quake.readings.size {
-    every j in 0..i {
-      any a in arrivals {
-        any b in arrivals {
-          a.site != b.site
-            and quake.readings[i].picks == a.picks
-            and quake.readings[j].picks == b.picks
+  quake.readings.count(reading => reading.phase() == :p) >= volcano.min_stations
+    and every i in 0..quake.readings.size {
+      every j in 0..i {
+        any a in arrivals {
+          any b in arrivals {
+            (a.site != b.site or a.phase != b.phase)
+              and quake.readings[i].picks == a.picks
+              and quake.readings[j].picks == b.picks
+          }
         }
       }
     }
-  }
 }
 
 fn earthquake_of(group: Group, burst: Burst, search: Locator, sites: [Site]) -> Earthquake {

@@ -51,3 +51,5 @@ pub fn squared_distance(a: Point, b: Point) -> Int {
 
 // In meters, rounded down.
 pub fn distance(a: Point, b: Point) -> Int { squared_distance(a, b).isqrt() }
+
+pub fn distance_cm(a: Point, b: Point) -> Int { (squared_distance(a, b) * 10_000).isqrt() }

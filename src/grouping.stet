@@ -4,22 +4,23 @@ import ./bursts { Burst }
 import ./fit { Score }
 import ./locator { Group, Locator }
 
-// How good the group that begins with an arrival could be. Smaller ranks are better.
+// How good the group with this first P could be. Smaller ranks are better.
 data Rank { score: Score, first: Size }
 Rank is Ordered
 
 // A cheap guess that's never worse than the real rank. It saves searching the grid for the later
 // arrivals of an earthquake, which are usually taken before their turn comes.
 fn best_possible_rank(search: Locator, burst: Burst, is_taken: [Bool], first: Size) -> Rank {
-  followers = search.followers(burst.arrivals, is_taken, first)
-  other_sites = Set.of(followers.map(index => burst.arrivals[index].site))
-  Rank {
-    score: Score { minus_stations: -(other_sites.size + 1), minus_s_arrivals: 0, misfit: 0 },
-    first,
-  }
+  companions = search.companions(burst.arrivals, is_taken, first)
+  others =
+    Set.of(companions.map(index => (burst.arrivals[index].site, burst.arrivals[index].phase)))
+  s_sites = others.count(((_, phase)) => phase == :s)
+  stations = others.size - s_sites + 1
+  Rank { score: Score { minus_stations: -stations, minus_s_arrivals: -s_sites, misfit: 0 }, first }
 }
 
-// The arrivals that may still begin a group. None of their real ranks is better than the one here.
+// The arrivals that may yet be a group's first P. None of their real ranks is better than the one
+// here.
 type Queue {
   heap: Heap<Rank>,
   ranks: List<Rank?>,  // by arrival; any other rank that the heap has for it is out of date
@@ -56,11 +57,11 @@ fn Queue.offer(edit self, search: Locator, burst: Burst, is_taken: [Bool], first
 fn rivals(search: Locator, burst: Burst, is_taken: [Bool], group: Group) -> List<Size> {
   var found = Set<Size>()
   for vote in group.fit.votes {
-    taken = burst.arrivals[vote.arrival]
-    for first in reverse 0..vote.arrival {
-      start = burst.arrivals[first]
-      if taken.time - start.time > search.span { break }
-      if not is_taken[first] and search.can_follow(start, taken) { found.add(first) }
+    (start, end) = search.near(burst.arrivals, vote.arrival)
+    for first in start..end {
+      if not is_taken[first] and search.can_include(burst.arrivals, first, vote.arrival) {
+        found.add(first)
+      }
     }
   }
 

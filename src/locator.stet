@@ -1,4 +1,4 @@
-// Searches the grid for the best origin of an earthquake that begins with a given arrival.
+// Searches the grid for the best origin of an earthquake whose first P is a given arrival.
 import ./bursts { Burst }
 import ./fit { Fit, Vote }
 import ./grid { Node }
@@ -7,91 +7,159 @@ import ./picks { Arrival }
 import ./silence
 import ./stations { Site }
 import ./volcano { Volcano }
+import ./waves { Phase, Wave }
+
+// How long one wave takes from each node to each site.
+data Timetable {
+  tolerance: Duration,
+  // By site and then by node, so that comparing two sites over the whole grid is one tight loop.
+  travel_ms: List<List<i32>>,
+}
+
+// How long after one earthquake's P arrival at one site it can have an arrival at another.
+data Lags { shortest: Duration, longest: Duration }
 
 pub type Locator {
   pub readonly volcano: Volcano,
   pub readonly nodes: List<Node>,
   pub readonly span: Duration,  // arrivals that are further apart than this don't affect each other
-  // By site and then by node, so that comparing two sites over the whole grid is one tight loop.
-  travel_ms: List<List<i32>>,
-  // [a][b] is the longest that one earthquake's arrival at site b can come after its arrival at a.
-  max_lags: List<List<Duration>>,
+  p: Timetable,
+  s: Timetable?,
+  p_lags: List<List<Lags>>,  // [a][b] is from a P at site a to a P at site b
+  s_lags: List<List<Lags>>,  // and to an S there, if there's an S speed
 }
-  claim every times in @travel_ms {
-    every time in times {
-      0 <= time and time + 2 * @volcano.p_wave().tolerance.ms() <= @span.ms()
-    }
-  }
+  claim @p.is_within(@span) and (if @s is some(times) { times.is_within(@span) })
 
 // Arrivals that fit one origin.
 pub data Group { node: Size, fit: Fit, silent_sites: List<Size> }
+
+fn Timetable.new(wave: Wave, nodes: [Node], sites: [Site]) -> Timetable {
+  claim result.is_for(wave, nodes, sites)
+
+  points = nodes.map(node => node.point())
+  travel_ms = sites.map(site => points.map(point => i32(wave.travel_time(point, site.point).ms())))
+  Timetable { tolerance: wave.tolerance, travel_ms }
+}
+
+// The table has this wave's travel time from each node to each of these sites.
+spec fn Timetable.is_for(self, wave: Wave, nodes: [Node], sites: [Site]) -> Bool {
+  @tolerance == wave.tolerance
+    and @travel_ms.size == sites.size
+    and every site, times in @travel_ms {
+      times.size == nodes.size and every node, time in times {
+        time == wave.travel_time(nodes[node].point(), sites[site].point).ms()
+      }
+    }
+}
+
+// An earthquake's arrivals may be `longest` and `slack` apart. A pick that shows that a station
+// wasn't silent may be as far from them, and its arrival may have begun another `slack` earlier.
+fn Timetable.span(self) -> Duration {
+  longest = @travel_ms.filter_map(times => times.max()).max() else 0  // There may be no sites.
+  slack = @tolerance * 2
+  Duration.from_ms(longest) + slack * 2
+}
+
+spec fn Timetable.is_within(self, span: Duration) -> Bool {
+  @tolerance >= 0s and every times in @travel_ms {
+    every time in times { 0 <= time and time + 4 * @tolerance.ms() <= span.ms() }
+  }
+}
+
+fn Timetable.lags_to(self, other: Timetable) -> List<List<Lags>> {
+  slack = @tolerance + other.tolerance
+  @travel_ms.map(from => other.travel_ms.map(to => lags_between(from, to, slack)))
+}
+
+fn lags_between(from: [i32], to: [i32], slack: Duration) -> Lags {
+  var shortest = to[0] - from[0], longest = shortest
+  for node, time in to {
+    shortest = min(shortest, time - from[node])
+    longest = max(longest, time - from[node])
+  }
+
+  Lags { shortest: Duration.from_ms(shortest) - slack, longest: Duration.from_ms(longest) + slack }
+}
 
 pub fn Locator.new(volcano: Volcano, sites: [Site]) -> Locator {
   claim identical(result.volcano, volcano) and result.is_for(sites)
 
   nodes = grid.nodes(volcano)
-  points = nodes.map(node => node.point())
-  travel_ms = sites.map(
-    site => points.map(point => i32(volcano.p_wave().travel_time(point, site.point).ms()))
-  )
-  slack = volcano.p_wave().tolerance * 2
-  longest = travel_ms.filter_map(times => times.max()).max() else 0  // There may be no sites.
-  max_lags = travel_ms.map(from => travel_ms.map(to => max_lag(from, to) + slack))
-
-  // An earthquake's arrivals may be `longest` and `slack` apart. A pick that shows that a station
-  // wasn't silent may be as far from them, and its arrival may have begun another `slack` earlier.
-  span = Duration.from_ms(longest) + slack * 2
-  Locator { volcano, nodes, span, travel_ms, max_lags }
+  p = Timetable(volcano.p_wave(), nodes, sites)
+  s = volcano.wave(:s).map(wave => Timetable(wave, nodes, sites))
+  span = if s is some(times) { max(p.span(), times.span()) } else { p.span() }
+  p_lags = p.lags_to(p)
+  s_lags = if s is some(times) { p.lags_to(times) } else { [] }
+  Locator { volcano, nodes, span, p, s, p_lags, s_lags }
 }
 
-// The table has the travel time from each node to each of these sites.
-pub spec fn Locator.is_for(self, sites: [Site]) -> Bool {
-  @travel_ms.size == sites.size and every site, times in @travel_ms {
-    times.size == @nodes.size and every node, time in times {
-      time == @volcano.p_wave().travel_time(@nodes[node].point(), sites[site].point).ms()
-    }
+fn Locator.timetable(self, phase: Phase) -> read Timetable? {
+  match phase {
+    :p => @p
+    :s => try @s
+    :other => none
   }
 }
 
-fn max_lag(from: [i32], to: [i32]) -> Duration {
-  var lag = to[0] - from[0]
-  for node, time in to { lag = max(lag, time - from[node]) }
-  Duration.from_ms(lag)
+// Each timetable is for its own wave, and for these sites.
+pub spec fn Locator.is_for(self, sites: [Site]) -> Bool {
+  @p.is_for(@volcano.p_wave(), @nodes, sites)
+    and (if @s is some(times) {
+      @volcano.wave(:s) is some(wave) and times.is_for(wave, @nodes, sites)
+    })
 }
 
-// Whether an earthquake that begins with `start` could include `later`.
-pub fn Locator.can_follow(self, start: Arrival, later: Arrival) -> Bool {
-  later.phase == :p
-    and later.site != start.site
-    and later.time - start.time <= @max_lags[start.site][later.site]
+// Returns where the arrivals that are within `span` of this one begin and end.
+pub fn Locator.near(self, arrivals: [Arrival], index: Size) -> (Size, Size) {
+  time = arrivals[index].time
+  (
+    arrivals.partition_point(other => time - other.time > @span),
+    arrivals.partition_point(other => other.time - time <= @span),
+  )
 }
 
-// Returns the free arrivals that could be in an earthquake that begins with `first`.
-pub fn Locator.followers(self, arrivals: [Arrival], is_taken: [Bool], first: Size) -> List<Size> {
+// Whether an earthquake whose first P is `first` could include the arrival at `index`. An S at a
+// station that gave no P may come before that.
+pub fn Locator.can_include(self, arrivals: [Arrival], first: Size, index: Size) -> Bool {
+  start = arrivals[first]
+  other = arrivals[index]
+  if start.phase != :p { return false }
+  if other.phase == :p and (index < first or other.site == start.site) { return false }
+
+  lags = if other.phase == :p {
+    @p_lags[start.site][other.site]
+  } else {
+    @s_lags[start.site][other.site]
+  }
+
+  lags.shortest <= other.time - start.time <= lags.longest
+}
+
+// Returns the free arrivals that could be in an earthquake whose first P is `first`.
+pub fn Locator.companions(self, arrivals: [Arrival], is_taken: [Bool], first: Size) -> List<Size> {
   claim every index in result { index < is_taken.size and not is_taken[index] }
 
-  start = arrivals[first]
+  (start, end) = @near(arrivals, first)
   var found = List<Size>()
-  for index in first + 1..arrivals.size {
-    arrival = arrivals[index]
-    if arrival.time - start.time > @span { break }
-    if not is_taken[index] and @can_follow(start, arrival) { found.push(index) }
+  for index in start..end {
+    if not is_taken[index] and @can_include(arrivals, first, index) { found.push(index) }
   }
 
   found
 }
 
-// Counts, for each node, `first` and the followers that agree with it there. No group at that node
-// can be larger, so most nodes need no closer look.
-fn Locator.agreement(self, arrivals: [Arrival], first: Size, followers: [Size]) -> List<i32> {
-  slack = i32(2 * @volcano.p_wave().tolerance.ms())
-  to_first = @travel_ms[arrivals[first].site]
+// Counts, for each node, `first` and the P companions that agree with it there. No group at that
+// node can have more stations, so most nodes need no closer look.
+fn Locator.agreement(self, arrivals: [Arrival], first: Size, companions: [Size]) -> List<i32> {
+  slack = i32(2 * @p.tolerance.ms())
+  to_first = @p.travel_ms[arrivals[first].site]
   var counts = List.filled(@nodes.size, i32(1))
-  for index in followers {
+  for index in companions {
+    if arrivals[index].phase != :p { continue }
     lag = i32((arrivals[index].time - arrivals[first].time).ms())
-    to_follower = @travel_ms[arrivals[index].site]
+    to_other = @p.travel_ms[arrivals[index].site]
     for node, edit count in counts {
-      count += if lag - slack <= to_follower[node] - to_first[node] <= lag + slack { 1 } else { 0 }
+      count += if lag - slack <= to_other[node] - to_first[node] <= lag + slack { 1 } else { 0 }
     }
   }
 
@@ -112,34 +180,35 @@ fn most_promising_first(counts: [i32], min_count: Int) -> List<Size> {
 fn Locator.vote(self, node: Size, arrivals: [Arrival], index: Size) -> Vote {
   claim result.arrival == index and @is_cast_by_arrival(result, node, arrivals)
 
-  site = arrivals[index].site
-  origin_ms = arrivals[index].time.ms() - @travel_ms[site][node]
+  arrival = arrivals[index]
+  times = @timetable(arrival.phase) else panic("an arrival's wave has a speed")
   Vote {
     arrival: index,
-    site,
-    phase: :p,
-    origin_ms,
-    tolerance_ms: @volcano.p_wave().tolerance.ms(),
+    site: arrival.site,
+    phase: arrival.phase,
+    origin_ms: arrival.time.ms() - times.travel_ms[arrival.site][node],
+    tolerance_ms: times.tolerance.ms(),
   }
 }
 
-// Returns the votes at one node of `first` and the followers that agree with it, earliest first.
+// Returns the votes at one node of `first` and the companions that agree with it, earliest first.
 fn Locator.votes_at(
   self,
   node: Size,
   arrivals: [Arrival],
   first: Size,
-  followers: [Size],
+  companions: [Size],
 ) -> List<Vote> {
   claim every vote in result { @is_cast_by_arrival(vote, node, arrivals) }
-  claim every vote in result { vote.arrival == first or followers.has(vote.arrival) }
+  claim every vote in result { vote.arrival == first or companions.has(vote.arrival) }
 
-  slack = 2 * @volcano.p_wave().tolerance.ms()
   own = @vote(node, arrivals, first)
   var votes: List<Vote> = [own]
-  for index in followers {
+  for index in companions {
     next = @vote(node, arrivals, index)
-    if (next.origin_ms - own.origin_ms).abs() <= slack { votes.push(next) }
+    if (next.origin_ms - own.origin_ms).abs() <= own.tolerance_ms + next.tolerance_ms {
+      votes.push(next)
+    }
   }
 
   votes.sort_by(vote => vote.origin_ms)
@@ -149,8 +218,8 @@ fn Locator.votes_at(
 // By its record, the site was listening at every moment when this origin's shaking could have come.
 spec fn Locator.was_listening(self, site: Size, node: Size, origin: Fit, burst: Burst) -> Bool {
   site < burst.records.size
-    and site < @travel_ms.size
-    and node < @travel_ms[site].size
+    and site < @p.travel_ms.size
+    and node < @p.travel_ms[site].size
     and every moment: Moment {
       if @could_arrive(site, node, origin, moment) {
         any period in burst.records[site].listening { period.has(moment) }
@@ -159,9 +228,9 @@ spec fn Locator.was_listening(self, site: Size, node: Size, origin: Fit, burst: 
 }
 
 spec fn Locator.could_arrive(self, site: Size, node: Size, origin: Fit, moment: Moment) -> Bool {
-  if site >= @travel_ms.size or node >= @travel_ms[site].size { return false }
+  if site >= @p.travel_ms.size or node >= @p.travel_ms[site].size { return false }
   start = Moment.checked_from_ms(origin.origin_ms) else return false
-  expected = start + Duration.from_ms(@travel_ms[site][node])
+  expected = start + Duration.from_ms(@p.travel_ms[site][node])
   expected - @volcano.p_wave().tolerance <= moment <= expected + @volcano.p_wave().tolerance
 }
 
@@ -170,8 +239,11 @@ spec fn Locator.could_arrive(self, site: Size, node: Size, origin: Fit, moment: 
 fn Locator.silent_sites(self, node: Size, candidate: Fit, burst: Burst) -> List<Size> {
   claim every site in result { @was_listening(site, node, candidate, burst) }
 
-  travel = @travel_ms.map(times => Duration.from_ms(times[node]))
-  reach = candidate.votes.map(vote => travel[vote.site]).sorted()[@volcano.min_stations - 1]
+  travel = @p.travel_ms.map(times => Duration.from_ms(times[node]))
+  reach = candidate.votes
+    .filter(vote => vote.phase == :p)
+    .map(vote => travel[vote.site])
+    .sorted()[@volcano.min_stations - 1]
   origin = Moment.from_ms(candidate.origin_ms)
   silence.silent_sites(burst.records, travel, origin, reach, @volcano.p_wave().tolerance)
 }
@@ -203,11 +275,12 @@ pub spec fn Locator.is_sound(self, group: Group, arrivals: [Arrival]) -> Bool {
 spec fn Locator.is_cast_by_arrival(self, vote: Vote, node: Size, arrivals: [Arrival]) -> Bool {
   vote.arrival < arrivals.size
     and vote.site == arrivals[vote.arrival].site
-    and vote.phase == :p
-    and vote.tolerance_ms == @volcano.p_wave().tolerance.ms()
-    and vote.site < @travel_ms.size
-    and node < @travel_ms[vote.site].size
-    and vote.origin_ms + @travel_ms[vote.site][node] == arrivals[vote.arrival].time.ms()
+    and vote.phase == arrivals[vote.arrival].phase
+    and @timetable(vote.phase) is some(times)
+    and vote.tolerance_ms == times.tolerance.ms()
+    and vote.site < times.travel_ms.size
+    and node < times.travel_ms[vote.site].size
+    and vote.origin_ms + times.travel_ms[vote.site][node] == arrivals[vote.arrival].time.ms()
 }
 
 // However a group was found, its arrivals are within `span` of each other.
@@ -220,7 +293,7 @@ pub proof fn group_is_within_span(search: Locator, group: Group, arrivals: [Arri
   }
 }
 
-// Returns the best group of free arrivals that begins with `first`, if there is any.
+// Returns the best group of free arrivals whose first P is `first`, if there is any.
 pub fn Locator.best_group(self, burst: Burst, is_taken: [Bool], first: Size) -> Group? {
   require first < is_taken.size and not is_taken[first]
   claim if result is some(group) { @is_sound(group, burst.arrivals) }
@@ -228,14 +301,14 @@ pub fn Locator.best_group(self, burst: Burst, is_taken: [Bool], first: Size) -> 
     every vote in group.fit.votes { vote.arrival < is_taken.size and not is_taken[vote.arrival] }
   }
 
-  followers = @followers(burst.arrivals, is_taken, first)
-  counts = @agreement(burst.arrivals, first, followers)
+  companions = @companions(burst.arrivals, is_taken, first)
+  counts = @agreement(burst.arrivals, first, companions)
 
   var best: Group? = none
   for node in most_promising_first(counts, @volcano.min_stations) {
     needed = max(best?.fit.station_count() else 0, @volcano.min_stations)
     if counts[node] < needed { break }
-    votes = @votes_at(node, burst.arrivals, first, followers)
+    votes = @votes_at(node, burst.arrivals, first, companions)
     for candidate in fit.fits_with(@vote(node, burst.arrivals, first), votes, needed) {
       if best is some(group) and group.fit.score() <= candidate.score() { continue }
       silent_sites = @silent_sites(node, candidate, burst)

@@ -20,7 +20,8 @@ shared type Networks {
   names: (Text, Text) = ("A", "B"),
   stations: List<Station> = all_stations(),
   uploads: List<Pick> = [],
-  are_swapped: Bool = false,  // whether each answers at the other's address
+  are_swapped: Bool = false,           // whether each answers at the other's address
+  spellings: Map<Text, Text> = Map(),  // by a pick's id, the JSON to send as its phase
 }
 
 fn Networks.upload(edit self, more: [Pick]) { @uploads.extend(more) }
@@ -66,7 +67,13 @@ fn Networks.pick_list(self, name: Str, query: Map<Text, Text>) -> Text {
   latest = Map.of(own[min(since, own.size)..], pick => (pick.id, pick)).values()
   sent = latest.filter(pick => from <= pick.time <= to).map(pick => {
     (id, code) = (pick.id[name.size + 1..], pick.station[name.size + 1..])
-    json.object().put("id", id).put("station", code).put("time", pick.time).finish()
+    usual = json.encode(if pick.phase == :p { none } else { some(pick.phase.label) })
+    json.object()
+      .put("id", id)
+      .put("station", code)
+      .put("time", pick.time)
+      .raw("phase", @spellings.get(pick.id) else usual)
+      .finish()
   })
 
   json.object().raw_list("picks", sent).finish()
@@ -443,14 +450,18 @@ data Rows {
   changes: List<Text>,
 }
 
-fn run_on_cross() -> Rows {
-  result = run_command(cross_command)
+// The words of each row of each section.
+fn sections_of(command_line: Str) -> List<List<List<Text>>> {
+  result = run_command(command_line)
   expect result.exit_code == 0
-  [earthquakes, used, leftovers, changes] = result.stdout.split_text("\n\n").map(section => {
+  result.stdout.split_text("\n\n").map(section => {
     lines = section.lines()
-    lines[min(2, lines.size)..].map(line => line.words().list())
-  }) else panic("there are four sections")
+    lines[min(2, lines.size)..].map(line => line.words().map(word => copy word))
+  })
+}
 
+fn run_on_cross() -> Rows {
+  [earthquakes, used, leftovers, changes] = sections_of(cross_command) else panic("there are four")
   Rows {
     earthquakes: earthquakes.map(words => words.join(" ")),
     picks: used.map(words => "{words[0]} {words[3]} {words[4]}").sorted(),
@@ -579,6 +590,162 @@ test "a saved copy is withdrawn by the next run, and its number stays used" {
 
     Peers.upload(cross_picks(60_000))
     expect run_on_cross().changes == ["#3 2026-03-01T00:11:00.000Z new 5 stations"]
+  })
+}
+
+// ### S waves
+
+fn write_settings(s_wave_speed_m_per_s: Int? = 2500, max_silent_stations: Int = 2) {
+  settings = json.object()
+    .put("latitude", 65)
+    .put("longitude", -17)
+    .put("half_width_m", 2000)
+    .put("max_depth_m", 4000)
+    .put("spacing_m", 1000)
+    .put("wave_speed_m_per_s", 5000)
+    .put("s_wave_speed_m_per_s", s_wave_speed_m_per_s)
+    .put("max_silent_stations", max_silent_stations)
+  write_file("volcano.json", settings.finish())
+}
+
+// All six stations are online, and the S wave's tolerance is 447 ms.
+fn with_s_waves(scene: fn()) {
+  with_cross(() => {
+    Peers.stations[5].online = Peers.stations[0].online
+    write_settings()
+    scene()
+  })
+}
+
+const ring = [2, 3, 4, 5]
+
+// The S picks that go with `cross_picks`.
+fn cross_s_picks(late_ms: Int, numbers: [Int] = [1, 2, 3, 4, 5]) -> List<Pick> {
+  numbers.map(number => Pick {
+    id: "NORTH/N{number}S+{late_ms}",
+    station: "NORTH.N{number}",
+    time: after_origin(late_ms + if number == 1 { 1200 } else { 2000 }),
+    phase: :s,
+  })
+}
+
+// As `run_on_cross`, but each pick has all that follows its id in the report.
+fn run_with_phases(command_line: Str = cross_command) -> Rows {
+  [earthquakes, used, leftovers, changes] = sections_of(command_line) else panic("there are four")
+  Rows {
+    earthquakes: earthquakes.map(words => words.join(" ")),
+    picks: used.map(words => "{words[0]} {words[3..].join(" ")}").sorted(),
+    leftovers: leftovers.map(words => words[2..].join(" ")),
+    changes: changes.map(words => words.join(" ")),
+  }
+}
+
+const at_origin = "#1 2026-03-01T00:10:00.000Z 65.0000 -17.0000 3.0"
+const revised = "#1 2026-03-01T00:10:00.000Z revised"
+
+fn one_earthquake_with_both_waves(changes: List<Text>) -> Rows {
+  Rows {
+    earthquakes: ["{at_origin} 5 5 0.000 0.000"],
+    picks: pick_rows([(1, cross_picks(0), "P +0.000"), (1, cross_s_picks(0), "S +0.000")]),
+    changes,
+  }
+}
+
+test "S picks join their earthquake while an S speed is set" {
+  with_s_waves(() => {
+    Peers.upload(cross_picks(0) + cross_s_picks(0))
+    expect run_with_phases()
+      == one_earthquake_with_both_waves(["#1 2026-03-01T00:10:00.000Z new 5 stations"])
+
+    write_settings(none)
+    expect run_with_phases() == Rows {
+      earthquakes: [cross_row(1, 0)],
+      picks: pick_rows([(1, cross_picks(0), "+0.000")]),
+      leftovers: cross_s_picks(0).map(pick => "{pick.id} no S speed is set"),
+      changes: ["{revised} lost 5 picks"],
+    }
+
+    write_settings(2500)
+    expect run_with_phases() == one_earthquake_with_both_waves(["{revised} gained 5 picks"])
+
+    write_settings(5000)
+    refused = run_command(cross_command)
+    expect refused.exit_code == 2
+      and refused.stderr.contains("must be lower than wave_speed_m_per_s")
+  })
+}
+
+test "late S picks pin down the depth" {
+  with_s_waves(() => {
+    Peers.upload(cross_picks(0, ring))
+    expect run_with_phases().earthquakes == [
+      "#1 2026-03-01T00:10:00.200Z 65.0000 -17.0000 0.0 4 0 0.000 0.000 silent: NORTH.N1=SOUTH.S1",
+    ]
+
+    Peers.upload(cross_s_picks(0, ring))
+    rows = run_with_phases()
+    expect rows.earthquakes == ["{at_origin} 4 4 0.000 0.000 silent: NORTH.N1=SOUTH.S1"]
+    expect rows.changes == ["{revised} gained 4 picks, moved 3.0 km, origin time -0.200 s"]
+  })
+}
+
+test "S picks don't make up the required number of stations" {
+  with_s_waves(() => {
+    felt = picks.in_time_order(cross_picks(0, [1, 2, 3]) + cross_s_picks(0))
+    Peers.upload(felt)
+    rows = run_with_phases()
+    expect rows.earthquakes == []
+      and rows.leftovers == felt.map(pick => "{pick.id} {pick.phase.label}")
+  })
+}
+
+test "S picks that come after the end of a run join their earthquake in the next" {
+  with_s_waves(() => {
+    Peers.upload(cross_picks(0) + cross_s_picks(0))
+    expect run_with_phases(cross_command.replace("01:00:00Z", "00:10:01.500Z")).earthquakes
+      == ["{at_origin} 5 1 0.000 0.000"]
+    expect run_with_phases() == one_earthquake_with_both_waves(["{revised} gained 4 picks"])
+  })
+}
+
+test "an S counts in the origin time and the errors if it fits, and is left over if not" {
+  with_s_waves(() => {
+    (late_ms, row, leftovers): (Int, Text, List<Text>) = each(
+      (100, "#1 2026-03-01T00:10:00.010Z 65.0000 -17.0000 3.0 5 5 0.030 0.090", []),
+      (2000, "{at_origin} 5 4 0.000 0.000", ["NORTH/N2S+2000 S"]),
+    )
+    Peers.upload(cross_picks(0) + cross_s_picks(0, [1, 3, 4, 5]) + cross_s_picks(late_ms, [2]))
+    rows = run_with_phases()
+    expect rows.earthquakes == [row] and rows.leftovers == leftovers
+  })
+}
+
+test "five stations beat four with four S arrivals" {
+  with_s_waves(() => {
+    Peers.upload(cross_picks(-900, [1]) + cross_picks(0, ring) + cross_s_picks(700, ring))
+    rows = run_with_phases()
+    expect rows.earthquakes == ["#1 2026-03-01T00:09:59.974Z 65.0000 -17.0000 0.0 5 0 0.236 0.274"]
+    expect rows.leftovers == cross_s_picks(700, ring).map(pick => "{pick.id} S")
+  })
+}
+
+test "an S arrival takes its repeats, but no P and no other phase" {
+  with_s_waves(() => {
+    shared = Pick { id: "SOUTH/Sg", station: "SOUTH.S1", time: after_origin(2000), phase: :s }
+    amplitude = Pick { ..cross_picks(0, [4])[0], id: "NORTH/IAML", phase: :other }
+    Peers.spellings = Map.of_pairs([(shared.id, `"Sg"`), (amplitude.id, `"IAML"`)])
+    Peers.upload(cross_picks(0) + cross_s_picks(0) + [shared, amplitude])
+    Peers.upload(cross_s_picks(200, [2]) + cross_s_picks(-990, [3]))
+
+    plain = one_earthquake_with_both_waves(["#1 2026-03-01T00:10:00.000Z new 5 stations"])
+    expect run_with_phases() == Rows {
+      ..plain,
+      picks: (plain.picks + ["#1 SOUTH/Sg S +0.800", "#1 NORTH/N2S+200 S +0.200"]).sorted(),
+      leftovers: ["NORTH/IAML ? the phase isn't P or S", "NORTH/N3S+-990 S"],
+    }
+
+    Peers.spellings[amplitude.id] = "7"
+    expect run_command("{cross_command} --refetch").exit_code == 1
   })
 }
 

@@ -44,18 +44,18 @@ fn node_count(half_width: HalfWidth, max_depth: Depth, spacing: Spacing) -> Int 
 
 // The tolerance allows for the pick's own error, and for the real origin being half of a cell's
 // diagonal from the nearest node, which is 0.867 spacings.
-fn Volcano.wave_at(self, speed_m_per_s: Speed) -> Wave {
+fn Volcano.wave_at(self, phase: Phase, speed_m_per_s: Speed) -> Wave {
   tolerance_ms = @pick_error_ms + (@spacing_m * 867).ceil_div(speed_m_per_s)
-  Wave { speed_m_per_s, tolerance: Duration.from_ms(tolerance_ms) }
+  Wave { phase, speed_m_per_s, tolerance: Duration.from_ms(tolerance_ms) }
 }
 
-pub fn Volcano.p_wave(self) -> Wave { @wave_at(@wave_speed_m_per_s) }
+pub fn Volcano.p_wave(self) -> Wave { @wave_at(:p, @wave_speed_m_per_s) }
 
 // Returns none if picks of this phase can't be used.
 pub fn Volcano.wave(self, phase: Phase) -> Wave? {
   match phase {
     :p => @p_wave()
-    :s => @wave_at(try @s_wave_speed_m_per_s)
+    :s => @wave_at(:s, try @s_wave_speed_m_per_s)
     :other => none
   }
 }

@@ -24,11 +24,18 @@ test "settings that make no sense are refused" {
 
 test "each wave has its own speed and tolerance, and an S needs the setting" {
   expect Phase.all.map(phase => two_wave_volcano().wave(phase)) == [
-    some(Wave { speed_m_per_s: 5000, tolerance: 274ms }),
-    some(Wave { speed_m_per_s: 2500, tolerance: 447ms }),
+    some(Wave { phase: :p, speed_m_per_s: 5000, tolerance: 274ms }),
+    some(Wave { phase: :s, speed_m_per_s: 2500, tolerance: 447ms }),
     none,
   ]
   expect small_volcano().wave(:s) is none
+}
+
+test "only the P wave's distance is rounded down to the meter" {
+  (from, to) = (geo.Point { x: 0, y: 0, z: 0 }, geo.Point { x: 3, y: 3, z: 2 })  // 4.69 m
+  slow = Volcano { ..small_volcano(), wave_speed_m_per_s: 200, s_wave_speed_m_per_s: 100 }
+  expect slow.p_wave().travel_time(from, to) == 20ms
+  expect slow.wave(:s).map(wave => wave.travel_time(from, to)) == 47ms
 }
 
 test "the S speed has the P speed's range, and is lower" {
