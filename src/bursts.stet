@@ -84,15 +84,16 @@ pub fn Burst.new(
     to: min(fetched.to, arrivals[arrivals.size - 1].time + span + 1ms),
   }
 
-  var pick_times = List.filled(sites.size, List<Moment>())
+  var p_times = List.filled(sites.size, List<Moment>()), s_times = copy p_times
   for arrival in arrivals {
-    if arrival.phase != :p { continue }
-    pick_times[arrival.site] += arrival.picks.map(pick => pick.time)
+    edit times = if arrival.phase == :p { p_times } else { s_times }
+    times[arrival.site] += arrival.picks.map(pick => pick.time)
   }
 
   records = List.filled_by(sites.size, i => Record {
     listening: silence.listening(sites[i], nearby),
-    pick_times: pick_times[i].sorted(),
+    pick_times: p_times[i].sorted(),
+    s_pick_times: s_times[i].sorted(),
   })
 
   Burst { arrivals, records }

@@ -19,8 +19,19 @@ test "a burst records what each site did nearby, as far as that was fetched" {
   listening = [Period { from: at_ms(0), to: at_ms(1701) }]
   var felt = arrivals_at([500, 700])
   felt[0].picks.push(pick_at(800))
+  felt.insert(1, Arrival {
+    site: 1,
+    phase: :s,
+    time: at_ms(600),
+    picks: [Pick { ..pick_at(600), phase: :s }],
+  })
+
   expect Burst(felt, sites, fetched, 1s).records == [
     Record { listening, pick_times: [] },
-    Record { listening, pick_times: [at_ms(500), at_ms(700), at_ms(800)] },
+    Record {
+      listening,
+      pick_times: [at_ms(500), at_ms(700), at_ms(800)],
+      s_pick_times: [at_ms(600)],
+    },
   ]
 }

@@ -215,7 +215,7 @@ fn Locator.votes_at(
   votes
 }
 
-// By its record, the site was listening at every moment when this origin's shaking could have come.
+// By its record, the site was listening at every moment when this origin's P wave could have come.
 spec fn Locator.was_listening(self, site: Size, node: Size, origin: Fit, burst: Burst) -> Bool {
   site < burst.records.size
     and site < @p.travel_ms.size
@@ -245,10 +245,15 @@ fn Locator.silent_sites(self, node: Size, candidate: Fit, burst: Burst) -> List<
     .map(vote => travel[vote.site])
     .sorted()[@volcano.min_stations - 1]
   origin = Moment.from_ms(candidate.origin_ms)
-  silence.silent_sites(burst.records, travel, origin, reach, @volcano.p_wave().tolerance)
+  silent = silence.silent_sites(burst.records, travel, origin, reach, @volcano.p_wave().tolerance)
+  some(s) = @s else return silent
+  silent.filter(site => {
+    expected = origin + Duration.from_ms(s.travel_ms[site][node])
+    not burst.records[site].has_felt_s(expected, s.tolerance)
+  })
 }
 
-// If either network had a site offline when an origin's shaking could have come, or that moment
+// If either network had a site offline when an origin's P wave could have come, or that moment
 // wasn't fetched, the site doesn't count against that origin.
 pub proof fn offline_site_never_counts(
   search: Locator,

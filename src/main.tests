@@ -749,6 +749,16 @@ test "an S arrival takes its repeats, but no P and no other phase" {
   })
 }
 
+test "a station that only picked the S wave isn't silent" {
+  with_s_waves(() => {
+    write_settings(max_silent_stations: 0)
+    Peers.upload(cross_picks(0, ring) + cross_s_picks(0, ring))
+    expect run_with_phases().earthquakes == []
+    Peers.upload(cross_s_picks(0, [1]))
+    expect run_with_phases().earthquakes == ["{at_origin} 4 5 0.000 0.000"]
+  })
+}
+
 // ### Failures
 
 test "if a network fails, nothing is printed or saved" {

@@ -5,7 +5,17 @@ import ./stations { Site, Station }
 // What's known of a site around the time of some shaking.
 pub data Record {
   listening: List<Period>,   // when a pick would have been made and fetched
-  pick_times: List<Moment>,  // from every listing, in order
+  pick_times: List<Moment>,  // of the P wave, from every listing, in order
+  s_pick_times: List<Moment> = [],
+}
+
+fn has_time_near(times: [Moment], expected: Moment, tolerance: Duration) -> Bool {
+  next = times.get(times.partition_point(time => time < expected - tolerance))
+  next is some(time) and time <= expected + tolerance
+}
+
+pub fn Record.has_felt_s(self, expected: Moment, tolerance: Duration) -> Bool {
+  has_time_near(@s_pick_times, expected, tolerance)
 }
 
 fn overlaps(periods: [Period], station: Station) -> List<Period> {
@@ -69,8 +79,8 @@ pub spec fn was_listening(site: Site, fetched: Period, moment: Moment) -> Bool {
   fetched.has(moment) and every station in site.listings { was_online(station, moment) }
 }
 
-// Whether the site was listening for all of the time in which the shaking could have come, and
-// picked nothing. A pick that this earthquake can't use still shows that it felt something.
+// Whether the site was listening for all of the time in which the P wave could have come, and
+// picked no P then. A pick that this earthquake can't use still shows that it felt something.
 pub fn Record.is_silent(self, expected: Moment, tolerance: Duration) -> Bool {
   claim if result {
     every moment: Moment {
@@ -81,13 +91,12 @@ pub fn Record.is_silent(self, expected: Moment, tolerance: Duration) -> Bool {
   }
 
   (earliest, latest) = (expected - tolerance, expected + tolerance)
-  next = @pick_times.get(@pick_times.partition_point(time => time < earliest))
-  has_felt = next is some(time) and time <= latest
+  has_felt = has_time_near(@pick_times, expected, tolerance)
   not has_felt and @listening.any(period => period.has(earliest) and period.has(latest))
 }
 
-// Returns the sites that count against an origin: the silent ones that the shaking would have
-// reached within `reach`. `travel` has its travel time to each site.
+// Returns the sites that count against an origin, unless they felt its S wave: the silent ones that
+// the P wave would have reached within `reach`. `travel` has its travel time to each site.
 pub fn silent_sites(
   records: [Record],
   travel: [Duration],
