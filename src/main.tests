@@ -759,6 +759,30 @@ test "a station that only picked the S wave isn't silent" {
   })
 }
 
+// A release that took every pick for a P saved this, with #1 and its S picks as #2.
+const catalog_without_phases: [u8] = embed "../test/catalog-without-phases.json"
+
+test "an old catalog's picks are P picks, until their phases are fetched" {
+  with_s_waves(() => {
+    Peers.upload(cross_picks(0) + cross_s_picks(0))
+    write_file("kept/catalog.json", catalog_without_phases)
+    rows = run_with_phases()
+    expect rows.changes == []
+      and rows.earthquakes == [
+        "{at_origin} 5 0 0.000 0.000",
+        "#2 2026-03-01T00:10:01.200Z 65.0000 -17.0000 0.0 5 0 0.000 0.000",
+      ]
+
+    is_sent_again = each(false, true)
+    if is_sent_again { Peers.upload(cross_s_picks(0)) }
+    expect run_with_phases(if is_sent_again { cross_command } else { "{cross_command} --refetch" })
+      == one_earthquake_with_both_waves([
+        "{revised} gained 5 picks",
+        "#2 2026-03-01T00:10:01.200Z withdrawn its picks no longer form an earthquake of their own",
+      ])
+  })
+}
+
 // ### Failures
 
 test "if a network fails, nothing is printed or saved" {
