@@ -1,13 +1,16 @@
 import random
 import ./picks { Pick }
-import ./samples { Source, all_stations, burst_of, picks_of, small_volcano }
+import ./samples {
+  Source, all_stations, burst_of, mixed_noise, picks_of, s_picks_of, small_volcano,
+  two_wave_volcano,
+}
 import ./stations
 import ./volcano { Volcano }
 
 // Returns each group's pick ids.
 fn grouped(felt: [Pick]) -> List<List<Text>> {
   burst = burst_of(felt, all_stations())
-  groups(Locator(small_volcano(), stations.sites(all_stations(), 100)), burst).map(group => {
+  groups(Locator(two_wave_volcano(), stations.sites(all_stations(), 100)), burst).map(group => {
     group.fit.votes.flat_map(vote => ids(burst.arrivals[vote.arrival].picks)).sorted()
   })
 }
@@ -40,6 +43,26 @@ test "of two earthquakes with as many stations, the one with smaller errors gets
     late[3].time += 60ms
     expect grouped(early + late + shared) == [ids(early + shared), ids(late)]
   }
+}
+
+test "S arrivals decide who gets a shared arrival after stations, and before timing errors" {
+  // Both would reach B.MID at the same time, but it made only one pick.
+  source = Source { ms: 60_000, north: -3000, east: -3000, down: 0 }
+  var early = picks_of(source, [0, 1, 2, 3, 5, 6]) + s_picks_of(source, [6, 7])
+  early[3].time += 60ms
+  late_source = Source { ms: 61_632, north: 3000, east: 3000, down: 0 }
+  late = picks_of(late_source, [0, 1, 2, 3, 5, 6])
+  shared = picks_of(source, [4])
+  expect grouped(early + late + shared) == [ids(early + shared), ids(late)]
+
+  _ = early.remove(5)
+  expect grouped(early + late + shared) == [ids(late + shared), ids(early)]
+}
+
+test "an S that comes before every P is part of its earthquake" {
+  source = Source { north: 500, east: 1500, down: 0 }
+  felt = s_picks_of(source, [0]) + picks_of(source, [1, 2, 3, 4, 5])
+  expect felt[0].time < felt[1].time and grouped(felt) == [ids(felt)]
 }
 
 test "an early stray pick doesn't break up an earthquake" {
@@ -107,7 +130,11 @@ fn groups_by_trying_all(search: Locator, burst: Burst) -> List<Group> {
       }
     }
 
-    best = offers.min_by(group => (-group.fit.votes.size, group.fit.misfit())) else return found
+    best = offers.min_by(group => {
+      count = group.fit.votes.count(vote => vote.phase == :p)
+      (-count, count - group.fit.votes.size, group.fit.misfit())
+    }) else return found
+
     for vote in best.fit.votes { is_taken[vote.arrival] = true }
     found.push(best)
   }
@@ -124,7 +151,7 @@ test "the best group that's on offer always goes next" (
 ) {
   half_width_m = if is_one_node { 0 } else { 1000 }
   volcano = Volcano {
-    ..small_volcano(),
+    ..two_wave_volcano(),
     half_width_m,
     max_depth_m: 0,
     min_stations,
@@ -139,5 +166,8 @@ test "the best group that's on offer always goes next" (
     burst =
       burst_of_noise(List.filled_by(40, _ => (Listing(rng.below(10)), Delay(rng.below(2500)))))
     expect groups(search, burst) == groups_by_trying_all(search, burst)
+
+    mixed = burst_of(mixed_noise(edit rng, 40, 4000), all_stations())
+    expect groups(search, mixed) == groups_by_trying_all(search, mixed)
   }
 }

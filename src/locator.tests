@@ -1,5 +1,9 @@
+import random
 import ./picks { Pick }
-import ./samples { Source, all_stations, at_ms, burst_of, picks_of, small_volcano }
+import ./samples {
+  Source, all_stations, at_ms, burst_of, mixed_noise, picks_of, s_picks_of, small_volcano,
+  two_wave_volcano,
+}
 import ./stations { Station, Uptime }
 
 fn locate(
@@ -9,7 +13,8 @@ fn locate(
 ) -> Group? {
   burst = burst_of(felt, listed)
   locator = Locator(settings, stations.sites(listed, 100))
-  locator.best_group(burst, List.filled(burst.arrivals.size, false), 0)
+  first = try burst.arrivals.find_where(arrival => arrival.phase == :p)
+  locator.best_group(burst, List.filled(burst.arrivals.size, false), first)
 }
 
 test "an earthquake on a node is put there" {
@@ -32,6 +37,18 @@ test "anywhere in the grid, picks within the pick error all fit" (
   var felt = picks_of(Source { north, east, down })
   for i, edit pick in felt { pick.time += 1ms * errors[i] }
   expect locate(felt)?.fit.votes.size == 8
+}
+
+test "anywhere in the grid, S picks within the pick error fit too" (
+  north: Across,
+  east: Across,
+  down: Down,
+  errors: [Error; 20],
+) {
+  source = Source { north, east, down }
+  var felt = picks_of(source) + s_picks_of(source)
+  for i, edit pick in felt { pick.time += 1ms * errors[i] }
+  expect locate(felt, settings: two_wave_volcano())?.fit.votes.size == 16
 }
 
 test "a pick at the wrong time is left out" {
@@ -102,18 +119,76 @@ test "the search finds as many sites as trying everything does" (noise: [(Listin
   expect locate(felt, listed, settings)?.fit.votes.size == if most >= 4 { some(most) } else { none }
 }
 
+// Tries every node and every millisecond at which `first` could have left it, and ignores silence.
+// Returns the most sites with a P, and then the most with an S.
+fn most_arrivals_by_trying_all(
+  arrivals: [Arrival],
+  first: Size,
+  sites: [Site],
+  settings: Volcano,
+) -> (Int, Int) {
+  var most = (0, 0)
+  for node in grid.nodes(settings) {
+    origins = arrivals.map(arrival => {
+      wave = settings.wave(arrival.phase) else panic("there's an S speed")
+      (arrival.time - wave.travel_time(node.point(), sites[arrival.site].point), wave.tolerance)
+    })
+
+    for ms in -274..=274 {
+      var has_p = [false; 8], has_s = [false; 8]
+      for i, arrival in arrivals {
+        if (origins[first].0 + 1ms * ms - origins[i].0).abs() > origins[i].1 { continue }
+        if arrival.phase == :s { has_s[arrival.site] = true }
+        if arrival.phase == :p and i >= first { has_p[arrival.site] = true }
+      }
+
+      most = max(most, (Int(has_p.count(has => has)), Int(has_s.count(has => has))))
+    }
+  }
+
+  most
+}
+
+test "the search finds as many stations as trying everything does, and then as many S arrivals" (
+  seed: u32,
+) {
+  settings = Volcano {
+    ..two_wave_volcano(),
+    half_width_m: 1000,
+    max_depth_m: 1000,
+    min_stations: 2,
+    max_silent_stations: 9,
+  }
+
+  sites = stations.sites(all_stations(), 100)
+  var rng = random.new(seed)
+  burst = burst_of(mixed_noise(edit rng, 20, 6000), all_stations())
+  first = rng.below(burst.arrivals.size)
+  group = Locator(settings, sites).best_group(burst, List.filled(burst.arrivals.size, false), first)
+  if burst.arrivals[first].phase == :s {
+    expect group is none
+    return
+  }
+
+  most = most_arrivals_by_trying_all(burst.arrivals, first, sites, settings)
+  expect group.map(found => (found.fit.station_count(), -found.fit.score().minus_s_arrivals))
+    == if most.0 >= 2 { some(most) } else { none }
+}
+
 // Works out from NOTES.md which sites count against a group, with none of the search's code.
 fn sites_against(group: Group, felt: [Arrival], sites: [Site], settings: Volcano) -> List<Size> {
   source = grid.nodes(settings)[group.node].point()
   travel = sites.map(site => settings.p_wave().travel_time(source, site.point))
-  felt_travel = group.fit.votes.map(vote => travel[vote.site])
+  felt_travel = group.fit.votes.filter(vote => vote.phase == :p).map(vote => travel[vote.site])
   var against = List<Size>()
   for index, site in sites {
     expected = Moment.from_ms(group.fit.origin_ms) + travel[index]
     (from, to) = (expected - settings.p_wave().tolerance, expected + settings.p_wave().tolerance)
     is_near = felt_travel.count(other => other <= travel[index]) < settings.min_stations
     has_felt = felt.any(arrival => {
-      arrival.site == index and arrival.picks.any(pick => from <= pick.time <= to)
+      wave = settings.wave(arrival.phase) else return false
+      due = Moment.from_ms(group.fit.origin_ms) + wave.travel_time(source, site.point)
+      arrival.site == index and arrival.picks.any(pick => (pick.time - due).abs() <= wave.tolerance)
     })
 
     was_online = site.listings.all(station => {
@@ -127,11 +202,13 @@ fn sites_against(group: Group, felt: [Arrival], sites: [Site], settings: Volcano
 }
 
 type Allowed = Int where 0 <= it <= 4
+type SError = Int where -100 <= it <= 900
 
 test "just the near, online and silent stations count against an earthquake" (
   north: Across,
   east: Across,
   has_picked: [Bool; 10],
+  s_errors: [SError?; 10],
   outages: [Delay?; 10],
   max_silent_stations: Allowed,
 ) {
@@ -146,8 +223,12 @@ test "just the near, online and silent stations count against an earthquake" (
     }
   }
 
+  for i, pick in s_picks_of(Source { north, east }) {
+    felt.push(Pick { ..pick, time: pick.time + 1ms * (s_errors[i] else continue) })
+  }
+
   // The best group is only passed over if too many stations count against it.
-  lenient = Volcano { ..small_volcano(), max_silent_stations: 9 }
+  lenient = Volcano { ..two_wave_volcano(), max_silent_stations: 9 }
   best = locate(felt, listed, lenient) else return
   (arrivals, sites) = (burst_of(felt, listed).arrivals, stations.sites(listed, 100))
   expect best.silent_sites == sites_against(best, arrivals, sites, lenient)

@@ -1,4 +1,5 @@
 // A small made-up volcano that the other tests share.
+import random
 import ./bursts { Burst }
 import ./catalog { Bookmark, Catalog, Delivery }
 import ./earthquake { Earthquake, Reading }
@@ -84,6 +85,16 @@ pub fn s_picks_of(source: Source, felt_at: [Int] = [0, 1, 2, 3, 4, 5, 6, 7, 8, 9
   })
 }
 
+// Picks at any stations over this long, of which three in five are P and the rest are S.
+pub fn mixed_noise(edit rng: random.Rng, count: Size, length_ms: Int) -> List<Pick> {
+  List.filled_by(count, i => Pick {
+    id: "{i}",
+    station: layout[rng.below(10)].0,
+    time: at_ms(60_000 + rng.below(length_ms)),
+    phase: if rng.below(5) < 3 { :p } else { :s },
+  })
+}
+
 // Treats all the picks as one burst. Repeats aren't joined, so that a test can crowd its arrivals.
 pub fn burst_of(all: [Pick], listed: [Station]) -> Burst {
   sites = stations.sites(listed, 100)
@@ -108,12 +119,12 @@ pub fn quake_of(letters: Str) -> Earthquake {
   }
 }
 
-pub fn catalog_of(felt: List<Pick>) -> Catalog {
+pub fn catalog_of(felt: List<Pick>, volcano: Volcano = small_volcano()) -> Catalog {
   delivery = Delivery {
     bookmark: Bookmark { network: "A", cursor: none },
     stations: all_stations(),
     picks: felt,
   }
 
-  Catalog.starting_at(at_ms(0)).updated(small_volcano(), first_hour(), [delivery])
+  Catalog.starting_at(at_ms(0)).updated(volcano, first_hour(), [delivery])
 }
