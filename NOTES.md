@@ -18,6 +18,7 @@
 - A shared station goes by its earliest pick of each wave, at the position of the listing whose name sorts first. It's offline if either network says so.
 - The networks serve the JSON protocol that README.md gives.
 - A station counts against an earthquake if it was online when the P wave could have come, picked neither wave when that wave could have come, and is nearer to the origin than the stations whose P arrivals make up the required number. `max_silent_stations` of those are allowed. A pick that's neither P nor S never shows that a station felt something, and nor does an S pick if no S speed is set.
+- If an earthquake's S arrivals would move its origin time to where too many stations are silent, it can stand without them, and they're left over.
 - A station counts as online only within one of its `online` periods. With none, it never counts against an earthquake, and its picks are still used.
 - An online station that hasn't uploaded yet looks silent, so it can hold an earthquake back until it does.
 - A station that's no longer listed keeps its old picks, and is offline from the end of the last run that listed it. A changed position applies to all of a station's picks.

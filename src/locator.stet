@@ -314,7 +314,16 @@ pub fn Locator.best_group(self, burst: Burst, is_taken: [Bool], first: Size) -> 
     needed = max(best?.fit.station_count() else 0, @volcano.min_stations)
     if counts[node] < needed { break }
     votes = @votes_at(node, burst.arrivals, first, companions)
-    for candidate in fit.fits_with(@vote(node, burst.arrivals, first), votes, needed) {
+    own = @vote(node, burst.arrivals, first)
+    var candidates = fit.fits_with(own, votes, needed)
+
+    // S arrivals can move the origin time to where more sites are silent, which mustn't cost an
+    // earthquake that its P arrivals make.
+    if votes.any(vote => vote.phase == :s) {
+      candidates += fit.fits_with(own, votes.filter(vote => vote.phase == :p), needed)
+    }
+
+    for candidate in candidates {
       if best is some(group) and group.fit.score() <= candidate.score() { continue }
       silent_sites = @silent_sites(node, candidate, burst)
       if silent_sites.size <= @volcano.max_silent_stations {

@@ -175,6 +175,42 @@ test "the search finds as many stations as trying everything does, and then as m
     == if most.0 >= 2 { some(most) } else { none }
 }
 
+test "S picks never cost an earthquake a station" (seed: u32, max_silent_stations: Allowed) {
+  settings = Volcano {
+    ..two_wave_volcano(),
+    half_width_m: 0,
+    max_depth_m: 0,
+    min_stations: 3,
+    max_silent_stations,
+  }
+
+  locator = Locator(settings, stations.sites(all_stations(), 100))
+  var rng = random.new(seed)
+  for _ in 0..20 {
+    felt = mixed_noise(edit rng, 30, 4000)
+    both = burst_of(felt, all_stations())
+    plain = burst_of(felt.filter(pick => pick.phase == :p), all_stations())
+    for index, arrival in plain.arrivals {
+      alone =
+        locator.best_group(plain, List.filled(plain.arrivals.size, false), index) else continue
+      first = both.arrivals.find(arrival) else panic("S picks don't change P arrivals")
+      group = locator.best_group(both, List.filled(both.arrivals.size, false), first)
+      expect (group?.fit.station_count() else 0) >= alone.fit.station_count()
+    }
+  }
+}
+
+test "an earthquake goes without its S arrivals if they'd make a station silent" {
+  // A.ASK goes offline just after the P wave could have come, so it's silent if that was earlier.
+  source = Source { north: 0, east: 0, down: 0 }
+  var listed = all_stations()
+  listed[0].online = [Uptime { from: at_ms(0), to: picks_of(source, [0])[0].time + 250ms }]
+  strict = Volcano { ..two_wave_volcano(), half_width_m: 0, max_depth_m: 0, max_silent_stations: 0 }
+  (error, arrival_count) = each((-50ms, 5), (-200ms, 4))
+  s = s_picks_of(source, [1]).map(pick => Pick { ..pick, time: pick.time + error })
+  expect locate(picks_of(source, [1, 2, 3, 4]) + s, listed, strict)?.fit.votes.size == arrival_count
+}
+
 // Works out from NOTES.md which sites count against a group, with none of the search's code.
 fn sites_against(group: Group, felt: [Arrival], sites: [Site], settings: Volcano) -> List<Size> {
   source = grid.nodes(settings)[group.node].point()
