@@ -1,3 +1,4 @@
+import random
 import ./earthquake { Reading }
 import ./history { Entry }
 import ./picks { Pick }
@@ -135,4 +136,10 @@ test "whatever is made of noise passes" (noise: [(Listing, Delay); 20]) {
   }
 
   expect passes(catalog_of(felt), small_volcano())
+}
+
+test "whatever is made of P and S noise passes" (seed: u32) {
+  var rng = random.new(seed)
+  felt = samples.mixed_noise(edit rng, 40, 8000)
+  expect passes(catalog_of(felt, two_wave_volcano()), two_wave_volcano())
 }

@@ -1,4 +1,4 @@
-import ./samples { Source, all_stations, at_ms, first_hour, picks_of, small_volcano }
+import ./samples { Source, all_stations, at_ms, first_hour, picks_of, s_picks_of, two_wave_volcano }
 
 fn empty() -> Catalog { Catalog.starting_at(at_ms(0)) }
 
@@ -14,11 +14,11 @@ fn Catalog.given(
     picks: felt,
   }
 
-  @updated(small_volcano(), fetched, [delivery])
+  @updated(two_wave_volcano(), fetched, [delivery])
 }
 
 fn Catalog.sizes(self) -> List<(Int, Int)> {
-  @history.entries.map(entry => (entry.number, Int(entry.earthquake.readings.size)))
+  @history.entries.map(entry => (entry.number, entry.earthquake.station_count()))
 }
 
 test "late picks turn leftovers into an earthquake, and then revise it" {
@@ -87,8 +87,9 @@ test "stations that are no longer listed keep their earthquakes, and count again
 type Run = Int where 0 <= it <= 2
 type Delay = Int where 0 <= it <= 15_000
 
-test "the list doesn't depend on which run each pick came in" (runs: [Run; 20], delay: Delay) {
-  felt = picks_of(Source {}) + picks_of(Source { ms: 60_001 + delay, north: -2300, east: 700 })
+test "the list doesn't depend on which run each pick came in" (runs: [Run; 40], delay: Delay) {
+  sources = [Source {}, Source { ms: 60_001 + delay, north: -2300, east: 700 }]
+  felt = sources.flat_map(source => picks_of(source) + s_picks_of(source))
   var catalog = empty()
   for run in 0..3 {
     var sent = List<Pick>()
@@ -130,5 +131,25 @@ test "an earthquake is listed once, under its number, however often it's picked"
     felt += sent
     expect catalog.sizes() == [(1, 8)] and catalog.leftovers() == []
     expect catalog.history == empty().given(felt.reversed()).history
+  }
+}
+
+test "an earthquake is listed once, under its number, whenever its S picks and their repeats come" (
+  north: Across,
+  east: Across,
+  down: Down,
+  errors: [[Error?; 10]; 3],
+) {
+  source = Source { north, east, down }
+  var catalog = empty().given(picks_of(source))
+  for round, round_errors in errors {
+    var sent = List<Pick>()
+    for i, exact in s_picks_of(source) {
+      time = exact.time + 1ms * (round_errors[i] else continue)
+      sent.push(Pick { ..exact, id: "{exact.id}-{round}", time })
+    }
+
+    catalog = catalog.given(sent)
+    expect catalog.sizes() == [(1, 8)] and catalog.leftovers() == []
   }
 }

@@ -7,7 +7,9 @@ import server/scenarios {
 }
 import ./earthquake { Earthquake }
 import ./picks { Pick }
-import ./samples { Source, all_stations, at_ms, picks_of, small_volcano, station_at }
+import ./samples {
+  Source, all_stations, at_ms, picks_of, s_picks_of, small_volcano, station_at, two_wave_volcano,
+}
 import ./stations { Station, Uptime }
 
 with scenarios
@@ -299,7 +301,9 @@ type Digit = Int where 0 <= it <= 9
 
 type Step =
   | upload(Quake, [Bool; 10])
+  | upload_s(Quake, [Bool; 10])
   | correct(Digit)
+  | change_phase(Digit)
   | lose_power(Digit)
   | swap_addresses
   | run(from: Cut, length: Digit)
@@ -311,10 +315,17 @@ fn saved_catalog(folder: Str) -> Catalog {
 // Passes the report of each run to `read_report`.
 fn take_steps(steps: [Step], read_report: fn(Str)) {
   sources = [Source {}, Source { ms: 62_000, north: -2000 }, Source { ms: 66_000, east: 2500 }]
+  write_file("volcano.json", json.encode(two_wave_volcano()))
   for step in steps {
     match step {
       :upload(quake, is_sent) => for i, pick in picks_of(sources[quake]) {
         if is_sent[i] { Peers.upload([pick]) }
+      }
+      :upload_s(quake, is_sent) => for i, pick in s_picks_of(sources[quake]) {
+        if is_sent[i] { Peers.upload([pick]) }
+      }
+      :change_phase(index) => if Peers.uploads.get(index) is some(pick) {
+        Peers.upload([Pick { ..pick, phase: if pick.phase == :p { :s } else { :p } }])
       }
       :correct(index) => if Peers.uploads.get(index) is some(pick) {
         Peers.upload([Pick { ..pick, time: pick.time + 700ms }])
@@ -352,7 +363,7 @@ test "any uploads and runs end with what a single run finds" (steps: [Step; 8]) 
 fn row_of(quake: Earthquake) -> Text {
   place = "{quake.place.latitude.to_fixed(4)} {quake.place.longitude.to_fixed(4)}"
   depth = (F64(quake.place.depth_m) / 1000.0).to_fixed(1)
-  "{quake.time} {place} {depth} {quake.readings.size} {quake.rms_error().to_fixed(3)}"
+  "{quake.time} {place} {depth} {quake.station_count()} {quake.s_count()} {quake.rms_error().to_fixed(3)}"
 }
 
 test "whoever reads every report has seen each earthquake as it is now" (
@@ -367,7 +378,7 @@ test "whoever reads every report has seen each earthquake as it is now" (
       lists = printed.cut_text("Changes since the last run").0
       rows = lists.lines().filter(line => line.starts_with("#")).map(line => line.words().list())
       expect Set.of(rows.map(words => words[0])).size == rows.size
-      for words in rows { latest_rows[words[0]] = words[1..7].join(" ") }
+      for words in rows { latest_rows[words[0]] = words[1..8].join(" ") }
 
       for entry in saved_catalog("kept").history.entries {
         expect latest_rows.get("#{entry.number}") == row_of(entry.earthquake)

@@ -1,4 +1,8 @@
-import ./samples { Source, all_stations, at_ms, first_hour, picks_of, small_volcano }
+import random
+import ./samples {
+  Source, all_stations, at_ms, first_hour, mixed_noise, picks_of, s_picks_of, small_volcano,
+  two_wave_volcano,
+}
 import ./stations { Uptime }
 
 fn seen(felt: List<Pick>) -> Observations {
@@ -208,6 +212,46 @@ test "splitting into bursts never changes the answer" (
   expect survey(volcano, seen(felt)).earthquakes == found_without_bursts(volcano, seen(felt))
 }
 
+test "splitting P and S picks into bursts never changes the answer" (
+  seed: u32,
+  min_stations: Required,
+  max_silent_stations: Allowed,
+) {
+  var rng = random.new(seed)
+  felt = seen(mixed_noise(edit rng, 30, 90_000))
+  volcano = Volcano { ..two_wave_volcano(), min_stations, max_silent_stations }
+  expect survey(volcano, felt).earthquakes == found_without_bursts(volcano, felt)
+}
+
+test "the longest pause before an S doesn't split it from its earthquake" {
+  // The only node is at the first station, and the S wave takes 4 s to reach the other.
+  volcano = Volcano { ..two_wave_volcano(), half_width_m: 0, max_depth_m: 0, min_stations: 1 }
+  listed = [samples.station_at("A.1", 0, 0), samples.station_at("B.1", 10_000, 0)]
+  (pause, count) = each((4s + 274ms + 447ms, 1), (4s + 274ms + 448ms, 0))
+  felt = [
+    Pick { id: "A/1", station: "A.1", time: at_ms(60_000) },
+    Pick { id: "B/1", station: "B.1", time: at_ms(60_000) + pause, phase: :s },
+  ]
+  found = survey(volcano, Observations { ..seen(felt), stations: listed }).earthquakes
+  expect found.map(quake => quake.s_count()) == [count]
+}
+
+test "picks that can't be used, and an S speed with no S picks, change nothing" (
+  seed: u32,
+  min_stations: Required,
+  max_silent_stations: Allowed,
+) {
+  var rng = random.new(seed)
+  felt = mixed_noise(edit rng, 40, 20_000)
+  p_picks = felt.filter(pick => pick.phase == :p)
+  others = felt.map(pick => Pick { ..pick, id: "{pick.id}?", phase: :other })
+  with_s = Volcano { ..two_wave_volcano(), min_stations, max_silent_stations }
+  plain = Volcano { ..with_s, s_wave_speed_m_per_s: none }
+  found = survey(plain, seen(p_picks)).earthquakes
+  expect survey(with_s, seen(p_picks + others)).earthquakes == found
+  expect survey(plain, seen(felt + others)).earthquakes == found
+}
+
 test "a late pick reopens only the earthquakes near it" {
   early = picks_of(Source {}, [0, 1, 2, 3]) + picks_of(Source { ms: 900_000 })
   var last = survey(small_volcano(), seen(early))
@@ -252,15 +296,18 @@ type Quake = Int where 0 <= it <= 2
 
 type Step =
   | upload(Quake, [Bool; 10])
+  | upload_s(Quake, [Bool; 10])
   | correct(Listing)
+  | change_phase(Listing)
   | go_offline(Listing)
   | move_station(Listing)
   | change_speed
+  | change_s_speed
   | fetch_earlier
 
 test "reusing the last survey never changes the answer" (steps: [Step; 6]) {
   sources = [Source {}, Source { ms: 62_000, north: -2000 }, Source { ms: 900_000 }]
-  var volcano = small_volcano(), last = Survey {}
+  var volcano = two_wave_volcano(), last = Survey {}
   var now = seen(picks_of(sources[0], [4, 5, 6, 7]) + picks_of(sources[2], [0, 1, 2, 3]))
   now.fetched.from = at_ms(61_500)
   for step in steps {
@@ -268,10 +315,21 @@ test "reusing the last survey never changes the answer" (steps: [Step; 6]) {
       :upload(quake, is_sent) => for i, pick in picks_of(sources[quake]) {
         if is_sent[i] and now.picks.all(other => other.id != pick.id) { now.picks.push(pick) }
       }
+      :upload_s(quake, is_sent) => for i, pick in s_picks_of(sources[quake]) {
+        if is_sent[i] and now.picks.all(other => other.id != pick.id) { now.picks.push(pick) }
+      }
+      :change_phase(index) => if edit now.picks.get(index) is some(pick) {
+        pick.phase = if pick.phase == :p { :s } else { :p }
+      }
       :correct(index) => if edit now.picks.get(index) is some(pick) { pick.time += 200ms }
       :go_offline(index) => now.stations[index].online = []
       :move_station(index) => now.stations[index].elevation_m += 500
       :change_speed => volcano.wave_speed_m_per_s += 200
+      :change_s_speed => volcano.s_wave_speed_m_per_s = match volcano.s_wave_speed_m_per_s {
+        some(2500) => 2600
+        some(_) => none
+        none => 2500
+      }
       :fetch_earlier => now.fetched = first_hour()
     }
 
