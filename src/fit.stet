@@ -1,8 +1,11 @@
 // Fits arrivals to one origin time, once a node of the grid has been chosen.
 import ./waves { Phase }
 
+// Any Moment fits in this. The range spares the search's inner loops from testing for overflow.
+type Millis = Int where -(1 << 60) <= it <= 1 << 60
+
 // The origin time that one arrival implies, which is its own time less its wave's travel time.
-pub data Vote { arrival: Size, site: Size, phase: Phase, origin_ms: Int, tolerance_ms: Int }
+pub data Vote { arrival: Size, site: Size, phase: Phase, origin_ms: Millis, tolerance_ms: i32 }
 
 // The first and last origin times that the arrival fits.
 fn Vote.first_ms(self) -> Int { @origin_ms - @tolerance_ms }
@@ -40,6 +43,7 @@ fn one_for_each_site_and_wave(votes: [Vote]) -> List<Vote> {
 
   middle = votes.get(votes.size / 2) else return []
   var kept = List<Vote>()
+  kept.reserve(votes.size)
   for vote in votes.sorted_by(vote => (vote.origin_ms - middle.origin_ms).abs()) {
     if kept.all(other => other.site != vote.site or other.phase != vote.phase) { kept.push(vote) }
   }
@@ -77,8 +81,12 @@ pub fn fits_with(own: Vote, votes: [Vote], min_stations: Int) -> List<Fit> {
     every vote in fit.votes { votes.has(vote) }
   }
 
-  var fits = List<Fit>()
+  var fits = List<Fit>(), p_votes_left = votes.count(vote => vote.phase == :p)
   for vote in votes {
+    // No tolerance is smaller than the P wave's, so earlier P votes don't allow this one's last
+    // time.
+    if p_votes_left < min_stations { break }
+    if vote.phase == :p { p_votes_left -= 1 }
     if not own.allows(vote.last_ms()) { continue }
     if fit_around(votes, vote.last_ms(), min_stations) is some(fit) { fits.push(fit) }
   }

@@ -1,5 +1,5 @@
 // Takes each vote's site and origin time. An S vote has twice the tolerance.
-fn votes_of(p: [(Size, Int)], s: [(Size, Int)] = [], tolerance_ms: Int = 100) -> List<Vote> {
+fn votes_of(p: [(Size, Int)], s: [(Size, Int)] = [], tolerance_ms: i32 = 100) -> List<Vote> {
   var votes = List<Vote>()
   for (site, origin_ms) in p {
     votes.push(Vote { arrival: votes.size, site, phase: :p, origin_ms, tolerance_ms })

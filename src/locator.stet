@@ -11,7 +11,7 @@ import ./waves { Phase, Wave }
 
 // How long one wave takes from each node to each site.
 data Timetable {
-  tolerance: Duration,
+  tolerance_ms: i32,
   // By site and then by node, so that comparing two sites over the whole grid is one tight loop.
   travel_ms: List<List<i32>>,
 }
@@ -38,12 +38,12 @@ fn Timetable.new(wave: Wave, nodes: [Node], sites: [Site]) -> Timetable {
 
   points = nodes.map(node => node.point())
   travel_ms = sites.map(site => points.map(point => i32(wave.travel_time(point, site.point).ms())))
-  Timetable { tolerance: wave.tolerance, travel_ms }
+  Timetable { tolerance_ms: i32(wave.tolerance.ms()), travel_ms }
 }
 
 // The table has this wave's travel time from each node to each of these sites.
 spec fn Timetable.is_for(self, wave: Wave, nodes: [Node], sites: [Site]) -> Bool {
-  @tolerance == wave.tolerance
+  @tolerance_ms == wave.tolerance.ms()
     and @travel_ms.size == sites.size
     and every site, times in @travel_ms {
       times.size == nodes.size and every node, time in times {
@@ -56,18 +56,18 @@ spec fn Timetable.is_for(self, wave: Wave, nodes: [Node], sites: [Site]) -> Bool
 // wasn't silent may be as far from them, and its arrival may have begun another `slack` earlier.
 fn Timetable.span(self) -> Duration {
   longest = @travel_ms.filter_map(times => times.max()).max() else 0  // There may be no sites.
-  slack = @tolerance * 2
+  slack = Duration.from_ms(@tolerance_ms) * 2
   Duration.from_ms(longest) + slack * 2
 }
 
 spec fn Timetable.is_within(self, span: Duration) -> Bool {
-  @tolerance >= 0s and every times in @travel_ms {
-    every time in times { 0 <= time and time + 4 * @tolerance.ms() <= span.ms() }
+  @tolerance_ms >= 0 and every times in @travel_ms {
+    every time in times { 0 <= time and time + 4 * @tolerance_ms <= span.ms() }
   }
 }
 
 fn Timetable.lags_to(self, other: Timetable) -> List<List<Lags>> {
-  slack = @tolerance + other.tolerance
+  slack = Duration.from_ms(@tolerance_ms + other.tolerance_ms)
   @travel_ms.map(from => other.travel_ms.map(to => lags_between(from, to, slack)))
 }
 
@@ -151,7 +151,7 @@ pub fn Locator.companions(self, arrivals: [Arrival], is_taken: [Bool], first: Si
 // Counts, for each node, `first` and the P companions that agree with it there. No group at that
 // node can have more stations, so most nodes need no closer look.
 fn Locator.agreement(self, arrivals: [Arrival], first: Size, companions: [Size]) -> List<i32> {
-  slack = i32(2 * @p.tolerance.ms())
+  slack = 2 * @p.tolerance_ms
   to_first = @p.travel_ms[arrivals[first].site]
   var counts = List.filled(@nodes.size, i32(1))
   for index in companions {
@@ -187,7 +187,7 @@ fn Locator.vote(self, node: Size, arrivals: [Arrival], index: Size) -> Vote {
     site: arrival.site,
     phase: arrival.phase,
     origin_ms: arrival.time.ms() - times.travel_ms[arrival.site][node],
-    tolerance_ms: times.tolerance.ms(),
+    tolerance_ms: times.tolerance_ms,
   }
 }
 
@@ -203,7 +203,9 @@ fn Locator.votes_at(
   claim every vote in result { vote.arrival == first or companions.has(vote.arrival) }
 
   own = @vote(node, arrivals, first)
-  var votes: List<Vote> = [own]
+  var votes = List<Vote>()
+  votes.reserve(companions.size + 1)
+  votes.push(own)
   for index in companions {
     next = @vote(node, arrivals, index)
     if (next.origin_ms - own.origin_ms).abs() <= own.tolerance_ms + next.tolerance_ms {
@@ -249,7 +251,7 @@ fn Locator.silent_sites(self, node: Size, candidate: Fit, burst: Burst) -> List<
   some(s) = @s else return silent
   silent.filter(site => {
     expected = origin + Duration.from_ms(s.travel_ms[site][node])
-    not burst.records[site].has_felt_s(expected, s.tolerance)
+    not burst.records[site].has_felt_s(expected, Duration.from_ms(s.tolerance_ms))
   })
 }
 
@@ -282,7 +284,7 @@ spec fn Locator.is_cast_by_arrival(self, vote: Vote, node: Size, arrivals: [Arri
     and vote.site == arrivals[vote.arrival].site
     and vote.phase == arrivals[vote.arrival].phase
     and @timetable(vote.phase) is some(times)
-    and vote.tolerance_ms == times.tolerance.ms()
+    and vote.tolerance_ms == times.tolerance_ms
     and vote.site < times.travel_ms.size
     and node < times.travel_ms[vote.site].size
     and vote.origin_ms + times.travel_ms[vote.site][node] == arrivals[vote.arrival].time.ms()
