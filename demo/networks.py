@@ -17,11 +17,12 @@ import urllib.parse
 
 START = datetime.datetime(2025, 6, 1, tzinfo=datetime.timezone.utc)
 KM_PER_SECOND = 5.5
+S_KM_PER_SECOND = 3.1
 
 # Places are in km north, east and up from the volcano, and times are in seconds after START.
 Station = collections.namedtuple("Station", "network code place outage is_late")
 Quake = collections.namedtuple("Quake", "time place")
-Pick = collections.namedtuple("Pick", "time id station quake")
+Pick = collections.namedtuple("Pick", "time id station quake phase", defaults=[None])
 
 
 def stamp(seconds):
@@ -40,8 +41,8 @@ def degrees(place):
 class World:
     """Stations on a spiral, of which every fifth is in both networks, and what they pick."""
 
-    def __init__(self, seconds, quakes, stray_picks, places=16):
-        rng = random.Random(1)
+    def __init__(self, seconds, quakes, stray_picks, places=16, s_share=0):
+        rng, s_rng = random.Random(1), random.Random(3)
         self.stations = []
         for i in range(places):
             radius, angle = 20 * math.sqrt((i + 0.5) / places), 2.4 * i
@@ -63,9 +64,13 @@ class World:
                 is_off = station.outage and station.outage[0] <= time < station.outage[1]
                 if distance < felt_within and not is_off:
                     picks.append(Pick(time, str(len(picks)), station, quake))
+                    if s_rng.random() < s_share:
+                        time = quake.time + distance / S_KM_PER_SECOND + s_rng.uniform(-0.06, 0.06)
+                        picks.append(Pick(time, str(len(picks)), station, quake, "S"))
         for _ in range(stray_picks):
             station = rng.choice(self.stations)
-            picks.append(Pick(rng.uniform(0, seconds), str(len(picks)), station, None))
+            phase = "S" if s_rng.random() < s_share / 2 else None
+            picks.append(Pick(rng.uniform(0, seconds), str(len(picks)), station, None, phase))
 
         self.picks = sorted(picks, key=lambda pick: pick.time)
         self.times = [pick.time for pick in self.picks]
@@ -88,7 +93,7 @@ class World:
         first, end = (bisect.bisect_left(self.times, seconds_at(query[key])) for key in ("from", "to"))
         batches = range(int(query.get("since", 0)), self.batches)
         return {"picks": [
-            {"id": pick.id, "station": pick.station.code, "time": stamp(pick.time)}
+            {"id": pick.id, "station": pick.station.code, "time": stamp(pick.time), "phase": pick.phase}
             for pick in self.picks[first:end]
             if pick.station.network == network and int(pick.station.is_late) in batches
         ]}
