@@ -53,6 +53,7 @@ fn earthquake_of(group: Group, burst: Burst, search: Locator, sites: [Site]) -> 
   claim has_enough_sites(result, search.volcano, burst.arrivals)
   claim rules.fits_its_origin(result, search.volcano, sites)
 
+  proof locator.votes_go_by_their_waves(search, group, burst.arrivals, sites)
   votes = group.fit.votes.sorted_by(vote => vote.arrival)
   prove votes.all_distinct(vote => (vote.site, vote.phase))
   readings = votes.map(vote => Reading {
@@ -60,11 +61,28 @@ fn earthquake_of(group: Group, burst: Burst, search: Locator, sites: [Site]) -> 
     error_ms: vote.origin_ms - group.fit.origin_ms,
   })
 
+  prove every i, reading in readings { reading.phase() == votes[i].phase }
+  prove votes.count(vote => vote.phase == :p) >= search.volcano.min_stations
+  prove readings.count(reading => reading.phase() == :p) == votes.count(vote => vote.phase == :p)
+
+  prove every i in 0..votes.size {
+    every j in 0..i {
+      votes[i].site != votes[j].site or votes[i].phase != votes[j].phase
+    }
+  }
+
   quake = Earthquake {
     time: Moment.from_ms(group.fit.origin_ms),
     place: search.nodes[group.node],
     readings,
     silent_stations: group.silent_sites.map(site => sites[site].name()),
+  }
+
+  prove every i, reading in quake.readings {
+    arrival = burst.arrivals[votes[i].arrival]
+    reading.picks == arrival.picks
+      and arrival.site == votes[i].site
+      and arrival.phase == votes[i].phase
   }
 
   prove every i, reading in quake.readings {

@@ -54,6 +54,19 @@ fn vote(own: [Pick], index: Size, holder_of: Map<Text, Size>) -> Int {
   (2 * own.count(pick => holder_of.get(pick.id) == index) - own.size).sign()
 }
 
+proof fn vote_is_supported(
+  own: [Pick],
+  index: Size,
+  holder_of: Map<Text, Size>,
+  found: [Earthquake],
+) {
+  require index < found.size and are_holders(holder_of, found)
+  claim vote(own, index, holder_of) <= support(own, found[index])
+
+  prove own.count(pick => holder_of.get(pick.id) == index)
+    <= own.count(pick => has_p_pick(found[index], pick.id))
+}
+
 // Returns the index of the earthquake that continues an earlier one, if any does.
 fn successor(was: Earthquake, holder_of: Map<Text, Size>) -> Size? {
   claim if result is some(index) {
@@ -104,7 +117,10 @@ fn inherited_numbers(earlier: [Entry], found: [Earthquake]) -> Map<Size, Int> {
     // A pick that `holder_of` gives to an earthquake is one of its own.
     spec by_listing = entry.earthquake.p_picks_by_listing()
     prove index < found.size
-    prove every own in by_listing { vote(own, index, holder_of) <= support(own, found[index]) }
+    prove every own in by_listing { vote(own, index, holder_of) <= support(own, found[index]) } by {
+      vote_is_supported(own, index, holder_of, found)
+    }
+
     proof sum_le(by_listing, own => vote(own, index, holder_of), own => support(own, found[index]))
     prove continues(found[index], entry.earthquake)
     numbers[index] = min(entry.number, numbers.get(index) else entry.number)

@@ -28,7 +28,8 @@ pub type Locator {
   p_lags: List<List<Lags>>,  // [a][b] is from a P at site a to a P at site b
   s_lags: List<List<Lags>>,  // and to an S there, if there's an S speed
 }
-  claim @p.is_within(@span) and (if @s is some(times) { times.is_within(@span) })
+  claim @p.is_within(@span, slack_ms(@p, @s))
+  claim if @s is some(times) { times.is_within(@span, slack_ms(@p, @s)) }
 
 // Arrivals that fit one origin.
 pub data Group { node: Size, fit: Fit, silent_sites: List<Size> }
@@ -52,17 +53,18 @@ spec fn Timetable.is_for(self, wave: Wave, nodes: [Node], sites: [Site]) -> Bool
     }
 }
 
-// An earthquake's arrivals may be `longest` and `slack` apart. A pick that shows that a station
-// wasn't silent may be as far from them, and its arrival may have begun another `slack` earlier.
-fn Timetable.span(self) -> Duration {
-  longest = @travel_ms.filter_map(times => times.max()).max() else 0  // There may be no sites.
-  slack = Duration.from_ms(@tolerance_ms) * 2
-  Duration.from_ms(longest) + slack * 2
+fn Timetable.longest_ms(self) -> Int {
+  @travel_ms.filter_map(times => times.max()).max() else 0  // There may be no sites.
 }
 
-spec fn Timetable.is_within(self, span: Duration) -> Bool {
-  @tolerance_ms >= 0 and every times in @travel_ms {
-    every time in times { 0 <= time and time + 4 * @tolerance_ms <= span.ms() }
+// The most that two arrivals of one earthquake can disagree by.
+fn slack_ms(p: Timetable, s: Timetable?) -> Int {
+  2 * Int(max(p.tolerance_ms, s?.tolerance_ms else p.tolerance_ms))
+}
+
+spec fn Timetable.is_within(self, span: Duration, slack: Int) -> Bool {
+  every times in @travel_ms {
+    every time in times { 0 <= time and time + slack <= span.ms() }
   }
 }
 
@@ -87,7 +89,11 @@ pub fn Locator.new(volcano: Volcano, sites: [Site]) -> Locator {
   nodes = grid.nodes(volcano)
   p = Timetable(volcano.p_wave(), nodes, sites)
   s = volcano.wave(:s).map(wave => Timetable(wave, nodes, sites))
-  span = if s is some(times) { max(p.span(), times.span()) } else { p.span() }
+
+  // An earthquake's arrivals may be `longest` and the slack apart. A pick that shows that a station
+  // wasn't silent may be as far from them, and its arrival may have begun another slack earlier.
+  longest = if s is some(times) { max(p.longest_ms(), times.longest_ms()) } else { p.longest_ms() }
+  span = Duration.from_ms(longest + 2 * slack_ms(p, s))
   p_lags = p.lags_to(p)
   s_lags = if s is some(times) { p.lags_to(times) } else { [] }
   Locator { volcano, nodes, span, p, s, p_lags, s_lags }
@@ -288,6 +294,35 @@ spec fn Locator.is_cast_by_arrival(self, vote: Vote, node: Size, arrivals: [Arri
     and vote.site < times.travel_ms.size
     and node < times.travel_ms[vote.site].size
     and vote.origin_ms + times.travel_ms[vote.site][node] == arrivals[vote.arrival].time.ms()
+}
+
+// A vote goes by the speed and the tolerance that the settings give for its own wave.
+pub spec fn Locator.goes_by_its_wave(
+  self,
+  vote: Vote,
+  node: Size,
+  time: Moment,
+  site: Site,
+) -> Bool {
+  node < @nodes.size
+    and @volcano.wave(vote.phase) is some(wave)
+    and vote.tolerance_ms == wave.tolerance.ms()
+    and vote.origin_ms + wave.travel_time(@nodes[node].point(), site.point).ms() == time.ms()
+}
+
+pub proof fn votes_go_by_their_waves(
+  search: Locator,
+  group: Group,
+  arrivals: [Arrival],
+  sites: [Site],
+) {
+  require search.is_for(sites) and search.is_sound(group, arrivals)
+  claim every vote in group.fit.votes {
+    vote.site < sites.size
+      and search.goes_by_its_wave(vote, group.node, arrivals[vote.arrival].time, sites[vote.site])
+  } by {
+    cases vote.phase
+  }
 }
 
 // However a group was found, its arrivals are within `span` of each other.
