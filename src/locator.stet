@@ -320,8 +320,6 @@ pub proof fn votes_go_by_their_waves(
   claim every vote in group.fit.votes {
     vote.site < sites.size
       and search.goes_by_its_wave(vote, group.node, arrivals[vote.arrival].time, sites[vote.site])
-  } by {
-    cases vote.phase
   }
 }
 
