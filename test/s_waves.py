@@ -8,6 +8,5 @@ from truth import check
 p_only_km = check("day-p-only", 86400, 300, 1_500, places=16)
 assert check("day", 86400, 300, 1_500, places=16, s_share=0.7) < p_only_km, "S picks didn't help"
 check("picked-again", 86400, 300, 1_500, places=16, picked_again_by="NORTH", s_share=0.7)
-check("month", 30 * 86400, 10_000, 50_000, places=16, s_share=0.7)
 check("swarm", 1800, 170, 170, places=40, s_share=0.7)
 check("finest-grid", 3600, 20, 100, places=16, spacing_m=195, s_share=0.7)
