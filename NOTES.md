@@ -12,6 +12,7 @@
 ## Other rules
 - In choosing a place, and where earthquakes compete for a pick, more stations win, then more S arrivals, then smaller timing errors.
 - If a station has several arrivals of one wave that fit, the one nearest the middle of all that fit, P and S alike, is used, which may not have the smallest error.
+- A P wave's distance is rounded down to the meter, as it always was, and an S wave's to the centimeter. Both travel times are then rounded to the millisecond.
 - The grid's top is at sea level. An earthquake above that is put below it, with no note.
 - A phase has to be spelled exactly, so "p", "Pn" and "" are neither P nor S. The catalog only keeps whether it's P, S or neither, so a change from "P" to "Pg" is no correction.
 - A chain of stations, each within `same_station_m` of the next, is one physical station. That depends on their places alone, whether or not they were online. Codes and heights play no part.

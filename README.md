@@ -53,24 +53,48 @@ It exits with 1 if a network fails, with 2 for a mistake in the setup or a catal
 |-|-|-|
 | `latitude`, `longitude` | The grid's center | |
 | `half_width_m`, `max_depth_m`, `spacing_m` | How far the grid goes to each side and below sea level, and the distance between its nodes, of which there may be a million | |
-| `wave_speed_m_per_s` | The speed of the first wave, which travels in straight lines | |
-| `pick_error_ms` | How wrong a pick may be. The *tolerance* is this plus the time that the wave takes for half of a cell's diagonal | 100 |
-| `min_stations` | How many physically different stations an earthquake needs. Four picks can nearly always be fitted, so use more if you can | 4 |
+| `wave_speed_m_per_s` | The speed of the first (P) wave, which travels in straight lines | |
+| `s_wave_speed_m_per_s` | The speed of the second (S) wave, which has to be lower. Both are from 100 to 20,000 | None, so S picks are left over |
+| `pick_error_ms` | How wrong a pick may be. A wave's *tolerance* is this plus the time that the wave takes for half of a cell's diagonal | 100 |
+| `min_stations` | How many physically different stations an earthquake needs a P arrival from. Four picks can nearly always be fitted, so use more if you can | 4 |
 | `max_silent_stations` | How many online stations may have missed an earthquake, of those nearer to it than its nearest `min_stations` | 2 |
 | `same_station_m` | Stations this close on the map are one physical station | 100 |
 
 Which listings are one physical station depends on their places alone, whether or not they were online, and one that's between two others can join them. If you have a dense array, lower `same_station_m`.
 
 ## Several picks of one shaking
-Both networks may pick a shaking at a station that they share, and one may pick it again under a new id. An *arrival* is one shaking at one physical station, with all its picks. A station's picks are taken in time order, and a pick joins an arrival there if both of these hold:
-- It's within two tolerances of the arrival's first pick.
+Both networks may pick a shaking at a station that they share, and one may pick it again under a new id. An *arrival* is one wave's shaking at one physical station, with all its picks. A station's picks are taken in time order, and a pick joins an arrival of its own wave there if both of these hold:
+- It's within two of that wave's tolerances of the arrival's first pick.
 - If the arrival already has picks from the pick's own listing, it's at most twice `pick_error_ms` after the earliest of those.
 
 If several arrivals could take it, the earliest does. If none can, it begins a new one.
 
-An arrival counts as one station, and goes by its first pick. Its other picks stay with it, in an earthquake or among the leftovers. `--picks` lists each with its own timing error, but they aren't in "RMS s" or "Worst s". A saved catalog that lists an earthquake twice because of such repeats loses the copy at its next run, and the older number stays.
+An arrival counts once, and goes by its first pick. Its other picks stay with it, in an earthquake or among the leftovers. `--picks` lists each with its own timing error, but they aren't in "RMS s" or "Worst s". A saved catalog that lists an earthquake twice because of such repeats loses the copy at its next run, and the older number stays.
 
 The picks alone can't tell a repeat from a second earthquake. So two real earthquakes that reach a station that close together share one arrival there, and repeats that are further apart can still make a copy. A repeat that's earlier than its twin gives the arrival its time, so it can move an earthquake, or leave that station out of it.
+
+## S waves
+Stations also pick the slower S wave, which pins down the depth that P picks leave loose. To use those picks, set `s_wave_speed_m_per_s`. The catalog keeps each pick's phase either way, so you can add the setting later with no `--refetch`.
+
+| A pick's `phase` | Means | If it's left over, its note is |
+|-|-|-|
+| "P", "Pg", null or none | P | |
+| "S" or "Sg" | S | "no S speed is set", if none is |
+| Any other text | Neither, so it's always left over | "the phase isn't P or S" |
+
+"the station isn't listed" replaces both notes. A pick that's sent again with another phase is a corrected pick.
+
+- S waves travel in straight lines, and have their own tolerance. S picks form arrivals as above, and never share one with a P pick.
+- An earthquake has at most one P arrival and one S arrival at each physical station. Each fits the one origin, within its own wave's tolerance. A station may give an S without a P.
+- Only stations with a P count toward `min_stations`, and in "Stations". So S picks alone never make an earthquake.
+- In choosing a place, and where earthquakes compete for a pick, more stations win, then more S arrivals, then smaller timing errors.
+- S arrivals count just as P arrivals do in "RMS s", in "Worst s" and in the origin time. That's the mean of the times that the arrivals imply, moved only as far as keeps each within its tolerance.
+- A station isn't silent if it has a P pick when the P wave could have come, or an S pick when the S wave could have. Whether it was online, and which stations are the nearest `min_stations`, go by the P wave alone.
+- Whether an earthquake keeps its number goes by its P picks alone, and one that's no longer a P counts as lost. So gaining or losing S picks is only a revision, unless it loses one that kept it within `max_silent_stations`.
+
+With the setting, the lists of earthquakes have a column "S", which counts their S arrivals, and the lists of picks have a column "Phase", with P, S or ?.
+
+The picks in a catalog from before phases were kept count as P, until they're sent again or `--refetch` brings their phases. An S wave that's sent with no phase is taken for a P, and can still make a copy of its earthquake. Where no pick has a phase, the earthquakes are the same with or without the setting.
 
 ## What a network serves
 `GET /stations` gives the network's name, its stations, and when each was online. The `cursor` marks how far the uploads have come. If it's left out, every run fetches everything again.
@@ -80,9 +104,9 @@ The picks alone can't tell a repeat from a second earthquake. So two real earthq
        "online": [{"from": "2025-01-01T00:00:00Z", "to": "2025-03-01T00:00:00Z"},
                   {"from": "2025-04-01T00:00:00Z"}]}]}
 
-`GET /picks?from=TIME&to=TIME` gives the picks in that time, which has to include any at exactly `from`. Each has an id that the network never uses for another pick. With `&since=CURSOR`, it may leave out those that were uploaded before that cursor.
+`GET /picks?from=TIME&to=TIME` gives the picks in that time, which has to include any at exactly `from`. Each has an id that the network never uses for another pick. With `&since=CURSOR`, it may leave out those that were uploaded before that cursor. A pick's `phase` is optional, and one that isn't text or null makes the reply a bad one.
 
-    {"picks": [{"id": "1042", "station": "N01", "time": "2025-06-01T00:12:03.250Z"}]}
+    {"picks": [{"id": "1042", "station": "N01", "time": "2025-06-01T00:12:03.250Z", "phase": "P"}]}
 
 A pick that's sent again under its id replaces the old one. A pick stays when a network stops sending it, even with `--refetch`, since old picks may exist nowhere else. So one that's corrected to a time outside the catalog's period stays at its old time, and can hold up an earthquake that a fresh catalog wouldn't have.
 
@@ -90,25 +114,26 @@ A pick that's sent again under its id replaces the old one. A pick stays when a 
 The rules are numbered as in NOTES.md, and src/rules.stet states rules 1 to 3 for a finished list.
 
 **Proved:**
-- *Rules 1 to 3, for each new or revised earthquake in the catalog.* It's made of picks that the catalog holds, and shares none with another such earthquake. It has the required number of stations, each over `same_station_m` from the rest. Each station's timing error is its first pick's time less the origin time and the travel time, and is within the tolerance. Its other picks are within two tolerances of that one. Earthquakes that are just as the last run saved them are left to the audit, below.
+- *Rules 1 to 3, for each new or revised earthquake in the catalog.* It's made of picks that the catalog holds, and shares none with another such earthquake. It has the required number of P arrivals, and any two arrivals of one wave are at stations over `same_station_m` apart. Each arrival's timing error is its first pick's time less the origin time and its own wave's travel time, and is within that wave's tolerance. Its other picks have the same phase, and are within two tolerances of that one. Earthquakes that are just as the last run saved them are left to the audit, below.
 - *Rule 1.* The leftovers are exactly the catalog's picks that are in no earthquake. Adding a run's picks to the catalog drops none, unless another with its id replaces it.
 - *Rule 2.* Two listings within `same_station_m` are never two physical stations, and listings only get the same station's label if a chain of such pairs links them. That each label then becomes a station of its own is only tested.
-- *Rule 4.* A station isn't among those that count against an origin if either network had it offline at any moment when the shaking could have come, or if that moment wasn't fetched. That the search is told the right fetched time, that a station which picked something in time doesn't count either, and that nothing else is held against an earthquake, are only tested.
+- *Rule 4.* A station isn't among those that count against an origin if either network had it offline at any moment when the P wave could have come, or if that moment wasn't fetched. That the search is told the right fetched time, that a station which picked either wave in time doesn't count either, and that nothing else is held against an earthquake, are only tested.
 - *Rule 5.* Any arrivals that could make an earthquake lie in one burst. The windows cover all the time that earlier runs didn't fetch. The cursor that's chosen for a network is one that was saved under its own name.
-- *Rules 2 and 5, for repeats.* Every pick from a listed station is in one arrival, the earliest that the rule above lets it join. Two arrivals at one station are over twice `pick_error_ms` apart, so picks that close to an arrival's first leave no spare one to make a copy. That the two limits are worked out rightly from the settings, and that the earthquake is then listed once, under its number, are only tested.
-- *Rule 6.* A saved number is either higher than any saved before, or stays with an earthquake that has kept more of its earlier listings than it has lost, where each listing goes with most of its picks. So a withdrawn number never returns. The list of changes has every earthquake that's new, is withdrawn, or has another time, place, pick or timing error, and has no others. A loaded catalog is refused if two earthquakes share a number, or one is above its count. Sorting the picks by listing, and that an earthquake does keep its number when it should, are only tested.
+- *Rules 2 and 5, for repeats.* Every P pick from a listed station is in one arrival, the earliest that the rule above lets it join, and so is every S pick if there's an S speed. Two arrivals of one wave at one station are over twice `pick_error_ms` apart, so picks that close to an arrival's first leave no spare one to make a copy. That the two limits are worked out rightly from the settings, and that the earthquake is then listed once, under its number, are only tested.
+- *Rule 6.* A saved number is either higher than any saved before, or stays with an earthquake that has kept more of its earlier listings than it has lost, where each listing goes with most of its P picks, and one that's no longer a P is lost. So a withdrawn number never returns. The list of changes has every earthquake that's new, is withdrawn, or has another time, place, pick or timing error, and has no others. A loaded catalog is refused if two earthquakes share a number, or one is above its count. Sorting the picks by listing, and that an earthquake does keep its number when it should, are only tested.
 - *Rule 7.* The catalog is only saved after it has passed the audit, and after a report that was made from it and from those changes has been written. Apart from making and locking the folder, nothing else writes a file.
 
-These proofs cover the calls that return, so they don't rule out a panic, and they don't say that any earthquake is found. They take the geometry, the travel times and the tolerance as the code works them out. They stop at the values that are handed to the report and to the JSON encoder.
+These proofs cover the calls that return, so they don't rule out a panic, and they don't say that any earthquake is found. They take the geometry, and each wave's travel times and tolerance, as the code works them out. They stop at the values that are handed to the report and to the JSON encoder.
 
 **Checked on every run,** before anything is printed or saved, by an audit of the whole catalog that includes the earthquakes carried over: rules 1 to 3 as above, and that no two earthquakes share a number. It's proved that a catalog that breaks one of those can't pass. That a good one does pass is only tested. The audit doesn't look at silent stations, and can't tell that an earthquake is missing.
 
 **Only tested:**
-- That earthquakes are found, in the right place, and that the better one gets a pick that two could use. A generated test compares the grouping with one that searches everything again after each earthquake.
-- That each appears once and is the same however its picks were split among windows and runs. Generated tests compare a series of runs with a single one, a survey that reuses the last with one that doesn't, and a search in bursts with one over everything. Another repeats any of an earthquake's picks over several runs.
-- The geometry, the travel times and the tolerance.
+- That earthquakes are found, in the right place, and that the better one gets a pick that two could use. A generated test compares the grouping with one that searches everything again after each earthquake. Another compares the search's numbers of stations and S arrivals with trying every origin, and another checks that S picks never leave the search with fewer stations.
+- That each appears once and is the same however its P and S picks were split among windows and runs. Generated tests compare a series of runs with a single one, a survey that reuses the last with one that doesn't, and a search in bursts with one over everything. Another repeats any of an earthquake's picks over several runs.
+- The geometry, the travel times and the tolerances.
+- That an S speed changes nothing where there are no S picks.
 - The report's text, and that someone who reads every report has seen each earthquake's latest place.
-- The requests and replies, and that a catalog reads back as it was saved.
+- The requests and replies, how phases are read, and that a catalog reads back as it was saved.
 - That crashes, network failures and two runs at once leave the catalog whole.
 
-test/truth.py runs the built program on a made-up month (176,000 picks, about 3 s), a swarm (2,000 earthquakes in six hours, about 8 s) and a day that one network picks again, and compares each report with the saved catalog. It finds over 99% of the earthquakes, typically within 0.7 km. Those picks are made with the same single wave speed, and no real data has been tried. Steady noise is much slower, and makes false earthquakes: ten minutes of random picks at four stations, with `min_stations` at 4, take about 1 s at one pick a second each, 12 s at two, and minutes at five.
+test/truth.py runs the built program on a made-up month (176,000 picks, about 3 s), a swarm (2,000 earthquakes in six hours, about 8 s) and a day that one network picks again, and compares each report with the saved catalog. It finds over 99% of the earthquakes, typically within 0.7 km. test/s_waves.py does the same for a day and a short swarm in which stations also pick 70% of the S waves, which brings the typical error in depth from 0.4 km to 0.3 km. slow/s_waves.py has the month (264,000 picks, about 6 s) and the whole swarm (about 30 s) with S picks. All those picks are made with the speeds in the settings, and no real data has been tried. Steady noise is much slower, and makes false earthquakes: ten minutes of random picks at four stations, with `min_stations` at 4, take about 1 s at one pick a second each, 12 s at two, and minutes at five.
