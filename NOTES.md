@@ -8,6 +8,8 @@
 5. An earthquake appears once, and is the same however its P and S picks were split among windows, runs and late uploads. It's still listed once, under its number, when its picks are repeated within README.md's limits, and the list is the same whether a repeat comes before its twin, with it or in a later run. This rule doesn't cover a pick that's corrected to a time outside the catalog's period.
 6. I'm told of every change to the list, and an earthquake's number is never given to another. New numbers only hold if the run exits with 0. A change in the silent note alone is no change to the list, though the note is brought up to date.
 7. A run that fails leaves my catalog whole.
+8. A report from a run in which a network failed always says so.
+9. A network's failure never costs me a pick or a station that the catalog already has.
 
 ## Other rules
 - In choosing a place, and where earthquakes compete for a pick, more stations win, then more S arrivals, then smaller timing errors.
@@ -30,7 +32,12 @@
 - A late or corrected pick reopens its *burst*: the picks around it, as far as a pause so long that the two sides can't affect each other. A changed outage reopens the bursts that it touches. New settings, or a new or moved station, reopen all of them.
 - An earthquake keeps its number while more of its listings stay together than leave. That goes by its P picks alone, and one that's no longer a P counts as lost. Each listing counts once, however often it picked: it goes where over half of its P picks do, and counts for neither side if just half stay. If two merge, the older number stays. A corrected pick is reported as one lost and one gained.
 - An earthquake is listed in the period that has its first pick, of either wave. Changes are listed whatever their time, and an earthquake that's new or revised outside the period is given in full, in a second list under the same number. Leftover picks are only shown for the period.
-- If either network fails, after three tries where that may help, nothing is printed or saved.
+- If a network fails, after three tries where that may help, no report is printed and nothing is saved. With `--carry-on` and a catalog, that takes both networks failing.
+- A run that carries on uses nothing that the failed network sent in it. That network's stations, shared ones too, are offline for all the time that's been added to the catalog since it last answered, at either end. When it's back, it's asked for that time in full, and for the rest by its old cursor.
+- A network that fails before giving its name is taken to be the catalog's other one, whichever address it's at. If the one that answers isn't one of the catalog's two, a run with `--carry-on` exits with 2, and one without it exits with 1.
+- A list of stations from a run in which its network failed doesn't count as listing them.
+- With `--carry-on` and a catalog, each failure's message is printed as it happens, even if the run then stops.
+- `--refetch` isn't remembered for a network that fails in that run.
 - The report is printed before the catalog is saved, so a run that's cut short may have its changes reported again.
 - An earthquake that's deleted from catalog.json by hand stays away until its burst is reopened. `--refetch` alone doesn't do that.
 - A catalog belongs to the two networks that it began with, by their names. Runs on one catalog take turns.
