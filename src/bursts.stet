@@ -1,5 +1,6 @@
 // Splits the arrivals wherever there's a pause that no earthquake could span. The pauses depend
 // only on the picks, and not on the windows or the runs that fetched them.
+import ./absence { Absence }
 import ./period { Period }
 import ./picks { Arrival }
 import ./silence { Record }
@@ -74,6 +75,7 @@ pub fn Burst.new(
   sites: [Site],
   fetched: Period,
   span: Duration,
+  absent: Absence? = none,
 ) -> Burst {
   require not arrivals.is_empty()
   claim identical(result.arrivals, old arrivals)
@@ -91,7 +93,7 @@ pub fn Burst.new(
   }
 
   records = List.filled_by(sites.size, i => Record {
-    listening: silence.listening(sites[i], nearby),
+    listening: silence.listening(sites[i], absence.heard_part(nearby, sites[i], absent)),
     pick_times: p_times[i].sorted(),
     s_pick_times: s_times[i].sorted(),
   })

@@ -14,6 +14,8 @@ pub data Station {
   online: List<Uptime>,
 }
 
+pub fn Station.is_in(self, network: Str) -> Bool { @name.cut('.').0 == network }
+
 pub fn Station.point(self) -> geo.Point { geo.point(@latitude, @longitude, @elevation_m) }
 
 pub fn Station.on_map(self) -> geo.Point { geo.point(@latitude, @longitude, 0) }

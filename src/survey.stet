@@ -3,6 +3,7 @@
 import codec
 import json { Json }
 import sha256
+import ./absence { Absence }
 import ./bursts { Burst }
 import ./earthquake { Earthquake }
 import ./findings
@@ -14,7 +15,12 @@ import ./rules
 import ./stations { Site, Station }
 import ./volcano { Volcano }
 
-pub data Observations { fetched: Period, stations: List<Station>, picks: List<Pick> }
+pub data Observations {
+  fetched: Period,
+  stations: List<Station>,
+  picks: List<Pick>,
+  absent: Absence? = none,  // the network that failed in the last run, if one did
+}
 
 pub data Survey {
   earthquakes: List<Earthquake> = [],  // in time order
@@ -109,7 +115,7 @@ pub fn survey(volcano: Volcano, seen: Observations, last: Survey = Survey {}) ->
     invariant if picks.have_own_ids(seen.picks) { share_no_new_pick(next.earthquakes, last) }
 
     if part.size < volcano.min_stations { continue }
-    burst = Burst(part, sites, seen.fetched, search.span)
+    burst = Burst(part, sites, seen.fetched, search.span, seen.absent)
     key = fingerprint(setup, burst)
     if was_settled.has(key) {
       next.earthquakes += carried_over(part, last, by_first_pick)

@@ -107,6 +107,29 @@ test "a station that's offline is as good as one that doesn't exist" (
   expect found.size == if felt_at.size >= 4 { 1 } else { 0 }
 }
 
+type Edge = Int where 58_000 <= it <= 64_000
+
+test "an absent network's stations are as good as offline outside the time that it sent" (
+  seed: u32,
+  edge: Edge,
+  min_stations: Required,
+  max_silent_stations: Allowed,
+) {
+  var rng = random.new(seed)
+  felt = seen(mixed_noise(edit rng, 12, 4000))
+  network = each("A", "B")
+  (from, to) = each((at_ms(0), at_ms(edge)), (at_ms(edge), first_hour().to))
+  var offline = copy felt
+  for edit station in offline.stations {
+    if station.name.starts_with(network) { station.online = [Uptime { from, to }] }
+  }
+
+  volcano = Volcano { ..two_wave_volcano(), min_stations, max_silent_stations }
+  absent = Absence { network, fetched: Period { from, to } }
+  expect survey(volcano, Observations { ..felt, absent }).earthquakes
+    == found_without_bursts(volcano, offline)
+}
+
 type Tenths = Int where -8 <= it <= 8
 type Error = Int where -270 <= it <= 270
 
@@ -188,7 +211,7 @@ fn found_without_bursts(volcano: Volcano, observations: Observations) -> List<Ea
   sites = stations.sites(observations.stations, volcano.same_station_m)
   search = Locator(volcano, sites)
   arrivals = picks.arrivals(observations.picks, sites, volcano)
-  burst = Burst(arrivals, sites, observations.fetched, 24h)
+  burst = Burst(arrivals, sites, observations.fetched, 24h, observations.absent)
   findings.earthquakes_in(burst, search, sites)
     .sorted_by(quake => (quake.time, quake.first_pick_id()))
 }
@@ -304,6 +327,7 @@ type Step =
   | change_speed
   | change_s_speed
   | fetch_earlier
+  | change_absence(Edge?)
 
 test "reusing the last survey never changes the answer" (steps: [Step; 6]) {
   sources = [Source {}, Source { ms: 62_000, north: -2000 }, Source { ms: 900_000 }]
@@ -331,6 +355,8 @@ test "reusing the last survey never changes the answer" (steps: [Step; 6]) {
         none => 2500
       }
       :fetch_earlier => now.fetched = first_hour()
+      :change_absence(edge) => now.absent =
+        edge.map(ms => Absence { network: "A", fetched: Period { ..now.fetched, to: at_ms(ms) } })
     }
 
     last = survey(volcano, now, last)
