@@ -1,5 +1,6 @@
 // All that's kept from one run to the next, and how a run's deliveries are added to it.
 import json { Json }
+import ./absence { Absence }
 import ./earthquake { Earthquake }
 import ./history { History }
 import ./period { Period }
@@ -27,6 +28,15 @@ pub Catalog is Json { is_saved = true }
 pub fn Catalog.starting_at(start: Moment) -> Catalog {
   Catalog {
     seen: Observations { fetched: Period { from: start, to: start }, stations: [], picks: [] },
+  }
+}
+
+// The time whose picks this network has sent, as far as its bookmark.
+pub fn Catalog.fetched_from(self, network: Str) -> Period {
+  if @seen.absent is some(absent) and absent.network == network {
+    absent.fetched
+  } else {
+    @seen.fetched
   }
 }
 
@@ -91,15 +101,23 @@ fn merge(earlier: Observations, fetched: Period, deliveries: [Delivery]) -> Obse
   }
 }
 
+// Returns the bookmarks of the networks that have no delivery.
+fn Catalog.undelivered(self, deliveries: [Delivery]) -> List<Bookmark> {
+  @bookmarks.filter(
+    bookmark => deliveries.all(delivery => delivery.bookmark.network != bookmark.network)
+  )
+}
+
 spec fn Catalog.has(self, quake: Earthquake) -> Bool {
   any entry in @history.entries { identical(entry.earthquake, quake) }
 }
 
-// Returns the catalog after a run. With the deliveries, all of `fetched` has been fetched.
+// Returns the catalog after a run. Each delivery covers all of `fetched`. If one of the catalog's
+// networks has none, it's absent, and keeps its bookmark.
 pub fn Catalog.updated(self, volcano: Volcano, fetched: Period, deliveries: [Delivery]) -> Catalog {
   claim result.seen.fetched == fetched
     and keeps_every_pick(result.seen.picks, @seen.picks, deliveries)
-  claim result.bookmarks == deliveries.map(delivery => delivery.bookmark)
+  claim result.bookmarks == deliveries.map(delivery => delivery.bookmark) + @undelivered(deliveries)
   claim result.history.keeps_numbers_of(@history)
   claim if @history.has_own_numbers() { result.history.has_own_numbers() }
 
@@ -117,7 +135,13 @@ pub fn Catalog.updated(self, volcano: Volcano, fetched: Period, deliveries: [Del
     }
   }
 
-  seen = merge(@seen, fetched, deliveries)
+  kept = @undelivered(deliveries)
+  absent = kept.first().map(bookmark => Absence {
+    network: bookmark.network,
+    fetched: @fetched_from(bookmark.network),
+  })
+
+  seen = Observations { ..merge(@seen, fetched, deliveries), absent }
   last = Survey { earthquakes: @history.entries.map(entry => entry.earthquake), settled: @settled }
   next = survey.survey(volcano, seen, last)
   numbered = @history.followed_by(next.earthquakes)
@@ -132,7 +156,7 @@ pub fn Catalog.updated(self, volcano: Volcano, fetched: Period, deliveries: [Del
   Catalog {
     history: numbered,
     seen,
-    bookmarks: deliveries.map(delivery => delivery.bookmark),
+    bookmarks: deliveries.map(delivery => delivery.bookmark) + kept,
     settled: next.settled,
   }
 }

@@ -84,6 +84,51 @@ test "stations that are no longer listed keep their earthquakes, and count again
   expect first.given(far_picks, all_stations()[4..8], two_hours).sizes() == [(1, 4), (2, 4)]
 }
 
+fn hours(from: Int, to: Int) -> Period {
+  Period { from: at_ms(0) + 1h * from, to: at_ms(0) + 1h * to }
+}
+
+// A run in which just these networks answer, each with its own part of `felt` and `listed`.
+fn Catalog.answered_by(
+  self,
+  networks: [Str],
+  fetched: Period,
+  felt: [Pick] = [],
+  listed: [Station] = all_stations(),
+) -> Catalog {
+  deliveries = networks.map(network => Delivery {
+    bookmark: Bookmark { network, cursor: "{fetched.to}" },
+    stations: listed.filter(station => station.name.starts_with(network)),
+    picks: felt.filter(pick => pick.station.starts_with(network)),
+  })
+
+  json.decode_saved<Catalog>(json.encode(@updated(two_wave_volcano(), fetched, deliveries)))
+}
+
+test "a network that doesn't answer keeps its picks, its stations, its cursor and its time" {
+  first = empty().answered_by(["A", "B"], hours(0, 1), picks_of(Source {}))
+  later = first.answered_by(["A"], hours(0, 2)).answered_by(["A"], hours(-1, 3))
+  expect later.seen.absent == Absence { network: "B", fetched: hours(0, 1) }
+  expect later.bookmarks.has(first.bookmarks[1]) and later.bookmarks.size == 2
+  expect later.seen.picks == first.seen.picks and later.history == first.history
+  expect later.seen.stations.map(station => (station.name, station.point()))
+    == first.seen.stations.map(station => (station.name, station.point()))
+}
+
+test "a network that answers is up to date, even if the other fails in its turn" {
+  first = empty().answered_by(["A", "B"], hours(0, 1))
+  turned = first.answered_by(["A"], hours(0, 2)).answered_by(["B"], hours(0, 3))
+  expect turned.fetched_from("A") == hours(0, 2) and turned.fetched_from("B") == hours(0, 3)
+  expect turned.answered_by(["A", "B"], hours(0, 4)) == first.answered_by(["A", "B"], hours(0, 4))
+}
+
+test "a station that's dropped while its network is absent is offline from when it was last listed" {
+  listed = all_stations()[..9]
+  first = empty().answered_by(["A", "B"], hours(0, 1))
+  back = first.answered_by(["A"], hours(-1, 2)).answered_by(["A", "B"], hours(-1, 3), [], listed)
+  expect back == first.answered_by(["A", "B"], hours(-1, 3), [], listed)
+}
+
 type Run = Int where 0 <= it <= 2
 type Delay = Int where 0 <= it <= 15_000
 

@@ -86,12 +86,12 @@ fn progress(before: Catalog, name: Str) -> Progress? {
   claim if result is some(known) { is_own_progress(known, before, name) }
 
   bookmark = try before.bookmarks.first_where(bookmark => bookmark.network == name)
-  Progress { fetched: before.seen.fetched, cursor: try bookmark.cursor }
+  Progress { fetched: before.fetched_from(name), cursor: try bookmark.cursor }
 }
 
 // The cursor is one that this network gave. Another's could make it skip late uploads for good.
 spec fn is_own_progress(known: Progress, before: Catalog, name: Str) -> Bool {
-  known.fetched == before.seen.fetched and any bookmark in before.bookmarks {
+  known.fetched == before.fetched_from(name) and any bookmark in before.bookmarks {
     bookmark.network == name and bookmark.cursor == known.cursor
   }
 }
