@@ -164,6 +164,11 @@ fn new_or_revised(changes: [Change]) -> List<Entry> {
   })
 }
 
+fn warning(catalog: Catalog) -> Text {
+  absent = catalog.seen.absent else return ""
+  "{absent.network} failed in this run, so its latest picks are missing.\n\n"
+}
+
 // Changes are shown whatever their time, since they won't be shown again. So is an earthquake that
 // they add or revise, since the report for its own period may have been printed already.
 pub fn report(
@@ -194,5 +199,5 @@ pub fn report(
       changes.map(change => change_row(change)),
     )
   )
-  sections.join("\n")
+  warning(catalog) + sections.join("\n")
 }

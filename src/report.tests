@@ -1,3 +1,4 @@
+import ./absence { Absence }
 import ./picks { Pick }
 import ./samples { Source, at_ms, catalog_of, first_hour, picks_of, quake_of }
 
@@ -31,6 +32,14 @@ test "the whole report" {
     #1   2027-03-01T00:01:00.000Z  new     5 stations
 
     """
+}
+
+test "a report begins by naming the network that failed" {
+  var catalog = catalog_of(picks_of(Source {}))
+  usual = report(catalog, [], first_hour(), true, false)
+  catalog.seen.absent = Absence { network: "B", fetched: first_hour() }
+  expect report(catalog, [], first_hour(), true, false)
+    == "B failed in this run, so its latest picks are missing.\n\n{usual}"
 }
 
 test "an earthquake that spans two periods is shown in the first" {
