@@ -31,6 +31,8 @@ pub fn Catalog.starting_at(start: Moment) -> Catalog {
   }
 }
 
+pub fn Catalog.has_two_networks(self) -> Bool { @bookmarks is [a, b] and a.network != b.network }
+
 // The time whose picks this network has sent, as far as its bookmark.
 pub fn Catalog.fetched_from(self, network: Str) -> Period {
   if @seen.absent is some(absent) and absent.network == network {

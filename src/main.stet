@@ -1,4 +1,5 @@
 // tremors VOLCANO FOLDER [--from TIME] [--to TIME] [--window LENGTH] [--picks] [--refetch]
+//   [--carry-on]
 //
 // Fetches picks from the two networks at NETWORK_A_URL and NETWORK_B_URL, brings the catalog in
 // FOLDER up to date, and prints its earthquakes and what has changed.
@@ -26,6 +27,7 @@ data Options {
   window: WindowLength = 1h,  // how much time to ask for in one request
   picks: Bool,                // also list each earthquake's picks and their timing errors
   refetch: Bool,              // fetch all of the catalog's time again, and not just late uploads
+  carry_on: Bool,             // if one network fails, go on with the other
 }
 
 Options is cli.Cli {
@@ -73,11 +75,11 @@ fn asked_period(options: Options, saved: Catalog?, now: Moment) -> Period {
 fn check_names(listings: [Listing], before: Catalog) {
   names = listings.map(listing => listing.bookmark.network).sorted()
   known = before.bookmarks.map(bookmark => bookmark.network).sorted()
-  if names[0] == names[1] {
+  if names.size == 2 and names[0] == names[1] {
     fail Failure.bad_setup("both addresses lead to the network {names[0]}")
   }
 
-  if not known.is_empty() and known != names {
+  if not known.is_empty() and (known.size != 2 or not names.all(name => known.has(name))) {
     fail Failure.bad_setup("the catalog is for {known.join(" and ")}, not {names.join(" and ")}")
   }
 }
@@ -96,28 +98,48 @@ spec fn is_own_progress(known: Progress, before: Catalog, name: Str) -> Bool {
   }
 }
 
-// Both networks have to answer, or the missing one's stations would look silent.
+// Ends the run, unless it may go on with the other network.
+fn note_failure(message: Text, may_carry_on: Bool) {
+  if not may_carry_on { fail Failure.network_failed(message) }
+  _ = report_error(1, message)
+}
+
+// Returns a delivery for each network that answered every request.
 fn fetch(networks: [Network], before: Catalog, wanted: Period, options: Options) -> List<Delivery> {
   claim before Network.delivery(_, listing, period, earlier, _) {
     period == wanted
       and (if earlier is some(known) { is_own_progress(known, before, listing.bookmark.network) })
   }
 
-  listings = tasks.map_index(2, i => networks[i].listing() catch e {
-    fail Failure.network_failed(
-      "can't get network {["A", "B"][i]}'s stations: {e.operator_message()}"
+  // It takes a catalog to say which network is missing, and which stations are its own.
+  may_carry_on = options.carry_on and before.has_two_networks()
+  listings = tasks.map_index(2, i => some(networks[i].listing()) catch e {
+    note_failure(
+      "can't get network {["A", "B"][i]}'s stations: {e.operator_message()}",
+      may_carry_on,
     )
+    none
   })
 
-  check_names(listings, before)
+  check_names(listings.filter_map(listing => listing), before)
 
-  tasks.map_index(2, i => {
-    name = listings[i].bookmark.network
+  answers = tasks.map_index(2, i => {
+    listing = try listings[i]
+    name = listing.bookmark.network
     known = if options.refetch { none } else { progress(before, name) }
-    networks[i].delivery(listings[i], wanted, known, options.window) catch e {
-      fail Failure.network_failed("can't get {name}'s picks: {e.operator_message()}")
+    some(networks[i].delivery(listing, wanted, known, options.window)) catch e {
+      note_failure("can't get {name}'s picks: {e.operator_message()}", may_carry_on)
+      none
     }
   })
+
+  var deliveries = List<Delivery>()
+  for answer in take answers {
+    if take answer is some(delivery) { deliveries.push(delivery) }
+  }
+
+  if deliveries.is_empty() { fail Failure.network_failed("both networks failed") }
+  deliveries
 }
 
 spec fn history_in(loaded: Catalog?) -> History {

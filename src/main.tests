@@ -16,14 +16,18 @@ with scenarios
 
 // ## The fake networks
 
+type Fault = down | garbles_picks_from(Moment)
+
 // A cursor is the number of that network's uploads so far. A window includes its end, as some
 // servers' do.
 shared type Networks {
   names: (Text, Text) = ("A", "B"),
   stations: List<Station> = all_stations(),
   uploads: List<Pick> = [],
-  are_swapped: Bool = false,           // whether each answers at the other's address
+  are_swapped: Bool = false,  // whether each answers at the other's address
   spellings: Map<Text, Text> = Map(),  // by a pick's id, the JSON to send as its phase
+  faults: Map<Text, Fault> = Map(),  // by a network's name
+  pick_requests: List<(Text, Map<Text, Text>)> = [],  // each one's network and query
 }
 
 fn Networks.upload(edit self, more: [Pick]) { @uploads.extend(more) }
@@ -61,8 +65,12 @@ fn Networks.station_list(self, name: Str) -> Text {
     .finish()
 }
 
+fn start_of(query: Map<Text, Text>) -> Moment {
+  time.parse(query["from"]) else panic("from is a time")
+}
+
 fn Networks.pick_list(self, name: Str, query: Map<Text, Text>) -> Text {
-  from = time.parse(query["from"]) else panic("from is a time")
+  from = start_of(query)
   to = time.parse(query["to"]) else panic("to is a time")
   since = (query.get("since") else "0").to_int() else panic("a cursor is a number")
   own = @uploads_to(name)
@@ -84,9 +92,15 @@ fn Networks.pick_list(self, name: Str, query: Map<Text, Text>) -> Text {
 Networks is Peers {
   fn respond(edit self, request: PeerRequest) -> FakeResponse {
     name = if (request.peer == "a") != @are_swapped { @names.0 } else { @names.1 }
+    fault = copy @faults.get(name)
+    if fault is some(:down) { return FakeResponse { status: 503 } }
     match request.route {
       ["GET", "stations"] => FakeResponse { body: @station_list(name) }
-      ["GET", "picks"] => FakeResponse { body: @pick_list(name, request.query) }
+      ["GET", "picks"] => {
+        @pick_requests.push((name, request.query))
+        is_garbled = fault is some(:garbles_picks_from(start)) and start_of(request.query) >= start
+        FakeResponse { body: if is_garbled { "<html>" } else { @pick_list(name, request.query) } }
+      }
       else => FakeResponse { status: 404 }
     }
   }
@@ -791,6 +805,191 @@ test "an old catalog's picks are P picks, until their phases are fetched" {
         "{revised} gained 5 picks",
         "#2 2026-03-01T00:10:01.200Z withdrawn its picks no longer form an earthquake of their own",
       ])
+  })
+}
+
+// ### Carrying on
+
+const hour_ms = 3_600_000
+
+fn south_pick(late_ms: Int) -> Pick {
+  Pick { id: "SOUTH/S1+{late_ms}", station: "SOUTH.S1", time: after_origin(late_ms + 600) }
+}
+
+// NORTH has the ring, SOUTH has the center, and no station may be silent. A run has found #1 in the
+// first hour, and NORTH has since uploaded its picks of the same shaking an hour later.
+fn with_first_hour(scene: fn()) {
+  with_s_waves(() => {
+    _ = Peers.stations.remove(0)
+    write_settings(none, max_silent_stations: 0)
+    Peers.upload(cross_picks(0, ring) + [south_pick(0)])
+    expect run_on_cross().earthquakes == [cross_row(1, 0)]
+    Peers.upload(cross_picks(hour_ms, ring))
+    scene()
+  })
+}
+
+const two_hours = "--from 2026-03-01T00:00:00Z --to 2026-03-01T02:00:00Z"
+
+// The report has single spaces, and no names of columns.
+fn run_two_hours(options: Str = "--carry-on", folder: Str = "kept") -> CommandResult {
+  result = run_command("volcano.json {folder} {two_hours} {options}")
+  rows = result.stdout.lines()
+    .filter(line => not line.starts_with("No.") and not line.starts_with("Time"))
+    .map(line => line.words().list().join(" "))
+  CommandResult { ..result, stdout: rows.join("\n") }
+}
+
+const both_lists = """
+  Earthquakes from 2026-03-01T00:00:00.000Z to 2026-03-01T02:00:00.000Z: 2
+  #1 2026-03-01T00:10:00.000Z 65.0000 -17.0000 3.0 5 0.000 0.000
+  #2 2026-03-01T01:10:00.000Z 65.0000 -17.0000 3.0 5 0.000 0.000
+
+  Leftover picks: 0
+
+  Changes since the last run:
+  """
+
+const lists_without_south = """
+  SOUTH failed in this run, so its latest picks are missing.
+
+  Earthquakes from 2026-03-01T00:00:00.000Z to 2026-03-01T02:00:00.000Z: 2
+  #1 2026-03-01T00:10:00.000Z 65.0000 -17.0000 3.0 5 0.000 0.000
+  #2 2026-03-01T01:10:00.200Z 65.0000 -17.0000 0.0 4 0.000 0.000
+
+  Leftover picks: 0
+
+  Changes since the last run:
+  """
+
+fn expect_second_found_without_south(result: CommandResult) {
+  expect result.exit_code == 0
+  expect result.stdout == "{lists_without_south} 1\n#2 2026-03-01T01:10:00.200Z new 4 stations"
+}
+
+test "--carry-on changes nothing if both networks answer" {
+  with_first_hour(() => {
+    Peers.upload([south_pick(hour_ms)])
+    expect run_two_hours(each("", "--carry-on")) == CommandResult {
+      exit_code: 0,
+      stdout: "{both_lists} 1\n#2 2026-03-01T01:10:00.000Z new 5 stations",
+    }
+  })
+}
+
+test "a run carries on without a network, and a later one catches up with it" {
+  with_first_hour(() => {
+    Peers.upload([south_pick(hour_ms)])
+    Peers.faults["SOUTH"] = :down
+    Peers.are_swapped = each(false, true)
+    saved = read_file("kept/catalog.json")
+    stopped = run_two_hours("")
+    expect stopped.exit_code == 1
+      and stopped.stdout == ""
+      and read_file("kept/catalog.json") == saved
+
+    carried = run_two_hours()
+    expect_second_found_without_south(carried)
+    expect carried.stderr.contains("503") and carried.stderr == stopped.stderr
+    expect run_two_hours() == CommandResult { ..carried, stdout: "{lists_without_south} 0" }
+
+    Peers.faults = Map()
+    Peers.pick_requests = []
+    details = "gained 1 pick, 4 to 5 stations, moved 3.0 km, origin time -0.200 s"
+    expect run_two_hours("") == CommandResult {
+      exit_code: 0,
+      stdout: "{both_lists} 1\n#2 2026-03-01T01:10:00.000Z revised {details}",
+    }
+
+    asked = Peers.pick_requests
+      .filter(((name, _)) => name == "SOUTH")
+      .map(((_, query)) => "{query["from"][11..16]} {query["to"][11..16]} {query.has("since")}")
+    expect asked == ["00:00 01:00 true", "01:00 02:00 false"]
+  })
+}
+
+test "a network that's back can have a silent station, which withdraws an earthquake" {
+  with_first_hour(() => {
+    Peers.faults["SOUTH"] = :down
+    expect_second_found_without_south(run_two_hours())
+    Peers.faults = Map()
+    expect run_two_hours().stdout == """
+      Earthquakes from 2026-03-01T00:00:00.000Z to 2026-03-01T02:00:00.000Z: 1
+      #1 2026-03-01T00:10:00.000Z 65.0000 -17.0000 3.0 5 0.000 0.000
+
+      Leftover picks: 4
+      2026-03-01T01:10:01.000Z NORTH.N2 NORTH/N2+3600000
+      2026-03-01T01:10:01.000Z NORTH.N3 NORTH/N3+3600000
+      2026-03-01T01:10:01.000Z NORTH.N4 NORTH/N4+3600000
+      2026-03-01T01:10:01.000Z NORTH.N5 NORTH/N5+3600000
+
+      Changes since the last run: 1
+      #2 2026-03-01T01:10:00.200Z withdrawn its picks no longer form an earthquake of their own
+      """
+  })
+}
+
+test "nothing is used from a network that fails partway, not even its stations" {
+  with_first_hour(() => {
+    Peers.upload([south_pick(hour_ms)])
+    Peers.faults["SOUTH"] = :garbles_picks_from(after_origin(80 * 60_000))
+    Peers.stations[4].elevation_m = each(0, 2000)
+    expect_second_found_without_south(run_two_hours("--carry-on --window 30m"))
+    expect Peers.pick_requests.count(((name, _)) => name == "SOUTH") == 1 + 3
+  })
+}
+
+test "the other network may be the one that's down" {
+  with_first_hour(() => {
+    Peers.upload([south_pick(hour_ms)])
+    Peers.faults["NORTH"] = :down
+    result = run_two_hours()
+    expect result.exit_code == 0 and result.stdout == """
+      NORTH failed in this run, so its latest picks are missing.
+
+      Earthquakes from 2026-03-01T00:00:00.000Z to 2026-03-01T02:00:00.000Z: 1
+      #1 2026-03-01T00:10:00.000Z 65.0000 -17.0000 3.0 5 0.000 0.000
+
+      Leftover picks: 1
+      2026-03-01T01:10:00.600Z SOUTH.S1 SOUTH/S1+3600000
+
+      Changes since the last run: 0
+      """
+  })
+}
+
+test "a run can't carry on without a catalog, or without one of its networks" {
+  with_first_hour(() => {
+    saved = read_file("kept/catalog.json")
+    faults: [Fault] = [:down, :garbles_picks_from(after_origin(0))]
+    Peers.faults["SOUTH"] = faults[each(0, 1)]
+    (folder, exit_code) = match each(0..3) {
+      0 => {
+        Peers.faults["NORTH"] = faults[each(0, 1)]
+        ("kept", 1)
+      }
+      1 => {
+        Peers.names.0 = "EAST"
+        ("kept", 2)
+      }
+      else => ("other", 1)
+    }
+
+    result = run_two_hours(folder: folder)
+    expect result.exit_code == exit_code and result.stdout == ""
+    expect read_file("kept/catalog.json") == saved and read_file("other/catalog.json") is none
+  })
+}
+
+test "a run can't carry on if the catalog doesn't name the missing network" {
+  with_first_hour(() => {
+    var damaged = saved_catalog("kept")
+    north = copy damaged.bookmarks[0]
+    damaged.bookmarks = List.filled(each(0, 1, 2), north)
+    write_file("kept/catalog.json", json.encode(damaged))
+    Peers.faults["SOUTH"] = :down
+    result = run_two_hours()
+    expect result.exit_code == 1 and result.stdout == ""
   })
 }
 
