@@ -321,9 +321,25 @@ type Step =
   | lose_power(Digit)
   | swap_addresses
   | run(from: Cut, length: Digit)
+  | run_without(is_a: Bool, fails_late: Bool, from: Cut, length: Digit)
 
 fn saved_catalog(folder: Str) -> Catalog {
   json.decode_saved<Catalog>(read_file("{folder}/catalog.json") else panic("it was saved"))
+}
+
+// The saved picks of a network, and its stations' names and places.
+fn saved_from(network: Str) -> (List<Pick>, List<Station>) {
+  seen = saved_catalog("kept").seen
+  (
+    seen.picks.filter(pick => pick.station.starts_with("{network}.")),
+    seen.stations
+      .filter(station => station.name.starts_with("{network}."))
+      .map(station => Station { ..station, online: [] }),
+  )
+}
+
+fn short_run(from: Cut, length: Digit) -> Text {
+  "volcano.json kept --from {at_ms(from)} --to {at_ms(from) + 1s * (length + 1)} --window 3s"
 }
 
 // Passes the report of each run to `read_report`.
@@ -347,9 +363,22 @@ fn take_steps(steps: [Step], read_report: fn(Str)) {
       :lose_power(index) => Peers.lose_power([index])
       :swap_addresses => Peers.are_swapped = not Peers.are_swapped
       :run(from, length) => {
-        period = "--from {at_ms(from)} --to {at_ms(from) + 1s * (length + 1)}"
-        result = run_command("volcano.json kept {period} --window 3s")
-        expect result.exit_code == 0
+        result = run_command(short_run(from, length))
+        expect result.exit_code == 0 and result.stdout.starts_with("Earthquakes from")
+        read_report(result.stdout)
+      }
+      :run_without(is_a, fails_late, from, length) => {
+        if read_file("kept/catalog.json") is none {
+          read_report(run_command(short_run(62_000, 0)).stdout)
+        }
+
+        name = if is_a { "A" } else { "B" }
+        had = saved_from(name)
+        Peers.faults[name] = if fails_late { :garbles_picks_from(at_ms(0)) } else { :down }
+        result = run_command("{short_run(from, length)} --carry-on")
+        Peers.faults = Map()
+        expect result.exit_code == 0 and result.stdout.starts_with("{name} failed in this run")
+        expect saved_from(name) == had
         read_report(result.stdout)
       }
     }
@@ -990,6 +1019,92 @@ test "a run can't carry on if the catalog doesn't name the missing network" {
     Peers.faults["SOUTH"] = :down
     result = run_two_hours()
     expect result.exit_code == 1 and result.stdout == ""
+  })
+}
+
+test "a network that has been absent is asked for the time that was added at either end" {
+  with_first_hour(() => {
+    Peers.upload(cross_picks(-hour_ms, ring) + [south_pick(-hour_ms), south_pick(hour_ms)])
+
+    // SOUTH's cursor is then past all its picks, so only a request without it brings them.
+    _ = run_on_cross()
+    three_hours = "volcano.json kept --from 2026-02-28T23:00:00Z --to 2026-03-01T02:00:00Z"
+    Peers.faults["SOUTH"] = :down
+    expect changes_in(run_command("{three_hours} --carry-on {each("", "--refetch")}").stdout)
+      == "#2 new, #3 new"
+
+    // It's asked when it comes back, even in a run that NORTH misses.
+    Peers.faults = Map.of_pairs([("NORTH", :down)])
+    back = run_command("{three_hours} --carry-on").stdout
+    expect back.starts_with("NORTH failed") and back.count("gained 1 pick, 4 to 5 stations") == 2
+  })
+}
+
+test "a shared station is offline while either of its networks is absent" {
+  with_first_hour(() => {
+    Peers.stations.push(Station { ..Peers.stations[4], name: "NORTH.N1" })
+    Peers.faults["SOUTH"] = :down
+    expect_second_found_without_south(run_two_hours())
+  })
+}
+
+test "an absent network's stations still count in the time that it has sent" {
+  with_first_hour(() => {
+    Peers.upload(cross_picks(60_000, ring))
+    Peers.faults["SOUTH"] = :down
+    printed = run_two_hours().stdout
+    expect printed.contains("Leftover picks: 4\n")
+      and printed.ends_with("run: 1\n#2 2026-03-01T01:10:00.200Z new 4 stations")
+  })
+}
+
+test "a catalog from before --carry-on can be carried on" {
+  with_s_waves(() => {
+    write_file("kept/catalog.json", catalog_without_phases)
+    Peers.faults["NORTH"] = :down
+    had = saved_from("NORTH")
+    printed = run_two_hours().stdout
+    expect printed.starts_with("NORTH failed") and printed.ends_with("since the last run: 0")
+    expect saved_from("NORTH") == had
+  })
+}
+
+test "a run carries on however a network fails" {
+  with_first_hour(() => {
+    Peers.upload([south_pick(hour_ms)])
+    path: Text = each("/stations", "/picks")
+    set_peer_behavior(
+      "b",
+      each(
+        Behavior { response: :down },
+        Behavior { path, response: :status(404) },
+        Behavior { path, response: :stall },
+        Behavior { path, response: :drop },
+        Behavior { path, body: "\{\}" },
+      ),
+    )
+
+    stopped = run_two_hours("")
+    carried = run_two_hours()
+    expect_second_found_without_south(carried)
+    expect stopped.exit_code == 1 and carried.stderr == stopped.stderr
+  })
+}
+
+test "whatever fails, a report is whole or says that it isn't, and a later run catches up" {
+  set_time_limit(120s)
+  with_first_hour(() => {
+    Peers.upload([south_pick(hour_ms)])
+    set_peer(each("a", "b"), :flaky(70), optional: true)
+    shaky = simulate(() => run_two_hours())
+    if shaky.exit_code == 0 {
+      expect shaky.stdout.starts_with(both_lists)
+        or shaky.stdout.starts_with(lists_without_south)
+        or shaky.stdout.starts_with("NORTH failed in this run")
+    }
+
+    for peer in ["a", "b"] { set_peer(peer, :ok) }
+    expect run_two_hours("").stdout.starts_with(both_lists)
   })
 }
 
