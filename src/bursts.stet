@@ -69,6 +69,17 @@ pub spec fn Burst.is_true_of(self, sites: [Site], fetched: Period) -> Bool {
     and every i, record in @records { record.is_true_of(sites[i], fetched) }
 }
 
+// No site is recorded as listening at a moment whose picks the absent network hasn't sent.
+pub spec fn Burst.allows_for(self, absent: Absence?, sites: [Site]) -> Bool {
+  @records.size == sites.size and every i, record in @records {
+    every period in record.listening {
+      every moment: Moment {
+        if period.has(moment) { not absence.is_unheard(sites[i], moment, absent) }
+      }
+    }
+  }
+}
+
 // Takes one part from `split`. Only the time within `span` of it can matter.
 pub fn Burst.new(
   take arrivals: List<Arrival>,
@@ -80,6 +91,7 @@ pub fn Burst.new(
   require not arrivals.is_empty()
   claim identical(result.arrivals, old arrivals)
   claim result.is_true_of(sites, fetched)
+  claim result.allows_for(absent, sites)
 
   nearby = Period {
     from: max(fetched.from, arrivals[0].time - span),

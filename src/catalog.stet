@@ -56,11 +56,21 @@ spec fn has_id(all: [Pick], id: Text) -> Bool {
   any pick in all { pick.id == id }
 }
 
+spec fn has_name(all: [Station], name: Text) -> Bool {
+  any station in all { station.name == name }
+}
+
 // Every pick that was there or has been delivered is there now, or has been replaced under its id.
 spec fn keeps_every_pick(now: [Pick], earlier: [Pick], deliveries: [Delivery]) -> Bool {
   (every pick in earlier { has_id(now, pick.id) }) and every delivery in deliveries {
     every pick in delivery.picks { has_id(now, pick.id) }
   }
+}
+
+// Each station and each pick is still there, if only as a newer one with its name or id.
+pub spec fn loses_nothing(now: Observations, earlier: Observations) -> Bool {
+  (every pick in earlier.picks { has_id(now.picks, pick.id) })
+    and every station in earlier.stations { has_name(now.stations, station.name) }
 }
 
 fn merge_picks(earlier: [Pick], deliveries: [Delivery]) -> List<Pick> {
@@ -86,21 +96,45 @@ fn merge_picks(earlier: [Pick], deliveries: [Delivery]) -> List<Pick> {
   sorted
 }
 
-fn merge(earlier: Observations, fetched: Period, deliveries: [Delivery]) -> Observations {
-  claim result.fetched == fetched and picks.have_own_ids(result.picks)
-  claim keeps_every_pick(result.picks, earlier.picks, deliveries)
+fn merge_stations(earlier: Observations, deliveries: [Delivery]) -> List<Station> {
+  claim every station in earlier.stations { has_name(result, station.name) }
 
   var by_name =
     Map.of(earlier.stations, station => (station.name, unlisted(station, earlier.fetched.to)))
   for delivery in deliveries {
+    invariant every name, station in by_name { station.name == name }
+    invariant every station in earlier.stations { by_name.has(station.name) }
+
     for station in delivery.stations { by_name[station.name] = station }
   }
 
+  merged = by_name.values()
+  prove every name, _ in by_name { has_name(merged, name) }
+  sorted = merged.sorted_by(station => station.name[..])
+  prove every name, _ in by_name { has_name(sorted, name) }
+  sorted
+}
+
+fn merge(earlier: Observations, fetched: Period, deliveries: [Delivery]) -> Observations {
+  claim result.fetched == fetched and picks.have_own_ids(result.picks)
+  claim keeps_every_pick(result.picks, earlier.picks, deliveries)
+  claim loses_nothing(result, earlier)
+
   Observations {
     fetched,
-    stations: by_name.values().sorted_by(station => station.name[..]),
+    stations: merge_stations(earlier, deliveries),
     picks: merge_picks(earlier.picks, deliveries),
   }
+}
+
+// One of the catalog's networks has no delivery.
+pub spec fn Catalog.lacks(self, network: Text, deliveries: [Delivery]) -> Bool {
+  (any bookmark in @bookmarks { bookmark.network == network })
+    and every delivery in deliveries { delivery.bookmark.network != network }
+}
+
+pub spec fn Catalog.lacks_any(self, deliveries: [Delivery]) -> Bool {
+  any bookmark in @bookmarks { @lacks(bookmark.network, deliveries) }
 }
 
 // Returns the bookmarks of the networks that have no delivery.
@@ -120,6 +154,12 @@ pub fn Catalog.updated(self, volcano: Volcano, fetched: Period, deliveries: [Del
   claim result.seen.fetched == fetched
     and keeps_every_pick(result.seen.picks, @seen.picks, deliveries)
   claim result.bookmarks == deliveries.map(delivery => delivery.bookmark) + @undelivered(deliveries)
+  claim loses_nothing(result.seen, @seen)
+  claim (result.seen.absent is not none) == @lacks_any(deliveries)
+  claim if result.seen.absent is some(away) {
+    @lacks(away.network, deliveries) and away.fetched == @fetched_from(away.network)
+  }
+
   claim result.history.keeps_numbers_of(@history)
   claim if @history.has_own_numbers() { result.history.has_own_numbers() }
 

@@ -1,4 +1,5 @@
 // Searches the grid for the best origin of an earthquake whose first P is a given arrival.
+import ./absence { Absence }
 import ./bursts { Burst }
 import ./fit { Fit, Vote }
 import ./grid { Node }
@@ -276,6 +277,23 @@ pub proof fn offline_site_never_counts(
   require burst.is_true_of(sites, fetched) and site < sites.size
   require search.could_arrive(site, node, origin, moment)
     and not silence.was_listening(sites[site], fetched, moment)
+  claim if search.silent_sites(node, origin, burst) returns against { not against.has(site) }
+}
+
+// Nor does it if one of its networks is absent, and hasn't sent the picks of that moment.
+pub proof fn unheard_site_never_counts(
+  search: Locator,
+  burst: Burst,
+  sites: [Site],
+  absent: Absence?,
+  node: Size,
+  origin: Fit,
+  site: Size,
+  moment: Moment,
+) {
+  require burst.allows_for(absent, sites) and site < sites.size
+  require search.could_arrive(site, node, origin, moment)
+    and absence.is_unheard(sites[site], moment, absent)
   claim if search.silent_sites(node, origin, burst) returns against { not against.has(site) }
 }
 

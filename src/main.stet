@@ -104,12 +104,16 @@ fn note_failure(message: Text, may_carry_on: Bool) {
   _ = report_error(1, message)
 }
 
+spec fn has_a_network_failed() -> Bool { Network.listing failed _ or Network.delivery failed _ }
+
 // Returns a delivery for each network that answered every request.
 fn fetch(networks: [Network], before: Catalog, wanted: Period, options: Options) -> List<Delivery> {
   claim before Network.delivery(_, listing, period, earlier, _) {
     period == wanted
       and (if earlier is some(known) { is_own_progress(known, before, listing.bookmark.network) })
   }
+
+  claim if succeeds and has_a_network_failed() { options.carry_on and before.lacks_any(result) }
 
   // It takes a catalog to say which network is missing, and which stations are its own.
   may_carry_on = options.carry_on and before.has_two_networks()
@@ -143,7 +147,7 @@ fn fetch(networks: [Network], before: Catalog, wanted: Period, options: Options)
 }
 
 spec fn history_in(loaded: Catalog?) -> History {
-  if loaded is some(catalog) { catalog.history } else { History {} }
+  if loaded is some(earlier) { earlier.history } else { History {} }
 }
 
 fn run(options: Options) {
@@ -167,6 +171,17 @@ fn run(options: Options) {
         and history_in(loaded).has_own_numbers()
         and history.tells_all(told, history_in(loaded), saved.history)
     }
+  }
+
+  // No pick or station is lost, whether or not a network has failed.
+  claim before save(_, saved) {
+    last load returned loaded
+      and (if loaded is some(earlier) { catalog.loses_nothing(saved.seen, earlier.seen) })
+  }
+
+  // If a network has failed, the report is made from a catalog that has it begin by saying so.
+  claim before report.report(reported, _, _, _, _) {
+    not has_a_network_failed() or (options.carry_on and reported.seen.absent is not none)
   }
 
   // Nothing is reported unless it has passed the audit either.

@@ -178,6 +178,10 @@ pub fn report(
   lists_picks: Bool,
   has_s_speed: Bool,
 ) -> Text {
+  claim if catalog.seen.absent is some(absent) {
+    result.starts_with("{absent.network} failed in this run, so its latest picks are missing.\n\n")
+  }
+
   inside = catalog.history.entries.filter(entry => begins_in(shown, entry))
   outside = new_or_revised(changes).filter(entry => not begins_in(shown, entry))
   var sections: List<Text> = [
