@@ -112,6 +112,8 @@ pub fn survey(volcano: Volcano, seen: Observations, last: Survey = Survey {}) ->
   for at, part in parts {
     invariant new_ones_are_sound(next.earthquakes, last, volcano, seen)
     invariant new_ones_are_from(next.earthquakes, last, parts, at)
+
+    // Rule 1 holds so far, since no two parts share a pick.
     invariant if picks.have_own_ids(seen.picks) { share_no_new_pick(next.earthquakes, last) }
 
     if part.size < volcano.min_stations { continue }
