@@ -127,24 +127,30 @@ A pick that's sent again under its id replaces the old one. A pick stays when a 
 The rules are numbered as in NOTES.md, and src/rules.stet states rules 1 to 3 for a finished list.
 
 **Proved:**
-- *Rules 1 to 3, for each new or revised earthquake in the catalog.* It's made of picks that the catalog holds, and shares none with another such earthquake. It has the required number of P arrivals, and any two arrivals of one wave are at stations over `same_station_m` apart. Each arrival's timing error is its first pick's time less the origin time and its own wave's travel time, and is within that wave's tolerance. Its other picks have the same phase, and are within two tolerances of that one. Earthquakes that are just as the last run saved them are left to the audit, below.
-- *Rule 1.* The leftovers are exactly the catalog's picks that are in no earthquake. Adding a run's picks to the catalog drops none, unless another with its id replaces it.
-- *Rule 2.* Two listings within `same_station_m` are never two physical stations, and listings only get the same station's label if a chain of such pairs links them. That each label then becomes a station of its own is only tested.
-- *Rule 4.* A station isn't among those that count against an origin if either network had it offline at any moment when the P wave could have come, or if that moment wasn't fetched, or if a network that lists it has failed and hasn't sent that moment's picks. That the search is told the right fetched times and the right failed network, that a station's network is read rightly from its name, that a station which picked either wave in time doesn't count either, and that nothing else is held against an earthquake, are only tested.
-- *Rule 5.* Any arrivals that could make an earthquake lie in one burst. The windows cover all the time that earlier runs didn't fetch. The cursor that's chosen for a network is one that was saved under its own name. Working out which time a network has already sent, after it has failed, is only tested.
-- *Rules 2 and 5, for repeats.* Every P pick from a listed station is in one arrival, the earliest that the rule above lets it join, and so is every S pick if there's an S speed. Two arrivals of one wave at one station are over twice `pick_error_ms` apart, so picks that close to an arrival's first leave no spare one to make a copy. That the two limits are worked out rightly from the settings, and that the earthquake is then listed once, under its number, are only tested.
-- *Rule 6.* A saved number is either higher than any saved before, or stays with an earthquake that has kept more of its earlier listings than it has lost, where each listing goes with most of its P picks, and one that's no longer a P is lost. So a withdrawn number never returns. The list of changes has every earthquake that's new, is withdrawn, or has another time, place, pick or timing error, and has no others. A loaded catalog is refused if two earthquakes share a number, or one is above its count. Sorting the picks by listing, and that an earthquake does keep its number when it should, are only tested.
-- *Rule 7.* The catalog is only saved after it has passed the audit, and after a report that was made from it and from those changes has been written. Apart from making and locking the folder, nothing else writes a file.
-- *Rule 8.* If a network's stations or picks couldn't be fetched, a report is only made with `--carry-on`, and it begins with the line above. That the line names the right network, and isn't there when both have answered, is only tested.
-- *Rule 9.* A catalog that's saved has a pick for every id, and a station for every name, that the loaded one had. That a failed network's picks and places are also unchanged is only tested.
+- *Rules 1 to 3: each new or revised earthquake is sound.* It's made of picks that the catalog holds, and shares none with another such earthquake. It has the required number of P arrivals, and any two arrivals of one wave are at stations over `same_station_m` apart. Each arrival's timing error is worked out rightly from its first pick, and is within its wave's tolerance. Its other picks have the same phase, and are within two tolerances of the first. Unchanged earthquakes are left to the audit, below.
+- *Rule 1: no pick goes missing.* The leftovers are exactly the catalog's picks that are in no earthquake. After a run, the catalog has a pick for every id that it had or that the run delivered.
+- *Rule 2: a shared station counts once.* Two listings within `same_station_m` are never two physical stations. That listings further apart stay separate, unless a chain links them, is partly proved and otherwise tested.
+- *Rule 4: an offline station doesn't count against an earthquake.* A station isn't silent if, at any moment when the P wave could have come, either network had it offline. Nor is it if that moment wasn't fetched, or if a network that lists it has failed and hasn't sent that moment's picks. It's only tested that a station which picked either wave in time isn't silent, and that nothing else is held against an earthquake.
+- *Rule 5: an earthquake appears once.* Only the next three things are proved, and not the rule itself. Late stations, or an origin outside the grid, can make one earthquake appear twice, as REVIEWS.md shows.
+  - Picks that could make one earthquake are always searched together, whichever window or run brought them.
+  - The windows that are planned cover all the time that earlier runs didn't fetch, and a network is only given its own cursor.
+  - Each P pick at a physical station is in one arrival, the earliest that it may join, and so is each S pick if there's an S speed. Two arrivals of one wave at one station are over twice `pick_error_ms` apart, so a closer repeat leaves no spare arrival to make a copy.
+- *Rule 6: numbers aren't reused, and every change is listed.* A saved number is either higher than any saved before, or stays with an earthquake that has kept more of its listings than it has lost, as NOTES.md counts them. So a withdrawn number never returns. The changes are exactly the earthquakes that are new, are withdrawn, or have another time, place, pick or timing error. A catalog is refused if two earthquakes share a number, or one's number was never given out. It's only tested that picks are sorted rightly by listing, and that an earthquake does keep its number when it should.
+- *Rule 7: a run that fails leaves the catalog whole.* The catalog is only saved after it has passed the audit and its report has been printed. Apart from making and locking the folder, nothing else writes a file. That a crash during the save does no harm is only tested.
+- *Rule 8: a report says when a network has failed.* After a failure, a report is only made with `--carry-on`, and it begins with the "failed in this run" line. It's only tested that the line names the right network, and isn't there when both have answered.
+- *Rule 9: a failure loses no pick or station.* A saved catalog has a pick for every id, and a station for every name, that the loaded one had. That a failed network's picks and places are also unchanged is only tested.
 
-These proofs cover the calls that return, so they don't rule out a panic, and they don't say that any earthquake is found. They take the geometry, and each wave's travel times and tolerance, as the code works them out. Apart from rule 8's line, they stop at the values that are handed to the report and to the JSON encoder.
+**What the proofs leave out.** They don't rule out a panic, and they don't say that any earthquake is found. They take the geometry, the travel times, the tolerances and the limits for repeats as the code works them out. Apart from rule 8's line, they don't cover the report's text or the saved JSON. They also go by what the search is given, so these steps before it are only tested:
+- Every planned window is asked for, and a network that's back is asked for the right time.
+- A corrected pick, position or `online` period replaces the old one, and reopens the earthquakes that it touches.
+- Every listed station becomes part of a physical station.
+- The search is told rightly what time was fetched, which network failed and which stations are that network's.
 
-**Checked on every run,** before anything is printed or saved, by an audit of the whole catalog that includes the earthquakes carried over: rules 1 to 3 as above, and that no two earthquakes share a number. It's proved that a catalog that breaks one of those can't pass. That a good one does pass is only tested. The audit doesn't look at silent stations, and can't tell that an earthquake is missing.
+**Checked on every run,** before the report is printed or anything is saved, by an audit of the whole catalog: every earthquake is sound, as in rules 1 to 3 above, and no two share a pick or a number. It's proved that a catalog that breaks one of those can't pass. That a good one does pass is only tested. The audit doesn't look at silent stations, and can't tell that an earthquake is missing, or is listed twice with different picks.
 
 **Only tested:**
 - That earthquakes are found, in the right place, and that the better one gets a pick that two could use. A generated test compares the grouping with one that searches everything again after each earthquake. Another compares the search's numbers of stations and S arrivals with trying every origin, and another checks that S picks never leave the search with fewer stations.
-- That each appears once and is the same however its P and S picks were split among windows and runs. Generated tests compare a series of runs with a single one, a survey that reuses the last with one that doesn't, and a search in bursts with one over everything. Another repeats any of an earthquake's picks over several runs.
+- That each appears once and is the same however its P and S picks were split among windows and runs. Generated tests compare a series of runs with a single one, a search that reuses the last run's results with one that doesn't, and a search that's split at long pauses with one over everything. Another repeats any of an earthquake's picks over several runs.
 - That a run does carry on when it should, that it uses nothing that the failed network sent, and that a later run catches up. The generated series of runs includes some in which either network fails, and still has to end with what a single run finds.
 - The geometry, the travel times and the tolerances.
 - That an S speed changes nothing where there are no S picks.
