@@ -73,3 +73,73 @@ README.md or NOTES.md allows each of these. I tried them, and they could hurt. U
 - **Should an S wave with no phase be able to make a copy?** Five such picks gave a second earthquake, 0.9 s later and 2 km shallower, with no note.
 - **Should an earthquake above sea level get a note?** With the stations 1,500 m up, one that's 1,000 m up is listed at 0.0 km deep with none.
 - **Should `--refetch` notice picks that were corrected out of the catalog's period?** With four of its five picks moved to 02:30, an earthquake stays listed at 00:10 in a catalog that ends at 01:00.
+
+## 2027-01-09, of bdaf745
+I looked where the review above didn't, and found three more bugs. I didn't try its three again, and the code hasn't changed since.
+
+These went right:
+- 1,500 made-up earthquakes under random settings, up to their limits, at the 180th meridian and near the poles. Each was listed once. Two lost a pick, both with `spacing_m` 1 and `pick_error_ms` 0.
+- Catalogs saved by four older versions. Each carried on, and then ended as a fresh one does.
+- 100 earthquakes that were fetched half a second at a time, forward or backward. Each kept one number.
+- Options in any order, addresses with a query, replies with gzip or no length, Retry-After, a closed standard output, and a save that's too large to write.
+- 400 stations, 500 distant ones, a swarm 280 km away, and a station that picks four times a second. None took over 6 s. A catalog of 1.9 million picks took 27 s, and then 7 s for the next run.
+
+### Bugs
+Unless it says otherwise, each input has the settings of the review above and the 16 stations of its bug 2.
+
+**4. Repeats that are within README.md's limits can make a copy of an earthquake, or withdraw it.**
+
+*Right answer:* one earthquake, still #1, in both cases below. Rule 5 says that an earthquake is "still listed once, under its number, when its picks are repeated within README.md's limits", which was a must-hold of the ticket on repeats. README.md says that an earlier repeat can move an earthquake or leave that station out, and only that repeats "further apart" can make a copy.
+
+*Input for a copy:* SOUTH also lists B2, B3, C2 and C3, at the same places. NORTH has these P picks, in seconds after 2026-03-01T00:10:00Z. They're of an earthquake at 65, -17 and 3 km deep, and are exact at the shared stations and 0.1 s late at the rest.
+
+| | 1: -17.3 | 2: -17.1 | 3: -16.9 | 4: -16.7 |
+|-|-|-|-|-|
+| A: 64.85 | 4.124 | 3.306 | 3.306 | 4.124 |
+| B: 64.95 | 2.920 | 1.436 | 1.436 | 2.920 |
+| C: 65.05 | 2.916 | 1.435 | 1.435 | 2.916 |
+| D: 65.15 | 4.115 | 3.305 | 3.305 | 4.115 |
+
+A run from 00:00 to 01:00 lists #1, with 16 stations. SOUTH then uploads its own four picks, each 0.500 s before NORTH's. Two tolerances are 0.516 s, and `--picks` shows that each shares an arrival with its twin.
+
+*The program,* at the next run, exits with 0 and lists two, each with a perfect fit and no note:
+
+    #2   2026-03-01T00:09:59.608Z   65.0000   -17.0000       0.0         4  0.000    0.000
+    #1   2026-03-01T00:10:00.100Z   65.0000   -17.0000       3.0        12  0.000    0.000
+
+I also tried random earthquakes at 40 stations, with `min_stations` 5 and picks up to 0.1 s wrong. With every other station shared and SOUTH 0.4 s early, 300 earthquakes became 486. With no shared station, `spacing_m` 250 and half of the picks repeated 0.2 s earlier, 100 became 148.
+
+*Input for a withdrawal:* `spacing_m` is 250, `min_stations` is 5, and no station is shared. The picks are C3's at 1.618, C2's at 2.322, B3's at 2.415, C4's at 2.501 and B2's at 2.681. A run lists #1, with 5 stations. B2 then repeats its pick at 2.481, under a new id.
+
+*The program* withdraws #1, and leaves all six picks over.
+
+**5. A flaky network stops getting its three tries, so a long fetch can't finish.**
+
+*Input:* SOUTH answers every other request with 503, as it would if one of two servers behind its address were down. So every request succeeds at its second try. The run is from 2026-03-01 to 2026-03-31, in an empty folder, with the default `--window`.
+
+*Right answer:* a report and exit 0. README.md and NOTES.md say that a network fails "after three tries where that may help". The same server gives a report for a run of three days.
+
+*The program* tries one request only once, after about 21 s, and exits with 1. Nothing is saved, so running it again ends the same way.
+
+    client: not retried, because a site keeps failing and its retry budget is used up (see Retry.budget)
+    tremors: can't get SOUTH's picks: the peer responded with 503
+
+With a catalog and `--carry-on`, it reports that SOUTH failed, and uses none of its new picks. One 503 in every four requests also ends a run of 180 days.
+
+**6. A fast swarm takes minutes at each run, even with every pick in and exact.**
+
+*Input:* demo/askja.json with `s_wave_speed_m_per_s` 3100, and the stations of bug 3, always online. There are 1,000 earthquakes, 2 s apart and 3 km under the grid's center, with exact P and S picks at every listing. No pick is late or stray. The run covers six hours.
+
+*Right answer:* a report in seconds. The same 96,000 picks take 1.5 s if the earthquakes are 20 s apart. README.md gives 30 s for a swarm of 2,000 with S picks, and warns only that steady noise is slow.
+
+*The program* gives the right list, after 156 s. When one more earthquake's P picks are uploaded, 2 s after the last, the next run takes 159 s. Irregular swarms are slow too: 300 earthquakes with P and S picks at 40 stations, 5 s apart on average, take 19 s.
+
+### For the owner to decide
+README.md or NOTES.md allows each of these. I tried them, and they could hurt.
+- **Should "more stations win" join two earthquakes into one?** One is at 64.94, -16.8 and 8 km deep, and another comes 3 s later at 65.02, -17 and 5 km deep. Each has exact picks at its five nearest stations, and is located well alone. Together they're listed as one, 0.0 km deep, with 6 stations and no note.
+- **Should one stray pick be able to move a small earthquake?** I gave 300 five-station earthquakes one stray pick each, at another of 40 stations and within 5 s. That put 77 over 3 km from their places, against 1 in 100 with no stray pick.
+- **Should a glitch count as earthquakes?** If all 16 stations pick at the same instant, two earthquakes are listed, both at the grid's edge.
+- **Should a place that the picks can't pin down get a note?** With six stations in a north-south line, an earthquake 5 km east of it is listed 4 km west of it, with an RMS of 0.002 s and no note.
+- **Should a dropped listing keep its physical station offline for good?** In the ticket "Carry on when one network is down", SOUTH renames S1 to S1B after the first run, and lists it as online. It then no longer counts as silent, so case 4's #2 is listed though both networks answer.
+- **Should a slip in the settings cost the earthquakes their numbers?** One run with `longitude` 17 for -17 withdraws #1 and saves that. With the setting put right, it's back as #2.
+- **Should late uploads be asked for in windows?** If a network refuses requests for over a day, then every run on a two-day catalog exits with 1, even with `--window 1h`. Only `--refetch` gets past that.
