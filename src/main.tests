@@ -837,6 +837,132 @@ test "an old catalog's picks are P picks, until their phases are fetched" {
   })
 }
 
+// ### Holding earthquakes back
+
+fn wide_volcano() -> Volcano {
+  Volcano { ..small_volcano(), half_width_m: 12_000, max_depth_m: 12_000, wave_speed_m_per_s: 5500 }
+}
+
+fn write_volcano(volcano: Volcano) { write_file("volcano.json", json.encode(volcano)) }
+
+// The latitudes of rows A to D, and the longitudes of columns 1 to 4.
+data Square { latitudes: [F64; 4], longitudes: [F64; 4] }
+
+const small_square = Square {
+  latitudes: [64.94, 64.98, 65.02, 65.06],
+  longitudes: [-17.15, -17.05, -16.95, -16.85],
+}
+
+fn square_code(index: Size) -> Text { "{["A", "B", "C", "D"][index / 4]}{index % 4 + 1}" }
+
+// NORTH has 16 stations, A1 to D4, and SOUTH has none.
+fn with_square(square: Square, scene: fn()) {
+  with_tool(() => {
+    write_volcano(wide_volcano())
+    Peers.names = ("NORTH", "SOUTH")
+    Peers.stations = List.filled_by(16, i => Station {
+      ..station_at("NORTH.{square_code(i)}", 0, 0),
+      latitude: square.latitudes[i / 4],
+      longitude: square.longitudes[i % 4],
+    })
+
+    scene()
+  })
+}
+
+// Takes the milliseconds of each station's pick, row by row.
+fn square_picks(times: [[Int; 4]; 4]) -> List<Pick> {
+  List.filled_by(16, i => Pick {
+    id: "NORTH/{square_code(i)}",
+    station: "NORTH.{square_code(i)}",
+    time: after_origin(times[i / 4][i % 4]),
+  })
+}
+
+// An earthquake 2 km below the small square.
+fn central_picks() -> List<Pick> {
+  square_picks([
+    [1808, 1340, 1340, 1808],
+    [1397, 693, 693, 1397],
+    [1396, 693, 693, 1396],
+    [1806, 1340, 1340, 1806],
+  ])
+}
+
+fn is_late(pick: Pick) -> Bool { ["NORTH.B2", "NORTH.B3", "NORTH.C2"].has(pick.station) }
+
+fn prompt_picks() -> List<Pick> { central_picks().filter(pick => not is_late(pick)) }
+
+fn late_picks() -> List<Pick> { central_picks().filter(pick => is_late(pick)) }
+
+const central_origin = "2026-03-01T00:09:59.999Z 65.0000 -17.0000 2.0"
+
+// A report in brief.
+data Outline {
+  earthquakes: List<Text> = [],  // their rows, without the timing errors
+  leftovers: Int = 0,
+  changes: Text = "",  // as in "#1 new, #2 revised"
+}
+
+fn outline(command_line: Str = cross_command) -> Outline {
+  [earthquakes, _, leftovers, changes] = sections_of(command_line) else panic("there are four")
+  Outline {
+    earthquakes: earthquakes.map(words => (words[..6] + words[8..]).join(" ")),
+    leftovers: leftovers.size,
+    changes: changes.map(words => "{words[0]} {words[2]}").join(", "),
+  }
+}
+
+test "an earthquake is held back whole until its nearest stations have uploaded" {
+  with_square(small_square, () => {
+    Peers.upload(prompt_picks())
+    expect outline() == Outline { leftovers: 13 }
+    Peers.upload(late_picks())
+    expect outline() == Outline { earthquakes: ["#1 {central_origin} 16"], changes: "#1 new" }
+  })
+}
+
+test "it's listed without them if more may be silent, or one is offline" {
+  with_square(small_square, () => {
+    Peers.upload(prompt_picks())
+    silent = if each(true, false) {
+      write_volcano(Volcano { ..wide_volcano(), max_silent_stations: 3 })
+      "NORTH.B2 NORTH.B3 NORTH.C2"
+    } else {
+      Peers.stations[5].online = []
+      "NORTH.B3 NORTH.C2"
+    }
+
+    expect outline()
+      == Outline { earthquakes: ["#1 {central_origin} 13 silent: {silent}"], changes: "#1 new" }
+  })
+}
+
+// A release that looked for places with fewer silent stations saved this, with `prompt_picks` as
+// #1 and #2.
+const catalog_with_split: [u8] = embed "../test/catalog-with-split.json"
+
+test "the saved parts of a split earthquake are withdrawn by the next run" {
+  with_square(small_square, () => {
+    Peers.upload(prompt_picks())
+    write_file("kept/catalog.json", catalog_with_split)
+    expect outline() == Outline { leftovers: 13, changes: "#1 withdrawn, #2 withdrawn" }
+    Peers.upload(late_picks())
+    expect outline() == Outline { earthquakes: ["#3 {central_origin} 16"], changes: "#3 new" }
+  })
+}
+
+test "the picks of an earthquake that's held back go to no other" {
+  with_square(small_square, () => {
+    Peers.upload(prompt_picks())
+    Peers.upload(central_picks()
+      .map(pick => Pick { ..pick, id: "{pick.id}+3", time: pick.time + 3s }))
+    rows = run_on_cross()
+    expect rows.earthquakes == ["#1 2026-03-01T00:10:02.999Z 65.0000 -17.0000 2.0 16 0.001 0.001"]
+    expect rows.leftovers.sorted() == prompt_picks().map(pick => pick.id)
+  })
+}
+
 // ### Carrying on
 
 const hour_ms = 3_600_000
