@@ -963,6 +963,49 @@ test "the picks of an earthquake that's held back go to no other" {
   })
 }
 
+const large_square = Square {
+  latitudes: [64.85, 64.95, 65.05, 65.15],
+  longitudes: [-17.3, -17.1, -16.9, -16.7],
+}
+
+test "an earthquake east of the grid is held back until the grid is made larger" {
+  with_square(large_square, () => {
+    Peers.upload(square_picks([
+      [6804, 5343, 4089, 3287],
+      [6160, 4502, 2912, 1609],
+      [6149, 4494, 2908, 1608],
+      [6774, 5324, 4080, 3286],
+    ]))
+    expect outline() == Outline { leftovers: 16 }
+
+    write_volcano(Volcano { ..wide_volcano(), half_width_m: 30_000 })
+    expect outline() == Outline {
+      earthquakes: ["#1 2026-03-01T00:09:59.982Z 65.0000 -16.5972 5.0 16"],
+      changes: "#1 new",
+    }
+  })
+}
+
+test "a deep earthquake north of the grid is held back, or listed at the edge" {
+  with_square(large_square, () => {
+    Peers.upload(square_picks([
+      [8366, 8009, 8009, 8366],
+      [6737, 6289, 6289, 6737],
+      [5383, 4813, 4813, 5383],
+      [4557, 3869, 3869, 4557],
+    ]))
+    expect outline() == Outline { leftovers: 16 }
+
+    write_volcano(Volcano { ..wide_volcano(), max_silent_stations: 4 })
+    notes = "at the grid's edge; silent: NORTH.C2 NORTH.C3 NORTH.D1 NORTH.D4"
+    expect outline() == Outline {
+      earthquakes: ["#1 2026-03-01T00:10:02.723Z 65.1076 -17.0000 0.0 12 {notes}"],
+      leftovers: 4,
+      changes: "#1 new",
+    }
+  })
+}
+
 // ### Carrying on
 
 const hour_ms = 3_600_000
