@@ -107,6 +107,50 @@ test "a station that's offline is as good as one that doesn't exist" (
   expect found.size == if felt_at.size >= 4 { 1 } else { 0 }
 }
 
+test "silence only decides whether an earthquake is listed" (
+  seed: u32,
+  min_stations: Required,
+  max_silent_stations: Allowed,
+) {
+  // Two earthquakes, which may be outside the grid, lose half of their picks amid some noise.
+  var rng = random.new(seed), felt = mixed_noise(edit rng, 8, 6000)
+  for ms in [60_000, 60_001 + rng.below(4000)] {
+    (north, east) = (rng.below(16_000) - 8000, rng.below(16_000) - 8000)
+    source = Source { ms, north, east, down: rng.below(6000) }
+    for pick in picks_of(source) + s_picks_of(source) {
+      if rng.below(2) == 0 { felt.push(pick) }
+    }
+  }
+
+  volcano = Volcano { ..two_wave_volcano(), min_stations, max_silent_stations }
+  unlimited = survey(Volcano { ..volcano, max_silent_stations: 8 }, seen(felt)).earthquakes
+  expect survey(volcano, seen(felt)).earthquakes
+    == unlimited.filter(quake => quake.silent_stations.size <= max_silent_stations)
+
+  // Nor does silence play a part in the list that has no limit.
+  never_online = all_stations().map(station => Station { ..station, online: [] })
+  expect survey(volcano, Observations { ..seen(felt), stations: never_online }).earthquakes
+    == unlimited.map(quake => Earthquake { ..quake, silent_stations: [] })
+}
+
+test "whichever picks are late, an earthquake is listed whole or not at all" (
+  north: Across,
+  east: Across,
+  seed: u32,
+  min_stations: Required,
+  max_silent_stations: Allowed,
+) {
+  source = Source { north, east }
+  var rng = random.new(seed), felt = List<Pick>()
+  for pick in picks_of(source) + s_picks_of(source) {
+    if rng.below(2) == 0 { felt.push(pick) }
+  }
+
+  volcano = Volcano { ..two_wave_volcano(), min_stations, max_silent_stations }
+  sizes = survey(volcano, seen(felt)).earthquakes.map(quake => quake.picks().size)
+  expect sizes == [] or sizes == [felt.size]
+}
+
 type Edge = Int where 58_000 <= it <= 64_000
 
 test "an absent network's stations are as good as offline outside the time that it sent" (
