@@ -5,11 +5,12 @@
 2. Every earthquake has P arrivals at the required number of physically different stations, so S picks alone never make one. A station counts once, even if both networks list it, and however many picks it has there. It gives an earthquake at most one P arrival and one S arrival.
 3. Every arrival in an earthquake fits its one origin, by its own wave's speed and tolerance.
 4. A station that was offline never counts against an earthquake.
-5. An earthquake appears once, and is the same however its P and S picks were split among windows, runs and late uploads. It's still listed once, under its number, when its picks are repeated within README.md's limits, and the list is the same whether a repeat comes before its twin, with it or in a later run. This rule doesn't cover a pick that's corrected to a time outside the catalog's period.
+5. An earthquake appears once, and is the same however its P and S picks were split among windows, runs and late uploads. It's still listed once, under its number, when its picks are repeated within README.md's limits, and the list is the same whether a repeat comes before its twin, with it or in a later run. This rule doesn't cover a pick that's corrected to a time outside the catalog's period, and an earthquake outside the grid may still be split.
 6. I'm told of every change to the list, and an earthquake's number is never given to another. New numbers only hold if the run exits with 0. A change in the silent note alone is no change to the list, though the note is brought up to date.
 7. A run that fails leaves my catalog whole.
 8. A report from a run in which a network failed always says so.
 9. A network's failure never costs me a pick or a station that the catalog already has.
+10. Silence only decides whether an earthquake is listed. My list is the one that I'd get with no limit on silence, less the earthquakes that have too many silent stations.
 
 ## Other rules
 - In choosing a place, and where earthquakes compete for a pick, more stations win, then more S arrivals, then smaller timing errors.
@@ -21,9 +22,7 @@
 - A shared station goes by its earliest pick of each wave, at the position of the listing whose name sorts first. It's offline if either network says so.
 - The networks serve the JSON protocol that README.md gives.
 - A station counts against an earthquake if it was online when the P wave could have come, picked neither wave when that wave could have come, and is nearer to the origin than the stations whose P arrivals make up the required number. `max_silent_stations` of those are allowed. A pick that's neither P nor S never shows that a station felt something, and nor does an S pick if no S speed is set.
-- If an earthquake's S arrivals would move its origin time to where too many stations are silent, it can stand without them, and they're left over.
 - A station counts as online only within one of its `online` periods. With none, it never counts against an earthquake, and its picks are still used.
-- An online station that hasn't uploaded yet looks silent, so it can hold an earthquake back until it does.
 - A station that's no longer listed keeps its old picks, and is offline from the end of the last run that listed it. A changed position applies to all of a station's picks.
 - A pick that's sent again under its id replaces the old one, phase and all. A pick stays when a network stops sending it, even with `--refetch`, since old picks may exist nowhere else. If a correction moves a pick out of the catalog's period, the old one stays until the new time is fetched.
 - A pick from a station that isn't listed is left over until the station is.

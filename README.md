@@ -58,10 +58,17 @@ It exits with 1 if a network fails and it can't carry on, with 2 for a mistake i
 | `s_wave_speed_m_per_s` | The speed of the second (S) wave, which has to be lower. Both are from 100 to 20,000 | None, so S picks are left over |
 | `pick_error_ms` | How wrong a pick may be. A wave's *tolerance* is this plus the time that the wave takes for half of a cell's diagonal | 100 |
 | `min_stations` | How many physically different stations an earthquake needs a P arrival from. Four picks can nearly always be fitted, so use more if you can | 4 |
-| `max_silent_stations` | How many online stations may have missed an earthquake, of those nearer to it than its nearest `min_stations` | 2 |
+| `max_silent_stations` | How many online stations may have missed an earthquake, of those nearer to it than its nearest `min_stations`. With more, it's held back, as below | 2 |
 | `same_station_m` | Stations this close on the map are one physical station | 100 |
 
 Which listings are one physical station depends on their places alone, whether or not they were online, and one that's between two others can join them. If you have a dense array, lower `same_station_m`.
+
+## Silent stations
+Earthquakes are chosen, with their picks, places and times, best first and with no regard to silence. Each that has more than `max_silent_stations` silent stations is then *held back*. It isn't listed, and its picks are left over and go to no other earthquake. If it was listed before, it's withdrawn, and it gets a new number if it comes back.
+
+A station that's online but hasn't uploaded yet looks silent, so an earthquake may be held back until its nearest stations have uploaded. A catalog from before this rule gets its answers at the next run, with no `--refetch`.
+
+The picks can't always show that an earthquake is outside the grid. Such an earthquake may be held back, listed "at the grid's edge", or still misplaced or split. The cure is a larger grid.
 
 ## When one network is down
 A network fails if it can't be reached, refuses a request or sends a bad reply, after three tries where that may help. That usually ends the run with 1, with no report and nothing saved. With `--carry-on`, the run goes on with the other network, and prints, saves and exits as usual. The message about the failure goes to standard error, and the report begins with a line like this one, and then a blank line:
@@ -103,7 +110,7 @@ Stations also pick the slower S wave, which pins down the depth that P picks lea
 - In choosing a place, and where earthquakes compete for a pick, more stations win, then more S arrivals, then smaller timing errors.
 - S arrivals count just as P arrivals do in "RMS s", in "Worst s" and in the origin time. That's the mean of the times that the arrivals imply, moved only as far as keeps each within its tolerance.
 - A station isn't silent if it has a P pick when the P wave could have come, or an S pick when the S wave could have. Whether it was online, and which stations are the nearest `min_stations`, go by the P wave alone.
-- Whether an earthquake keeps its number goes by its P picks alone, and one that's no longer a P counts as lost. So gaining or losing S picks is only a revision, unless it loses one that kept it within `max_silent_stations`.
+- Whether an earthquake keeps its number goes by its P picks alone, and one that's no longer a P counts as lost. So gaining or losing S picks is only a revision, unless that leaves it with too many silent stations. It never goes without its S arrivals to avoid being held back.
 
 With the setting, the lists of earthquakes have a column "S", which counts their S arrivals, and the lists of picks have a column "Phase", with P, S or ?.
 
@@ -131,7 +138,7 @@ The rules are numbered as in NOTES.md, and src/rules.stet states rules 1 to 3 fo
 - *Rule 1: no pick goes missing.* The leftovers are exactly the catalog's picks that are in no earthquake. After a run, the catalog has a pick for every id that it had or that the run delivered.
 - *Rule 2: a shared station counts once.* Two listings within `same_station_m` are never two physical stations. That listings further apart stay separate, unless a chain links them, is partly proved and otherwise tested.
 - *Rule 4: an offline station doesn't count against an earthquake.* A station isn't silent if, at any moment when the P wave could have come, either network had it offline. Nor is it if that moment wasn't fetched, or if a network that lists it has failed and hasn't sent that moment's picks. It's only tested that a station which picked either wave in time isn't silent, and that nothing else is held against an earthquake.
-- *Rule 5: an earthquake appears once.* Only the next three things are proved, and not the rule itself. Late stations, or an origin outside the grid, can make one earthquake appear twice, as REVIEWS.md shows.
+- *Rule 5: an earthquake appears once.* Only the next three things are proved, and not the rule itself. An origin outside the grid can still make one earthquake appear twice.
   - Picks that could make one earthquake are always searched together, whichever window or run brought them.
   - The windows that are planned cover all the time that earlier runs didn't fetch, and a network is only given its own cursor.
   - Each P pick at a physical station is in one arrival, the earliest that it may join, and so is each S pick if there's an S speed. Two arrivals of one wave at one station are over twice `pick_error_ms` apart, so a closer repeat leaves no spare arrival to make a copy.
@@ -139,6 +146,7 @@ The rules are numbered as in NOTES.md, and src/rules.stet states rules 1 to 3 fo
 - *Rule 7: a run that fails leaves the catalog whole.* The catalog is only saved after it has passed the audit and its report has been printed. Apart from making and locking the folder, nothing else writes a file. That a crash during the save does no harm is only tested.
 - *Rule 8: a report says when a network has failed.* After a failure, a report is only made with `--carry-on`, and it begins with the "failed in this run" line. It's only tested that the line names the right network, and isn't there when both have answered.
 - *Rule 9: a failure loses no pick or station.* A saved catalog has a pick for every id, and a station for every name, that the loaded one had. That a failed network's picks and places are also unchanged is only tested.
+- *Rule 10: too much silence holds an earthquake back.* No earthquake that the search returns names more than `max_silent_stations` silent stations. The rest of the rule is only tested.
 
 **What the proofs leave out.** They don't rule out a panic, and they don't say that any earthquake is found. They take the geometry, the travel times, the tolerances and the limits for repeats as the code works them out. Apart from rule 8's line, they don't cover the report's text or the saved JSON. They also go by what the search is given, so these steps before it are only tested:
 - Every planned window is asked for, and a network that's back is asked for the right time.
@@ -151,6 +159,7 @@ The rules are numbered as in NOTES.md, and src/rules.stet states rules 1 to 3 fo
 **Only tested:**
 - That earthquakes are found, in the right place, and that the better one gets a pick that two could use. A generated test compares the grouping with one that searches everything again after each earthquake. Another compares the search's numbers of stations and S arrivals with trying every origin, and another checks that S picks never leave the search with fewer stations.
 - That each appears once and is the same however its P and S picks were split among windows and runs. Generated tests compare a series of runs with a single one, a search that reuses the last run's results with one that doesn't, and a search that's split at long pauses with one over everything. Another repeats any of an earthquake's picks over several runs.
+- That silence only decides whether an earthquake is listed. A generated test compares the list with the one that has no limit on silence, and with one where no station is online. Another checks that an earthquake with exact picks is listed whole or not at all, whichever of them are late.
 - That a run does carry on when it should, that it uses nothing that the failed network sent, and that a later run catches up. The generated series of runs includes some in which either network fails, and still has to end with what a single run finds.
 - The geometry, the travel times and the tolerances.
 - That an S speed changes nothing where there are no S picks.

@@ -75,7 +75,8 @@ fn earthquake_of(group: Group, burst: Burst, search: Locator, sites: [Site]) -> 
     time: Moment.from_ms(group.fit.origin_ms),
     place: search.nodes[group.node],
     readings,
-    silent_stations: group.silent_sites.map(site => sites[site].name()),
+    silent_stations: search.silent_sites(group.node, group.fit, burst)
+      .map(site => sites[site].name()),
   }
 
   prove every i, reading in quake.readings {
@@ -92,6 +93,8 @@ fn earthquake_of(group: Group, burst: Burst, search: Locator, sites: [Site]) -> 
   quake
 }
 
+// An earthquake with too many silent stations is held back. That's only decided once all the groups
+// are chosen, or else its arrivals would go to make earthquakes in places that they fit worse.
 pub fn earthquakes_in(burst: Burst, search: Locator, sites: [Site]) -> List<Earthquake> {
   proved require search.is_for(sites) and are_sound(burst.arrivals, search.volcano, sites)
   claim every quake in result {
@@ -100,13 +103,19 @@ pub fn earthquakes_in(burst: Burst, search: Locator, sites: [Site]) -> List<Eart
       and rules.fits_its_origin(quake, search.volcano, sites)
   }
 
+  claim every quake in result {
+    quake.silent_stations.size <= search.volcano.max_silent_stations
+  }
+
   claim if picks.share_no_pick(burst.arrivals) {
     every i in 0..result.size {
       every j in 0..i { rules.share_no_pick(result[i], result[j]) }
     }
   }
 
-  grouping.groups(search, burst).map(group => earthquake_of(group, burst, search, sites))
+  grouping.groups(search, burst.arrivals)
+    .map(group => earthquake_of(group, burst, search, sites))
+    .filter(quake => quake.silent_stations.size <= search.volcano.max_silent_stations)
 }
 
 // What's claimed above of arrivals and sites is what the rules ask of picks and stations.

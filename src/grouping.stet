@@ -1,8 +1,8 @@
 // Shares out a burst's arrivals among earthquakes. The best group takes its arrivals first, then
 // the best group of those that are left, and so on.
-import ./bursts { Burst }
 import ./fit { Score }
 import ./locator { Group, Locator }
+import ./picks { Arrival }
 
 // How good the group with this first P could be. Smaller ranks are better.
 data Rank { score: Score, first: Size }
@@ -10,10 +10,9 @@ Rank is Ordered
 
 // A cheap guess that's never worse than the real rank. It saves searching the grid for the later
 // arrivals of an earthquake, which are usually taken before their turn comes.
-fn best_possible_rank(search: Locator, burst: Burst, is_taken: [Bool], first: Size) -> Rank {
-  companions = search.companions(burst.arrivals, is_taken, first)
-  others =
-    Set.of(companions.map(index => (burst.arrivals[index].site, burst.arrivals[index].phase)))
+fn best_possible_rank(search: Locator, arrivals: [Arrival], is_taken: [Bool], first: Size) -> Rank {
+  companions = search.companions(arrivals, is_taken, first)
+  others = Set.of(companions.map(index => (arrivals[index].site, arrivals[index].phase)))
   s_sites = others.count(((_, phase)) => phase == :s)
   stations = others.size - s_sites + 1
   Rank { score: Score { minus_stations: -stations, minus_s_arrivals: -s_sites, misfit: 0 }, first }
@@ -44,22 +43,22 @@ fn Queue.pop(edit self) -> Size? {
 }
 
 // Has an arrival wait with its best possible rank, unless it's waiting with one as good already.
-fn Queue.offer(edit self, search: Locator, burst: Burst, is_taken: [Bool], first: Size) {
-  if burst.arrivals[first].phase != :p { return }
-  rank = best_possible_rank(search, burst, is_taken, first)
+fn Queue.offer(edit self, search: Locator, arrivals: [Arrival], is_taken: [Bool], first: Size) {
+  if arrivals[first].phase != :p { return }
+  rank = best_possible_rank(search, arrivals, is_taken, first)
   if -rank.score.minus_stations < search.volcano.min_stations { return }
   if @ranks[first] is some(waiting) and waiting <= rank { return }
   @push(rank)
 }
 
 // Returns the free arrivals whose own group could have used one of this group's. Losing that can
-// make theirs better, since it may have pulled the origin time to where more sites were silent.
-fn rivals(search: Locator, burst: Burst, is_taken: [Bool], group: Group) -> List<Size> {
+// make theirs better, since the arrival that takes its place may have a smaller timing error.
+fn rivals(search: Locator, arrivals: [Arrival], is_taken: [Bool], group: Group) -> List<Size> {
   var found = Set<Size>()
   for vote in group.fit.votes {
-    (start, end) = search.near(burst.arrivals, vote.arrival)
+    (start, end) = search.near(arrivals, vote.arrival)
     for first in start..end {
-      if not is_taken[first] and search.can_include(burst.arrivals, first, vote.arrival) {
+      if not is_taken[first] and search.can_include(arrivals, first, vote.arrival) {
         found.add(first)
       }
     }
@@ -77,14 +76,14 @@ fn mark_taken(edit is_taken: [Bool], group: Group) {
   for vote in group.fit.votes { is_taken[vote.arrival] = true }
 }
 
-pub fn groups(search: Locator, burst: Burst) -> List<Group> {
+pub fn groups(search: Locator, arrivals: [Arrival]) -> List<Group> {
   // No arrival is in two groups.
   claim are_disjoint(result)
-  claim every group in result { search.is_sound(group, burst.arrivals) }
+  claim every group in result { search.is_sound(group, arrivals) }
 
-  var is_taken = List.filled(burst.arrivals.size, false)
-  var waiting = Queue(burst.arrivals.size)
-  for first in 0..burst.arrivals.size { waiting.offer(search, burst, is_taken, first) }
+  var is_taken = List.filled(arrivals.size, false)
+  var waiting = Queue(arrivals.size)
+  for first in 0..arrivals.size { waiting.offer(search, arrivals, is_taken, first) }
 
   var found = List<Group>()
   while waiting.pop() is some(first) {
@@ -95,7 +94,7 @@ pub fn groups(search: Locator, burst: Burst) -> List<Group> {
     if is_taken[first] { continue }
 
     // Its rank was a guess, or other groups may have taken some of its arrivals since.
-    group = search.best_group(burst, is_taken, first) else continue
+    group = search.best_group(arrivals, is_taken, first) else continue
     rank = Rank { score: group.fit.score(), first }
     if waiting.heap.peek() is some(rival) and rival < rank {
       waiting.push(rank)
@@ -103,8 +102,8 @@ pub fn groups(search: Locator, burst: Burst) -> List<Group> {
     }
 
     mark_taken(edit is_taken, group)
-    for rival in rivals(search, burst, is_taken, group) {
-      waiting.offer(search, burst, is_taken, rival)
+    for rival in rivals(search, arrivals, is_taken, group) {
+      waiting.offer(search, arrivals, is_taken, rival)
     }
 
     found.push(group)

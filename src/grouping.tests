@@ -9,9 +9,9 @@ import ./volcano { Volcano }
 
 // Returns each group's pick ids.
 fn grouped(felt: [Pick]) -> List<List<Text>> {
-  burst = burst_of(felt, all_stations())
-  groups(Locator(two_wave_volcano(), stations.sites(all_stations(), 100)), burst).map(group => {
-    group.fit.votes.flat_map(vote => ids(burst.arrivals[vote.arrival].picks)).sorted()
+  arrivals = burst_of(felt, all_stations()).arrivals
+  groups(Locator(two_wave_volcano(), stations.sites(all_stations(), 100)), arrivals).map(group => {
+    group.fit.votes.flat_map(vote => ids(arrivals[vote.arrival].picks)).sorted()
   })
 }
 
@@ -75,13 +75,13 @@ type Listing = Int where 0 <= it <= 9
 type Delay = Int where 0 <= it <= 6000
 
 // Takes each pick's index in `samples.layout`, and its time.
-fn burst_of_noise(noise: [(Listing, Delay)]) -> Burst {
+fn arrivals_of_noise(noise: [(Listing, Delay)]) -> List<Arrival> {
   var felt = List<Pick>()
   for i, (listing, ms) in noise {
     felt.push(Pick { id: "{i}", station: samples.layout[listing].0, time: samples.at_ms(ms) })
   }
 
-  burst_of(felt, all_stations())
+  burst_of(felt, all_stations()).arrivals
 }
 
 fn small_search() -> Locator {
@@ -89,13 +89,13 @@ fn small_search() -> Locator {
 }
 
 fn expect_none_left(noise: [(Listing, Delay)]) {
-  (search, burst) = (small_search(), burst_of_noise(noise))
-  taken = groups(search, burst).flat_map(group => group.fit.votes.map(vote => vote.arrival))
+  (search, arrivals) = (small_search(), arrivals_of_noise(noise))
+  taken = groups(search, arrivals).flat_map(group => group.fit.votes.map(vote => vote.arrival))
   expect Set.of(taken).size == taken.size
 
-  is_taken = List.filled_by(burst.arrivals.size, index => taken.has(index))
+  is_taken = List.filled_by(arrivals.size, index => taken.has(index))
   for first in 0..is_taken.size {
-    expect is_taken[first] or search.best_group(burst, is_taken, first) is none
+    expect is_taken[first] or search.best_group(arrivals, is_taken, first) is none
   }
 }
 
@@ -103,7 +103,7 @@ test "no earthquake is left among the leftovers" (noise: [(Listing, Delay); 16])
   expect_none_left(noise)
 }
 
-test "an earthquake is found if it only fits once another has taken its picks" {
+test "no earthquake is left among several arrivals at the same stations" {
   expect_none_left([
     (2, 0),
     (5, 0),
@@ -120,12 +120,12 @@ test "an earthquake is found if it only fits once another has taken its picks" {
 }
 
 // Searches from every free arrival again after each earthquake, and guesses nothing.
-fn groups_by_trying_all(search: Locator, burst: Burst) -> List<Group> {
-  var is_taken = List.filled(burst.arrivals.size, false), found = List<Group>()
+fn groups_by_trying_all(search: Locator, arrivals: [Arrival]) -> List<Group> {
+  var is_taken = List.filled(arrivals.size, false), found = List<Group>()
   loop {
     var offers = List<Group>()
     for first in 0..is_taken.size {
-      if not is_taken[first] and search.best_group(burst, is_taken, first) is some(group) {
+      if not is_taken[first] and search.best_group(arrivals, is_taken, first) is some(group) {
         offers.push(group)
       }
     }
@@ -141,33 +141,25 @@ fn groups_by_trying_all(search: Locator, burst: Burst) -> List<Group> {
 }
 
 type Required = Int where 2 <= it <= 4
-type Allowed = Int where 0 <= it <= 2
 
 test "the best group that's on offer always goes next" (
   seed: u32,
   min_stations: Required,
-  max_silent_stations: Allowed,
   is_one_node: Bool,
 ) {
   half_width_m = if is_one_node { 0 } else { 1000 }
-  volcano = Volcano {
-    ..two_wave_volcano(),
-    half_width_m,
-    max_depth_m: 0,
-    min_stations,
-    max_silent_stations,
-  }
+  volcano = Volcano { ..two_wave_volcano(), half_width_m, max_depth_m: 0, min_stations }
 
   search = Locator(volcano, stations.sites(all_stations(), 100))
 
   // Taking one group seldom improves another, so this tries many bursts, each crowded with picks.
   var rng = random.new(seed)
   for _ in 0..10 {
-    burst =
-      burst_of_noise(List.filled_by(40, _ => (Listing(rng.below(10)), Delay(rng.below(2500)))))
-    expect groups(search, burst) == groups_by_trying_all(search, burst)
+    arrivals =
+      arrivals_of_noise(List.filled_by(40, _ => (Listing(rng.below(10)), Delay(rng.below(2500)))))
+    expect groups(search, arrivals) == groups_by_trying_all(search, arrivals)
 
-    mixed = burst_of(mixed_noise(edit rng, 40, 4000), all_stations())
+    mixed = burst_of(mixed_noise(edit rng, 40, 4000), all_stations()).arrivals
     expect groups(search, mixed) == groups_by_trying_all(search, mixed)
   }
 }

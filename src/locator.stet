@@ -33,7 +33,7 @@ pub type Locator {
   claim if @s is some(times) { times.is_within(@span, slack_ms(@p, @s)) }
 
 // Arrivals that fit one origin.
-pub data Group { node: Size, fit: Fit, silent_sites: List<Size> }
+pub data Group { node: Size, fit: Fit }
 
 fn Timetable.new(wave: Wave, nodes: [Node], sites: [Site]) -> Timetable {
   claim result.is_for(wave, nodes, sites)
@@ -245,7 +245,7 @@ spec fn Locator.could_arrive(self, site: Size, node: Size, origin: Fit, moment: 
 
 // A small earthquake isn't felt far away, so a site's silence only matters if it's nearer than
 // those that make up the required number. A late pick from far away then can't add to the silence.
-fn Locator.silent_sites(self, node: Size, candidate: Fit, burst: Burst) -> List<Size> {
+pub fn Locator.silent_sites(self, node: Size, candidate: Fit, burst: Burst) -> List<Size> {
   claim every site in result { @was_listening(site, node, candidate, burst) }
 
   travel = @p.travel_ms.map(times => Duration.from_ms(times[node]))
@@ -351,37 +351,26 @@ pub proof fn group_is_within_span(search: Locator, group: Group, arrivals: [Arri
   }
 }
 
-// Returns the best group of free arrivals whose first P is `first`, if there is any.
-pub fn Locator.best_group(self, burst: Burst, is_taken: [Bool], first: Size) -> Group? {
+// Returns the best group of free arrivals whose first P is `first`, if there is any. It isn't told
+// which stations were listening, so silence plays no part.
+pub fn Locator.best_group(self, arrivals: [Arrival], is_taken: [Bool], first: Size) -> Group? {
   require first < is_taken.size and not is_taken[first]
-  claim if result is some(group) { @is_sound(group, burst.arrivals) }
+  claim if result is some(group) { @is_sound(group, arrivals) }
   claim if result is some(group) {
     every vote in group.fit.votes { vote.arrival < is_taken.size and not is_taken[vote.arrival] }
   }
 
-  companions = @companions(burst.arrivals, is_taken, first)
-  counts = @agreement(burst.arrivals, first, companions)
+  companions = @companions(arrivals, is_taken, first)
+  counts = @agreement(arrivals, first, companions)
 
   var best: Group? = none
   for node in most_promising_first(counts, @volcano.min_stations) {
     needed = max(best?.fit.station_count() else 0, @volcano.min_stations)
     if counts[node] < needed { break }
-    votes = @votes_at(node, burst.arrivals, first, companions)
-    own = @vote(node, burst.arrivals, first)
-    var candidates = fit.fits_with(own, votes, needed)
-
-    // S arrivals can move the origin time to where more sites are silent, which mustn't cost an
-    // earthquake that its P arrivals make.
-    if votes.any(vote => vote.phase == :s) {
-      candidates += fit.fits_with(own, votes.filter(vote => vote.phase == :p), needed)
-    }
-
-    for candidate in candidates {
+    votes = @votes_at(node, arrivals, first, companions)
+    for candidate in fit.fits_with(@vote(node, arrivals, first), votes, needed) {
       if best is some(group) and group.fit.score() <= candidate.score() { continue }
-      silent_sites = @silent_sites(node, candidate, burst)
-      if silent_sites.size <= @volcano.max_silent_stations {
-        best = Group { node, fit: candidate, silent_sites }
-      }
+      best = Group { node, fit: candidate }
     }
   }
 

@@ -11,17 +11,30 @@ fn locate(
   listed: [Station] = all_stations(),
   settings: Volcano = small_volcano(),
 ) -> Group? {
-  burst = burst_of(felt, listed)
+  arrivals = burst_of(felt, listed).arrivals
   locator = Locator(settings, stations.sites(listed, 100))
-  first = try burst.arrivals.find_where(arrival => arrival.phase == :p)
-  locator.best_group(burst, List.filled(burst.arrivals.size, false), first)
+  first = try arrivals.find_where(arrival => arrival.phase == :p)
+  locator.best_group(arrivals, List.filled(arrivals.size, false), first)
+}
+
+// Returns the sites that count against the group that `locate` finds.
+fn silent_at(
+  felt: [Pick],
+  listed: [Station] = all_stations(),
+  settings: Volcano = small_volcano(),
+) -> List<Size> {
+  group = locate(felt, listed, settings) else panic("it's found")
+  locator = Locator(settings, stations.sites(listed, 100))
+  locator.silent_sites(group.node, group.fit, burst_of(felt, listed))
 }
 
 test "an earthquake on a node is put there" {
   group = locate(picks_of(Source {})) else panic("it's found")
   expect group.node == 2 * 49 + 4 * 7 + 2
   expect (group.fit.origin_ms - at_ms(60_000).ms()).abs() <= 2
-  expect group.fit.votes.size == 8 and group.fit.misfit() < 20 and group.silent_sites == []
+  expect group.fit.votes.size == 8
+    and group.fit.misfit() < 20
+    and silent_at(picks_of(Source {})) == []
 }
 
 type Across = Int where -3000 <= it <= 3000
@@ -62,25 +75,24 @@ test "five picks from three places are too few" {
   expect locate(picks_of(Source {}, [2, 3, 8, 9]))?.fit.votes.size == 4
 }
 
-test "silent stations near the origin rule it out, unless they were offline" {
+test "silent stations near the origin count against it, unless they were offline" {
   far_picks = picks_of(Source {}, [4, 5, 6, 7])
-  expect locate(far_picks) is none
+  expect silent_at(far_picks) == [0, 1, 2, 3]
 
   var listed = all_stations()
   for i in [0, 1] {
     listed[i].online = [Uptime { from: at_ms(0), to: at_ms(59_000) }]
   }
 
-  expect locate(far_picks, listed)?.silent_sites == [2, 3]
-  expect locate(far_picks, listed, Volcano { ..small_volcano(), max_silent_stations: 1 }) is none
+  expect silent_at(far_picks, listed) == [2, 3]
 }
 
 test "silent stations far from the origin don't matter" {
-  strict = Volcano { ..small_volcano(), max_silent_stations: 0 }
-  expect locate(picks_of(Source {}, [0, 1, 2, 5, 7]), settings: strict)?.fit.votes.size == 5
+  felt = picks_of(Source {}, [0, 1, 2, 4, 7])
+  expect locate(felt)?.fit.votes.size == 5 and silent_at(felt) == []
 }
 
-// Tries every node and every origin time, and ignores silence.
+// Tries every node and every origin time.
 fn most_sites_by_trying_all(arrivals: [Arrival], sites: [Site], settings: Volcano) -> Int {
   var most = 0
   for node in grid.nodes(settings) {
@@ -107,7 +119,7 @@ type Listing = Int where 0 <= it <= 9
 type Delay = Int where 0 <= it <= 3000
 
 test "the search finds as many sites as trying everything does" (noise: [(Listing, Delay); 9]) {
-  settings = Volcano { ..small_volcano(), max_silent_stations: 9 }
+  settings = small_volcano()
   listed = all_stations()
   var felt = List<Pick>()
   for i, (listing, ms) in noise {
@@ -119,7 +131,7 @@ test "the search finds as many sites as trying everything does" (noise: [(Listin
   expect locate(felt, listed, settings)?.fit.votes.size == if most >= 4 { some(most) } else { none }
 }
 
-// Tries every node and every millisecond at which `first` could have left it, and ignores silence.
+// Tries every node and every millisecond at which `first` could have left it.
 // Returns the most sites with a P, and then the most with an S.
 fn most_arrivals_by_trying_all(
   arrivals: [Arrival],
@@ -157,14 +169,14 @@ test "the search finds as many stations as trying everything does, and then as m
     half_width_m: 1000,
     max_depth_m: 1000,
     min_stations: 2,
-    max_silent_stations: 9,
   }
 
   sites = stations.sites(all_stations(), 100)
   var rng = random.new(seed)
   burst = burst_of(mixed_noise(edit rng, 20, 6000), all_stations())
   first = rng.below(burst.arrivals.size)
-  group = Locator(settings, sites).best_group(burst, List.filled(burst.arrivals.size, false), first)
+  group = Locator(settings, sites)
+    .best_group(burst.arrivals, List.filled(burst.arrivals.size, false), first)
   if burst.arrivals[first].phase == :s {
     expect group is none
     return
@@ -175,14 +187,8 @@ test "the search finds as many stations as trying everything does, and then as m
     == if most.0 >= 2 { some(most) } else { none }
 }
 
-test "S picks never cost an earthquake a station" (seed: u32, max_silent_stations: Allowed) {
-  settings = Volcano {
-    ..two_wave_volcano(),
-    half_width_m: 0,
-    max_depth_m: 0,
-    min_stations: 3,
-    max_silent_stations,
-  }
+test "S picks never cost an earthquake a station" (seed: u32) {
+  settings = Volcano { ..two_wave_volcano(), half_width_m: 0, max_depth_m: 0, min_stations: 3 }
 
   locator = Locator(settings, stations.sites(all_stations(), 100))
   var rng = random.new(seed)
@@ -191,24 +197,26 @@ test "S picks never cost an earthquake a station" (seed: u32, max_silent_station
     both = burst_of(felt, all_stations())
     plain = burst_of(felt.filter(pick => pick.phase == :p), all_stations())
     for index, arrival in plain.arrivals {
-      alone =
-        locator.best_group(plain, List.filled(plain.arrivals.size, false), index) else continue
+      alone = locator.best_group(plain.arrivals, List.filled(plain.arrivals.size, false), index)
+        else continue
       first = both.arrivals.find(arrival) else panic("S picks don't change P arrivals")
-      group = locator.best_group(both, List.filled(both.arrivals.size, false), first)
+      group = locator.best_group(both.arrivals, List.filled(both.arrivals.size, false), first)
       expect (group?.fit.station_count() else 0) >= alone.fit.station_count()
     }
   }
 }
 
-test "an earthquake goes without its S arrivals if they'd make a station silent" {
+test "an earthquake keeps its S arrivals even if they make a station silent" {
   // A.ASK goes offline just after the P wave could have come, so it's silent if that was earlier.
   source = Source { north: 0, east: 0, down: 0 }
   var listed = all_stations()
   listed[0].online = [Uptime { from: at_ms(0), to: picks_of(source, [0])[0].time + 250ms }]
   strict = Volcano { ..two_wave_volcano(), half_width_m: 0, max_depth_m: 0, max_silent_stations: 0 }
-  (error, arrival_count) = each((-50ms, 5), (-200ms, 4))
+  (error, silent): (Duration, List<Size>) = each((-50ms, []), (-200ms, [0]))
   s = s_picks_of(source, [1]).map(pick => Pick { ..pick, time: pick.time + error })
-  expect locate(picks_of(source, [1, 2, 3, 4]) + s, listed, strict)?.fit.votes.size == arrival_count
+  felt = picks_of(source, [1, 2, 3, 4]) + s
+  expect locate(felt, listed, strict)?.fit.votes.size == 5
+  expect silent_at(felt, listed, strict) == silent
 }
 
 // Works out from NOTES.md which sites count against a group, with none of the search's code.
@@ -237,7 +245,6 @@ fn sites_against(group: Group, felt: [Arrival], sites: [Site], settings: Volcano
   against
 }
 
-type Allowed = Int where 0 <= it <= 4
 type SError = Int where -100 <= it <= 900
 
 test "just the near, online and silent stations count against an earthquake" (
@@ -246,7 +253,6 @@ test "just the near, online and silent stations count against an earthquake" (
   has_picked: [Bool; 10],
   s_errors: [SError?; 10],
   outages: [Delay?; 10],
-  max_silent_stations: Allowed,
 ) {
   var listed = all_stations(), felt = List<Pick>()
   for i, pick in picks_of(Source { north, east }) {
@@ -263,17 +269,8 @@ test "just the near, online and silent stations count against an earthquake" (
     felt.push(Pick { ..pick, time: pick.time + 1ms * (s_errors[i] else continue) })
   }
 
-  // The best group is only passed over if too many stations count against it.
-  lenient = Volcano { ..two_wave_volcano(), max_silent_stations: 9 }
-  best = locate(felt, listed, lenient) else return
+  settings = two_wave_volcano()
+  best = locate(felt, listed, settings) else return
   (arrivals, sites) = (burst_of(felt, listed).arrivals, stations.sites(listed, 100))
-  expect best.silent_sites == sites_against(best, arrivals, sites, lenient)
-
-  strict = Volcano { ..lenient, max_silent_stations }
-  found = locate(felt, listed, strict)
-  if best.silent_sites.size <= max_silent_stations {
-    expect found == best
-  } else if found is some(group) {
-    expect sites_against(group, arrivals, sites, strict).size <= max_silent_stations
-  }
+  expect silent_at(felt, listed, settings) == sites_against(best, arrivals, sites, settings)
 }

@@ -28,7 +28,7 @@ pub data Survey {
 }
 
 // Raise this when a change to the search could give another answer, to reopen every saved burst.
-const search_version = 3
+const search_version = 4
 
 // Between them, these two hold all that decides a burst's earthquakes.
 data Setup is Json { search_version: Int, volcano: Volcano, sites: List<(Text, geo.Point)> }

@@ -42,7 +42,7 @@ test "the operator's setting decides which stations are the same" {
 }
 
 test "a larger setting joins stations that are further apart" {
-  var felt = seen(picks_of(Source {}, [0, 2, 3, 8]))
+  var felt = seen(picks_of(Source {}, [0, 1, 2, 8]))
   felt.stations[8] = samples.station_at("B.SH1", 800, 1500)  // 300 m from A.ASK
   expect survey(Volcano { ..small_volcano(), same_station_m: 297 }, felt).earthquakes.size == 1
   expect survey(Volcano { ..small_volcano(), same_station_m: 303 }, felt).earthquakes == []
