@@ -5,7 +5,7 @@
 2. Every earthquake has P arrivals at the required number of physically different stations, so S picks alone never make one. A station counts once, even if both networks list it, and however many picks it has there. It gives an earthquake at most one P arrival and one S arrival.
 3. Every arrival in an earthquake fits its one origin, by its own wave's speed and tolerance.
 4. A station that was offline never counts against an earthquake.
-5. An earthquake appears once, and is the same however its P and S picks were split among windows, runs and late uploads. It's still listed once, under its number, when its picks are repeated within README.md's limits, and the list is the same whether a repeat comes before its twin, with it or in a later run. This rule doesn't cover a pick that's corrected to a time outside the catalog's period, and an earthquake outside the grid may still be split.
+5. An earthquake appears once, and is the same however its P and S picks were split among windows, runs and late uploads. It's still listed once, under its number, when its picks are repeated within README.md's limits, if no repeat is earlier than its twins, which are the other picks of its arrival. Whatever a repeat's time, the list is the same whether it's uploaded before its twin, with it or in a later run. This rule doesn't cover a pick that's corrected to a time outside the catalog's period, and an earthquake outside the grid may still be split.
 6. I'm told of every change to the list, and an earthquake's number is never given to another. New numbers only hold if the run exits with 0. A change in the silent note alone is no change to the list, though the note is brought up to date.
 7. A run that fails leaves my catalog whole.
 8. A report from a run in which a network failed always says so.

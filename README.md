@@ -91,7 +91,7 @@ If several arrivals could take it, the earliest does. If none can, it begins a n
 
 An arrival counts once, and goes by its first pick. Its other picks stay with it, in an earthquake or among the leftovers. `--picks` lists each with its own timing error, but they aren't in "RMS s" or "Worst s". A saved catalog that lists an earthquake twice because of such repeats loses the copy at its next run, and the older number stays.
 
-The picks alone can't tell a repeat from a second earthquake. So two real earthquakes that reach a station that close together share one arrival there, and repeats that are further apart can still make a copy. A repeat that's earlier than its twin gives the arrival its time, so it can move an earthquake, or leave that station out of it.
+The picks alone can't tell a repeat from a second earthquake. So two real earthquakes that reach a station that close together share one arrival there, and repeats that are further apart can still make a copy. Nor can they say which of two twins is right. A repeat that's earlier than its twin gives the arrival its time, so it can move an earthquake, or leave that station out of it. Even within the limits above, it can also split an earthquake in two, or withdraw it. The order of uploads makes no difference.
 
 ## S waves
 Stations also pick the slower S wave, which pins down the depth that P picks leave loose. To use those picks, set `s_wave_speed_m_per_s`. The catalog keeps each pick's phase either way, so you can add the setting later with no `--refetch`.
@@ -138,7 +138,7 @@ The rules are numbered as in NOTES.md, and src/rules.stet states rules 1 to 3 fo
 - *Rule 1: no pick goes missing.* The leftovers are exactly the catalog's picks that are in no earthquake. After a run, the catalog has a pick for every id that it had or that the run delivered.
 - *Rule 2: a shared station counts once.* Two listings within `same_station_m` are never two physical stations. That listings further apart stay separate, unless a chain links them, is partly proved and otherwise tested.
 - *Rule 4: an offline station doesn't count against an earthquake.* A station isn't silent if, at any moment when the P wave could have come, either network had it offline. Nor is it if that moment wasn't fetched, or if a network that lists it has failed and hasn't sent that moment's picks. It's only tested that a station which picked either wave in time isn't silent, and that nothing else is held against an earthquake.
-- *Rule 5: an earthquake appears once.* Only the next three things are proved, and not the rule itself. An origin outside the grid can still make one earthquake appear twice.
+- *Rule 5: an earthquake appears once.* Only the next three things are proved, and not the rule itself. An origin outside the grid, or a repeat that's earlier than its twin, can still make one earthquake appear twice.
   - Picks that could make one earthquake are always searched together, whichever window or run brought them.
   - The windows that are planned cover all the time that earlier runs didn't fetch, and a network is only given its own cursor.
   - Each P pick at a physical station is in one arrival, the earliest that it may join, and so is each S pick if there's an S speed. Two arrivals of one wave at one station are over twice `pick_error_ms` apart, so a closer repeat leaves no spare arrival to make a copy.
@@ -158,7 +158,7 @@ The rules are numbered as in NOTES.md, and src/rules.stet states rules 1 to 3 fo
 
 **Only tested:**
 - That earthquakes are found, in the right place, and that the better one gets a pick that two could use. A generated test compares the grouping with one that searches everything again after each earthquake. Another compares the search's numbers of stations and S arrivals with trying every origin, and another checks that S picks never leave the search with fewer stations.
-- That each appears once and is the same however its P and S picks were split among windows and runs. Generated tests compare a series of runs with a single one, a search that reuses the last run's results with one that doesn't, and a search that's split at long pauses with one over everything. Another repeats any of an earthquake's picks over several runs.
+- That each appears once and is the same however its P and S picks were split among windows and runs. Generated tests compare a series of runs with a single one, a search that reuses the last run's results with one that doesn't, and a search that's split at long pauses with one over everything. Another repeats any of an earthquake's picks over several runs, and another checks that repeats which are no earlier than their twins leave each earthquake as it was.
 - That silence only decides whether an earthquake is listed. A generated test compares the list with the one that has no limit on silence, and with one where no station is online. Another checks that an earthquake with exact picks is listed whole or not at all, whichever of them are late.
 - That a run does carry on when it should, that it uses nothing that the failed network sent, and that a later run catches up. The generated series of runs includes some in which either network fails, and still has to end with what a single run finds.
 - The geometry, the travel times and the tolerances.

@@ -1,3 +1,5 @@
+import random
+import ./earthquake { Reading }
 import ./samples { Source, all_stations, at_ms, first_hour, picks_of, s_picks_of, two_wave_volcano }
 
 fn empty() -> Catalog { Catalog.starting_at(at_ms(0)) }
@@ -197,4 +199,41 @@ test "an earthquake is listed once, under its number, whenever its S picks and t
     catalog = catalog.given(sent)
     expect catalog.sizes() == [(1, 8)] and catalog.leftovers() == []
   }
+}
+
+// Keeps the first pick of each arrival, and drops the silent note.
+fn without_repeats(quake: Earthquake) -> Earthquake {
+  readings = quake.readings.map(reading => Reading { ..reading, picks: [reading.picks[0]] })
+  Earthquake { ..quake, readings, silent_stations: [] }
+}
+
+test "a repeat that's no earlier than its twins leaves every earthquake as it was" (seed: u32) {
+  sites = stations.sites(all_stations(), 100)
+  var rng = random.new(seed)
+  felt = picks_of(Source {}, [0, 1, 2, 3, 4, 5]) + samples.mixed_noise(edit rng, 20, 6000)
+  first = empty().given(felt)
+
+  // Each repeat is from its twin's listing or the one beside it, and is within the limits.
+  var repeats = List<Pick>()
+  for arrival in picks.arrivals(felt, sites, two_wave_volcano()) {
+    twin = arrival.picks[arrival.picks.size - 1]
+    listings = sites[arrival.site].listings
+    station = listings[rng.below(listings.size)].name
+    time = twin.time + 1ms * rng.below(900)
+    is_within_limits = time - arrival.time <= (if twin.phase == :p { 548ms } else { 894ms })
+      and arrival.picks.all(pick => pick.station != station or time - pick.time <= 200ms)
+    if is_within_limits {
+      repeats.push(Pick { ..twin, id: "{twin.id}-again", station, time })
+    }
+  }
+
+  // It can show that a station wasn't silent, so another earthquake may be listed too.
+  next = first.given(repeats)
+  for entry in first.history.entries {
+    kept = next.history.entries.first_where(other => other.number == entry.number)
+    expect kept.map(other => without_repeats(other.earthquake)) == without_repeats(entry.earthquake)
+  }
+
+  expect next.history.entries.map(entry => entry.earthquake)
+    == empty().given(repeats).given(felt).history.entries.map(entry => entry.earthquake)
 }

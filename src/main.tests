@@ -1006,6 +1006,62 @@ test "a deep earthquake north of the grid is held back, or listed at the edge" {
   })
 }
 
+// ### Repeats that are earlier than their twins
+
+// Uploads the two sets of picks in either order, with or without a run between them.
+fn upload_in_any_order(one: [Pick], other: [Pick]) {
+  is_reversed = each(false, true)
+  Peers.upload(if is_reversed { other } else { one })
+  if each(false, true) { _ = outline() }
+  Peers.upload(if is_reversed { one } else { other })
+}
+
+test "repeats can split an earthquake if they're earlier than their twins, but not if later" {
+  with_square(large_square, () => {
+    felt = square_picks([
+      [4124, 3306, 3306, 4124],
+      [2920, 1436, 1436, 2920],
+      [2916, 1435, 1435, 2916],
+      [4115, 3305, 3305, 4115],
+    ])
+    (lag, rows): (Duration, List<Text>) = each(
+      (500ms, ["00:10:00.135Z 65.0000 -17.0000 0.0 16"]),  // as with no repeats
+      (-500ms, ["00:09:59.608Z 65.0000 -17.0000 0.0 4", "00:10:00.100Z 65.0000 -17.0000 3.0 12"]),
+    )
+
+    var repeats = List<Pick>()
+    for i in [5, 6, 9, 10] {
+      name = "SOUTH.{square_code(i)}"
+      Peers.stations.push(Station { ..Peers.stations[i], name })
+      repeats.push(Pick { id: name.replace(".", "/"), station: name, time: felt[i].time + lag })
+    }
+
+    upload_in_any_order(felt, repeats)
+    last = outline()
+    expect last.earthquakes.map(row => copy row["#1 2026-03-01T".size..]) == rows
+    expect last.leftovers == 0
+  })
+}
+
+test "a repeat can withdraw an earthquake if it's earlier than its twin, but not if later" {
+  with_square(large_square, () => {
+    write_volcano(Volcano { ..wide_volcano(), spacing_m: 250, min_stations: 5 })
+    felt = [("C3", 1618), ("C2", 2322), ("B3", 2415), ("C4", 2501), ("B2", 2681)].map(
+      ((code, ms)) => Pick { id: "NORTH/{code}", station: "NORTH.{code}", time: after_origin(ms) }
+    )
+    Peers.upload(felt)
+    first = outline()
+    expect first.changes == "#1 new"
+
+    (lag, expected) = each(
+      (200ms, Outline { ..first, changes: "#1 revised" }),
+      (-200ms, Outline { leftovers: 6, changes: "#1 withdrawn" }),
+    )
+    Peers.upload([Pick { ..felt[4], id: "NORTH/again", time: felt[4].time + lag }])
+    expect outline() == expected
+  })
+}
+
 // ### Carrying on
 
 const hour_ms = 3_600_000
