@@ -16,7 +16,7 @@ with scenarios
 
 // ## The fake networks
 
-type Fault = down | garbles_picks_from(Moment)
+type Fault = down | fails_every_other | garbles_picks_from(Moment)
 
 // A cursor is the number of that network's uploads so far. A window includes its end, as some
 // servers' do.
@@ -27,6 +27,7 @@ shared type Networks {
   are_swapped: Bool = false,  // whether each answers at the other's address
   spellings: Map<Text, Text> = Map(),  // by a pick's id, the JSON to send as its phase
   faults: Map<Text, Fault> = Map(),  // by a network's name
+  request_counts: Map<Text, Int> = Map(),  // by a network's name
   pick_requests: List<(Text, Map<Text, Text>)> = [],  // each one's network and query
 }
 
@@ -93,7 +94,12 @@ Networks is Peers {
   fn respond(edit self, request: PeerRequest) -> FakeResponse {
     name = if (request.peer == "a") != @are_swapped { @names.0 } else { @names.1 }
     fault = copy @faults.get(name)
-    if fault is some(:down) { return FakeResponse { status: 503 } }
+    @request_counts.increment(name)
+    if fault is some(:down)
+        or (fault is some(:fails_every_other) and @request_counts[name] % 2 == 1) {
+      return FakeResponse { status: 503 }
+    }
+
     match request.route {
       ["GET", "stations"] => FakeResponse { body: @station_list(name) }
       ["GET", "picks"] => {
@@ -1354,6 +1360,28 @@ test "if a network fails, nothing is printed or saved" {
     failed = run_command(command)
     expect failed.exit_code == 1 and failed.stdout == "" and failed.stderr.contains("B's")
     expect read_file("kept/catalog.json") == saved
+  })
+}
+
+test "a month is fetched from a network that fails every other request" {
+  with_square(small_square, () => {
+    Peers.upload(central_picks())
+    options = each("", "--carry-on")
+    if options != "" { _ = outline() }
+    Peers.faults["SOUTH"] = :fails_every_other
+    result = run_command(
+      "volcano.json kept --from 2026-03-01T00:00:00Z --to 2026-03-31T00:00:00Z {options}"
+    )
+    expect result.exit_code == 0 and result.stderr == ""
+    expect result.stdout.starts_with("Earthquakes from")
+    expect result.stdout.lines()[2].words().list()[..6].join(" ") == "#1 {central_origin} 16"
+  })
+}
+
+test "a network that's down is asked three times for its stations" {
+  with_square(small_square, () => {
+    Peers.faults["SOUTH"] = :down
+    expect run_command(cross_command).exit_code == 1 and Peers.request_counts["SOUTH"] == 3
   })
 }
 
