@@ -1,5 +1,6 @@
 // These tests run the real main against two fake networks, on a simulated machine. Each test begins
 // on 2027-03-01 at 09:00 UTC.
+import random
 import time
 import server/scenarios {
   CommandResult, FakeResponse, PeerRequest, Peers, peer_address, read_file, run_command, write_file,
@@ -16,7 +17,8 @@ with scenarios
 
 // ## The fake networks
 
-type Fault = down | fails_every_other | garbles_picks_from(Moment)
+// `gives` has the status of each of the network's requests, counting from its first.
+type Fault = down | gives(List<u16>) | garbles_picks_from(Moment)
 
 // A cursor is the number of that network's uploads so far. A window includes its end, as some
 // servers' do.
@@ -94,10 +96,11 @@ Networks is Peers {
   fn respond(edit self, request: PeerRequest) -> FakeResponse {
     name = if (request.peer == "a") != @are_swapped { @names.0 } else { @names.1 }
     fault = copy @faults.get(name)
-    @request_counts.increment(name)
-    if fault is some(:down)
-        or (fault is some(:fails_every_other) and @request_counts[name] % 2 == 1) {
-      return FakeResponse { status: 503 }
+    earlier = @request_counts.get(name) else 0
+    @request_counts[name] = earlier + 1
+    if fault is some(:down) { return FakeResponse { status: 503 } }
+    if fault is some(:gives(statuses)) and statuses[earlier] != 200 {
+      return FakeResponse { status: statuses[earlier] }
     }
 
     match request.route {
@@ -1368,13 +1371,34 @@ test "a month is fetched from a network that fails every other request" {
     Peers.upload(central_picks())
     options = each("", "--carry-on")
     if options != "" { _ = outline() }
-    Peers.faults["SOUTH"] = :fails_every_other
+    Peers.faults["SOUTH"] = :gives(List.filled_by(2000, i => if i % 2 == 0 { 503 } else { 200 }))
     result = run_command(
       "volcano.json kept --from 2026-03-01T00:00:00Z --to 2026-03-31T00:00:00Z {options}"
     )
     expect result.exit_code == 0 and result.stderr == ""
     expect result.stdout.starts_with("Earthquakes from")
     expect result.stdout.lines()[2].words().list()[..6].join(" ") == "#1 {central_origin} 16"
+  })
+}
+
+test "every request gets three tries, however many have failed before it" (
+  seed: u32,
+  is_last_refused: Bool,
+) {
+  // The request for the stations and each of 180 for picks fails up to twice before it succeeds.
+  busy: [u16] = [429, 500, 502, 503, 504]
+  var rng = random.new(seed), statuses = List<u16>()
+  for _ in 0..180 {
+    for _ in 0..rng.below(3) { statuses.push(busy[rng.below(busy.size)]) }
+    statuses.push(200)
+  }
+
+  statuses.extend([503, 503, if is_last_refused { 503 } else { 200 }])
+  with_tool(() => {
+    Peers.faults["B"] = :gives(statuses)
+    result = run_command("{command} --to 2027-03-01T03:00:00Z --window 1m")
+    expect Peers.request_counts["B"] == statuses.size
+    expect result.exit_code == if is_last_refused { 1 } else { 0 }
   })
 }
 
