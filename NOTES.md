@@ -11,6 +11,7 @@
 8. A report from a run in which a network failed always says so.
 9. A network's failure never costs me a pick or a station that the catalog already has.
 10. Silence only decides whether an earthquake is listed. My list is the one that I'd get with no limit on silence, less the earthquakes that have too many silent stations.
+11. Every request gets its three tries where that may help, however many have failed before it.
 
 ## Other rules
 - In choosing a place, and where earthquakes compete for a pick, more stations win, then more S arrivals, then smaller timing errors.

@@ -71,7 +71,7 @@ A station that's online but hasn't uploaded yet looks silent, so an earthquake m
 The picks can't always show that an earthquake is outside the grid. Such an earthquake may be held back, listed "at the grid's edge", or still misplaced or split. The cure is a larger grid.
 
 ## When one network is down
-A network fails if it can't be reached, refuses a request or sends a bad reply, after three tries where that may help. That usually ends the run with 1, with no report and nothing saved. With `--carry-on`, the run goes on with the other network, and prints, saves and exits as usual. The message about the failure goes to standard error, and the report begins with a line like this one, and then a blank line:
+A network fails if it can't be reached, refuses a request or sends a bad reply, after three tries where that may help. Every request has its own three, however many have failed before it. A network's failure usually ends the run with 1, with no report and nothing saved. With `--carry-on`, the run goes on with the other network, and prints, saves and exits as usual. The message about the failure goes to standard error, and the report begins with a line like this one, and then a blank line:
 
     SOUTH failed in this run, so its latest picks are missing.
 
@@ -164,6 +164,7 @@ The rules are numbered as in NOTES.md, and src/rules.stet states rules 1 to 3 fo
 - The geometry, the travel times and the tolerances.
 - That an S speed changes nothing where there are no S picks.
 - The report's text, and that someone who reads every report has seen each earthquake's latest place.
+- That every request gets its three tries (rule 11).
 - The requests and replies, how phases are read, and that a catalog reads back as it was saved.
 - That crashes, network failures and two runs at once leave the catalog whole.
 

@@ -34,7 +34,8 @@ data PickList is Json { picks: List<SentPick> }
 pub data Listing { bookmark: Bookmark, stations: List<Station> }
 
 pub fn at(url: Url) -> Network {
-  retry = web.Retry { max_attempts: 3, statuses: [429, 500, 502, 503, 504] }
+  // A budget would stop the retries partway through a long fetch from a flaky network.
+  retry = web.Retry { max_attempts: 3, statuses: [429, 500, 502, 503, 504], budget: false }
   Network { api: web.Client { site: web.site(url), timeout: 1m, retry } }
 }
 
