@@ -163,3 +163,23 @@ test "the best group that's on offer always goes next" (
     expect groups(search, mixed) == groups_by_trying_all(search, mixed)
   }
 }
+
+test "the best group goes next in a swarm too" (seed: u32, min_stations: Required) {
+  volcano = Volcano { ..two_wave_volcano(), half_width_m: 1000, max_depth_m: 1000, min_stations }
+  search = Locator(volcano, stations.sites(all_stations(), 100))
+
+  // Exact picks make ties, and missing ones make earthquakes of different sizes.
+  var rng = random.new(seed), felt = List<Pick>()
+  (gap_ms, spread_m, error_ms) = (300 + rng.below(2000), 2000 * rng.below(2), 200 * rng.below(2))
+  tenths_missing = rng.below(5)
+  for i in 0..6 {
+    source = Source { ms: 60_000 + i * gap_ms, north: 1000 - rng.below(spread_m + 1), down: 1000 }
+    for pick in picks_of(source) + s_picks_of(source) {
+      if rng.below(10) < tenths_missing { continue }
+      felt.push(Pick { ..pick, time: pick.time + 1ms * rng.below(error_ms + 1) })
+    }
+  }
+
+  arrivals = burst_of(felt, all_stations()).arrivals
+  expect groups(search, arrivals) == groups_by_trying_all(search, arrivals)
+}

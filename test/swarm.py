@@ -4,6 +4,8 @@ import json
 import math
 import os
 import pathlib
+import random
+import resource
 import sys
 import time
 
@@ -18,15 +20,17 @@ class Swarm(networks.World):
 
     def __init__(self):
         super().__init__(SECONDS, 0, 0, places=40)
+        self.rng = random.Random(4)
         self.stations = [station._replace(outage=None, is_late=False) for station in self.stations]
 
-    def add(self, quake, is_late=False):
-        """Every listing picks both of its waves."""
+    def add(self, quake, is_late=False, error=0):
+        """Every listing picks both of its waves, up to `error` seconds wrong."""
         for station in self.stations:
             distance = math.dist(quake.place, station.place)
             for phase, speed in ((None, networks.KM_PER_SECOND), ("S", networks.S_KM_PER_SECOND)):
-                self.picks.append(networks.Pick(quake.time + distance / speed, str(len(self.picks)),
-                                                station._replace(is_late=is_late), quake, phase))
+                moment = quake.time + distance / speed + self.rng.uniform(-error, error)
+                self.picks.append(networks.Pick(moment, str(len(self.picks)), station._replace(
+                    is_late=is_late or station.is_late), quake, phase))
 
     def serve(self):
         self.picks.sort(key=lambda pick: pick.time)
@@ -54,7 +58,28 @@ def check_long_swarm():
     server.server_close()
 
 
+def check_drawn_swarm(seed):
+    """Wherever a swarm is, and whichever stations are late, it's as quick for each earthquake."""
+    rng, world, count = random.Random(seed), Swarm(), 200
+    late = {station.place for station in rng.sample(world.stations, seed)}
+    world.stations = [station._replace(is_late=station.place in late) for station in world.stations]
+    place, moment = (rng.uniform(-6, 6), rng.uniform(-6, 6), -rng.uniform(2, 8)), 600
+    error = rng.uniform(0, 0.06)
+    for _ in range(count):
+        moment += rng.uniform(1.8, 2.4)
+        world.add(networks.Quake(moment, place), error=error)
+    server = world.serve()
+    before = resource.getrusage(resource.RUSAGE_CHILDREN).ru_utime
+    found = run(f"drawn-{seed}", SECONDS, "1h")
+    assert resource.getrusage(resource.RUSAGE_CHILDREN).ru_utime - before < 0.03 * count
+    assert [arrival_count(quake, "p") for quake in found] == [40 - len(late)] * count
+    server.shutdown()
+    server.server_close()
+
+
 if __name__ == "__main__":
     volcano = json.loads((demo / "askja.json").read_text())
     pathlib.Path("volcano.json").write_text(json.dumps({**volcano, "s_wave_speed_m_per_s": 3100}))
+    for seed in range(4):
+        check_drawn_swarm(seed)
     check_long_swarm()
