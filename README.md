@@ -130,6 +130,12 @@ The picks in a catalog from before phases were kept count as P, until they're se
 
 A pick that's sent again under its id replaces the old one. A pick stays when a network stops sending it, even with `--refetch`, since old picks may exist nowhere else. So one that's corrected to a time outside the catalog's period stays at its old time, and can hold up an earthquake that a fresh catalog wouldn't have.
 
+## What's still slow
+- A swarm with no long pause is searched again in full when any of its picks is added or changed. So one more earthquake costs as much as the whole swarm did.
+- The more that earthquakes overlap, the longer each takes. With P and S picks at 40 stations, 200 earthquakes take about 1 s if they're 2 s apart, 20 s if they're 1 s apart, and 30 s if they come at random, 2 s apart on average.
+- A finer grid slows a swarm down. With `spacing_m` 250 in place of 1000, 100 earthquakes that are 2 s apart take about 10 s.
+- Steady noise is slow, and makes false earthquakes. Ten minutes of random picks at four stations, with `min_stations` at 4, take about 1 s at one pick a second each, 6 s at two, and a minute at five.
+
 ## What's proved, checked and tested
 The rules are numbered as in NOTES.md, and src/rules.stet states rules 1 to 3 for a finished list.
 
@@ -157,7 +163,7 @@ The rules are numbered as in NOTES.md, and src/rules.stet states rules 1 to 3 fo
 **Checked on every run,** before the report is printed or anything is saved, by an audit of the whole catalog: every earthquake is sound, as in rules 1 to 3 above, and no two share a pick or a number. It's proved that a catalog that breaks one of those can't pass. That a good one does pass is only tested. The audit doesn't look at silent stations, and can't tell that an earthquake is missing, or is listed twice with different picks.
 
 **Only tested:**
-- That earthquakes are found, in the right place, and that the better one gets a pick that two could use. A generated test compares the grouping with one that searches everything again after each earthquake. Another compares the search's numbers of stations and S arrivals with trying every origin, and another checks that S picks never leave the search with fewer stations.
+- That earthquakes are found, in the right place, and that the better one gets a pick that two could use. A generated test compares the grouping with one that searches everything again after each earthquake, in noise and in swarms. Another compares the search's numbers of stations and S arrivals with trying every origin, and another checks that S picks never leave the search with fewer stations.
 - That each appears once and is the same however its P and S picks were split among windows and runs. Generated tests compare a series of runs with a single one, a search that reuses the last run's results with one that doesn't, and a search that's split at long pauses with one over everything. Another repeats any of an earthquake's picks over several runs, and another checks that repeats which are no earlier than their twins leave each earthquake as it was.
 - That silence only decides whether an earthquake is listed. A generated test compares the list with the one that has no limit on silence, and with one where no station is online. Another checks that an earthquake with exact picks is listed whole or not at all, whichever of them are late.
 - That a run does carry on when it should, that it uses nothing that the failed network sent, and that a later run catches up. The generated series of runs includes some in which either network fails, and still has to end with what a single run finds.
@@ -168,4 +174,4 @@ The rules are numbered as in NOTES.md, and src/rules.stet states rules 1 to 3 fo
 - The requests and replies, how phases are read, and that a catalog reads back as it was saved.
 - That crashes, network failures and two runs at once leave the catalog whole.
 
-test/truth.py runs the built program on a made-up month (176,000 picks, about 3 s), a swarm (2,000 earthquakes in six hours, about 8 s) and a day that one network picks again, and compares each report with the saved catalog. It finds over 99% of the earthquakes, typically within 0.7 km. test/s_waves.py does the same for a day and a short swarm in which stations also pick 70% of the S waves, which brings the typical error in depth from 0.4 km to 0.3 km. slow/s_waves.py has the month (264,000 picks, about 6 s) and the whole swarm (about 30 s) with S picks. test/carry_on.py takes each network down for half of a day and brings it back, and slow/carry_on.py does that for the month, at 2 to 4 s a run. All those picks are made with the speeds in the settings, and no real data has been tried. Steady noise is much slower, and makes false earthquakes: ten minutes of random picks at four stations, with `min_stations` at 4, take about 1 s at one pick a second each, 12 s at two, and minutes at five.
+test/truth.py runs the built program on a made-up month (176,000 picks, about 2 s), a swarm (2,000 earthquakes in six hours, about 3 s) and a day that one network picks again, and compares each report with the saved catalog. It finds over 99% of the earthquakes, typically within 0.7 km. test/s_waves.py does the same for a day and a short swarm in which stations also pick 70% of the S waves, which brings the typical error in depth from 0.4 km to 0.3 km. slow/s_waves.py has the month (264,000 picks, about 3 s) and the whole swarm (about 6 s) with S picks. test/swarm.py times a swarm of 1,000 earthquakes, 2 s apart, with P and S picks at 40 stations (96,000 picks, about 6 s), and shorter ones in other places. test/carry_on.py takes each network down for half of a day and brings it back, and slow/carry_on.py does that for the month, at 2 to 4 s a run. All those picks are made with the speeds in the settings, and no real data has been tried.

@@ -1,5 +1,5 @@
 #!/usr/bin/env python3
-# As test/s_waves.py, but on a whole month and a long swarm, which take about two minutes. Run it in
+# As test/s_waves.py, but on a whole month and a long swarm, which take about a minute. Run it in
 # an empty folder, with PROGRAM set to the built program, PORT to a free port and URL to its address.
 import pathlib
 import sys

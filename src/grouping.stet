@@ -23,9 +23,16 @@ fn best_possible_rank(search: Locator, arrivals: [Arrival], is_taken: [Bool], fi
 type Queue {
   heap: Heap<Rank>,
   ranks: List<Rank?>,  // by arrival; any other rank that the heap has for it is out of date
+
+  // By arrival, once it's been searched from: a score that its group can never beat. Losing
+  // arrivals to other groups can make its timing errors smaller, but can't add a station or an S
+  // arrival.
+  ceilings: List<Score?>,
 }
 
-fn Queue.new(size: Size) -> Queue { Queue { heap: Heap(), ranks: List.filled(size, none) } }
+fn Queue.new(size: Size) -> Queue {
+  Queue { heap: Heap(), ranks: List.filled(size, none), ceilings: List.filled(size, none) }
+}
 
 fn Queue.push(edit self, rank: Rank) {
   @ranks[rank.first] = rank
@@ -45,10 +52,38 @@ fn Queue.pop(edit self) -> Size? {
 // Has an arrival wait with its best possible rank, unless it's waiting with one as good already.
 fn Queue.offer(edit self, search: Locator, arrivals: [Arrival], is_taken: [Bool], first: Size) {
   if arrivals[first].phase != :p { return }
-  rank = best_possible_rank(search, arrivals, is_taken, first)
+  var rank = best_possible_rank(search, arrivals, is_taken, first)
+  if @ceilings[first] is some(ceiling) and rank.score < ceiling { rank.score = ceiling }
   if -rank.score.minus_stations < search.volcano.min_stations { return }
   if @ranks[first] is some(waiting) and waiting <= rank { return }
   @push(rank)
+}
+
+// Returns the best group of an arrival that has just been popped. If that's none, the arrival waits
+// again, unless it can have no group.
+//
+// In a swarm, every guess has every station. So the first search from an arrival only looks for a
+// group with as many stations as the next in line, which is quickly ruled out, and the arrival is
+// usually taken before its turn comes again. Later searches are in full, since coming down one
+// station at a time can cost more than it saves.
+fn Queue.search_from(
+  edit self,
+  search: Locator,
+  arrivals: [Arrival],
+  is_taken: [Bool],
+  first: Size,
+) -> Group? {
+  next_stations = -(@heap.peek()?.score.minus_stations else 0)
+  at_least = if @ceilings[first] is none { next_stations } else { 0 }
+  best = search.best_group(arrivals, is_taken, first, at_least)
+  @ceilings[first] = if best is some(group) {
+    Score { ..group.fit.score(), misfit: 0 }
+  } else {
+    Score { minus_stations: 1 - at_least, minus_s_arrivals: -arrivals.size, misfit: 0 }
+  }
+
+  if best is none { @offer(search, arrivals, is_taken, first) }
+  best
 }
 
 // Returns the free arrivals whose own group could have used one of this group's. Losing that can
@@ -94,7 +129,7 @@ pub fn groups(search: Locator, arrivals: [Arrival]) -> List<Group> {
     if is_taken[first] { continue }
 
     // Its rank was a guess, or other groups may have taken some of its arrivals since.
-    group = search.best_group(arrivals, is_taken, first) else continue
+    group = waiting.search_from(search, arrivals, is_taken, first) else continue
     rank = Rank { score: group.fit.score(), first }
     if waiting.heap.peek() is some(rival) and rival < rank {
       waiting.push(rank)

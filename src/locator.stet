@@ -351,9 +351,15 @@ pub proof fn group_is_within_span(search: Locator, group: Group, arrivals: [Arri
   }
 }
 
-// Returns the best group of free arrivals whose first P is `first`, if there is any. It isn't told
-// which stations were listening, so silence plays no part.
-pub fn Locator.best_group(self, arrivals: [Arrival], is_taken: [Bool], first: Size) -> Group? {
+// Returns the best group of free arrivals whose first P is `first`, if it has `at_least` stations.
+// It isn't told which stations were listening, so silence plays no part.
+pub fn Locator.best_group(
+  self,
+  arrivals: [Arrival],
+  is_taken: [Bool],
+  first: Size,
+  at_least: Int = 0,
+) -> Group? {
   require first < is_taken.size and not is_taken[first]
   claim if result is some(group) { @is_sound(group, arrivals) }
   claim if result is some(group) {
@@ -363,9 +369,10 @@ pub fn Locator.best_group(self, arrivals: [Arrival], is_taken: [Bool], first: Si
   companions = @companions(arrivals, is_taken, first)
   counts = @agreement(arrivals, first, companions)
 
+  fewest = max(at_least, @volcano.min_stations)
   var best: Group? = none
-  for node in most_promising_first(counts, @volcano.min_stations) {
-    needed = max(best?.fit.station_count() else 0, @volcano.min_stations)
+  for node in most_promising_first(counts, fewest) {
+    needed = max(best?.fit.station_count() else 0, fewest)
     if counts[node] < needed { break }
     votes = @votes_at(node, arrivals, first, companions)
     for candidate in fit.fits_with(@vote(node, arrivals, first), votes, needed) {
