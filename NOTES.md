@@ -17,14 +17,13 @@
 - In choosing a place, and where earthquakes compete for a pick, more stations win, then more S arrivals, then smaller timing errors.
 - If a station has several arrivals of one wave that fit, the one nearest the middle of all that fit, P and S alike, is used, which may not have the smallest error.
 - A P wave's distance is rounded down to the meter, as it always was, and an S wave's to the centimeter. Both travel times are then rounded to the millisecond.
-- The grid's top is at sea level. An earthquake above that is put below it, with no note.
 - A phase has to be spelled exactly, so "p", "Pn" and "" are neither P nor S. The catalog only keeps whether it's P, S or neither, so a change from "P" to "Pg" is no correction.
 - A chain of stations, each within `same_station_m` of the next, is one physical station. That depends on their places alone, whether or not they were online. Codes and heights play no part.
 - A shared station goes by its earliest pick of each wave, at the position of the listing whose name sorts first. It's offline if either network says so.
 - The networks serve the JSON protocol that README.md gives.
 - A station counts against an earthquake if it was online when the P wave could have come, picked neither wave when that wave could have come, and is nearer to the origin than the stations whose P arrivals make up the required number. `max_silent_stations` of those are allowed. A pick that's neither P nor S never shows that a station felt something, and nor does an S pick if no S speed is set.
 - A station counts as online only within one of its `online` periods. With none, it never counts against an earthquake, and its picks are still used.
-- A station that's no longer listed keeps its old picks, and is offline from the end of the last run that listed it. A changed position applies to all of a station's picks.
+- A station that's no longer listed keeps its old picks, and is offline from the end of the last run that listed it.
 - A pick that's sent again under its id replaces the old one, phase and all. A pick stays when a network stops sending it, even with `--refetch`, since old picks may exist nowhere else. If a correction moves a pick out of the catalog's period, the old one stays until the new time is fetched.
 - A pick from a station that isn't listed is left over until the station is.
 - Times and `--window` are rounded down to the millisecond, and `--to` stops at the present.

@@ -130,6 +130,25 @@ The picks in a catalog from before phases were kept count as P, until they're se
 
 A pick that's sent again under its id replaces the old one. A pick stays when a network stops sending it, even with `--refetch`, since old picks may exist nowhere else. So one that's corrected to a time outside the catalog's period stays at its old time, and can hold up an earthquake that a fresh catalog wouldn't have.
 
+## Other limits
+**Finding earthquakes**
+- More stations win. So two small earthquakes a few seconds apart can be listed as one, in a wrong place, and one stray pick can move a small earthquake by kilometers.
+- A glitch that makes every station pick at once can be listed as an earthquake, even with no note.
+- A place that the picks can't pin down gets no note. If the stations are in a line, an earthquake may be put on the wrong side of it.
+- The grid's top is at sea level. An earthquake above that is put at or below it, with no note.
+- One run with a slip in the settings can withdraw earthquakes, which come back under new numbers.
+
+**Stations**
+- A station's new position applies to its old picks too, so really moving a station can move earlier earthquakes.
+- A pick that's neither P nor S, such as "Pn", doesn't keep its station from being silent.
+- A listing that's dropped or renamed keeps its physical station offline from then on, so that station is never silent again.
+
+**Networks**
+- One bad pick, such as a time with no zone, fails its whole network for as long as it's sent.
+- A network that accepts a connection and never answers delays the report by three minutes, even with `--carry-on`.
+- A network that's down can still hold back an earthquake from before it failed, if its stations hadn't uploaded.
+- Late uploads are asked for in one request, whatever `--window` is. If a network refuses so long a period, it fails in every run without `--refetch`.
+
 ## What's still slow
 - A swarm with no long pause is searched again in full when any of its picks is added or changed. So one more earthquake costs as much as the whole swarm did.
 - The more that earthquakes overlap, the longer each takes. With P and S picks at 40 stations, 200 earthquakes take about 1 s if they're 2 s apart, 20 s if they're 1 s apart, and 30 s if they come at random, 2 s apart on average.
