@@ -171,7 +171,7 @@ The rules are numbered as in NOTES.md, and src/rules.stet states rules 1 to 3 fo
 - *Rule 7: a run that fails leaves the catalog whole.* The catalog is only saved after it has passed the audit and its report has been printed. Apart from making and locking the folder, nothing else writes a file. That a crash during the save does no harm is only tested.
 - *Rule 8: a report says when a network has failed.* After a failure, a report is only made with `--carry-on`, and it begins with the "failed in this run" line. It's only tested that the line names the right network, and isn't there when both have answered.
 - *Rule 9: a failure loses no pick or station.* A saved catalog has a pick for every id, and a station for every name, that the loaded one had. That a failed network's picks and places are also unchanged is only tested.
-- *Rule 10: too much silence holds an earthquake back.* No earthquake that the search returns names more than `max_silent_stations` silent stations. The rest of the rule is only tested.
+- *Rule 10: too much silence holds an earthquake back.* Of the earthquakes that a search chooses, it keeps just those that name at most `max_silent_stations` silent stations. That the choice is the same whatever the limit is only tested.
 
 **What the proofs leave out.** They don't rule out a panic, and they don't say that any earthquake is found. They take the geometry, the travel times, the tolerances and the limits for repeats as the code works them out. Apart from rule 8's line, they don't cover the report's text or the saved JSON. They also go by what the search is given, so these steps before it are only tested:
 - Every planned window is asked for, and a network that's back is asked for the right time.

@@ -93,8 +93,29 @@ fn earthquake_of(group: Group, burst: Burst, search: Locator, sites: [Site]) -> 
   quake
 }
 
-// An earthquake with too many silent stations is held back. That's only decided once all the groups
-// are chosen, or else its arrivals would go to make earthquakes in places that they fit worse.
+spec fn share_no_pick(all: [Earthquake]) -> Bool {
+  every i in 0..all.size {
+    every j in 0..i { rules.share_no_pick(all[i], all[j]) }
+  }
+}
+
+// An earthquake with too many silent stations is held back. That's only decided once all are
+// chosen, or else its arrivals would go to make earthquakes in places that they fit worse.
+fn not_held_back(take chosen: List<Earthquake>, max_silent: Int) -> List<Earthquake> {
+  claim every quake in result {
+    quake.silent_stations.size <= max_silent and any other in old chosen { identical(quake, other) }
+  }
+
+  claim every quake in old chosen {
+    quake.silent_stations.size > max_silent or any other in result { identical(quake, other) }
+  }
+
+  claim if share_no_pick(old chosen) { share_no_pick(result) }
+
+  chosen.retain(quake => quake.silent_stations.size <= max_silent)
+  chosen
+}
+
 pub fn earthquakes_in(burst: Burst, search: Locator, sites: [Site]) -> List<Earthquake> {
   proved require search.is_for(sites) and are_sound(burst.arrivals, search.volcano, sites)
   claim every quake in result {
@@ -107,15 +128,13 @@ pub fn earthquakes_in(burst: Burst, search: Locator, sites: [Site]) -> List<Eart
     quake.silent_stations.size <= search.volcano.max_silent_stations
   }
 
-  claim if picks.share_no_pick(burst.arrivals) {
-    every i in 0..result.size {
-      every j in 0..i { rules.share_no_pick(result[i], result[j]) }
-    }
-  }
+  claim if picks.share_no_pick(burst.arrivals) { share_no_pick(result) }
 
-  grouping.groups(search, burst.arrivals)
-    .map(group => earthquake_of(group, burst, search, sites))
-    .filter(quake => quake.silent_stations.size <= search.volcano.max_silent_stations)
+  chosen =
+    grouping.groups(search, burst.arrivals).map(group => earthquake_of(group, burst, search, sites))
+  prove every quake in chosen { rules.fits_its_origin(quake, search.volcano, sites) }
+  prove if picks.share_no_pick(burst.arrivals) { share_no_pick(chosen) }
+  not_held_back(chosen, search.volcano.max_silent_stations)
 }
 
 // What's claimed above of arrivals and sites is what the rules ask of picks and stations.
