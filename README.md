@@ -91,7 +91,7 @@ If several arrivals could take it, the earliest does. If none can, it begins a n
 
 An arrival counts once, and goes by its first pick. Its other picks stay with it, in an earthquake or among the leftovers. `--picks` lists each with its own timing error, but they aren't in "RMS s" or "Worst s". A saved catalog that lists an earthquake twice because of such repeats loses the copy at its next run, and the older number stays.
 
-The picks alone can't tell a repeat from a second earthquake. So two real earthquakes that reach a station that close together share one arrival there, and repeats that are further apart can still make a copy. Nor can they say which of two twins is right. A repeat that's earlier than its twin gives the arrival its time, so it can move an earthquake, or leave that station out of it. Even within the limits above, it can also split an earthquake in two, or withdraw it. The order of uploads makes no difference.
+The picks alone can't tell a repeat from a second earthquake. So two real earthquakes that reach a station that close together share one arrival there, and repeats that are further apart can still make a copy. The picks can't say which of two twins is right, either. A repeat that's earlier than its twin gives the arrival its time, so it can move an earthquake, or leave that station out of it. Even within the limits above, it can also split an earthquake in two, or withdraw it. The order of uploads makes no difference.
 
 ## S waves
 Stations also pick the slower S wave, which pins down the depth that P picks leave loose. To use those picks, set `s_wave_speed_m_per_s`. The catalog keeps each pick's phase either way, so you can add the setting later with no `--refetch`.
