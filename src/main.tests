@@ -2,11 +2,12 @@
 // on 2027-03-01 at 09:00 UTC.
 import random
 import server/scenarios {
-  CommandResult, FakeResponse, PeerRequest, Peers, peer_address, read_file, run_command, write_file,
-  Behavior, check_all_or_nothing, checkpoint, main_host, set_peer, set_peer_behavior, start_command,
+  CommandResult, Peers, peer_address, read_file, run_command, write_file, Behavior,
+  check_all_or_nothing, checkpoint, main_host, set_peer, set_peer_behavior, start_command,
 }
 import ./earthquake { Earthquake }
 import ./end_to_end/fake_networks { Fault, Networks }
+import ./end_to_end/reports { Outline, Report, leftover_rows, pick_rows, report_in, report_of }
 import ./picks { Pick }
 import ./samples {
   Source, all_stations, at_ms, picks_of, s_picks_of, small_volcano, station_at, two_wave_volcano,
@@ -32,21 +33,7 @@ fn with_tool(scene: fn()) {
 
 const command = "volcano.json kept --from 2027-03-01T00:00:00Z"
 
-// Runs a command that has to succeed, and returns its report.
-fn tremors(options: Str = "") -> Text {
-  result = run_command("{command} {options}")
-  expect result.exit_code == 0
-  result.stdout
-}
-
-// Describes the changes at the end of a report, as in "#1 new, #2 revised".
-fn changes_in(printed: Str) -> Text {
-  lines = (printed.cut_text("Changes since the last run").1 else panic("there's a report")).lines()
-  lines[min(2, lines.size)..]
-    .map(line => line.words().list())
-    .map(words => "{words[0]} {words[2]}")
-    .join(", ")
-}
+fn tremors(options: Str = "") -> Report { report_of("{command} {options}") }
 
 // ## Tests
 
@@ -54,13 +41,13 @@ test "a late upload revises one earthquake and completes another" {
   with_tool(() => {
     Peers.upload(picks_of(Source {}, [0, 1, 2, 3]) + picks_of(Source { ms: 900_000 }, [0, 1, 2, 8]))
     first = tremors()
-    expect changes_in(first) == "#1 new" and first.contains("Leftover picks: 4\n")
-    expect changes_in(tremors()) == ""
+    expect first.change_kinds() == "#1 new" and first.leftovers.size == 4
+    expect tremors().change_kinds() == ""
 
     Peers.upload(picks_of(Source {}, [5]) + picks_of(Source { ms: 900_000 }, [5]))
     third = tremors()
-    expect changes_in(third) == "#1 revised, #2 new" and third.contains("Leftover picks: 0\n")
-    expect third.contains("gained 1 pick, 4 to 5 stations")
+    expect third.change_kinds() == "#1 revised, #2 new" and third.leftovers == []
+    expect third.changes[0].contains("gained 1 pick, 4 to 5 stations")
   })
 }
 
@@ -83,8 +70,8 @@ test "only the time that's asked for is shown" {
   with_tool(() => {
     Peers.upload(picks_of(Source {}))
     _ = tremors()
-    printed = run_command("volcano.json kept --from {at_ms(120_000)} --to {at_ms(180_000)}").stdout
-    expect printed.starts_with("Earthquakes from {at_ms(120_000)} to {at_ms(180_000)}: 0\n")
+    report = report_of("volcano.json kept --from {at_ms(120_000)} --to {at_ms(180_000)}")
+    expect report.period == "{at_ms(120_000)} to {at_ms(180_000)}" and report.earthquakes == []
   })
 }
 
@@ -102,7 +89,7 @@ test "no pick is lost where a run would start or end inside a millisecond" {
     Peers.upload([Pick { id: "A/1", station: "A.ASK", time: at_ms(60_000) + 700us }])
     (from, to) = each((at_ms(0), at_ms(60_000) + 500us), (at_ms(60_000) + 500us, at_ms(180_000)))
     expect run_command("volcano.json kept --from {from} --to {to}").exit_code == 0
-    expect tremors("--to 2027-03-01T00:03:00Z").contains("Leftover picks: 1\n")
+    expect tremors("--to 2027-03-01T00:03:00Z").leftovers.size == 1
   })
 }
 
@@ -111,10 +98,8 @@ type Cut = Int where 59_000 <= it <= 64_000
 test "an earthquake appears once, wherever a window ends" (cut: Cut) {
   with_tool(() => {
     Peers.upload(picks_of(Source {}))
-    printed = tremors("--to 2027-03-01T00:03:00Z --picks --window {cut}ms")
-    expect changes_in(printed) == "#1 new"
-    expect printed.contains("Picks in earthquakes: 10\n")
-      and printed.contains("Leftover picks: 0\n")
+    report = tremors("--to 2027-03-01T00:03:00Z --picks --window {cut}ms")
+    expect report.change_kinds() == "#1 new" and report.picks.size == 10 and report.leftovers == []
   })
 }
 
@@ -122,7 +107,7 @@ test "no pick is lost where a window would end inside a millisecond" {
   with_tool(() => {
     time = at_ms(60_000) + each(0us, 400us, 700us)
     Peers.upload([Pick { id: "A/1", station: "A.ASK", time }])
-    expect tremors("--to 2027-03-01T00:03:00Z --window 60000500us").contains("Leftover picks: 1\n")
+    expect tremors("--to 2027-03-01T00:03:00Z --window 60000500us").leftovers.size == 1
   })
 }
 
@@ -137,9 +122,9 @@ test "an earthquake appears once, wherever a run ends" (cut: Cut, starts_with_la
 
     expect run_command("volcano.json kept {part}").exit_code == 0
 
-    printed = tremors("--to 2027-03-01T00:03:00Z --picks")
-    expect printed.contains(".000Z: 1\n") and printed.contains("Picks in earthquakes: 10\n")
-    expect ["", "#1 new", "#1 revised"].has(changes_in(printed))
+    report = tremors("--to 2027-03-01T00:03:00Z --picks")
+    expect report.earthquakes.size == 1 and report.picks.size == 10
+    expect ["", "#1 new", "#1 revised"].has(report.change_kinds())
   })
 }
 
@@ -148,31 +133,31 @@ test "an earthquake that spans two runs' times is listed by the run that finds i
     // The shaking has only reached three stations by the time that the first run ends.
     Peers.upload(picks_of(Source {}))
     first = tremors("--to {at_ms(61_000)} --picks")
-    second = run_command("volcano.json kept --from {at_ms(61_000)} --to {at_ms(180_000)} --picks")
-    expect changes_in(first) == "" and changes_in(second.stdout) == "#1 new"
-    expect second.stdout.count("65.0090   -17.0212") == 1
-    expect second.stdout.contains("Picks in earthquakes: 10\n")
+    second = report_of("volcano.json kept --from {at_ms(61_000)} --to {at_ms(180_000)} --picks")
+    expect first.changes == [] and second.change_kinds() == "#1 new"
+    expect (second.earthquakes + second.outside).count(row => row.contains("65.0090 -17.0212")) == 1
+    expect second.picks.size == 10
   })
 }
 
 test "an outage that's reported late brings back an earthquake, and its denial withdraws it" {
   with_tool(() => {
     Peers.upload(picks_of(Source {}, [4, 5, 6, 7]))
-    expect changes_in(tremors()) == ""
+    expect tremors().change_kinds() == ""
     Peers.lose_power([0, 1])
-    expect changes_in(tremors()) == "#1 new"
+    expect tremors().change_kinds() == "#1 new"
     Peers.stations = all_stations()
-    expect changes_in(tremors()) == "#1 withdrawn"
+    expect tremors().change_kinds() == "#1 withdrawn"
   })
 }
 
 test "a change in the silent note alone is no change to the list" {
   with_tool(() => {
     Peers.upload(picks_of(Source {}, [0, 1, 3, 4, 5]))
-    expect tremors().contains("silent: A.HER")
+    expect tremors().earthquakes[0].contains("silent: A.HER")
     Peers.lose_power([2])
-    printed = tremors()
-    expect changes_in(printed) == "" and not printed.contains("silent")
+    report = tremors()
+    expect report.changes == [] and not report.earthquakes[0].contains("silent")
   })
 }
 
@@ -180,14 +165,14 @@ test "a pick stays if it's no longer sent, or is corrected to outside the catalo
   with_tool(() => {
     felt = picks_of(Source {}, [0, 1, 2, 3])
     Peers.upload(felt)
-    expect changes_in(tremors()) == "#1 new"
+    expect tremors().change_kinds() == "#1 new"
     if each(true, false) {
       Peers.uploads = []
     } else {
       Peers.upload([Pick { ..felt[0], time: at_ms(-1000) }])
     }
 
-    expect changes_in(tremors("--refetch")) == ""
+    expect tremors("--refetch").change_kinds() == ""
     expect saved_catalog("kept").seen.picks == picks.in_time_order(felt)
   })
 }
@@ -210,11 +195,11 @@ test "each network is asked for what came after its own cursor" {
     // One network's cursor gets ahead, and then the other uploads late.
     (ahead, behind) = each(([0, 1, 2, 3], [4, 5]), ([4, 5, 8, 9], [2, 3]))
     Peers.upload(picks_of(Source {}, ahead))
-    expect changes_in(tremors()) == "#1 new"
+    expect tremors().change_kinds() == "#1 new"
 
     Peers.are_swapped = each(false, true)
     Peers.upload(picks_of(Source {}, behind))
-    expect tremors().contains("gained 2 picks, 4 to 6 stations")
+    expect tremors().changes[0].contains("gained 2 picks, 4 to 6 stations")
   })
 }
 
@@ -251,7 +236,7 @@ fn short_run(from: Cut, length: Digit) -> Text {
 }
 
 // Passes the report of each run to `read_report`.
-fn take_steps(steps: [Step], read_report: fn(Str)) {
+fn take_steps(steps: [Step], read_report: fn(Report)) {
   sources = [Source {}, Source { ms: 62_000, north: -2000 }, Source { ms: 66_000, east: 2500 }]
   write_file("volcano.json", json.encode(two_wave_volcano()))
   for step in steps {
@@ -270,24 +255,19 @@ fn take_steps(steps: [Step], read_report: fn(Str)) {
       }
       :lose_power(index) => Peers.lose_power([index])
       :swap_addresses => Peers.are_swapped = not Peers.are_swapped
-      :run(from, length) => {
-        result = run_command(short_run(from, length))
-        expect result.exit_code == 0 and result.stdout.starts_with("Earthquakes from")
-        read_report(result.stdout)
-      }
+      :run(from, length) => read_report(report_of(short_run(from, length)))
       :run_without(is_a, fails_late, from, length) => {
-        if read_file("kept/catalog.json") is none {
-          read_report(run_command(short_run(62_000, 0)).stdout)
-        }
+        if read_file("kept/catalog.json") is none { read_report(report_of(short_run(62_000, 0))) }
 
         name = if is_a { "A" } else { "B" }
         had = saved_from(name)
         Peers.faults[name] = if fails_late { :garbles_picks_from(at_ms(0)) } else { :down }
         result = run_command("{short_run(from, length)} --carry-on")
         Peers.faults = Map()
-        expect result.exit_code == 0 and result.stdout.starts_with("{name} failed in this run")
-        expect saved_from(name) == had
-        read_report(result.stdout)
+        expect result.exit_code == 0 and saved_from(name) == had
+        report = report_in(result.stdout)
+        expect report.failed_network == name
+        read_report(report)
       }
     }
   }
@@ -325,9 +305,9 @@ test "whoever reads every report has seen each earthquake as it is now" (
   with_tool(() => {
     var latest_rows = Map<Text, Text>()
     Peers.upload(picks_of(Source {}, [0, 2, 4, 6]))
-    take_steps(steps + [Step.run(last_from, 9)], printed => {
-      lists = printed.cut_text("Changes since the last run").0
-      rows = lists.lines().filter(line => line.starts_with("#")).map(line => line.words().list())
+    take_steps(steps + [Step.run(last_from, 9)], report => {
+      listed = report.earthquakes + report.outside
+      rows = listed.map(row => row.words().list())
       expect Set.of(rows.map(words => words[0])).size == rows.size
       for words in rows { latest_rows[words[0]] = words[1..8].join(" ") }
 
@@ -358,7 +338,7 @@ test "a pick that's uploaded during a run is found by the next" {
         Peers.upload(picks_of(Source {}, [0, 1, 2, 3]))
       },
     )
-    expect changes_in(tremors()) == "#1 new"
+    expect tremors().change_kinds() == "#1 new"
   })
 }
 
@@ -401,48 +381,22 @@ fn cross_picks(late_ms: Int, numbers: [Int] = [1, 2, 3, 4, 5]) -> List<Pick> {
   })
 }
 
-const cross_command =
+const hour_command =
   "volcano.json kept --from 2026-03-01T00:00:00Z --to 2026-03-01T01:00:00Z --picks"
 
-// The rows of a report, with single spaces.
-data Rows {
-  earthquakes: List<Text>,
-  picks: List<Text>,           // each one's earthquake, id and timing error, sorted
-  leftovers: List<Text> = [],  // their ids
-  changes: List<Text>,
-}
-
-// The words of each row of each section.
-fn sections_of(command_line: Str) -> List<List<List<Text>>> {
-  result = run_command(command_line)
-  expect result.exit_code == 0
-  result.stdout.split_text("\n\n").map(section => {
-    lines = section.lines()
-    lines[min(2, lines.size)..].map(line => line.words().map(word => copy word))
-  })
-}
-
-fn run_on_cross() -> Rows {
-  [earthquakes, used, leftovers, changes] = sections_of(cross_command) else panic("there are four")
-  Rows {
-    earthquakes: earthquakes.map(words => words.join(" ")),
-    picks: used.map(words => "{words[0]} {words[3]} {words[4]}").sorted(),
-    leftovers: leftovers.map(words => copy words[2]),
-    changes: changes.map(words => words.join(" ")),
-  }
+// That hour has all of the catalog's earthquakes, so none is listed outside it.
+fn run_hour(options: Str = "") -> Report {
+  report = report_of("{hour_command} {options}")
+  expect report.outside == []
+  report
 }
 
 fn cross_row(number: Int, late_ms: Int) -> Text {
   "#{number} {after_origin(late_ms)} 65.0000 -17.0000 3.0 5 0.000 0.000"
 }
 
-// Takes each set of picks with its earthquake's number and its timing error.
-fn pick_rows(sets: [(Int, List<Pick>, Str)]) -> List<Text> {
-  sets.flat_map(((number, felt, error)) => felt.map(pick => "#{number} {pick.id} {error}")).sorted()
-}
-
-fn one_earthquake_picked_twice(changes: List<Text>) -> Rows {
-  Rows {
+fn one_earthquake_picked_twice(changes: List<Text>) -> Report {
+  Report {
     earthquakes: ["#1 2026-03-01T00:10:00.000Z 65.0000 -17.0000 3.0 5 0.000 0.000"],
     picks: pick_rows([(1, cross_picks(0), "+0.000"), (1, cross_picks(10), "+0.010")]),
     changes,
@@ -454,9 +408,9 @@ test "an earthquake that's picked again gains the picks, whichever come first" {
     (first, second, details) =
       each((0, 10, "gained 5 picks"), (10, 0, "gained 5 picks, origin time -0.010 s"))
     Peers.upload(cross_picks(first))
-    expect run_on_cross().earthquakes == [cross_row(1, first)]
+    expect run_hour().earthquakes == [cross_row(1, first)]
     Peers.upload(cross_picks(second))
-    expect run_on_cross()
+    expect run_hour()
       == one_earthquake_picked_twice(["#1 2026-03-01T00:10:00.000Z revised {details}"])
   })
 }
@@ -464,9 +418,10 @@ test "an earthquake that's picked again gains the picks, whichever come first" {
 test "picks that are twice the pick error apart are repeats" {
   with_cross(() => {
     Peers.upload(cross_picks(0) + cross_picks(200))
-    rows = run_on_cross()
-    expect rows.earthquakes == [cross_row(1, 0)]
-    expect rows.picks == pick_rows([(1, cross_picks(0), "+0.000"), (1, cross_picks(200), "+0.200")])
+    report = run_hour()
+    expect report.earthquakes == [cross_row(1, 0)]
+    expect report.picks
+      == pick_rows([(1, cross_picks(0), "+0.000"), (1, cross_picks(200), "+0.200")])
   })
 }
 
@@ -474,9 +429,9 @@ test "picks that are further apart are another earthquake" {
   (pick_error_ms, late_ms) = each((100, 201), (0, 10))
   with_cross(pick_error_ms: pick_error_ms, scene: () => {
     Peers.upload(cross_picks(0) + cross_picks(late_ms))
-    rows = run_on_cross()
-    expect rows.earthquakes == [cross_row(1, 0), cross_row(2, late_ms)]
-    expect rows.picks
+    report = run_hour()
+    expect report.earthquakes == [cross_row(1, 0), cross_row(2, late_ms)]
+    expect report.picks
       == pick_rows([(1, cross_picks(0), "+0.000"), (2, cross_picks(late_ms), "+0.000")])
   })
 }
@@ -484,9 +439,9 @@ test "picks that are further apart are another earthquake" {
 test "repeats are measured from the earliest pick, so they don't form a chain" {
   with_cross(() => {
     Peers.upload(cross_picks(0) + cross_picks(150) + cross_picks(300))
-    rows = run_on_cross()
-    expect rows.earthquakes == [cross_row(1, 0), cross_row(2, 300)]
-    expect rows.picks == pick_rows([
+    report = run_hour()
+    expect report.earthquakes == [cross_row(1, 0), cross_row(2, 300)]
+    expect report.picks == pick_rows([
       (1, cross_picks(0), "+0.000"),
       (1, cross_picks(150), "+0.150"),
       (2, cross_picks(300), "+0.000"),
@@ -498,8 +453,8 @@ test "repeats add no stations, and are left over with their arrivals" {
   with_cross(() => {
     felt = cross_picks(0, [1, 2, 3]) + cross_picks(10, [1, 2, 3])
     Peers.upload(felt)
-    rows = run_on_cross()
-    expect rows.earthquakes == [] and rows.leftovers.sorted() == felt.map(pick => pick.id).sorted()
+    report = run_hour()
+    expect report.earthquakes == [] and report.leftovers == leftover_rows(felt)
   })
 }
 
@@ -513,14 +468,15 @@ test "a repeat at a shared station has to be within two tolerances of the first 
     }) else panic("there are two")
 
     Peers.upload(cross_picks(0) + [first, second])
-    rows = run_on_cross()
-    expect rows.earthquakes == [cross_row(1, 0)]
+    report = run_hour()
+    expect report.earthquakes == [cross_row(1, 0)]
 
     others = pick_rows([(1, cross_picks(0), "+0.000"), (1, [first], "+0.400")])
     if is_joined {
-      expect rows.picks == others + ["#1 SOUTH/1050 +0.450"] and rows.leftovers == []
+      expect report.picks == others + pick_rows([(1, [second], "+0.450")])
+        and report.leftovers == []
     } else {
-      expect rows.picks == others and rows.leftovers == ["SOUTH/1149"]
+      expect report.picks == others and report.leftovers == leftover_rows([second])
     }
   })
 }
@@ -530,11 +486,11 @@ test "an earthquake keeps its number if a repeat puts its most picked station ou
     // N2 has half of the picks. They're so early that they only just fit.
     early = [-800, -799, -798, -797].flat_map(ms => cross_picks(ms, [2]))
     Peers.upload(cross_picks(0, [1, 3, 4, 5]) + early)
-    expect run_on_cross().picks.size == 8
+    expect run_hour().picks.size == 8
     Peers.upload(cross_picks(-950, [2]))
-    rows = run_on_cross()
-    expect rows.earthquakes == ["#1 2026-03-01T00:10:00.000Z 65.0000 -17.0000 3.0 4 0.000 0.000"]
-    expect rows.leftovers.size == 5
+    report = run_hour()
+    expect report.earthquakes == ["#1 2026-03-01T00:10:00.000Z 65.0000 -17.0000 3.0 4 0.000 0.000"]
+    expect report.leftovers.size == 5
   })
 }
 
@@ -545,13 +501,13 @@ test "a saved copy is withdrawn by the next run, and its number stays used" {
   with_cross(() => {
     Peers.upload(cross_picks(0) + cross_picks(10))
     write_file("kept/catalog.json", catalog_with_copy)
-    expect run_on_cross() == one_earthquake_picked_twice([
+    expect run_hour() == one_earthquake_picked_twice([
       "#1 2026-03-01T00:10:00.000Z revised gained 5 picks",
       "#2 2026-03-01T00:10:00.010Z withdrawn its picks no longer form an earthquake of their own",
     ])
 
     Peers.upload(cross_picks(60_000))
-    expect run_on_cross().changes == ["#3 2026-03-01T00:11:00.000Z new 5 stations"]
+    expect run_hour().changes == ["#3 2026-03-01T00:11:00.000Z new 5 stations"]
   })
 }
 
@@ -591,22 +547,11 @@ fn cross_s_picks(late_ms: Int, numbers: [Int] = [1, 2, 3, 4, 5]) -> List<Pick> {
   })
 }
 
-// As `run_on_cross`, but each pick has all that follows its id in the report.
-fn run_with_phases(command_line: Str = cross_command) -> Rows {
-  [earthquakes, used, leftovers, changes] = sections_of(command_line) else panic("there are four")
-  Rows {
-    earthquakes: earthquakes.map(words => words.join(" ")),
-    picks: used.map(words => "{words[0]} {words[3..].join(" ")}").sorted(),
-    leftovers: leftovers.map(words => words[2..].join(" ")),
-    changes: changes.map(words => words.join(" ")),
-  }
-}
-
 const at_origin = "#1 2026-03-01T00:10:00.000Z 65.0000 -17.0000 3.0"
 const revised = "#1 2026-03-01T00:10:00.000Z revised"
 
-fn one_earthquake_with_both_waves(changes: List<Text>) -> Rows {
-  Rows {
+fn one_earthquake_with_both_waves(changes: List<Text>) -> Report {
+  Report {
     earthquakes: ["{at_origin} 5 5 0.000 0.000"],
     picks: pick_rows([(1, cross_picks(0), "P +0.000"), (1, cross_s_picks(0), "S +0.000")]),
     changes,
@@ -616,22 +561,22 @@ fn one_earthquake_with_both_waves(changes: List<Text>) -> Rows {
 test "S picks join their earthquake while an S speed is set" {
   with_s_waves(() => {
     Peers.upload(cross_picks(0) + cross_s_picks(0))
-    expect run_with_phases()
+    expect run_hour()
       == one_earthquake_with_both_waves(["#1 2026-03-01T00:10:00.000Z new 5 stations"])
 
     write_settings(none)
-    expect run_with_phases() == Rows {
+    expect run_hour() == Report {
       earthquakes: [cross_row(1, 0)],
       picks: pick_rows([(1, cross_picks(0), "+0.000")]),
-      leftovers: cross_s_picks(0).map(pick => "{pick.id} no S speed is set"),
+      leftovers: leftover_rows(cross_s_picks(0), "no S speed is set"),
       changes: ["{revised} lost 5 picks"],
     }
 
     write_settings(2500)
-    expect run_with_phases() == one_earthquake_with_both_waves(["{revised} gained 5 picks"])
+    expect run_hour() == one_earthquake_with_both_waves(["{revised} gained 5 picks"])
 
     write_settings(5000)
-    refused = run_command(cross_command)
+    refused = run_command(hour_command)
     expect refused.exit_code == 2
       and refused.stderr.contains("must be lower than wave_speed_m_per_s")
   })
@@ -640,14 +585,14 @@ test "S picks join their earthquake while an S speed is set" {
 test "late S picks pin down the depth" {
   with_s_waves(() => {
     Peers.upload(cross_picks(0, ring))
-    expect run_with_phases().earthquakes == [
+    expect run_hour().earthquakes == [
       "#1 2026-03-01T00:10:00.200Z 65.0000 -17.0000 0.0 4 0 0.000 0.000 silent: NORTH.N1=SOUTH.S1",
     ]
 
     Peers.upload(cross_s_picks(0, ring))
-    rows = run_with_phases()
-    expect rows.earthquakes == ["{at_origin} 4 4 0.000 0.000 silent: NORTH.N1=SOUTH.S1"]
-    expect rows.changes == ["{revised} gained 4 picks, moved 3.0 km, origin time -0.200 s"]
+    report = run_hour()
+    expect report.earthquakes == ["{at_origin} 4 4 0.000 0.000 silent: NORTH.N1=SOUTH.S1"]
+    expect report.changes == ["{revised} gained 4 picks, moved 3.0 km, origin time -0.200 s"]
   })
 }
 
@@ -655,18 +600,18 @@ test "S picks don't make up the required number of stations" {
   with_s_waves(() => {
     felt = picks.in_time_order(cross_picks(0, [1, 2, 3]) + cross_s_picks(0))
     Peers.upload(felt)
-    rows = run_with_phases()
-    expect rows.earthquakes == []
-      and rows.leftovers == felt.map(pick => "{pick.id} {pick.phase.label}")
+    report = run_hour()
+    expect report.earthquakes == []
+      and report.leftovers == felt.flat_map(pick => leftover_rows([pick], pick.phase.label))
   })
 }
 
 test "S picks that come after the end of a run join their earthquake in the next" {
   with_s_waves(() => {
     Peers.upload(cross_picks(0) + cross_s_picks(0))
-    expect run_with_phases(cross_command.replace("01:00:00Z", "00:10:01.500Z")).earthquakes
+    expect report_of(hour_command.replace("01:00:00Z", "00:10:01.500Z")).earthquakes
       == ["{at_origin} 5 1 0.000 0.000"]
-    expect run_with_phases() == one_earthquake_with_both_waves(["{revised} gained 4 picks"])
+    expect run_hour() == one_earthquake_with_both_waves(["{revised} gained 4 picks"])
   })
 }
 
@@ -674,20 +619,21 @@ test "an S counts in the origin time and the errors if it fits, and is left over
   with_s_waves(() => {
     (late_ms, row, leftovers): (Int, Text, List<Text>) = each(
       (100, "#1 2026-03-01T00:10:00.010Z 65.0000 -17.0000 3.0 5 5 0.030 0.090", []),
-      (2000, "{at_origin} 5 4 0.000 0.000", ["NORTH/N2S+2000 S"]),
+      (2000, "{at_origin} 5 4 0.000 0.000", leftover_rows(cross_s_picks(2000, [2]), "S")),
     )
     Peers.upload(cross_picks(0) + cross_s_picks(0, [1, 3, 4, 5]) + cross_s_picks(late_ms, [2]))
-    rows = run_with_phases()
-    expect rows.earthquakes == [row] and rows.leftovers == leftovers
+    report = run_hour()
+    expect report.earthquakes == [row] and report.leftovers == leftovers
   })
 }
 
 test "five stations beat four with four S arrivals" {
   with_s_waves(() => {
     Peers.upload(cross_picks(-900, [1]) + cross_picks(0, ring) + cross_s_picks(700, ring))
-    rows = run_with_phases()
-    expect rows.earthquakes == ["#1 2026-03-01T00:09:59.974Z 65.0000 -17.0000 0.0 5 0 0.236 0.274"]
-    expect rows.leftovers == cross_s_picks(700, ring).map(pick => "{pick.id} S")
+    report = run_hour()
+    expect report.earthquakes
+      == ["#1 2026-03-01T00:09:59.974Z 65.0000 -17.0000 0.0 5 0 0.236 0.274"]
+    expect report.leftovers == leftover_rows(cross_s_picks(700, ring), "S")
   })
 }
 
@@ -697,17 +643,19 @@ test "an S arrival takes its repeats, but no P and no other phase" {
     amplitude = Pick { ..cross_picks(0, [4])[0], id: "NORTH/IAML", phase: :other }
     Peers.spellings = Map.of_pairs([(shared.id, `"Sg"`), (amplitude.id, `"IAML"`)])
     Peers.upload(cross_picks(0) + cross_s_picks(0) + [shared, amplitude])
-    Peers.upload(cross_s_picks(200, [2]) + cross_s_picks(-990, [3]))
+    (repeat, stray) = (cross_s_picks(200, [2]), cross_s_picks(-990, [3]))
+    Peers.upload(repeat + stray)
 
     plain = one_earthquake_with_both_waves(["#1 2026-03-01T00:10:00.000Z new 5 stations"])
-    expect run_with_phases() == Rows {
+    joined = pick_rows([(1, [shared], "S +0.800"), (1, repeat, "S +0.200")])
+    expect run_hour() == Report {
       ..plain,
-      picks: (plain.picks + ["#1 SOUTH/Sg S +0.800", "#1 NORTH/N2S+200 S +0.200"]).sorted(),
-      leftovers: ["NORTH/IAML ? the phase isn't P or S", "NORTH/N3S+-990 S"],
+      picks: (plain.picks + joined).sorted(),
+      leftovers: leftover_rows([amplitude], "? the phase isn't P or S") + leftover_rows(stray, "S"),
     }
 
     Peers.spellings[amplitude.id] = "7"
-    expect run_command("{cross_command} --refetch").exit_code == 1
+    expect run_command("{hour_command} --refetch").exit_code == 1
   })
 }
 
@@ -715,9 +663,9 @@ test "a station that only picked the S wave isn't silent" {
   with_s_waves(() => {
     write_settings(max_silent_stations: 0)
     Peers.upload(cross_picks(0, ring) + cross_s_picks(0, ring))
-    expect run_with_phases().earthquakes == []
+    expect run_hour().earthquakes == []
     Peers.upload(cross_s_picks(0, [1]))
-    expect run_with_phases().earthquakes == ["{at_origin} 4 5 0.000 0.000"]
+    expect run_hour().earthquakes == ["{at_origin} 4 5 0.000 0.000"]
   })
 }
 
@@ -728,16 +676,16 @@ test "an old catalog's picks are P picks, until their phases are fetched" {
   with_s_waves(() => {
     Peers.upload(cross_picks(0) + cross_s_picks(0))
     write_file("kept/catalog.json", catalog_without_phases)
-    rows = run_with_phases()
-    expect rows.changes == []
-      and rows.earthquakes == [
+    report = run_hour()
+    expect report.changes == []
+      and report.earthquakes == [
         "{at_origin} 5 0 0.000 0.000",
         "#2 2026-03-01T00:10:01.200Z 65.0000 -17.0000 0.0 5 0 0.000 0.000",
       ]
 
     is_sent_again = each(false, true)
     if is_sent_again { Peers.upload(cross_s_picks(0)) }
-    expect run_with_phases(if is_sent_again { cross_command } else { "{cross_command} --refetch" })
+    expect run_hour(if is_sent_again { "" } else { "--refetch" })
       == one_earthquake_with_both_waves([
         "{revised} gained 5 picks",
         "#2 2026-03-01T00:10:01.200Z withdrawn its picks no longer form an earthquake of their own",
@@ -805,28 +753,13 @@ fn late_picks() -> List<Pick> { central_picks().filter(pick => is_late(pick)) }
 
 const central_origin = "2026-03-01T00:09:59.999Z 65.0000 -17.0000 2.0"
 
-// A report in brief.
-data Outline {
-  earthquakes: List<Text> = [],  // their rows, without the timing errors
-  leftovers: Int = 0,
-  changes: Text = "",  // as in "#1 new, #2 revised"
-}
-
-fn outline(command_line: Str = cross_command) -> Outline {
-  [earthquakes, _, leftovers, changes] = sections_of(command_line) else panic("there are four")
-  Outline {
-    earthquakes: earthquakes.map(words => (words[..6] + words[8..]).join(" ")),
-    leftovers: leftovers.size,
-    changes: changes.map(words => "{words[0]} {words[2]}").join(", "),
-  }
-}
-
 test "an earthquake is held back whole until its nearest stations have uploaded" {
   with_square(small_square, () => {
     Peers.upload(prompt_picks())
-    expect outline() == Outline { leftovers: 13 }
+    expect run_hour().outline() == Outline { leftovers: 13 }
     Peers.upload(late_picks())
-    expect outline() == Outline { earthquakes: ["#1 {central_origin} 16"], changes: "#1 new" }
+    expect run_hour().outline()
+      == Outline { earthquakes: ["#1 {central_origin} 16 0.001 0.001"], changes: "#1 new" }
   })
 }
 
@@ -841,8 +774,10 @@ test "it's listed without them if more may be silent, or one is offline" {
       "NORTH.B3 NORTH.C2"
     }
 
-    expect outline()
-      == Outline { earthquakes: ["#1 {central_origin} 13 silent: {silent}"], changes: "#1 new" }
+    expect run_hour().outline() == Outline {
+      earthquakes: ["#1 {central_origin} 13 0.001 0.001 silent: {silent}"],
+      changes: "#1 new",
+    }
   })
 }
 
@@ -854,9 +789,10 @@ test "the saved parts of a split earthquake are withdrawn by the next run" {
   with_square(small_square, () => {
     Peers.upload(prompt_picks())
     write_file("kept/catalog.json", catalog_with_split)
-    expect outline() == Outline { leftovers: 13, changes: "#1 withdrawn, #2 withdrawn" }
+    expect run_hour().outline() == Outline { leftovers: 13, changes: "#1 withdrawn, #2 withdrawn" }
     Peers.upload(late_picks())
-    expect outline() == Outline { earthquakes: ["#3 {central_origin} 16"], changes: "#3 new" }
+    expect run_hour().outline()
+      == Outline { earthquakes: ["#3 {central_origin} 16 0.001 0.001"], changes: "#3 new" }
   })
 }
 
@@ -865,9 +801,9 @@ test "the picks of an earthquake that's held back go to no other" {
     Peers.upload(prompt_picks())
     Peers.upload(central_picks()
       .map(pick => Pick { ..pick, id: "{pick.id}+3", time: pick.time + 3s }))
-    rows = run_on_cross()
-    expect rows.earthquakes == ["#1 2026-03-01T00:10:02.999Z 65.0000 -17.0000 2.0 16 0.001 0.001"]
-    expect rows.leftovers.sorted() == prompt_picks().map(pick => pick.id)
+    report = run_hour()
+    expect report.earthquakes == ["#1 2026-03-01T00:10:02.999Z 65.0000 -17.0000 2.0 16 0.001 0.001"]
+    expect report.leftovers == leftover_rows(prompt_picks())
   })
 }
 
@@ -884,11 +820,11 @@ test "an earthquake east of the grid is held back until the grid is made larger"
       [6149, 4494, 2908, 1608],
       [6774, 5324, 4080, 3286],
     ]))
-    expect outline() == Outline { leftovers: 16 }
+    expect run_hour().outline() == Outline { leftovers: 16 }
 
     write_volcano(Volcano { ..wide_volcano(), half_width_m: 30_000 })
-    expect outline() == Outline {
-      earthquakes: ["#1 2026-03-01T00:09:59.982Z 65.0000 -16.5972 5.0 16"],
+    expect run_hour().outline() == Outline {
+      earthquakes: ["#1 2026-03-01T00:09:59.982Z 65.0000 -16.5972 5.0 16 0.005 0.012"],
       changes: "#1 new",
     }
   })
@@ -902,12 +838,12 @@ test "a deep earthquake north of the grid is held back, or listed at the edge" {
       [5383, 4813, 4813, 5383],
       [4557, 3869, 3869, 4557],
     ]))
-    expect outline() == Outline { leftovers: 16 }
+    expect run_hour().outline() == Outline { leftovers: 16 }
 
     write_volcano(Volcano { ..wide_volcano(), max_silent_stations: 4 })
     notes = "at the grid's edge; silent: NORTH.C2 NORTH.C3 NORTH.D1 NORTH.D4"
-    expect outline() == Outline {
-      earthquakes: ["#1 2026-03-01T00:10:02.723Z 65.1076 -17.0000 0.0 12 {notes}"],
+    expect run_hour().outline() == Outline {
+      earthquakes: ["#1 2026-03-01T00:10:02.723Z 65.1076 -17.0000 0.0 12 0.151 0.258 {notes}"],
       leftovers: 4,
       changes: "#1 new",
     }
@@ -920,7 +856,7 @@ test "a deep earthquake north of the grid is held back, or listed at the edge" {
 fn upload_in_any_order(one: [Pick], other: [Pick]) {
   is_reversed = each(false, true)
   Peers.upload(if is_reversed { other } else { one })
-  if each(false, true) { _ = outline() }
+  if each(false, true) { _ = run_hour() }
   Peers.upload(if is_reversed { one } else { other })
 }
 
@@ -933,8 +869,14 @@ test "repeats can split an earthquake if they're earlier than their twins, but n
       [4115, 3305, 3305, 4115],
     ])
     (lag, rows): (Duration, List<Text>) = each(
-      (500ms, ["00:10:00.135Z 65.0000 -17.0000 0.0 16"]),  // as with no repeats
-      (-500ms, ["00:09:59.608Z 65.0000 -17.0000 0.0 4", "00:10:00.100Z 65.0000 -17.0000 3.0 12"]),
+      (500ms, ["00:10:00.135Z 65.0000 -17.0000 0.0 16 0.017 0.027"]),  // as with no repeats
+      (
+        -500ms,
+        [
+          "00:09:59.608Z 65.0000 -17.0000 0.0 4 0.000 0.000",
+          "00:10:00.100Z 65.0000 -17.0000 3.0 12 0.000 0.000",
+        ],
+      ),
     )
 
     var repeats = List<Pick>()
@@ -945,7 +887,7 @@ test "repeats can split an earthquake if they're earlier than their twins, but n
     }
 
     upload_in_any_order(felt, repeats)
-    last = outline()
+    last = run_hour().outline()
     expect last.earthquakes.map(row => copy row["#1 2026-03-01T".size..]) == rows
     expect last.leftovers == 0
   })
@@ -958,7 +900,7 @@ test "a repeat can withdraw an earthquake if it's earlier than its twin, but not
       ((code, ms)) => Pick { id: "NORTH/{code}", station: "NORTH.{code}", time: after_origin(ms) }
     )
     Peers.upload(felt)
-    first = outline()
+    first = run_hour().outline()
     expect first.changes == "#1 new"
 
     (lag, expected) = each(
@@ -966,7 +908,7 @@ test "a repeat can withdraw an earthquake if it's earlier than its twin, but not
       (-200ms, Outline { leftovers: 6, changes: "#1 withdrawn" }),
     )
     Peers.upload([Pick { ..felt[4], id: "NORTH/again", time: felt[4].time + lag }])
-    expect outline() == expected
+    expect run_hour().outline() == expected
   })
 }
 
@@ -985,7 +927,7 @@ fn with_first_hour(scene: fn()) {
     _ = Peers.stations.remove(0)
     write_settings(none, max_silent_stations: 0)
     Peers.upload(cross_picks(0, ring) + [south_pick(0)])
-    expect run_on_cross().earthquakes == [cross_row(1, 0)]
+    expect run_hour().earthquakes == [cross_row(1, 0)]
     Peers.upload(cross_picks(hour_ms, ring))
     scene()
   })
@@ -1160,16 +1102,17 @@ test "a network that has been absent is asked for the time that was added at eit
     Peers.upload(cross_picks(-hour_ms, ring) + [south_pick(-hour_ms), south_pick(hour_ms)])
 
     // SOUTH's cursor is then past all its picks, so only a request without it brings them.
-    _ = run_on_cross()
+    _ = run_hour()
     three_hours = "volcano.json kept --from 2026-02-28T23:00:00Z --to 2026-03-01T02:00:00Z"
     Peers.faults["SOUTH"] = :down
-    expect changes_in(run_command("{three_hours} --carry-on {each("", "--refetch")}").stdout)
-      == "#2 new, #3 new"
+    carried = run_command("{three_hours} --carry-on {each("", "--refetch")}")
+    expect report_in(carried.stdout).change_kinds() == "#2 new, #3 new"
 
     // It's asked when it comes back, even in a run that NORTH misses.
     Peers.faults = Map.of_pairs([("NORTH", :down)])
-    back = run_command("{three_hours} --carry-on").stdout
-    expect back.starts_with("NORTH failed") and back.count("gained 1 pick, 4 to 5 stations") == 2
+    back = report_in(run_command("{three_hours} --carry-on").stdout)
+    expect back.failed_network == "NORTH"
+    expect back.changes.count(row => row.contains("gained 1 pick, 4 to 5 stations")) == 2
   })
 }
 
@@ -1269,14 +1212,11 @@ test "a month is fetched from a network that fails every other request" {
   with_square(small_square, () => {
     Peers.upload(central_picks())
     options = each("", "--carry-on")
-    if options != "" { _ = outline() }
+    if options != "" { _ = run_hour() }
     Peers.faults["SOUTH"] = :gives(List.filled_by(2000, i => if i % 2 == 0 { 503 } else { 200 }))
-    result = run_command(
-      "volcano.json kept --from 2026-03-01T00:00:00Z --to 2026-03-31T00:00:00Z {options}"
-    )
-    expect result.exit_code == 0 and result.stderr == ""
-    expect result.stdout.starts_with("Earthquakes from")
-    expect result.stdout.lines()[2].words().list()[..6].join(" ") == "#1 {central_origin} 16"
+    month = "--from 2026-03-01T00:00:00Z --to 2026-03-31T00:00:00Z"
+    expect report_of("volcano.json kept {month} {options}").earthquakes
+      == ["#1 {central_origin} 16 0.001 0.001"]
   })
 }
 
@@ -1304,7 +1244,7 @@ test "every request gets three tries, however many have failed before it" (
 test "a network that's down is asked three times for its stations" {
   with_square(small_square, () => {
     Peers.faults["SOUTH"] = :down
-    expect run_command(cross_command).exit_code == 1 and Peers.request_counts["SOUTH"] == 3
+    expect run_command(hour_command).exit_code == 1 and Peers.request_counts["SOUTH"] == 3
   })
 }
 
@@ -1393,7 +1333,7 @@ test "changes that couldn't be printed are reported again" {
     process = start_command(command)
     process.close_output()
     expect process.wait_for_exit(1m) == 3
-    expect changes_in(tremors()) == "#1 new"
+    expect tremors().change_kinds() == "#1 new"
   })
 }
 
@@ -1401,8 +1341,8 @@ test "a report whose catalog can't be saved is followed by a warning about its n
   with_cross(() => {
     Peers.upload(cross_picks(0))
     main_host().edit_disk(disk => { disk.free_bytes = 0 })
-    result = run_command(cross_command)
-    expect result.exit_code == 3 and changes_in(result.stdout) == "#1 new"
+    result = run_command(hour_command)
+    expect result.exit_code == 3 and report_in(result.stdout).change_kinds() == "#1 new"
     expect result.stderr.starts_with("tremors: can't save the catalog: ")
     expect result.stderr.ends_with("the numbers of new earthquakes in this report don't hold\n")
     expect read_file("kept/catalog.json") is none
@@ -1427,8 +1367,8 @@ test "whatever fails, some run reports the change" {
     Peers.upload(picks_of(Source {}, [5]))
     shaky = simulate(() => run_command("{command} --to 2027-03-01T02:00:00Z"))
     next = tremors("--to 2027-03-01T02:00:00Z --picks")
-    expect shaky.stdout.contains("revised") or changes_in(next) == "#1 revised"
-    expect next.contains("Picks in earthquakes: 5\n")
+    expect shaky.stdout.contains("revised") or next.change_kinds() == "#1 revised"
+    expect next.picks.size == 5
   })
 }
 
@@ -1438,6 +1378,6 @@ test "two runs at once take turns, so only one reports a change" {
     set_peer("a", :slow(1s))
     reports =
       simulate(only: [], () => tasks.map_index(2, _ => tremors("--to 2027-03-01T01:00:00Z")))
-    expect reports.map(printed => changes_in(printed)).sorted() == ["", "#1 new"]
+    expect reports.map(report => report.change_kinds()).sorted() == ["", "#1 new"]
   })
 }
