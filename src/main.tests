@@ -7,7 +7,9 @@ import server/scenarios {
 }
 import ./earthquake { Earthquake }
 import ./end_to_end/fake_networks { Fault, Networks }
-import ./end_to_end/reports { Outline, Report, leftover_rows, pick_rows, report_in, report_of }
+import ./end_to_end/reports {
+  Outline, Report, leftover_rows, pick_rows, report_from, report_in, report_of,
+}
 import ./picks { Pick }
 import ./samples {
   Source, all_stations, at_ms, picks_of, s_picks_of, small_volcano, station_at, two_wave_volcano,
@@ -264,9 +266,8 @@ fn take_steps(steps: [Step], read_report: fn(Report)) {
         Peers.faults[name] = if fails_late { :garbles_picks_from(at_ms(0)) } else { :down }
         result = run_command("{short_run(from, length)} --carry-on")
         Peers.faults = Map()
-        expect result.exit_code == 0 and saved_from(name) == had
-        report = report_in(result.stdout)
-        expect report.failed_network == name
+        report = report_from(result)
+        expect report.failed_network == name and saved_from(name) == had
         read_report(report)
       }
     }
@@ -933,51 +934,39 @@ fn with_first_hour(scene: fn()) {
   })
 }
 
-const two_hours = "--from 2026-03-01T00:00:00Z --to 2026-03-01T02:00:00Z"
-
-// The report has single spaces, and no names of columns.
 fn run_two_hours(options: Str = "--carry-on", folder: Str = "kept") -> CommandResult {
-  result = run_command("volcano.json {folder} {two_hours} {options}")
-  rows = result.stdout.lines()
-    .filter(line => not line.starts_with("No.") and not line.starts_with("Time"))
-    .map(line => line.words().list().join(" "))
-  CommandResult { ..result, stdout: rows.join("\n") }
+  run_command(
+    "volcano.json {folder} --from 2026-03-01T00:00:00Z --to 2026-03-01T02:00:00Z {options}"
+  )
 }
 
-const both_lists = """
-  Earthquakes from 2026-03-01T00:00:00.000Z to 2026-03-01T02:00:00.000Z: 2
-  #1 2026-03-01T00:10:00.000Z 65.0000 -17.0000 3.0 5 0.000 0.000
-  #2 2026-03-01T01:10:00.000Z 65.0000 -17.0000 3.0 5 0.000 0.000
+// The report of those two hours, if both networks have sent their picks of both earthquakes.
+fn whole_report(changes: List<Text>) -> Report {
+  Report {
+    period: "2026-03-01T00:00:00.000Z to 2026-03-01T02:00:00.000Z",
+    earthquakes: [cross_row(1, 0), cross_row(2, hour_ms)],
+    changes,
+  }
+}
 
-  Leftover picks: 0
-
-  Changes since the last run:
-  """
-
-const lists_without_south = """
-  SOUTH failed in this run, so its latest picks are missing.
-
-  Earthquakes from 2026-03-01T00:00:00.000Z to 2026-03-01T02:00:00.000Z: 2
-  #1 2026-03-01T00:10:00.000Z 65.0000 -17.0000 3.0 5 0.000 0.000
-  #2 2026-03-01T01:10:00.200Z 65.0000 -17.0000 0.0 4 0.000 0.000
-
-  Leftover picks: 0
-
-  Changes since the last run:
-  """
+fn report_without_south(changes: List<Text>) -> Report {
+  second = "#2 2026-03-01T01:10:00.200Z 65.0000 -17.0000 0.0 4 0.000 0.000"
+  Report {
+    ..whole_report(changes),
+    failed_network: "SOUTH",
+    earthquakes: [cross_row(1, 0), second],
+  }
+}
 
 fn expect_second_found_without_south(result: CommandResult) {
-  expect result.exit_code == 0
-  expect result.stdout == "{lists_without_south} 1\n#2 2026-03-01T01:10:00.200Z new 4 stations"
+  expect report_from(result) == report_without_south(["#2 2026-03-01T01:10:00.200Z new 4 stations"])
 }
 
 test "--carry-on changes nothing if both networks answer" {
   with_first_hour(() => {
     Peers.upload([south_pick(hour_ms)])
-    expect run_two_hours(each("", "--carry-on")) == CommandResult {
-      exit_code: 0,
-      stdout: "{both_lists} 1\n#2 2026-03-01T01:10:00.000Z new 5 stations",
-    }
+    result = run_two_hours(each("", "--carry-on"))
+    expect report_from(result) == whole_report(["#2 2026-03-01T01:10:00.000Z new 5 stations"])
   })
 }
 
@@ -995,15 +984,14 @@ test "a run carries on without a network, and a later one catches up with it" {
     carried = run_two_hours()
     expect_second_found_without_south(carried)
     expect carried.stderr.contains("503") and carried.stderr == stopped.stderr
-    expect run_two_hours() == CommandResult { ..carried, stdout: "{lists_without_south} 0" }
+    again = run_two_hours()
+    expect report_from(again) == report_without_south([]) and again.stderr == carried.stderr
 
     Peers.faults = Map()
     Peers.pick_requests = []
     details = "gained 1 pick, 4 to 5 stations, moved 3.0 km, origin time -0.200 s"
-    expect run_two_hours("") == CommandResult {
-      exit_code: 0,
-      stdout: "{both_lists} 1\n#2 2026-03-01T01:10:00.000Z revised {details}",
-    }
+    expect report_from(run_two_hours(""))
+      == whole_report(["#2 2026-03-01T01:10:00.000Z revised {details}"])
 
     asked = Peers.pick_requests
       .filter(((name, _)) => name == "SOUTH")
@@ -1017,19 +1005,12 @@ test "a network that's back can have a silent station, which withdraws an earthq
     Peers.faults["SOUTH"] = :down
     expect_second_found_without_south(run_two_hours())
     Peers.faults = Map()
-    expect run_two_hours().stdout == """
-      Earthquakes from 2026-03-01T00:00:00.000Z to 2026-03-01T02:00:00.000Z: 1
-      #1 2026-03-01T00:10:00.000Z 65.0000 -17.0000 3.0 5 0.000 0.000
-
-      Leftover picks: 4
-      2026-03-01T01:10:01.000Z NORTH.N2 NORTH/N2+3600000
-      2026-03-01T01:10:01.000Z NORTH.N3 NORTH/N3+3600000
-      2026-03-01T01:10:01.000Z NORTH.N4 NORTH/N4+3600000
-      2026-03-01T01:10:01.000Z NORTH.N5 NORTH/N5+3600000
-
-      Changes since the last run: 1
-      #2 2026-03-01T01:10:00.200Z withdrawn its picks no longer form an earthquake of their own
-      """
+    reason = "its picks no longer form an earthquake of their own"
+    expect report_from(run_two_hours()) == Report {
+      ..whole_report(["#2 2026-03-01T01:10:00.200Z withdrawn {reason}"]),
+      earthquakes: [cross_row(1, 0)],
+      leftovers: leftover_rows(cross_picks(hour_ms, ring)),
+    }
   })
 }
 
@@ -1047,18 +1028,12 @@ test "the other network may be the one that's down" {
   with_first_hour(() => {
     Peers.upload([south_pick(hour_ms)])
     Peers.faults["NORTH"] = :down
-    result = run_two_hours()
-    expect result.exit_code == 0 and result.stdout == """
-      NORTH failed in this run, so its latest picks are missing.
-
-      Earthquakes from 2026-03-01T00:00:00.000Z to 2026-03-01T02:00:00.000Z: 1
-      #1 2026-03-01T00:10:00.000Z 65.0000 -17.0000 3.0 5 0.000 0.000
-
-      Leftover picks: 1
-      2026-03-01T01:10:00.600Z SOUTH.S1 SOUTH/S1+3600000
-
-      Changes since the last run: 0
-      """
+    expect report_from(run_two_hours()) == Report {
+      ..whole_report([]),
+      failed_network: "NORTH",
+      earthquakes: [cross_row(1, 0)],
+      leftovers: leftover_rows([south_pick(hour_ms)]),
+    }
   })
 }
 
@@ -1106,11 +1081,11 @@ test "a network that has been absent is asked for the time that was added at eit
     three_hours = "volcano.json kept --from 2026-02-28T23:00:00Z --to 2026-03-01T02:00:00Z"
     Peers.faults["SOUTH"] = :down
     carried = run_command("{three_hours} --carry-on {each("", "--refetch")}")
-    expect report_in(carried.stdout).change_kinds() == "#2 new, #3 new"
+    expect report_from(carried).change_kinds() == "#2 new, #3 new"
 
     // It's asked when it comes back, even in a run that NORTH misses.
     Peers.faults = Map.of_pairs([("NORTH", :down)])
-    back = report_in(run_command("{three_hours} --carry-on").stdout)
+    back = report_from(run_command("{three_hours} --carry-on"))
     expect back.failed_network == "NORTH"
     expect back.changes.count(row => row.contains("gained 1 pick, 4 to 5 stations")) == 2
   })
@@ -1128,9 +1103,9 @@ test "an absent network's stations still count in the time that it has sent" {
   with_first_hour(() => {
     Peers.upload(cross_picks(60_000, ring))
     Peers.faults["SOUTH"] = :down
-    printed = run_two_hours().stdout
-    expect printed.contains("Leftover picks: 4\n")
-      and printed.ends_with("run: 1\n#2 2026-03-01T01:10:00.200Z new 4 stations")
+    report = report_from(run_two_hours())
+    expect report.leftovers.size == 4
+      and report.changes == ["#2 2026-03-01T01:10:00.200Z new 4 stations"]
   })
 }
 
@@ -1139,8 +1114,8 @@ test "a catalog from before --carry-on can be carried on" {
     write_file("kept/catalog.json", catalog_without_phases)
     Peers.faults["NORTH"] = :down
     had = saved_from("NORTH")
-    printed = run_two_hours().stdout
-    expect printed.starts_with("NORTH failed") and printed.ends_with("since the last run: 0")
+    report = report_from(run_two_hours())
+    expect report.failed_network == "NORTH" and report.changes == []
     expect saved_from("NORTH") == had
   })
 }
@@ -1174,13 +1149,14 @@ test "whatever fails, a report is whole or says that it isn't, and a later run c
     set_peer(each("a", "b"), :flaky(70), optional: true)
     shaky = simulate(() => run_two_hours())
     if shaky.exit_code == 0 {
-      expect shaky.stdout.starts_with(both_lists)
-        or shaky.stdout.starts_with(lists_without_south)
-        or shaky.stdout.starts_with("NORTH failed in this run")
+      lists = Report { ..report_in(shaky.stdout), changes: [] }
+      expect lists == whole_report([])
+        or lists == report_without_south([])
+        or lists.failed_network == "NORTH"
     }
 
     for peer in ["a", "b"] { set_peer(peer, :ok) }
-    expect run_two_hours("").stdout.starts_with(both_lists)
+    expect Report { ..report_from(run_two_hours("")), changes: [] } == whole_report([])
   })
 }
 

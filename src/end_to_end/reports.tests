@@ -1,5 +1,5 @@
 // Reads a printed report, and words the rows that a test expects in one.
-import server/scenarios { run_command }
+import server/scenarios { CommandResult, run_command }
 import /src/picks { Pick }
 
 // Each row has single spaces between its words. A section that wasn't printed has no rows. The
@@ -46,11 +46,17 @@ pub fn report_in(printed: Str) -> Report {
   report
 }
 
+// The run has to have succeeded, and only a network's failure may have been logged.
+pub fn report_from(result: CommandResult) -> Report {
+  expect result.exit_code == 0
+  report = report_in(result.stdout)
+  expect (result.stderr == "") == (report.failed_network is none)
+  report
+}
+
 // Runs a command that has to succeed, with both networks answering.
 pub fn report_of(command_line: Str) -> Report {
-  result = run_command(command_line)
-  expect result.exit_code == 0 and result.stderr == ""
-  report = report_in(result.stdout)
+  report = report_from(run_command(command_line))
   expect report.failed_network is none
   report
 }
