@@ -7,6 +7,7 @@ import server/scenarios {
 }
 import ./earthquake { Earthquake }
 import ./end_to_end/fake_networks { Fault, Networks }
+import ./end_to_end/files { saved_catalog, saved_from, spoil_settings, write_settings }
 import ./end_to_end/reports {
   Outline, Report, leftover_rows, pick_rows, report_from, report_in, report_of,
 }
@@ -23,14 +24,25 @@ with Peers = Networks {}
 
 fn with_tool(scene: fn()) {
   variables: [Str] = ["NETWORK_A_URL={peer_address("a")}", "NETWORK_B_URL={peer_address("b")}"]
-  volcano_json = json.encode(small_volcano())
-  scenarios.run(
-    main,
-    autostart: false,
-    settings: variables,
-    files: [("volcano.json", volcano_json)],
-    scene,
-  )
+  scenarios.run(main, autostart: false, settings: variables, () => {
+    write_settings(small_volcano())
+    scene()
+  })
+}
+
+// The networks are named NORTH and SOUTH, and list these stations.
+fn with_north_and_south(volcano: Volcano, listed: List<Station>, scene: fn()) {
+  with_tool(() => {
+    write_settings(volcano)
+    Peers.names = ("NORTH", "SOUTH")
+    Peers.stations = listed
+    scene()
+  })
+}
+
+// It's at sea level, and has always been online.
+fn station_on(name: Str, latitude: F64, longitude: F64) -> Station {
+  Station { ..station_at(name, 0, 0), latitude, longitude }
 }
 
 const command = "volcano.json kept --from 2027-03-01T00:00:00Z"
@@ -61,10 +73,35 @@ test "a mistake in the setup ends the run with 2" {
     expect run_command("{command} --window 0s").exit_code == 2
     expect run_command("missing.json kept --from 2027-03-01T00:00:00Z").exit_code == 2
 
-    write_file("volcano.json", json.encode(small_volcano()).replace("min_stations", "min_station"))
+    spoil_settings("min_stations", "min_station")
     misspelled = run_command(command)
     expect misspelled.exit_code == 2 and misspelled.stderr.contains("min_station")
     expect read_file("kept/catalog.json") is none
+  })
+}
+
+test "settings have the names in README.md, and those with a default may be left out" {
+  with_tool(() => {
+    required = `"latitude":65,"longitude":-17,"half_width_m":3000,"max_depth_m":3000,`
+      + `"spacing_m":1000,"wave_speed_m_per_s":5000`
+    (others, meant) = each(
+      ("", small_volcano()),
+      (`,"s_wave_speed_m_per_s":null`, small_volcano()),
+      (
+        `,"s_wave_speed_m_per_s":2500,"max_silent_stations":0`,
+        Volcano { ..two_wave_volcano(), max_silent_stations: 0 },
+      ),
+    )
+
+    // The catalog has a fingerprint of the settings that it was searched with.
+    Peers.upload(picks_of(Source {}))
+    write_file("by-hand.json", "\{{required}{others}\}")
+    write_settings(meant)
+    for (settings, folder) in [("by-hand.json", "other"), ("volcano.json", "kept")] {
+      _ = report_of("{settings} {folder} --from {at_ms(0)} --to {at_ms(180_000)}")
+    }
+
+    expect saved_catalog("other") == saved_catalog("kept")
   })
 }
 
@@ -218,21 +255,6 @@ type Step =
   | run(from: Cut, length: Digit)
   | run_without(is_a: Bool, fails_late: Bool, from: Cut, length: Digit)
 
-fn saved_catalog(folder: Str) -> Catalog {
-  json.decode_saved<Catalog>(read_file("{folder}/catalog.json") else panic("it was saved"))
-}
-
-// The saved picks of a network, and its stations' names and places.
-fn saved_from(network: Str) -> (List<Pick>, List<Station>) {
-  seen = saved_catalog("kept").seen
-  (
-    seen.picks.filter(pick => pick.station.starts_with("{network}.")),
-    seen.stations
-      .filter(station => station.name.starts_with("{network}."))
-      .map(station => Station { ..station, online: [] }),
-  )
-}
-
 fn short_run(from: Cut, length: Digit) -> Text {
   "volcano.json kept --from {at_ms(from)} --to {at_ms(from) + 1s * (length + 1)} --window 3s"
 }
@@ -240,7 +262,7 @@ fn short_run(from: Cut, length: Digit) -> Text {
 // Passes the report of each run to `read_report`.
 fn take_steps(steps: [Step], read_report: fn(Report)) {
   sources = [Source {}, Source { ms: 62_000, north: -2000 }, Source { ms: 66_000, east: 2500 }]
-  write_file("volcano.json", json.encode(two_wave_volcano()))
+  write_settings(two_wave_volcano())
   for step in steps {
     match step {
       :upload(quake, is_sent) => for i, pick in picks_of(sources[quake]) {
@@ -345,29 +367,32 @@ test "a pick that's uploaded during a run is found by the next" {
 
 // ### Repeated picks
 
-// NORTH has five stations in a cross, and SOUTH has one at its center. The tolerance is 274 ms,
-// unless the pick error is changed.
-fn with_cross(scene: fn(), pick_error_ms: Int = 100) {
-  with_tool(() => {
-    volcano = Volcano { ..small_volcano(), half_width_m: 2000, max_depth_m: 4000, pick_error_ms }
-    write_file("volcano.json", json.encode(volcano))
-    Peers.names = ("NORTH", "SOUTH")
-    Peers.stations = [
-      ("NORTH.N1", 65.0, -17.0),
-      ("NORTH.N2", 65.03588, -17.0),
-      ("NORTH.N3", 64.96412, -17.0),
-      ("NORTH.N4", 65.0, -16.91521),
-      ("NORTH.N5", 65.0, -17.08479),
-      ("SOUTH.S1", 65.0, -17.0),
-    ].map(((name, latitude, longitude)) => Station {
-      ..station_at(name, 0, 0),
-      latitude,
-      longitude,
-    })
+// The P wave's tolerance is 274 ms.
+fn cross_volcano() -> Volcano {
+  Volcano { ..small_volcano(), half_width_m: 2000, max_depth_m: 4000 }
+}
 
-    Peers.stations[5].online = []
-    scene()
-  })
+const ring = [2, 3, 4, 5]
+
+// N1 is at the cross's center, and those of the ring are 4 km from it.
+fn north_stations(numbers: [Int] = [1, 2, 3, 4, 5]) -> List<Station> {
+  places = [
+    (65.0, -17.0),
+    (65.03588, -17.0),
+    (64.96412, -17.0),
+    (65.0, -16.91521),
+    (65.0, -17.08479),
+  ]
+  numbers.map(number => station_on("NORTH.N{number}", places[number - 1].0, places[number - 1].1))
+}
+
+// It's at the center too.
+fn south_station() -> Station { station_on("SOUTH.S1", 65.0, -17.0) }
+
+// SOUTH's station is never online, so the center is never silent.
+fn with_cross(scene: fn(), pick_error_ms: Int = 100) {
+  listed = north_stations() + [Station { ..south_station(), online: [] }]
+  with_north_and_south(Volcano { ..cross_volcano(), pick_error_ms }, listed, scene)
 }
 
 // Counts from 2026-03-01T00:10:00Z.
@@ -514,29 +539,13 @@ test "a saved copy is withdrawn by the next run, and its number stays used" {
 
 // ### S waves
 
-fn write_settings(s_wave_speed_m_per_s: Int? = 2500, max_silent_stations: Int = 2) {
-  settings = json.object()
-    .put("latitude", 65)
-    .put("longitude", -17)
-    .put("half_width_m", 2000)
-    .put("max_depth_m", 4000)
-    .put("spacing_m", 1000)
-    .put("wave_speed_m_per_s", 5000)
-    .put("s_wave_speed_m_per_s", s_wave_speed_m_per_s)
-    .put("max_silent_stations", max_silent_stations)
-  write_file("volcano.json", settings.finish())
-}
+// The S wave's tolerance is 447 ms.
+fn s_wave_volcano() -> Volcano { Volcano { ..cross_volcano(), s_wave_speed_m_per_s: 2500 } }
 
-// All six stations are online, and the S wave's tolerance is 447 ms.
+// All six of the cross's stations are online.
 fn with_s_waves(scene: fn()) {
-  with_cross(() => {
-    Peers.stations[5].online = Peers.stations[0].online
-    write_settings()
-    scene()
-  })
+  with_north_and_south(s_wave_volcano(), north_stations() + [south_station()], scene)
 }
-
-const ring = [2, 3, 4, 5]
 
 // The S picks that go with `cross_picks`.
 fn cross_s_picks(late_ms: Int, numbers: [Int] = [1, 2, 3, 4, 5]) -> List<Pick> {
@@ -565,7 +574,7 @@ test "S picks join their earthquake while an S speed is set" {
     expect run_hour()
       == one_earthquake_with_both_waves(["#1 2026-03-01T00:10:00.000Z new 5 stations"])
 
-    write_settings(none)
+    write_settings(cross_volcano())
     expect run_hour() == Report {
       earthquakes: [cross_row(1, 0)],
       picks: pick_rows([(1, cross_picks(0), "+0.000")]),
@@ -573,10 +582,10 @@ test "S picks join their earthquake while an S speed is set" {
       changes: ["{revised} lost 5 picks"],
     }
 
-    write_settings(2500)
+    write_settings(s_wave_volcano())
     expect run_hour() == one_earthquake_with_both_waves(["{revised} gained 5 picks"])
 
-    write_settings(5000)
+    spoil_settings("2500", "5000")
     refused = run_command(hour_command)
     expect refused.exit_code == 2
       and refused.stderr.contains("must be lower than wave_speed_m_per_s")
@@ -662,7 +671,7 @@ test "an S arrival takes its repeats, but no P and no other phase" {
 
 test "a station that only picked the S wave isn't silent" {
   with_s_waves(() => {
-    write_settings(max_silent_stations: 0)
+    write_settings(Volcano { ..s_wave_volcano(), max_silent_stations: 0 })
     Peers.upload(cross_picks(0, ring) + cross_s_picks(0, ring))
     expect run_hour().earthquakes == []
     Peers.upload(cross_s_picks(0, [1]))
@@ -700,8 +709,6 @@ fn wide_volcano() -> Volcano {
   Volcano { ..small_volcano(), half_width_m: 12_000, max_depth_m: 12_000, wave_speed_m_per_s: 5500 }
 }
 
-fn write_volcano(volcano: Volcano) { write_file("volcano.json", json.encode(volcano)) }
-
 // The latitudes of rows A to D, and the longitudes of columns 1 to 4.
 data Square { latitudes: [F64; 4], longitudes: [F64; 4] }
 
@@ -714,17 +721,11 @@ fn square_code(index: Size) -> Text { "{["A", "B", "C", "D"][index / 4]}{index %
 
 // NORTH has 16 stations, A1 to D4, and SOUTH has none.
 fn with_square(square: Square, scene: fn()) {
-  with_tool(() => {
-    write_volcano(wide_volcano())
-    Peers.names = ("NORTH", "SOUTH")
-    Peers.stations = List.filled_by(16, i => Station {
-      ..station_at("NORTH.{square_code(i)}", 0, 0),
-      latitude: square.latitudes[i / 4],
-      longitude: square.longitudes[i % 4],
-    })
-
-    scene()
-  })
+  listed = List.filled_by(
+    16,
+    i => station_on("NORTH.{square_code(i)}", square.latitudes[i / 4], square.longitudes[i % 4]),
+  )
+  with_north_and_south(wide_volcano(), listed, scene)
 }
 
 // Takes the milliseconds of each station's pick, row by row.
@@ -768,7 +769,7 @@ test "it's listed without them if more may be silent, or one is offline" {
   with_square(small_square, () => {
     Peers.upload(prompt_picks())
     silent = if each(true, false) {
-      write_volcano(Volcano { ..wide_volcano(), max_silent_stations: 3 })
+      write_settings(Volcano { ..wide_volcano(), max_silent_stations: 3 })
       "NORTH.B2 NORTH.B3 NORTH.C2"
     } else {
       Peers.stations[5].online = []
@@ -823,7 +824,7 @@ test "an earthquake east of the grid is held back until the grid is made larger"
     ]))
     expect run_hour().outline() == Outline { leftovers: 16 }
 
-    write_volcano(Volcano { ..wide_volcano(), half_width_m: 30_000 })
+    write_settings(Volcano { ..wide_volcano(), half_width_m: 30_000 })
     expect run_hour().outline() == Outline {
       earthquakes: ["#1 2026-03-01T00:09:59.982Z 65.0000 -16.5972 5.0 16 0.005 0.012"],
       changes: "#1 new",
@@ -841,7 +842,7 @@ test "a deep earthquake north of the grid is held back, or listed at the edge" {
     ]))
     expect run_hour().outline() == Outline { leftovers: 16 }
 
-    write_volcano(Volcano { ..wide_volcano(), max_silent_stations: 4 })
+    write_settings(Volcano { ..wide_volcano(), max_silent_stations: 4 })
     notes = "at the grid's edge; silent: NORTH.C2 NORTH.C3 NORTH.D1 NORTH.D4"
     expect run_hour().outline() == Outline {
       earthquakes: ["#1 2026-03-01T00:10:02.723Z 65.1076 -17.0000 0.0 12 0.151 0.258 {notes}"],
@@ -896,7 +897,7 @@ test "repeats can split an earthquake if they're earlier than their twins, but n
 
 test "a repeat can withdraw an earthquake if it's earlier than its twin, but not if later" {
   with_square(large_square, () => {
-    write_volcano(Volcano { ..wide_volcano(), spacing_m: 250, min_stations: 5 })
+    write_settings(Volcano { ..wide_volcano(), spacing_m: 250, min_stations: 5 })
     felt = [("C3", 1618), ("C2", 2322), ("B3", 2415), ("C4", 2501), ("B2", 2681)].map(
       ((code, ms)) => Pick { id: "NORTH/{code}", station: "NORTH.{code}", time: after_origin(ms) }
     )
@@ -921,13 +922,20 @@ fn south_pick(late_ms: Int) -> Pick {
   Pick { id: "SOUTH/S1+{late_ms}", station: "SOUTH.S1", time: after_origin(late_ms + 600) }
 }
 
-// NORTH has the ring, SOUTH has the center, and no station may be silent. A run has found #1 in the
-// first hour, and NORTH has since uploaded its picks of the same shaking an hour later.
-fn with_first_hour(scene: fn()) {
-  with_s_waves(() => {
-    _ = Peers.stations.remove(0)
-    write_settings(none, max_silent_stations: 0)
+// NORTH has the ring, SOUTH has the center, and no station may be silent. Every station has picked
+// the shaking of the first hour.
+fn with_ring(scene: fn()) {
+  strict = Volcano { ..cross_volcano(), max_silent_stations: 0 }
+  with_north_and_south(strict, north_stations(ring) + [south_station()], () => {
     Peers.upload(cross_picks(0, ring) + [south_pick(0)])
+    scene()
+  })
+}
+
+// A run has found #1 in the first hour, and NORTH has since uploaded its picks of the same shaking
+// an hour later.
+fn with_first_hour(scene: fn()) {
+  with_ring(() => {
     expect run_hour().earthquakes == [cross_row(1, 0)]
     Peers.upload(cross_picks(hour_ms, ring))
     scene()
