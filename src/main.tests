@@ -2,8 +2,8 @@
 // on 2027-03-01 at 09:00 UTC.
 import random
 import server/scenarios {
-  CommandResult, Peers, peer_address, read_file, run_command, write_file, Behavior,
-  check_all_or_nothing, checkpoint, main_host, set_peer, set_peer_behavior, start_command,
+  Behavior, CommandResult, Peers, check_all_or_nothing, checkpoint, main_host, peer_address,
+  read_file, run_command, set_peer, set_peer_behavior, start_command, write_file,
 }
 import ./earthquake { Earthquake }
 import ./end_to_end/fake_networks { Fault, Networks }
@@ -11,18 +11,24 @@ import ./end_to_end/files { saved_catalog, saved_from, spoil_settings, write_set
 import ./end_to_end/reports {
   Outline, Report, leftover_rows, pick_rows, report_from, report_in, report_of,
 }
+import ./end_to_end/worlds {
+  after_origin, catalog_without_phases, central_origin, central_picks, cross_picks, cross_row,
+  cross_volcano, hour_command, large_square, ring, run_hour, s_wave_volcano, small_square,
+  south_pick, square_code, square_picks, wide_volcano, with_cross, with_ring, with_s_waves,
+  with_square,
+}
 import ./picks { Pick }
 import ./samples {
-  Source, all_stations, at_ms, picks_of, s_picks_of, small_volcano, station_at, two_wave_volcano,
+  Source, all_stations, at_ms, picks_of, s_picks_of, small_volcano, two_wave_volcano,
 }
-import ./stations { Station, Uptime }
+import ./stations { Station }
 
 with scenarios
 with Peers = Networks {}
 
 // ## Running the tool
 
-fn with_tool(scene: fn()) {
+pub fn with_tool(scene: fn()) {
   variables: [Str] = ["NETWORK_A_URL={peer_address("a")}", "NETWORK_B_URL={peer_address("b")}"]
   scenarios.run(main, autostart: false, settings: variables, () => {
     write_settings(small_volcano())
@@ -30,24 +36,9 @@ fn with_tool(scene: fn()) {
   })
 }
 
-// The networks are named NORTH and SOUTH, and list these stations.
-fn with_north_and_south(volcano: Volcano, listed: List<Station>, scene: fn()) {
-  with_tool(() => {
-    write_settings(volcano)
-    Peers.names = ("NORTH", "SOUTH")
-    Peers.stations = listed
-    scene()
-  })
-}
+pub const command = "volcano.json kept --from 2027-03-01T00:00:00Z"
 
-// It's at sea level, and has always been online.
-fn station_on(name: Str, latitude: F64, longitude: F64) -> Station {
-  Station { ..station_at(name, 0, 0), latitude, longitude }
-}
-
-const command = "volcano.json kept --from 2027-03-01T00:00:00Z"
-
-fn tremors(options: Str = "") -> Report { report_of("{command} {options}") }
+pub fn tremors(options: Str = "") -> Report { report_of("{command} {options}") }
 
 // ## Tests
 
@@ -367,60 +358,6 @@ test "a pick that's uploaded during a run is found by the next" {
 
 // ### Repeated picks
 
-// The P wave's tolerance is 274 ms.
-fn cross_volcano() -> Volcano {
-  Volcano { ..small_volcano(), half_width_m: 2000, max_depth_m: 4000 }
-}
-
-const ring = [2, 3, 4, 5]
-
-// N1 is at the cross's center, and those of the ring are 4 km from it.
-fn north_stations(numbers: [Int] = [1, 2, 3, 4, 5]) -> List<Station> {
-  places = [
-    (65.0, -17.0),
-    (65.03588, -17.0),
-    (64.96412, -17.0),
-    (65.0, -16.91521),
-    (65.0, -17.08479),
-  ]
-  numbers.map(number => station_on("NORTH.N{number}", places[number - 1].0, places[number - 1].1))
-}
-
-// It's at the center too.
-fn south_station() -> Station { station_on("SOUTH.S1", 65.0, -17.0) }
-
-// SOUTH's station is never online, so the center is never silent.
-fn with_cross(scene: fn(), pick_error_ms: Int = 100) {
-  listed = north_stations() + [Station { ..south_station(), online: [] }]
-  with_north_and_south(Volcano { ..cross_volcano(), pick_error_ms }, listed, scene)
-}
-
-// Counts from 2026-03-01T00:10:00Z.
-fn after_origin(ms: Int) -> Moment { Moment.from_seconds(1_772_323_800) + Duration.from_ms(ms) }
-
-// NORTH's picks of an earthquake 3 km below the cross, all this late, under ids of their own.
-fn cross_picks(late_ms: Int, numbers: [Int] = [1, 2, 3, 4, 5]) -> List<Pick> {
-  numbers.map(number => Pick {
-    id: "NORTH/N{number}+{late_ms}",
-    station: "NORTH.N{number}",
-    time: after_origin(late_ms + if number == 1 { 600 } else { 1000 }),
-  })
-}
-
-const hour_command =
-  "volcano.json kept --from 2026-03-01T00:00:00Z --to 2026-03-01T01:00:00Z --picks"
-
-// That hour has all of the catalog's earthquakes, so none is listed outside it.
-fn run_hour(options: Str = "") -> Report {
-  report = report_of("{hour_command} {options}")
-  expect report.outside == []
-  report
-}
-
-fn cross_row(number: Int, late_ms: Int) -> Text {
-  "#{number} {after_origin(late_ms)} 65.0000 -17.0000 3.0 5 0.000 0.000"
-}
-
 fn one_earthquake_picked_twice(changes: List<Text>) -> Report {
   Report {
     earthquakes: ["#1 2026-03-01T00:10:00.000Z 65.0000 -17.0000 3.0 5 0.000 0.000"],
@@ -538,14 +475,6 @@ test "a saved copy is withdrawn by the next run, and its number stays used" {
 }
 
 // ### S waves
-
-// The S wave's tolerance is 447 ms.
-fn s_wave_volcano() -> Volcano { Volcano { ..cross_volcano(), s_wave_speed_m_per_s: 2500 } }
-
-// All six of the cross's stations are online.
-fn with_s_waves(scene: fn()) {
-  with_north_and_south(s_wave_volcano(), north_stations() + [south_station()], scene)
-}
 
 // The S picks that go with `cross_picks`.
 fn cross_s_picks(late_ms: Int, numbers: [Int] = [1, 2, 3, 4, 5]) -> List<Pick> {
@@ -679,9 +608,6 @@ test "a station that only picked the S wave isn't silent" {
   })
 }
 
-// A release that took every pick for a P saved this, with #1 and its S picks as #2.
-const catalog_without_phases: [u8] = embed "../test/catalog-without-phases.json"
-
 test "an old catalog's picks are P picks, until their phases are fetched" {
   with_s_waves(() => {
     Peers.upload(cross_picks(0) + cross_s_picks(0))
@@ -705,55 +631,11 @@ test "an old catalog's picks are P picks, until their phases are fetched" {
 
 // ### Holding earthquakes back
 
-fn wide_volcano() -> Volcano {
-  Volcano { ..small_volcano(), half_width_m: 12_000, max_depth_m: 12_000, wave_speed_m_per_s: 5500 }
-}
-
-// The latitudes of rows A to D, and the longitudes of columns 1 to 4.
-data Square { latitudes: [F64; 4], longitudes: [F64; 4] }
-
-const small_square = Square {
-  latitudes: [64.94, 64.98, 65.02, 65.06],
-  longitudes: [-17.15, -17.05, -16.95, -16.85],
-}
-
-fn square_code(index: Size) -> Text { "{["A", "B", "C", "D"][index / 4]}{index % 4 + 1}" }
-
-// NORTH has 16 stations, A1 to D4, and SOUTH has none.
-fn with_square(square: Square, scene: fn()) {
-  listed = List.filled_by(
-    16,
-    i => station_on("NORTH.{square_code(i)}", square.latitudes[i / 4], square.longitudes[i % 4]),
-  )
-  with_north_and_south(wide_volcano(), listed, scene)
-}
-
-// Takes the milliseconds of each station's pick, row by row.
-fn square_picks(times: [[Int; 4]; 4]) -> List<Pick> {
-  List.filled_by(16, i => Pick {
-    id: "NORTH/{square_code(i)}",
-    station: "NORTH.{square_code(i)}",
-    time: after_origin(times[i / 4][i % 4]),
-  })
-}
-
-// An earthquake 2 km below the small square.
-fn central_picks() -> List<Pick> {
-  square_picks([
-    [1808, 1340, 1340, 1808],
-    [1397, 693, 693, 1397],
-    [1396, 693, 693, 1396],
-    [1806, 1340, 1340, 1806],
-  ])
-}
-
 fn is_late(pick: Pick) -> Bool { ["NORTH.B2", "NORTH.B3", "NORTH.C2"].has(pick.station) }
 
 fn prompt_picks() -> List<Pick> { central_picks().filter(pick => not is_late(pick)) }
 
 fn late_picks() -> List<Pick> { central_picks().filter(pick => is_late(pick)) }
-
-const central_origin = "2026-03-01T00:09:59.999Z 65.0000 -17.0000 2.0"
 
 test "an earthquake is held back whole until its nearest stations have uploaded" {
   with_square(small_square, () => {
@@ -807,11 +689,6 @@ test "the picks of an earthquake that's held back go to no other" {
     expect report.earthquakes == ["#1 2026-03-01T00:10:02.999Z 65.0000 -17.0000 2.0 16 0.001 0.001"]
     expect report.leftovers == leftover_rows(prompt_picks())
   })
-}
-
-const large_square = Square {
-  latitudes: [64.85, 64.95, 65.05, 65.15],
-  longitudes: [-17.3, -17.1, -16.9, -16.7],
 }
 
 test "an earthquake east of the grid is held back until the grid is made larger" {
@@ -917,20 +794,6 @@ test "a repeat can withdraw an earthquake if it's earlier than its twin, but not
 // ### Carrying on
 
 const hour_ms = 3_600_000
-
-fn south_pick(late_ms: Int) -> Pick {
-  Pick { id: "SOUTH/S1+{late_ms}", station: "SOUTH.S1", time: after_origin(late_ms + 600) }
-}
-
-// NORTH has the ring, SOUTH has the center, and no station may be silent. Every station has picked
-// the shaking of the first hour.
-fn with_ring(scene: fn()) {
-  strict = Volcano { ..cross_volcano(), max_silent_stations: 0 }
-  with_north_and_south(strict, north_stations(ring) + [south_station()], () => {
-    Peers.upload(cross_picks(0, ring) + [south_pick(0)])
-    scene()
-  })
-}
 
 // A run has found #1 in the first hour, and NORTH has since uploaded its picks of the same shaking
 // an hour later.
