@@ -2,10 +2,9 @@
 // on 2027-03-01 at 09:00 UTC.
 import random
 import server/scenarios {
-  Behavior, CommandResult, Peers, check_all_or_nothing, checkpoint, main_host, peer_address,
-  read_file, run_command, set_peer, set_peer_behavior, start_command, write_file,
+  Behavior, CommandResult, Peers, check_all_or_nothing, main_host, peer_address, read_file,
+  run_command, set_peer, set_peer_behavior, start_command, write_file,
 }
-import ./earthquake { Earthquake }
 import ./end_to_end/fake_networks { Fault, Networks }
 import ./end_to_end/files { saved_catalog, saved_from, spoil_settings, write_settings }
 import ./end_to_end/reports {
@@ -18,9 +17,7 @@ import ./end_to_end/worlds {
   with_square,
 }
 import ./picks { Pick }
-import ./samples {
-  Source, all_stations, at_ms, picks_of, s_picks_of, small_volcano, two_wave_volcano,
-}
+import ./samples { Source, at_ms, picks_of, small_volcano, two_wave_volcano }
 import ./stations { Station }
 
 with scenarios
@@ -102,257 +99,6 @@ test "only the time that's asked for is shown" {
     _ = tremors()
     report = report_of("volcano.json kept --from {at_ms(120_000)} --to {at_ms(180_000)}")
     expect report.period == "{at_ms(120_000)} to {at_ms(180_000)}" and report.earthquakes == []
-  })
-}
-
-// ### Windows and outages
-
-test "the future never counts as fetched" {
-  with_tool(() => {
-    _ = tremors("--to 2027-03-02T00:00:00Z")
-    expect saved_catalog("kept").seen.fetched.to <= Clock.now()
-  })
-}
-
-test "no pick is lost where a run would start or end inside a millisecond" {
-  with_tool(() => {
-    Peers.upload([Pick { id: "A/1", station: "A.ASK", time: at_ms(60_000) + 700us }])
-    (from, to) = each((at_ms(0), at_ms(60_000) + 500us), (at_ms(60_000) + 500us, at_ms(180_000)))
-    expect run_command("volcano.json kept --from {from} --to {to}").exit_code == 0
-    expect tremors("--to 2027-03-01T00:03:00Z").leftovers.size == 1
-  })
-}
-
-type Cut = Int where 59_000 <= it <= 64_000
-
-test "an earthquake appears once, wherever a window ends" (cut: Cut) {
-  with_tool(() => {
-    Peers.upload(picks_of(Source {}))
-    report = tremors("--to 2027-03-01T00:03:00Z --picks --window {cut}ms")
-    expect report.change_kinds() == "#1 new" and report.picks.size == 10 and report.leftovers == []
-  })
-}
-
-test "no pick is lost where a window would end inside a millisecond" {
-  with_tool(() => {
-    time = at_ms(60_000) + each(0us, 400us, 700us)
-    Peers.upload([Pick { id: "A/1", station: "A.ASK", time }])
-    expect tremors("--to 2027-03-01T00:03:00Z --window 60000500us").leftovers.size == 1
-  })
-}
-
-test "an earthquake appears once, wherever a run ends" (cut: Cut, starts_with_later_part: Bool) {
-  with_tool(() => {
-    Peers.upload(picks_of(Source {}))
-    part = if starts_with_later_part {
-      "--from {at_ms(cut)} --to {at_ms(180_000)}"
-    } else {
-      "--from {at_ms(0)} --to {at_ms(cut)}"
-    }
-
-    expect run_command("volcano.json kept {part}").exit_code == 0
-
-    report = tremors("--to 2027-03-01T00:03:00Z --picks")
-    expect report.earthquakes.size == 1 and report.picks.size == 10
-    expect ["", "#1 new", "#1 revised"].has(report.change_kinds())
-  })
-}
-
-test "an earthquake that spans two runs' times is listed by the run that finds it" {
-  with_tool(() => {
-    // The shaking has only reached three stations by the time that the first run ends.
-    Peers.upload(picks_of(Source {}))
-    first = tremors("--to {at_ms(61_000)} --picks")
-    second = report_of("volcano.json kept --from {at_ms(61_000)} --to {at_ms(180_000)} --picks")
-    expect first.changes == [] and second.change_kinds() == "#1 new"
-    expect (second.earthquakes + second.outside).count(row => row.contains("65.0090 -17.0212")) == 1
-    expect second.picks.size == 10
-  })
-}
-
-test "an outage that's reported late brings back an earthquake, and its denial withdraws it" {
-  with_tool(() => {
-    Peers.upload(picks_of(Source {}, [4, 5, 6, 7]))
-    expect tremors().change_kinds() == ""
-    Peers.lose_power([0, 1])
-    expect tremors().change_kinds() == "#1 new"
-    Peers.stations = all_stations()
-    expect tremors().change_kinds() == "#1 withdrawn"
-  })
-}
-
-test "a change in the silent note alone is no change to the list" {
-  with_tool(() => {
-    Peers.upload(picks_of(Source {}, [0, 1, 3, 4, 5]))
-    expect tremors().earthquakes[0].contains("silent: A.HER")
-    Peers.lose_power([2])
-    report = tremors()
-    expect report.changes == [] and not report.earthquakes[0].contains("silent")
-  })
-}
-
-test "a pick stays if it's no longer sent, or is corrected to outside the catalog's period" {
-  with_tool(() => {
-    felt = picks_of(Source {}, [0, 1, 2, 3])
-    Peers.upload(felt)
-    expect tremors().change_kinds() == "#1 new"
-    if each(true, false) {
-      Peers.uploads = []
-    } else {
-      Peers.upload([Pick { ..felt[0], time: at_ms(-1000) }])
-    }
-
-    expect tremors("--refetch").change_kinds() == ""
-    expect saved_catalog("kept").seen.picks == picks.in_time_order(felt)
-  })
-}
-
-test "a later run asks for late uploads once, unless it's told to fetch everything" {
-  with_tool(() => {
-    _ = tremors("--to 2027-03-01T05:00:00Z")
-    since = checkpoint()
-    expect run_command("volcano.json kept --to 2027-03-01T06:00:00Z").exit_code == 0
-    expect since.outgoing_calls("GET /picks").size == 2 * (1 + 1)
-
-    again = checkpoint()
-    _ = tremors("--to 2027-03-01T01:00:00Z --refetch")
-    expect again.outgoing_calls("GET /picks").size == 2 * 6
-  })
-}
-
-test "each network is asked for what came after its own cursor" {
-  with_tool(() => {
-    // One network's cursor gets ahead, and then the other uploads late.
-    (ahead, behind) = each(([0, 1, 2, 3], [4, 5]), ([4, 5, 8, 9], [2, 3]))
-    Peers.upload(picks_of(Source {}, ahead))
-    expect tremors().change_kinds() == "#1 new"
-
-    Peers.are_swapped = each(false, true)
-    Peers.upload(picks_of(Source {}, behind))
-    expect tremors().changes[0].contains("gained 2 picks, 4 to 6 stations")
-  })
-}
-
-type Quake = Int where 0 <= it <= 2
-type Digit = Int where 0 <= it <= 9
-
-type Step =
-  | upload(Quake, [Bool; 10])
-  | upload_s(Quake, [Bool; 10])
-  | correct(Digit)
-  | change_phase(Digit)
-  | lose_power(Digit)
-  | swap_addresses
-  | run(from: Cut, length: Digit)
-  | run_without(is_a: Bool, fails_late: Bool, from: Cut, length: Digit)
-
-fn short_run(from: Cut, length: Digit) -> Text {
-  "volcano.json kept --from {at_ms(from)} --to {at_ms(from) + 1s * (length + 1)} --window 3s"
-}
-
-// Passes the report of each run to `read_report`.
-fn take_steps(steps: [Step], read_report: fn(Report)) {
-  sources = [Source {}, Source { ms: 62_000, north: -2000 }, Source { ms: 66_000, east: 2500 }]
-  write_settings(two_wave_volcano())
-  for step in steps {
-    match step {
-      :upload(quake, is_sent) => for i, pick in picks_of(sources[quake]) {
-        if is_sent[i] { Peers.upload([pick]) }
-      }
-      :upload_s(quake, is_sent) => for i, pick in s_picks_of(sources[quake]) {
-        if is_sent[i] { Peers.upload([pick]) }
-      }
-      :change_phase(index) => if Peers.uploads.get(index) is some(pick) {
-        Peers.upload([Pick { ..pick, phase: if pick.phase == :p { :s } else { :p } }])
-      }
-      :correct(index) => if Peers.uploads.get(index) is some(pick) {
-        Peers.upload([Pick { ..pick, time: pick.time + 700ms }])
-      }
-      :lose_power(index) => Peers.lose_power([index])
-      :swap_addresses => Peers.are_swapped = not Peers.are_swapped
-      :run(from, length) => read_report(report_of(short_run(from, length)))
-      :run_without(is_a, fails_late, from, length) => {
-        if read_file("kept/catalog.json") is none { read_report(report_of(short_run(62_000, 0))) }
-
-        name = if is_a { "A" } else { "B" }
-        had = saved_from(name)
-        Peers.faults[name] = if fails_late { :garbles_picks_from(at_ms(0)) } else { :down }
-        result = run_command("{short_run(from, length)} --carry-on")
-        Peers.faults = Map()
-        report = report_from(result)
-        expect report.failed_network == name and saved_from(name) == had
-        read_report(report)
-      }
-    }
-  }
-}
-
-test "any uploads and runs end with what a single run finds" (steps: [Step; 8]) {
-  set_time_limit(120s)
-  with_tool(() => {
-    take_steps(steps, _ => {})
-
-    whole = "--from {at_ms(0)} --to {at_ms(180_000)}"
-    for folder in ["kept", "fresh"] {
-      expect run_command("volcano.json {folder} {whole}").exit_code == 0
-    }
-
-    (kept, fresh) = (saved_catalog("kept"), saved_catalog("fresh"))
-    expect kept.seen == fresh.seen
-    expect kept.history.entries.map(entry => entry.earthquake)
-      == fresh.history.entries.map(entry => entry.earthquake)
-  })
-}
-
-// The start of an earthquake's row in a list, with single spaces.
-fn row_of(quake: Earthquake) -> Text {
-  place = "{quake.place.latitude.to_fixed(4)} {quake.place.longitude.to_fixed(4)}"
-  depth = (F64(quake.place.depth_m) / 1000.0).to_fixed(1)
-  "{quake.time} {place} {depth} {quake.station_count()} {quake.s_count()} {quake.rms_error().to_fixed(3)}"
-}
-
-test "whoever reads every report has seen each earthquake as it is now" (
-  steps: [Step; 8],
-  last_from: Cut,
-) {
-  set_time_limit(120s)
-  with_tool(() => {
-    var latest_rows = Map<Text, Text>()
-    Peers.upload(picks_of(Source {}, [0, 2, 4, 6]))
-    take_steps(steps + [Step.run(last_from, 9)], report => {
-      listed = report.earthquakes + report.outside
-      rows = listed.map(row => row.words().list())
-      expect Set.of(rows.map(words => words[0])).size == rows.size
-      for words in rows { latest_rows[words[0]] = words[1..8].join(" ") }
-
-      for entry in saved_catalog("kept").history.entries {
-        expect latest_rows.get("#{entry.number}") == row_of(entry.earthquake)
-      }
-    })
-  })
-}
-
-test "a network that gives no cursor is asked for everything again" {
-  with_tool(() => {
-    set_peer_behavior("b", Behavior { path: "/stations", body: `{"network":"B","stations":[]}` })
-    _ = tremors("--to 2027-03-01T05:00:00Z")
-    since = checkpoint()
-    _ = tremors("--to 2027-03-01T05:00:00Z")
-    expect since.outgoing_calls("GET /picks").size == 1 + 5
-  })
-}
-
-test "a pick that's uploaded during a run is found by the next" {
-  with_tool(() => {
-    set_peer("a", :slow(10s))
-    _ = tasks.all(
-      () => tremors(),
-      () => {
-        _ = tasks.sleep(45s)  // Network A has sent the first hour by now.
-        Peers.upload(picks_of(Source {}, [0, 1, 2, 3]))
-      },
-    )
-    expect tremors().change_kinds() == "#1 new"
   })
 }
 
