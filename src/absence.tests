@@ -1,6 +1,4 @@
-import ./samples { at_ms, station_at }
-
-fn between(from: Int, to: Int) -> Period { Period { from: at_ms(from), to: at_ms(to) } }
+import ./samples { between, station_at }
 
 fn heard_at(names: [Str], period: Period) -> Period {
   [site] = stations.sites(names.map(name => station_at(name, 0, 0)), 100) else panic("one place")

@@ -3,7 +3,8 @@ import ./earthquake { Reading }
 import ./history { Entry }
 import ./picks { Pick }
 import ./samples {
-  Source, all_stations, at_ms, catalog_of, picks_of, s_picks_of, small_volcano, two_wave_volcano,
+  Delay, Listing, Source, all_stations, catalog_of, noise_picks, picks_of, s_picks_of,
+  small_volcano, two_wave_volcano,
 }
 
 type Fault =
@@ -125,17 +126,8 @@ test "an S reading's other picks are S picks, up to two S tolerances after its f
   expect passes(catalog, two_wave_volcano()) == is_allowed
 }
 
-type Listing = Int where 0 <= it <= 9
-type Delay = Int where 0 <= it <= 6000
-
 test "whatever is made of noise passes" (noise: [(Listing, Delay); 20]) {
-  listed = all_stations()
-  var felt = List<Pick>()
-  for i, (listing, ms) in noise {
-    felt.push(Pick { id: "{i}", station: listed[listing].name, time: at_ms(ms) })
-  }
-
-  expect passes(catalog_of(felt), small_volcano())
+  expect passes(catalog_of(noise_picks(noise)), small_volcano())
 }
 
 test "whatever is made of P and S noise passes" (seed: u32) {

@@ -1,6 +1,9 @@
 import random
 import ./earthquake { Reading }
-import ./samples { Source, all_stations, at_ms, first_hour, picks_of, s_picks_of, two_wave_volcano }
+import ./samples {
+  Across, Down, Error, Source, all_stations, at_ms, first_hour, picks_of, s_picks_of,
+  two_wave_volcano,
+}
 
 fn empty() -> Catalog { Catalog.starting_at(at_ms(0)) }
 
@@ -132,9 +135,9 @@ test "a station that's dropped while its network is absent is offline from when 
 }
 
 type Run = Int where 0 <= it <= 2
-type Delay = Int where 0 <= it <= 15_000
+type LongDelay = Int where 0 <= it <= 15_000
 
-test "the list doesn't depend on which run each pick came in" (runs: [Run; 40], delay: Delay) {
+test "the list doesn't depend on which run each pick came in" (runs: [Run; 40], delay: LongDelay) {
   sources = [Source {}, Source { ms: 60_001 + delay, north: -2300, east: 700 }]
   felt = sources.flat_map(source => picks_of(source) + s_picks_of(source))
   var catalog = empty()
@@ -153,10 +156,6 @@ test "the list doesn't depend on which run each pick came in" (runs: [Run; 40], 
   used = catalog.history.entries.flat_map(entry => entry.earthquake.picks())
   expect picks.in_time_order(used + catalog.leftovers()) == picks.in_time_order(felt)
 }
-
-type Across = Int where -3000 <= it <= 3000
-type Down = Int where 0 <= it <= 3000
-type Error = Int where -100 <= it <= 100
 
 test "an earthquake is listed once, under its number, however often it's picked" (
   north: Across,

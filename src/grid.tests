@@ -1,7 +1,4 @@
-import ./samples { small_volcano }
-
-type Across = Int where -3000 <= it <= 3000
-type Down = Int where 0 <= it <= 3000
+import ./samples { Across, Down, small_volcano }
 
 test "the grid is rounded outward, and knows its edges" {
   all = nodes(Volcano { ..small_volcano(), half_width_m: 2001, max_depth_m: 2001 })

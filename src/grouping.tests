@@ -1,8 +1,8 @@
 import random
 import ./picks { Pick }
 import ./samples {
-  Source, all_stations, burst_of, mixed_noise, picks_of, s_picks_of, small_volcano,
-  two_wave_volcano,
+  Delay, Listing, Source, all_stations, burst_of, mixed_noise, noise_picks, picks_of, s_picks_of,
+  small_volcano, two_wave_volcano,
 }
 import ./stations
 import ./volcano { Volcano }
@@ -71,17 +71,8 @@ test "an early stray pick doesn't break up an earthquake" {
   expect grouped(felt + [stray]) == [ids(felt)]
 }
 
-type Listing = Int where 0 <= it <= 9
-type Delay = Int where 0 <= it <= 6000
-
-// Takes each pick's index in `samples.layout`, and its time.
 fn arrivals_of_noise(noise: [(Listing, Delay)]) -> List<Arrival> {
-  var felt = List<Pick>()
-  for i, (listing, ms) in noise {
-    felt.push(Pick { id: "{i}", station: samples.layout[listing].0, time: samples.at_ms(ms) })
-  }
-
-  burst_of(felt, all_stations()).arrivals
+  burst_of(noise_picks(noise), all_stations()).arrivals
 }
 
 fn small_search() -> Locator {

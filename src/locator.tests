@@ -1,8 +1,8 @@
 import random
 import ./picks { Pick }
 import ./samples {
-  Source, all_stations, at_ms, burst_of, mixed_noise, picks_of, s_picks_of, small_volcano,
-  two_wave_volcano,
+  Across, Delay, Down, Error, Listing, Source, all_stations, at_ms, burst_of, mixed_noise,
+  noise_picks, picks_of, s_picks_of, small_volcano, two_wave_volcano,
 }
 import ./stations { Station, Uptime }
 
@@ -36,10 +36,6 @@ test "an earthquake on a node is put there" {
     and group.fit.misfit() < 20
     and silent_at(picks_of(Source {})) == []
 }
-
-type Across = Int where -3000 <= it <= 3000
-type Down = Int where 0 <= it <= 3000
-type Error = Int where -100 <= it <= 100
 
 test "anywhere in the grid, picks within the pick error all fit" (
   north: Across,
@@ -115,17 +111,14 @@ fn most_sites_by_trying_all(arrivals: [Arrival], sites: [Site], settings: Volcan
   most
 }
 
-type Listing = Int where 0 <= it <= 9
-type Delay = Int where 0 <= it <= 3000
+type ShortDelay = Int where 0 <= it <= 3000
 
-test "the search finds as many sites as trying everything does" (noise: [(Listing, Delay); 9]) {
+test "the search finds as many sites as trying everything does" (
+  noise: [(Listing, ShortDelay); 9],
+) {
   settings = small_volcano()
   listed = all_stations()
-  var felt = List<Pick>()
-  for i, (listing, ms) in noise {
-    felt.push(Pick { id: "{i}", station: listed[listing].name, time: at_ms(ms) })
-  }
-
+  felt = noise_picks(noise.map(((listing, ms)) => (listing, Delay(ms))))
   most =
     most_sites_by_trying_all(burst_of(felt, listed).arrivals, stations.sites(listed, 100), settings)
   expect locate(felt, listed, settings)?.fit.votes.size == if most >= 4 { some(most) } else { none }
@@ -252,7 +245,7 @@ test "just the near, online and silent stations count against an earthquake" (
   east: Across,
   has_picked: [Bool; 10],
   s_errors: [SError?; 10],
-  outages: [Delay?; 10],
+  outages: [ShortDelay?; 10],
 ) {
   var listed = all_stations(), felt = List<Pick>()
   for i, pick in picks_of(Source { north, east }) {

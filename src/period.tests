@@ -1,6 +1,4 @@
-import ./samples { at_ms }
-
-fn between(from: Int, to: Int) -> Period { Period { from: at_ms(from), to: at_ms(to) } }
+import ./samples { between }
 
 test "windows have the given length, except for the last" {
   expect between(0, 2500).windows(1s)

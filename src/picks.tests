@@ -1,4 +1,4 @@
-import ./samples { at_ms, station_at, two_wave_volcano }
+import ./samples { numbered_picks, station_at, two_wave_volcano }
 import ./stations
 
 fn two_sites() -> List<Site> {
@@ -12,16 +12,10 @@ fn settings() -> Volcano {
 
 // Takes each pick's station and time, and numbers the picks from 0. Those in `s_times` are S picks.
 fn grouped(times: [(Str, Int)], s_times: [(Str, Int)] = []) -> Text {
-  var picks = List<Pick>()
-  for i, (station, ms) in times + s_times {
-    picks.push(Pick {
-      id: "{i}",
-      station,
-      time: at_ms(ms),
-      phase: if i < times.size { :p } else { :s },
-    })
-  }
-
+  picks = numbered_picks(
+    times.map(((station, ms)) => (station, ms, Phase.p))
+      + s_times.map(((station, ms)) => (station, ms, Phase.s))
+  )
   arrivals(picks, two_sites(), settings())
     .map(arrival => arrival.picks.map(pick => pick.id).join("+"))
     .join(" ")
@@ -63,22 +57,14 @@ test "a pick from an unlisted station is no arrival" {
   expect grouped([("A.9", 0), ("A.1", 1)]) == "1"
 }
 
-type Listing = Int where 0 <= it <= 2
+type OneOfThree = Int where 0 <= it <= 2
 type Tick = Int where 0 <= it <= 20
 
 test "each pick is in one arrival, in whatever order they come" (
-  times: List<(Listing, Tick, Phase)>,
+  times: List<(OneOfThree, Tick, Phase)>,
 ) {
-  var picks = List<Pick>()
-  for i, (listing, tick, phase) in times {
-    picks.push(Pick {
-      id: "{i}",
-      station: ["A.1", "B.1", "B.2"][listing],
-      time: at_ms(tick * 100),
-      phase,
-    })
-  }
-
+  names: [Str] = ["A.1", "B.1", "B.2"]
+  picks = numbered_picks(times.map(((listing, tick, phase)) => (names[listing], tick * 100, phase)))
   found = arrivals(picks, two_sites(), settings())
   expect in_time_order(found.flat_map(arrival => arrival.picks))
     == in_time_order(picks.filter(pick => pick.phase != :other))

@@ -8,6 +8,16 @@ import ./period { Period }
 import ./picks { Pick }
 import ./stations { Station, Uptime }
 import ./volcano { Volcano }
+import ./waves { Phase }
+
+// Ranges for generated inputs.
+pub type Across = Int where -3000 <= it <= 3000  // meters north or east, within the grid
+pub type Down = Int where 0 <= it <= 3000        // meters deep, within the grid
+pub type Error = Int where -100 <= it <= 100     // milliseconds, within the pick error
+pub type Delay = Int where 0 <= it <= 6000       // milliseconds
+pub type Cut = Int where 59_000 <= it <= 64_000  // a time around the picks of `Source {}`
+pub type Listing = Int where 0 <= it <= 9        // an index into `layout`
+pub type Quake = Int where 0 <= it <= 2          // an index into a test's three sources
 
 // Its grid has 7 by 7 by 4 nodes, and its tolerance is 274 ms.
 pub fn small_volcano() -> Volcano {
@@ -38,7 +48,9 @@ pub fn station_at(name: Str, north: Int, east: Int) -> Station {
 // Counts from 2027-03-01T00:00:00Z, which is nine hours before a scenario test begins.
 pub fn at_ms(ms: Int) -> Moment { Moment.from_seconds(1_803_859_200) + Duration.from_ms(ms) }
 
-pub fn first_hour() -> Period { Period { from: at_ms(0), to: at_ms(3_600_000) } }
+pub fn between(from: Int, to: Int) -> Period { Period { from: at_ms(from), to: at_ms(to) } }
+
+pub fn first_hour() -> Period { between(0, 3_600_000) }
 
 // Each station's name, and its meters north and east. B.SH1 and B.SH2 stand beside A's first two.
 pub const layout: List<(Text, Int, Int)> = [
@@ -83,6 +95,19 @@ pub fn s_picks_of(source: Source, felt_at: [Int] = [0, 1, 2, 3, 4, 5, 6, 7, 8, 9
     time: pick.time + (pick.time - at_ms(source.ms)),
     phase: :s,
   })
+}
+
+// Takes each pick's station, time and phase. Their ids count from 0.
+pub fn numbered_picks(all: [(Str, Int, Phase)]) -> List<Pick> {
+  List.filled_by(all.size, i => {
+    (station, ms, phase) = all[i]
+    Pick { id: "{i}", station, time: at_ms(ms), phase }
+  })
+}
+
+// Takes each P pick's index in `layout`, and its time.
+pub fn noise_picks(noise: [(Listing, Delay)]) -> List<Pick> {
+  numbered_picks(noise.map(((listing, ms)) => (layout[listing].0[..], Int(ms), Phase.p)))
 }
 
 // Picks at any stations over this long, of which three in five are P and the rest are S.

@@ -1,8 +1,6 @@
 import ./geo
-import ./samples { at_ms, station_at }
+import ./samples { at_ms, between, station_at }
 import ./stations { Uptime }
-
-fn between(from: Int, to: Int) -> Period { Period { from: at_ms(from), to: at_ms(to) } }
 
 fn online(spans: [(Int, Int?)]) -> Station {
   uptimes = spans.map(((from, to)) => Uptime { from: at_ms(from), to: to.map(ms => at_ms(ms)) })

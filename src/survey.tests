@@ -1,9 +1,10 @@
 import random
 import ./samples {
-  Source, all_stations, at_ms, first_hour, mixed_noise, picks_of, s_picks_of, small_volcano,
-  two_wave_volcano,
+  Across, Listing, Quake, Source, all_stations, at_ms, first_hour, mixed_noise, numbered_picks,
+  picks_of, s_picks_of, small_volcano, two_wave_volcano,
 }
 import ./stations { Uptime }
+import ./waves { Phase }
 
 fn seen(felt: List<Pick>) -> Observations {
   Observations { fetched: first_hour(), stations: all_stations(), picks: felt }
@@ -81,8 +82,6 @@ test "a station isn't silent at a time that wasn't fetched" {
     fetched: Period { ..first_hour(), from: at_ms(61_500) },
   }).size == 1
 }
-
-type Across = Int where -3000 <= it <= 3000
 
 test "a station that's offline is as good as one that doesn't exist" (
   north: Across,
@@ -175,11 +174,11 @@ test "an absent network's stations are as good as offline outside the time that 
 }
 
 type Tenths = Int where -8 <= it <= 8
-type Error = Int where -270 <= it <= 270
+type WideError = Int where -270 <= it <= 270
 
 test "a station that picked anything in time never counts against an earthquake" (
   offsets: [(Tenths, Tenths?); 4],
-  errors: [Error; 6],
+  errors: [WideError; 6],
 ) {
   // The two shared stations pick once or twice in each network, around the right time.
   source = Source { north: 0, east: 0, down: 0 }
@@ -269,11 +268,11 @@ test "splitting into bursts never changes the answer" (
   min_stations: Required,
   max_silent_stations: Allowed,
 ) {
-  var felt = List<Pick>(), ms = 60_000
-  for i, (listing, pause) in noise {
+  var ms = 60_000
+  felt = numbered_picks(noise.map(((listing, pause)) => {
     ms += pause
-    felt.push(Pick { id: "{i}", station: samples.layout[listing].0, time: at_ms(ms) })
-  }
+    (samples.layout[listing].0[..], ms, Phase.p)
+  }))
 
   volcano = Volcano { ..small_volcano(), min_stations, max_silent_stations }
   expect survey(volcano, seen(felt)).earthquakes == found_without_bursts(volcano, seen(felt))
@@ -357,9 +356,6 @@ test "a renamed station is reported under its new name" {
   felt.stations[2].name = "A.HES"
   expect survey(small_volcano(), felt, last).earthquakes[0].silent_stations == ["A.HES"]
 }
-
-type Listing = Int where 0 <= it <= 9
-type Quake = Int where 0 <= it <= 2
 
 type Step =
   | upload(Quake, [Bool; 10])

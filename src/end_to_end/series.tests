@@ -3,7 +3,7 @@ import server/scenarios { Peers, read_file, run_command }
 import /src/earthquake { Earthquake }
 import /src/main { with_tool }
 import /src/picks { Pick }
-import /src/samples { Source, at_ms, picks_of, s_picks_of, two_wave_volcano }
+import /src/samples { Cut, Quake, Source, at_ms, picks_of, s_picks_of, two_wave_volcano }
 import ./fake_networks { Networks }
 import ./files { saved_catalog, saved_from, write_settings }
 import ./reports { Report, report_from, report_of }
@@ -11,9 +11,6 @@ import ./reports { Report, report_from, report_of }
 with scenarios
 with Peers = Networks {}
 
-// A run's start may cut through the first earthquake.
-type Start = Int where 59_000 <= it <= 64_000
-type Quake = Int where 0 <= it <= 2
 type Digit = Int where 0 <= it <= 9
 
 type Step =
@@ -23,10 +20,10 @@ type Step =
   | change_phase(Digit)
   | lose_power(Digit)
   | swap_addresses
-  | run(from: Start, length: Digit)
-  | run_without(is_a: Bool, fails_late: Bool, from: Start, length: Digit)
+  | run(from: Cut, length: Digit)
+  | run_without(is_a: Bool, fails_late: Bool, from: Cut, length: Digit)
 
-fn short_run(from: Start, length: Digit) -> Text {
+fn short_run(from: Cut, length: Digit) -> Text {
   "volcano.json kept --from {at_ms(from)} --to {at_ms(from) + 1s * (length + 1)} --window 3s"
 }
 
@@ -93,7 +90,7 @@ fn row_of(quake: Earthquake) -> Text {
 
 test "whoever reads every report has seen each earthquake as it is now" (
   steps: [Step; 8],
-  last_from: Start,
+  last_from: Cut,
 ) {
   set_time_limit(120s)
   with_tool(() => {

@@ -3,7 +3,7 @@ import tasks
 import server/scenarios { Behavior, Peers, checkpoint, run_command, set_peer, set_peer_behavior }
 import /src/main { tremors, with_tool }
 import /src/picks { Pick }
-import /src/samples { Source, all_stations, at_ms, picks_of }
+import /src/samples { Cut, Source, all_stations, at_ms, picks_of }
 import ./fake_networks { Networks }
 import ./files { saved_catalog }
 import ./reports { report_of }
@@ -26,8 +26,6 @@ test "no pick is lost where a run would start or end inside a millisecond" {
     expect tremors("--to 2027-03-01T00:03:00Z").leftovers.size == 1
   })
 }
-
-type Cut = Int where 59_000 <= it <= 64_000
 
 test "an earthquake appears once, wherever a window ends" (cut: Cut) {
   with_tool(() => {
