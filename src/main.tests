@@ -1,6 +1,8 @@
 // These tests, and those in end_to_end/, run the real main against two fake networks, on a
 // simulated machine. Each test begins on 2027-03-01 at 09:00 UTC.
-import server/scenarios { CommandResult, Peers, peer_address, read_file, run_command, write_file }
+import server/scenarios {
+  CommandResult, Peers, main_host, peer_address, read_file, run_command, write_file,
+}
 import ./end_to_end/fake_networks { Networks }
 import ./end_to_end/files { saved_catalog, spoil_settings, write_settings }
 import ./end_to_end/reports { Report, report_of }
@@ -48,6 +50,17 @@ test "a mistake in the setup ends the run with 2" {
     misspelled = run_command(command)
     expect misspelled.exit_code == 2 and misspelled.stderr.contains("min_station")
     expect read_file("kept/catalog.json") is none
+  })
+}
+
+test "a run that lacks an address asks for nothing, and makes no folder" {
+  variables: [Str] = ["NETWORK_A_URL={peer_address("a")}"]
+  scenarios.run(main, autostart: false, settings: variables, () => {
+    write_settings(small_volcano())
+    expect run_command(command)
+      == CommandResult { exit_code: 2, stderr: "tremors: NETWORK_B_URL isn't set\n" }
+    expect Peers.request_counts.is_empty()
+    expect not main_host().edit_disk(disk => disk.is_folder("kept"))
   })
 }
 

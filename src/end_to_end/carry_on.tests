@@ -6,10 +6,10 @@ import server/scenarios {
 import /src/stations { Station }
 import ./fake_networks { Fault, Networks }
 import ./files { saved_catalog, saved_from }
-import ./reports { Report, leftover_rows, report_from, report_in }
+import ./reports { Outline, Report, leftover_rows, report_from, report_in }
 import ./worlds {
-  after_origin, catalog_without_phases, cross_picks, cross_row, ring, run_hour, south_pick,
-  with_ring, with_s_waves,
+  after_origin, catalog_without_phases, cross_picks, cross_row, hour_command, ring, run_hour,
+  south_pick, with_first_earthquake, with_s_waves,
 }
 
 with scenarios
@@ -20,8 +20,7 @@ const hour_ms = 3_600_000
 // A run has found #1 in the first hour, and NORTH has since uploaded its picks of the same shaking
 // an hour later.
 fn with_first_hour(scene: fn()) {
-  with_ring(() => {
-    expect run_hour().earthquakes == [cross_row(1, 0)]
+  with_first_earthquake(() => {
     Peers.upload(cross_picks(hour_ms, ring))
     scene()
   })
@@ -181,6 +180,20 @@ test "a network that has been absent is asked for the time that was added at eit
     back = report_from(run_command("{three_hours} --carry-on"))
     expect back.failed_network == "NORTH"
     expect back.changes.count(row => row.contains("gained 1 pick, 4 to 5 stations")) == 2
+  })
+}
+
+test "--refetch isn't remembered for a network that fails in that run" {
+  with_first_earthquake(() => {
+    // This doesn't move SOUTH's cursor, so only a request without one brings it.
+    Peers.spellings[south_pick(0).id] = `"Pn"`
+    Peers.faults["SOUTH"] = :down
+    carried = report_from(run_command("{hour_command} --refetch --carry-on"))
+    expect carried.failed_network == "SOUTH" and carried.changes == []
+
+    Peers.faults = Map()
+    expect run_hour().outline() == Outline { earthquakes: [cross_row(1, 0)] }
+    expect run_hour("--refetch").outline() == Outline { leftovers: 5, changes: "#1 withdrawn" }
   })
 }
 

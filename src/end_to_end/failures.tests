@@ -1,16 +1,36 @@
 // Networks that fail, or aren't the catalog's.
+import json
 import random
 import server/scenarios {
-  Behavior, CommandResult, Peers, read_file, run_command, set_peer_behavior,
+  Behavior, CommandResult, FakeResponse, Peers, read_file, run_command, set_peer_behavior,
+  write_file,
 }
+import /src/catalog { Bookmark }
 import /src/main { command, tremors, with_tool }
 import /src/samples { Source, picks_of }
 import ./fake_networks { Networks }
+import ./files { saved_catalog }
 import ./reports { report_of }
-import ./worlds { central_origin, central_picks, hour_command, run_hour, small_square, with_square }
+import ./worlds {
+  central_origin, central_picks, hour_command, run_hour, small_square, with_first_earthquake,
+  with_square,
+}
 
 with scenarios
 with Peers = Networks {}
+
+// Runs a command that has to print no report and leave the catalog alone. Returns its messages.
+fn messages_of_failed_run(exit_code: Int, options: Str = "") -> List<Text> {
+  saved = read_file("kept/catalog.json")
+  result = run_command("{hour_command} {options}")
+  expect result.exit_code == exit_code and result.stdout == ""
+  expect read_file("kept/catalog.json") == saved
+  result.stderr.lines().map(line => copy line)
+}
+
+fn no_stations_from(letter: Str) -> Text {
+  "tremors: can't get network {letter}'s stations: the peer responded with 503"
+}
 
 test "if a network fails, nothing is printed or saved" {
   with_tool(() => {
@@ -71,6 +91,56 @@ test "a network that's down is asked three times for its stations" {
   with_square(small_square, () => {
     Peers.faults["SOUTH"] = :down
     expect run_command(hour_command).exit_code == 1 and Peers.request_counts["SOUTH"] == 3
+  })
+}
+
+test "a request is only tried again where that may help" {
+  (response, tries) = each(
+    (FakeResponse { status: 404 }, 1),
+    (FakeResponse { body: "<html>" }, 1),
+    (FakeResponse { status: 503, headers: [("Retry-After", "600")] }, 1),
+    (FakeResponse { status: 503, headers: [("X-Should-Retry", "false")] }, 1),
+    (FakeResponse { status: 503, headers: [("Retry-After", "2")] }, 3),
+    (FakeResponse { status: 0 }, 3),  // The connection ends with no response.
+  )
+  with_first_earthquake(() => {
+    Peers.faults["SOUTH"] = :always_sends(response)
+    Peers.request_counts = Map()
+    _ = messages_of_failed_run(1)
+    expect Peers.request_counts["SOUTH"] == tries
+  })
+}
+
+test "a run that would carry on says how each network failed, if both do" {
+  with_first_earthquake(() => {
+    for name in ["NORTH", "SOUTH"] { Peers.faults[name] = :down }
+    [one, other, last] = messages_of_failed_run(1, "--carry-on") else panic("there are three")
+    expect [one, other].sorted() == [no_stations_from("A"), no_stations_from("B")]
+    expect last == "tremors: both networks failed"
+  })
+}
+
+test "if one network is down, the other's name is only checked by a run that would carry on" {
+  with_first_earthquake(() => {
+    Peers.names.0 = "EAST"
+    Peers.faults["SOUTH"] = :down
+    expect messages_of_failed_run(1) == [no_stations_from("B")]
+    expect messages_of_failed_run(2, "--carry-on")
+      == [no_stations_from("B"), "tremors: the catalog is for NORTH and SOUTH, not EAST"]
+  })
+}
+
+test "a catalog that doesn't name just two networks is for no addresses" {
+  with_first_earthquake(() => {
+    (names, known): (List<Text>, Text) = each(
+      (["NORTH"], "NORTH"),
+      (["NORTH", "NORTH"], "NORTH and NORTH"),
+      (["NORTH", "SOUTH", "EAST"], "EAST and NORTH and SOUTH"),
+    )
+    var damaged = saved_catalog("kept")
+    damaged.bookmarks = names.map(network => Bookmark { ..damaged.bookmarks[0], network })
+    write_file("kept/catalog.json", json.encode(damaged))
+    expect messages_of_failed_run(2) == ["tremors: the catalog is for {known}, not NORTH and SOUTH"]
   })
 }
 

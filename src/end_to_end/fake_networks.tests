@@ -7,7 +7,7 @@ import /src/samples { all_stations, at_ms }
 import /src/stations { Station, Uptime }
 
 // `gives` has the status of each of the network's requests, counting from its first.
-pub type Fault = down | gives(List<u16>) | garbles_picks_from(Moment)
+pub type Fault = down | always_sends(FakeResponse) | gives(List<u16>) | garbles_picks_from(Moment)
 
 // A cursor is the number of that network's uploads so far. A window includes its end, as some
 // servers' do.
@@ -88,6 +88,7 @@ pub Networks is Peers {
     earlier = @request_counts.get(name) else 0
     @request_counts[name] = earlier + 1
     if fault is some(:down) { return FakeResponse { status: 503 } }
+    if fault is some(:always_sends(response)) { return response }
     if fault is some(:gives(statuses)) and statuses[earlier] != 200 {
       return FakeResponse { status: statuses[earlier] }
     }

@@ -6,7 +6,8 @@ import /src/picks { Pick }
 import /src/samples { Cut, Source, all_stations, at_ms, picks_of }
 import ./fake_networks { Networks }
 import ./files { saved_catalog }
-import ./reports { report_of }
+import ./reports { Outline, report_of }
+import ./worlds { cross_row, hour_command, run_hour, south_pick, with_first_earthquake }
 
 with scenarios
 with Peers = Networks {}
@@ -106,6 +107,17 @@ test "a pick stays if it's no longer sent, or is corrected to outside the catalo
 
     expect tremors("--refetch").change_kinds() == ""
     expect saved_catalog("kept").seen.picks == picks.in_time_order(felt)
+  })
+}
+
+test "a pick that's corrected to a later hour stays until that hour is fetched" {
+  with_first_earthquake(() => {
+    Peers.upload([Pick { ..south_pick(0), time: south_pick(0).time + 1h }])
+    expect run_hour("--refetch").outline() == Outline { earthquakes: [cross_row(1, 0)] }
+
+    // SOUTH's station is then silent.
+    expect report_of(hour_command.replace("01:00:00Z", "02:00:00Z")).outline()
+      == Outline { leftovers: 5, changes: "#1 withdrawn" }
   })
 }
 

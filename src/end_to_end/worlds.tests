@@ -108,6 +108,14 @@ pub fn with_ring(scene: fn()) {
   })
 }
 
+// A run has found that shaking as #1.
+pub fn with_first_earthquake(scene: fn()) {
+  with_ring(() => {
+    expect run_hour().earthquakes == [cross_row(1, 0)]
+    scene()
+  })
+}
+
 // ## Sixteen places in a square
 
 pub fn wide_volcano() -> Volcano {
