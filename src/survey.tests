@@ -329,6 +329,13 @@ test "a late pick reopens only the earthquakes near it" {
     == [(5, false), (8, true)]
 }
 
+// Saved catalogs hold these, so a renamed field mustn't change one. Only `search_version` may.
+test "a burst with both waves has the fingerprint that earlier releases gave it" {
+  felt = seen(picks_of(Source {}) + s_picks_of(Source {}, [0, 4]))
+  expect survey(two_wave_volcano(), felt).settled
+    == ["73aa657f61fec145cb922fd1de93215e1ba03fc8841be7070c24bb32658fe5f5"]
+}
+
 test "a change to any setting reopens every earthquake" {
   felt = seen(picks_of(Source {}))
   var volcano = small_volcano(), last = survey(volcano, felt)

@@ -1,4 +1,5 @@
 // The catalog stays whole through damage, crashes and runs at the same time.
+import json
 import tasks
 import server/scenarios {
   Peers, check_all_or_nothing, main_host, read_file, run_command, set_peer, start_command,
@@ -9,11 +10,31 @@ import /src/picks { Pick }
 import /src/samples { Source, at_ms, picks_of }
 import ./fake_networks { Networks }
 import ./files { saved_catalog }
-import ./reports { report_in }
-import ./worlds { cross_picks, hour_command, with_cross }
+import ./reports { Outline, report_in }
+import ./worlds {
+  cross_picks, cross_row, hour_command, run_hour, south_pick, with_cross, with_ring,
+}
 
 with scenarios
 with Peers = Networks {}
+
+// An earlier release saved this after the first run of `with_ring`, with #1.
+const catalog_with_fingerprint: [u8] = embed "../../test/catalog-with-fingerprint.json"
+
+test "a saved burst isn't searched again until it changes" {
+  with_ring(() => {
+    write_file("kept/catalog.json", catalog_with_fingerprint)
+    var edited = saved_catalog("kept")
+    edited.history.entries = []  // Any search would bring the earthquake back.
+    write_file("kept/catalog.json", json.encode(edited))
+    for options in ["", "--refetch"] {
+      expect run_hour(options).outline() == Outline { leftovers: 5 }
+    }
+
+    Peers.upload([south_pick(10)])
+    expect run_hour().outline() == Outline { earthquakes: [cross_row(2, 0)], changes: "#2 new" }
+  })
+}
 
 test "a damaged catalog is left alone" {
   with_tool(() => {
