@@ -6,7 +6,8 @@ import ./picks { Arrival }
 import ./silence { Record }
 import ./stations { Site }
 
-// All that the search is told about one stretch of shaking.
+// One stretch of shaking. The search chooses its earthquakes from the arrivals alone, and the
+// records only decide which of them are held back.
 pub data Burst {
   arrivals: List<Arrival>,  // in time order
   records: List<Record>,    // one for each site
@@ -63,23 +64,6 @@ pub spec fn share_no_pick(parts: [List<Arrival>]) -> Bool {
   }
 }
 
-// Each site has its own record.
-pub spec fn Burst.is_true_of(self, sites: [Site], fetched: Period) -> Bool {
-  @records.size == sites.size
-    and every i, record in @records { record.is_true_of(sites[i], fetched) }
-}
-
-// No site is recorded as listening at a moment whose picks the absent network hasn't sent.
-pub spec fn Burst.allows_for(self, absent: Absence?, sites: [Site]) -> Bool {
-  @records.size == sites.size and every i, record in @records {
-    every period in record.listening {
-      every moment: Moment {
-        if period.has(moment) { not absence.is_unheard(sites[i], moment, absent) }
-      }
-    }
-  }
-}
-
 // Takes one part from `split`. Only the time within `span` of it can matter.
 pub fn Burst.new(
   take arrivals: List<Arrival>,
@@ -90,25 +74,14 @@ pub fn Burst.new(
 ) -> Burst {
   require not arrivals.is_empty()
   claim identical(result.arrivals, old arrivals)
-  claim result.is_true_of(sites, fetched)
-  claim result.allows_for(absent, sites)
+  claim silence.are_true_of(result.records, sites, fetched)
+  claim silence.allow_for(result.records, absent, sites)
 
   nearby = Period {
     from: max(fetched.from, arrivals[0].time - span),
     to: min(fetched.to, arrivals[arrivals.size - 1].time + span + 1ms),
   }
 
-  var p_times = List.filled(sites.size, List<Moment>()), s_times = copy p_times
-  for arrival in arrivals {
-    edit times = if arrival.phase == :p { p_times } else { s_times }
-    times[arrival.site] += arrival.picks.map(pick => pick.time)
-  }
-
-  records = List.filled_by(sites.size, i => Record {
-    listening: silence.listening(sites[i], absence.heard_part(nearby, sites[i], absent)),
-    pick_times: p_times[i].sorted(),
-    s_pick_times: s_times[i].sorted(),
-  })
-
+  records = silence.records_of(arrivals, sites, nearby, absent)
   Burst { arrivals, records }
 }

@@ -27,10 +27,10 @@ test "a burst records what each site did nearby, as far as that was fetched" {
   })
 
   expect Burst(felt, sites, fetched, 1s).records == [
-    Record { listening, pick_times: [] },
+    Record { listening, p_pick_times: [] },
     Record {
       listening,
-      pick_times: [at_ms(500), at_ms(700), at_ms(800)],
+      p_pick_times: [at_ms(500), at_ms(700), at_ms(800)],
       s_pick_times: [at_ms(600)],
     },
   ]

@@ -5,6 +5,7 @@ import ./grouping
 import ./locator { Group, Locator }
 import ./picks { Arrival, Pick }
 import ./rules
+import ./silence
 import ./stations { Site, Station }
 import ./volcano { Volcano }
 
@@ -71,12 +72,13 @@ fn earthquake_of(group: Group, burst: Burst, search: Locator, sites: [Site]) -> 
     }
   }
 
+  place = search.nodes[group.node]
+  silent = silence.silent_sites(place.point(), group.fit, burst.records, sites, search.volcano)
   quake = Earthquake {
     time: Moment.from_ms(group.fit.origin_ms),
-    place: search.nodes[group.node],
+    place,
     readings,
-    silent_stations: search.silent_sites(group.node, group.fit, burst)
-      .map(site => sites[site].name()),
+    silent_stations: silent.map(site => sites[site].name()),
   }
 
   prove every i, reading in quake.readings {

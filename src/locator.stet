@@ -1,11 +1,7 @@
 // Searches the grid for the best origin of an earthquake whose first P is a given arrival.
-import ./absence { Absence }
-import ./bursts { Burst }
 import ./fit { Fit, Vote }
 import ./grid { Node }
-import ./period { Period }
 import ./picks { Arrival }
-import ./silence
 import ./stations { Site }
 import ./volcano { Volcano }
 import ./waves { Phase, Wave }
@@ -224,79 +220,6 @@ fn Locator.votes_at(
   votes
 }
 
-// By its record, the site was listening at every moment when this origin's P wave could have come.
-spec fn Locator.was_listening(self, site: Size, node: Size, origin: Fit, burst: Burst) -> Bool {
-  site < burst.records.size
-    and site < @p.travel_ms.size
-    and node < @p.travel_ms[site].size
-    and every moment: Moment {
-      if @could_arrive(site, node, origin, moment) {
-        any period in burst.records[site].listening { period.has(moment) }
-      }
-    }
-}
-
-spec fn Locator.could_arrive(self, site: Size, node: Size, origin: Fit, moment: Moment) -> Bool {
-  if site >= @p.travel_ms.size or node >= @p.travel_ms[site].size { return false }
-  start = Moment.checked_from_ms(origin.origin_ms) else return false
-  expected = start + Duration.from_ms(@p.travel_ms[site][node])
-  expected - @volcano.p_wave().tolerance <= moment <= expected + @volcano.p_wave().tolerance
-}
-
-// A small earthquake isn't felt far away, so a site's silence only matters if it's nearer than
-// those that make up the required number. A late pick from far away then can't add to the silence.
-pub fn Locator.silent_sites(self, node: Size, candidate: Fit, burst: Burst) -> List<Size> {
-  claim every site in result { @was_listening(site, node, candidate, burst) }
-
-  travel = @p.travel_ms.map(times => Duration.from_ms(times[node]))
-  reach = candidate.votes
-    .filter(vote => vote.phase == :p)
-    .map(vote => travel[vote.site])
-    .sorted()[@volcano.min_stations - 1]
-  origin = Moment.from_ms(candidate.origin_ms)
-  silent = silence.silent_sites(burst.records, travel, origin, reach, @volcano.p_wave().tolerance)
-  some(s) = @s else return silent
-  silent.filter(site => {
-    expected = origin + Duration.from_ms(s.travel_ms[site][node])
-    not burst.records[site].has_felt_s(expected, Duration.from_ms(s.tolerance_ms))
-  })
-}
-
-// If either network had a site offline when an origin's P wave could have come, or that moment
-// wasn't fetched, the site doesn't count against that origin.
-pub proof fn offline_site_never_counts(
-  search: Locator,
-  burst: Burst,
-  sites: [Site],
-  fetched: Period,
-  node: Size,
-  origin: Fit,
-  site: Size,
-  moment: Moment,
-) {
-  require burst.is_true_of(sites, fetched) and site < sites.size
-  require search.could_arrive(site, node, origin, moment)
-    and not silence.was_listening(sites[site], fetched, moment)
-  claim if search.silent_sites(node, origin, burst) returns against { not against.has(site) }
-}
-
-// Nor does it if one of its networks is absent, and hasn't sent the picks of that moment.
-pub proof fn unheard_site_never_counts(
-  search: Locator,
-  burst: Burst,
-  sites: [Site],
-  absent: Absence?,
-  node: Size,
-  origin: Fit,
-  site: Size,
-  moment: Moment,
-) {
-  require burst.allows_for(absent, sites) and site < sites.size
-  require search.could_arrive(site, node, origin, moment)
-    and absence.is_unheard(sites[site], moment, absent)
-  claim if search.silent_sites(node, origin, burst) returns against { not against.has(site) }
-}
-
 // Arrivals from enough different sites fit the group's node and origin time.
 pub spec fn Locator.is_sound(self, group: Group, arrivals: [Arrival]) -> Bool {
   fit.is_sound(group.fit, @volcano.min_stations)
@@ -352,7 +275,6 @@ pub proof fn group_is_within_span(search: Locator, group: Group, arrivals: [Arri
 }
 
 // Returns the best group of free arrivals whose first P is `first`, if it has `at_least` stations.
-// It isn't told which stations were listening, so silence plays no part.
 pub fn Locator.best_group(
   self,
   arrivals: [Arrival],

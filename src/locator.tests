@@ -4,9 +4,9 @@ import ./samples {
   Across, Delay, Down, Error, Listing, Source, all_stations, at_ms, burst_of, mixed_noise,
   noise_picks, picks_of, s_picks_of, small_volcano, two_wave_volcano,
 }
-import ./stations { Station, Uptime }
+import ./stations { Station }
 
-fn locate(
+pub fn locate(
   felt: [Pick],
   listed: [Station] = all_stations(),
   settings: Volcano = small_volcano(),
@@ -17,24 +17,11 @@ fn locate(
   locator.best_group(arrivals, List.filled(arrivals.size, false), first)
 }
 
-// Returns the sites that count against the group that `locate` finds.
-fn silent_at(
-  felt: [Pick],
-  listed: [Station] = all_stations(),
-  settings: Volcano = small_volcano(),
-) -> List<Size> {
-  group = locate(felt, listed, settings) else panic("it's found")
-  locator = Locator(settings, stations.sites(listed, 100))
-  locator.silent_sites(group.node, group.fit, burst_of(felt, listed))
-}
-
 test "an earthquake on a node is put there" {
   group = locate(picks_of(Source {})) else panic("it's found")
   expect group.node == 2 * 49 + 4 * 7 + 2
   expect (group.fit.origin_ms - at_ms(60_000).ms()).abs() <= 2
-  expect group.fit.votes.size == 8
-    and group.fit.misfit() < 20
-    and silent_at(picks_of(Source {})) == []
+  expect group.fit.votes.size == 8 and group.fit.misfit() < 20
 }
 
 test "anywhere in the grid, picks within the pick error all fit" (
@@ -69,23 +56,6 @@ test "a pick at the wrong time is left out" {
 test "five picks from three places are too few" {
   expect locate(picks_of(Source {}, [0, 1, 2, 8, 9])) is none
   expect locate(picks_of(Source {}, [2, 3, 8, 9]))?.fit.votes.size == 4
-}
-
-test "silent stations near the origin count against it, unless they were offline" {
-  far_picks = picks_of(Source {}, [4, 5, 6, 7])
-  expect silent_at(far_picks) == [0, 1, 2, 3]
-
-  var listed = all_stations()
-  for i in [0, 1] {
-    listed[i].online = [Uptime { from: at_ms(0), to: at_ms(59_000) }]
-  }
-
-  expect silent_at(far_picks, listed) == [2, 3]
-}
-
-test "silent stations far from the origin don't matter" {
-  felt = picks_of(Source {}, [0, 1, 2, 4, 7])
-  expect locate(felt)?.fit.votes.size == 5 and silent_at(felt) == []
 }
 
 // Tries every node and every origin time.
@@ -197,73 +167,4 @@ test "S picks never cost an earthquake a station" (seed: u32) {
       expect (group?.fit.station_count() else 0) >= alone.fit.station_count()
     }
   }
-}
-
-test "an earthquake keeps its S arrivals even if they make a station silent" {
-  // A.ASK goes offline just after the P wave could have come, so it's silent if that was earlier.
-  source = Source { north: 0, east: 0, down: 0 }
-  var listed = all_stations()
-  listed[0].online = [Uptime { from: at_ms(0), to: picks_of(source, [0])[0].time + 250ms }]
-  strict = Volcano { ..two_wave_volcano(), half_width_m: 0, max_depth_m: 0, max_silent_stations: 0 }
-  (error, silent): (Duration, List<Size>) = each((-50ms, []), (-200ms, [0]))
-  s = s_picks_of(source, [1]).map(pick => Pick { ..pick, time: pick.time + error })
-  felt = picks_of(source, [1, 2, 3, 4]) + s
-  expect locate(felt, listed, strict)?.fit.votes.size == 5
-  expect silent_at(felt, listed, strict) == silent
-}
-
-// Works out from NOTES.md which sites count against a group, with none of the search's code.
-fn sites_against(group: Group, felt: [Arrival], sites: [Site], settings: Volcano) -> List<Size> {
-  source = grid.nodes(settings)[group.node].point()
-  travel = sites.map(site => settings.p_wave().travel_time(source, site.point))
-  felt_travel = group.fit.votes.filter(vote => vote.phase == :p).map(vote => travel[vote.site])
-  var against = List<Size>()
-  for index, site in sites {
-    expected = Moment.from_ms(group.fit.origin_ms) + travel[index]
-    (from, to) = (expected - settings.p_wave().tolerance, expected + settings.p_wave().tolerance)
-    is_near = felt_travel.count(other => other <= travel[index]) < settings.min_stations
-    has_felt = felt.any(arrival => {
-      wave = settings.wave(arrival.phase) else return false
-      due = Moment.from_ms(group.fit.origin_ms) + wave.travel_time(source, site.point)
-      arrival.site == index and arrival.picks.any(pick => (pick.time - due).abs() <= wave.tolerance)
-    })
-
-    was_online = site.listings.all(station => {
-      station.online.any(uptime => uptime.from <= from and to < (uptime.to else to + 1ms))
-    })
-
-    if is_near and was_online and not has_felt { against.push(index) }
-  }
-
-  against
-}
-
-type SError = Int where -100 <= it <= 900
-
-test "just the near, online and silent stations count against an earthquake" (
-  north: Across,
-  east: Across,
-  has_picked: [Bool; 10],
-  s_errors: [SError?; 10],
-  outages: [ShortDelay?; 10],
-) {
-  var listed = all_stations(), felt = List<Pick>()
-  for i, pick in picks_of(Source { north, east }) {
-    if has_picked[i] or 5 <= i <= 7 { felt.push(pick) }
-    if outages[i] is some(ms) {
-      listed[i].online = [
-        Uptime { from: at_ms(0), to: at_ms(60_000 + ms) },
-        Uptime { from: at_ms(60_200 + ms), to: none },
-      ]
-    }
-  }
-
-  for i, pick in s_picks_of(Source { north, east }) {
-    felt.push(Pick { ..pick, time: pick.time + 1ms * (s_errors[i] else continue) })
-  }
-
-  settings = two_wave_volcano()
-  best = locate(felt, listed, settings) else return
-  (arrivals, sites) = (burst_of(felt, listed).arrivals, stations.sites(listed, 100))
-  expect silent_at(felt, listed, settings) == sites_against(best, arrivals, sites, settings)
 }
