@@ -27,13 +27,18 @@ pub fn Fit.station_count(self) -> Int { @votes.count(vote => vote.phase == :p) }
 // The sum of the squared timing errors.
 pub fn Fit.misfit(self) -> Int { @votes.sum(vote => (vote.origin_ms - @origin_ms).pow(2)) }
 
-// Smaller is better, so more stations win, then more S arrivals, and then smaller timing errors.
-pub data Score { minus_stations: Int, minus_s_arrivals: Int, misfit: Int }
-pub Score is Ordered
+pub data Score { stations: Int, s_arrivals: Int, misfit: Int }
+
+// More stations win, then more S arrivals, and then smaller timing errors.
+pub fn Score.beats(self, other: Score) -> Bool {
+  if @stations != other.stations { return @stations > other.stations }
+  if @s_arrivals != other.s_arrivals { return @s_arrivals > other.s_arrivals }
+  @misfit < other.misfit
+}
 
 pub fn Fit.score(self) -> Score {
   stations = @station_count()
-  Score { minus_stations: -stations, minus_s_arrivals: stations - @votes.size, misfit: @misfit() }
+  Score { stations, s_arrivals: @votes.size - stations, misfit: @misfit() }
 }
 
 // Where a site has several votes of one wave, keeps the one that's closest to the middle vote.

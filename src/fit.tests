@@ -44,7 +44,15 @@ test "S votes count in the origin time and the misfit, but not as stations" {
   expect fit_around(votes, 100, 3) is none
   fit = fit_around(votes, 100, 2) else panic("it fits")
   expect fit.origin_ms == 40
-  expect fit.score() == Score { minus_stations: -2, minus_s_arrivals: -2, misfit: 3200 + 6400 }
+  expect fit.score() == Score { stations: 2, s_arrivals: 2, misfit: 3200 + 6400 }
+}
+
+test "more stations win, then more S arrivals, then smaller timing errors" {
+  best_first = [(5, 0, 900), (4, 2, 900), (4, 1, 0), (4, 1, 1)].map(
+    ((stations, s_arrivals, misfit)) => Score { stations, s_arrivals, misfit }
+  )
+  (i, j) = (each(0..4), each(0..4))
+  expect best_first[i].beats(best_first[j]) == (i < j)
 }
 
 test "the origin time moves only as far as keeps each vote within its own tolerance" {

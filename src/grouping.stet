@@ -4,9 +4,13 @@ import ./fit { Score }
 import ./locator { Group, Locator }
 import ./picks { Arrival }
 
-// How good the group with this first P could be. Smaller ranks are better.
+// How good the group with this first P could be.
 data Rank { score: Score, first: Size }
-Rank is Ordered
+
+// Of two with the same score, the earlier arrival goes first.
+fn Rank.goes_before(self, other: Rank) -> Bool {
+  if @score == other.score { @first < other.first } else { @score.beats(other.score) }
+}
 
 // A cheap guess that's never worse than the real rank. It saves searching the grid for the later
 // arrivals of an earthquake, which are usually taken before their turn comes.
@@ -15,7 +19,7 @@ fn best_possible_rank(search: Locator, arrivals: [Arrival], is_taken: [Bool], fi
   others = Set.of(companions.map(index => (arrivals[index].site, arrivals[index].phase)))
   s_sites = others.count(((_, phase)) => phase == :s)
   stations = others.size - s_sites + 1
-  Rank { score: Score { minus_stations: -stations, minus_s_arrivals: -s_sites, misfit: 0 }, first }
+  Rank { score: Score { stations, s_arrivals: s_sites, misfit: 0 }, first }
 }
 
 // The arrivals that may yet be a group's first P. None of their real ranks is better than the one
@@ -36,12 +40,12 @@ fn Queue.new(size: Size) -> Queue {
 
 fn Queue.push(edit self, rank: Rank) {
   @ranks[rank.first] = rank
-  @heap.push(rank, (a, b) => a < b)
+  @heap.push(rank, (a, b) => a.goes_before(b))
 }
 
 fn Queue.pop(edit self) -> Size? {
   loop {
-    rank = try @heap.pop((a, b) => a < b)
+    rank = try @heap.pop((a, b) => a.goes_before(b))
     if @ranks[rank.first] == rank {
       @ranks[rank.first] = none
       return rank.first
@@ -53,9 +57,9 @@ fn Queue.pop(edit self) -> Size? {
 fn Queue.offer(edit self, search: Locator, arrivals: [Arrival], is_taken: [Bool], first: Size) {
   if arrivals[first].phase != :p { return }
   var rank = best_possible_rank(search, arrivals, is_taken, first)
-  if @ceilings[first] is some(ceiling) and rank.score < ceiling { rank.score = ceiling }
-  if -rank.score.minus_stations < search.volcano.min_stations { return }
-  if @ranks[first] is some(waiting) and waiting <= rank { return }
+  if @ceilings[first] is some(ceiling) and rank.score.beats(ceiling) { rank.score = ceiling }
+  if rank.score.stations < search.volcano.min_stations { return }
+  if @ranks[first] is some(waiting) and not rank.goes_before(waiting) { return }
   @push(rank)
 }
 
@@ -73,13 +77,13 @@ fn Queue.search_from(
   is_taken: [Bool],
   first: Size,
 ) -> Group? {
-  next_stations = -(@heap.peek()?.score.minus_stations else 0)
+  next_stations = @heap.peek()?.score.stations else 0
   at_least = if @ceilings[first] is none { next_stations } else { 0 }
   best = search.best_group(arrivals, is_taken, first, at_least)
   @ceilings[first] = if best is some(group) {
     Score { ..group.fit.score(), misfit: 0 }
   } else {
-    Score { minus_stations: 1 - at_least, minus_s_arrivals: -arrivals.size, misfit: 0 }
+    Score { stations: at_least - 1, s_arrivals: arrivals.size, misfit: 0 }
   }
 
   if best is none { @offer(search, arrivals, is_taken, first) }
@@ -131,7 +135,7 @@ pub fn groups(search: Locator, arrivals: [Arrival]) -> List<Group> {
     // Its rank was a guess, or other groups may have taken some of its arrivals since.
     group = waiting.search_from(search, arrivals, is_taken, first) else continue
     rank = Rank { score: group.fit.score(), first }
-    if waiting.heap.peek() is some(rival) and rival < rank {
+    if waiting.heap.peek() is some(rival) and rival.goes_before(rank) {
       waiting.push(rank)
       continue
     }

@@ -298,7 +298,7 @@ pub fn Locator.best_group(
     if counts[node] < needed { break }
     votes = @votes_at(node, arrivals, first, companions)
     for candidate in fit.fits_with(@vote(node, arrivals, first), votes, needed) {
-      if best is some(group) and group.fit.score() <= candidate.score() { continue }
+      if best is some(group) and not candidate.score().beats(group.fit.score()) { continue }
       best = Group { node, fit: candidate }
     }
   }

@@ -146,7 +146,7 @@ test "the search finds as many stations as trying everything does, and then as m
   }
 
   most = most_arrivals_by_trying_all(burst.arrivals, first, sites, settings)
-  expect group.map(found => (found.fit.station_count(), -found.fit.score().minus_s_arrivals))
+  expect group.map(found => (found.fit.station_count(), found.fit.score().s_arrivals))
     == if most.0 >= 2 { some(most) } else { none }
 }
 
