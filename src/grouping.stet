@@ -3,91 +3,53 @@
 import ./fit { Score }
 import ./locator { Group, Locator }
 import ./picks { Arrival }
+import ./ranking { Queue, Rank }
 
-// How good the group with this first P could be.
-data Rank { score: Score, first: Size }
+// What the last search from an arrival has shown of any group that it could begin. That stays true,
+// since losing arrivals to other groups can make a group's timing errors smaller, but can't add a
+// station or an S arrival.
+type Ceiling = not_searched | fewer_stations_than(Int) | no_better_than(Score)
 
-// Of two with the same score, the earlier arrival goes first.
-fn Rank.goes_before(self, other: Rank) -> Bool {
-  if @score == other.score { @first < other.first } else { @score.beats(other.score) }
-}
-
-// A cheap guess that's never worse than the real rank. It saves searching the grid for the later
-// arrivals of an earthquake, which are usually taken before their turn comes.
-fn best_possible_rank(search: Locator, arrivals: [Arrival], is_taken: [Bool], first: Size) -> Rank {
-  companions = search.companions(arrivals, is_taken, first)
-  others = Set.of(companions.map(index => (arrivals[index].site, arrivals[index].phase)))
-  s_sites = others.count(((_, phase)) => phase == :s)
-  stations = others.size - s_sites + 1
-  Rank { score: Score { stations, s_arrivals: s_sites, misfit: 0 }, first }
-}
-
-// The arrivals that may yet be a group's first P. None of their real ranks is better than the one
-// here.
-type Queue {
-  heap: Heap<Rank>,
-  ranks: List<Rank?>,  // by arrival; any other rank that the heap has for it is out of date
-
-  // By arrival, once it's been searched from: a score that its group can never beat. Losing
-  // arrivals to other groups can make its timing errors smaller, but can't add a station or an S
-  // arrival.
-  ceilings: List<Score?>,
-}
-
-fn Queue.new(size: Size) -> Queue {
-  Queue { heap: Heap(), ranks: List.filled(size, none), ceilings: List.filled(size, none) }
-}
-
-fn Queue.push(edit self, rank: Rank) {
-  @ranks[rank.first] = rank
-  @heap.push(rank, (a, b) => a.goes_before(b))
-}
-
-fn Queue.pop(edit self) -> Size? {
-  loop {
-    rank = try @heap.pop((a, b) => a.goes_before(b))
-    if @ranks[rank.first] == rank {
-      @ranks[rank.first] = none
-      return rank.first
-    }
+// Lowers a guess at a score as far as the last search allows.
+fn Ceiling.lower(self, guess: Score) -> Score {
+  match self {
+    :not_searched => guess
+    :fewer_stations_than(count) => Score { ..guess, stations: min(guess.stations, count - 1) }
+    :no_better_than(best) => if guess.beats(best) { best } else { guess }
   }
 }
 
-// Has an arrival wait with its best possible rank, unless it's waiting with one as good already.
-fn Queue.offer(edit self, search: Locator, arrivals: [Arrival], is_taken: [Bool], first: Size) {
-  if arrivals[first].phase != :p { return }
-  var rank = best_possible_rank(search, arrivals, is_taken, first)
-  if @ceilings[first] is some(ceiling) and rank.score.beats(ceiling) { rank.score = ceiling }
-  if rank.score.stations < search.volcano.min_stations { return }
-  if @ranks[first] is some(waiting) and not rank.goes_before(waiting) { return }
-  @push(rank)
+// A cheap guess that's never worse than the real score. It saves searching the grid for the later
+// arrivals of an earthquake, which are usually taken before their turn comes.
+fn guess_score(search: Locator, arrivals: [Arrival], is_taken: [Bool], first: Size) -> Score {
+  companions = search.companions(arrivals, is_taken, first)
+  others = Set.of(companions.map(index => (arrivals[index].site, arrivals[index].phase)))
+  s_arrivals = others.count(((_, phase)) => phase == :s)
+  Score { stations: others.size - s_arrivals + 1, s_arrivals, misfit: 0 }
 }
 
-// Returns the best group of an arrival that has just been popped. If that's none, the arrival waits
-// again, unless it can have no group.
+// Has an arrival wait with the best rank that its group could have, unless it can begin none.
+fn line_up(
+  edit waiting: Queue,
+  search: Locator,
+  arrivals: [Arrival],
+  is_taken: [Bool],
+  first: Size,
+  ceiling: Ceiling,
+) {
+  if arrivals[first].phase != :p { return }
+  score = ceiling.lower(guess_score(search, arrivals, is_taken, first))
+  if score.stations >= search.volcano.min_stations { waiting.push(Rank { score, first }) }
+}
+
+// How many stations a search should ask for, if `next` is the rank that's next in line.
 //
 // In a swarm, every guess has every station. So the first search from an arrival only looks for a
 // group with as many stations as the next in line, which is quickly ruled out, and the arrival is
 // usually taken before its turn comes again. Later searches are in full, since coming down one
 // station at a time can cost more than it saves.
-fn Queue.search_from(
-  edit self,
-  search: Locator,
-  arrivals: [Arrival],
-  is_taken: [Bool],
-  first: Size,
-) -> Group? {
-  next_stations = @heap.peek()?.score.stations else 0
-  at_least = if @ceilings[first] is none { next_stations } else { 0 }
-  best = search.best_group(arrivals, is_taken, first, at_least)
-  @ceilings[first] = if best is some(group) {
-    Score { ..group.fit.score(), misfit: 0 }
-  } else {
-    Score { stations: at_least - 1, s_arrivals: arrivals.size, misfit: 0 }
-  }
-
-  if best is none { @offer(search, arrivals, is_taken, first) }
-  best
+fn stations_to_ask_for(ceiling: Ceiling, next: Rank?, min_stations: Int) -> Int {
+  if ceiling is :not_searched and next is some(rank) { rank.score.stations } else { min_stations }
 }
 
 // Returns the free arrivals whose own group could have used one of this group's. Losing that can
@@ -121,8 +83,13 @@ pub fn groups(search: Locator, arrivals: [Arrival]) -> List<Group> {
   claim every group in result { search.is_sound(group, arrivals) }
 
   var is_taken = List.filled(arrivals.size, false)
+  var ceilings = List.filled(arrivals.size, Ceiling.not_searched)
+
+  // No arrival's real rank is better than the one that it waits with.
   var waiting = Queue(arrivals.size)
-  for first in 0..arrivals.size { waiting.offer(search, arrivals, is_taken, first) }
+  for first in 0..arrivals.size {
+    line_up(edit waiting, search, arrivals, is_taken, first, ceilings[first])
+  }
 
   var found = List<Group>()
   while waiting.pop() is some(first) {
@@ -133,16 +100,24 @@ pub fn groups(search: Locator, arrivals: [Arrival]) -> List<Group> {
     if is_taken[first] { continue }
 
     // Its rank was a guess, or other groups may have taken some of its arrivals since.
-    group = waiting.search_from(search, arrivals, is_taken, first) else continue
+    next = waiting.best_rank()
+    asked = stations_to_ask_for(ceilings[first], next, search.volcano.min_stations)
+    group = search.best_group(arrivals, is_taken, first, at_least: asked) else {
+      ceilings[first] = :fewer_stations_than(asked)
+      line_up(edit waiting, search, arrivals, is_taken, first, ceilings[first])
+      continue
+    }
+
     rank = Rank { score: group.fit.score(), first }
-    if waiting.heap.peek() is some(rival) and rival.goes_before(rank) {
+    ceilings[first] = :no_better_than(Score { ..rank.score, misfit: 0 })
+    if next is some(rival) and rival.goes_before(rank) {
       waiting.push(rank)
       continue
     }
 
     mark_taken(edit is_taken, group)
     for rival in rivals(search, arrivals, is_taken, group) {
-      waiting.offer(search, arrivals, is_taken, rival)
+      line_up(edit waiting, search, arrivals, is_taken, rival, ceilings[rival])
     }
 
     found.push(group)

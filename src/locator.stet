@@ -274,13 +274,14 @@ pub proof fn group_is_within_span(search: Locator, group: Group, arrivals: [Arri
   }
 }
 
-// Returns the best group of free arrivals whose first P is `first`, if it has `at_least` stations.
+// Returns the best group of free arrivals whose first P is `first`, if it has enough stations.
+// `at_least` can ask for more than the settings do.
 pub fn Locator.best_group(
   self,
   arrivals: [Arrival],
   is_taken: [Bool],
   first: Size,
-  at_least: Int = 0,
+  at_least: Int? = none,
 ) -> Group? {
   require first < is_taken.size and not is_taken[first]
   claim if result is some(group) { @is_sound(group, arrivals) }
@@ -291,7 +292,7 @@ pub fn Locator.best_group(
   companions = @companions(arrivals, is_taken, first)
   counts = @agreement(arrivals, first, companions)
 
-  fewest = max(at_least, @volcano.min_stations)
+  fewest = max(at_least else @volcano.min_stations, @volcano.min_stations)
   var best: Group? = none
   for node in most_promising_first(counts, fewest) {
     needed = max(best?.fit.station_count() else 0, fewest)
