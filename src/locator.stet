@@ -11,6 +11,7 @@ data Timetable {
   tolerance_ms: i32,
   // By site and then by node, so that comparing two sites over the whole grid is one tight loop.
   travel_ms: List<List<i32>>,
+  lags: List<List<Lags>>,  // [a][b] is from a P at site a to this wave at site b
 }
 
 // How long after one earthquake's P arrival at one site it can have an arrival at another.
@@ -21,9 +22,7 @@ pub type Locator {
   pub readonly nodes: List<Node>,
   pub readonly span: Duration,  // arrivals that are further apart than this don't affect each other
   p: Timetable,
-  s: Timetable?,
-  p_lags: List<List<Lags>>,  // [a][b] is from a P at site a to a P at site b
-  s_lags: List<List<Lags>>,  // and to an S there, if there's an S speed
+  s: Timetable?,  // if there's an S speed
 }
   claim @p.is_within(@span, slack_ms(@p, @s))
   claim if @s is some(times) { times.is_within(@span, slack_ms(@p, @s)) }
@@ -31,12 +30,19 @@ pub type Locator {
 // Arrivals that fit one origin.
 pub data Group { node: Size, fit: Fit }
 
-fn Timetable.new(wave: Wave, nodes: [Node], sites: [Site]) -> Timetable {
+// Lags are measured from the P wave, so any other wave needs that one's timetable, as `p`.
+fn Timetable.new(wave: Wave, nodes: [Node], sites: [Site], p: read Timetable? = none) -> Timetable {
   claim result.is_for(wave, nodes, sites)
 
   points = nodes.map(node => node.point())
   travel_ms = sites.map(site => points.map(point => i32(wave.travel_time(point, site.point).ms())))
-  Timetable { tolerance_ms: i32(wave.tolerance.ms()), travel_ms }
+  tolerance_ms = i32(wave.tolerance.ms())
+  lags = match p {
+    some(first) => all_lags(first.travel_ms, travel_ms, first.tolerance_ms + tolerance_ms)
+    none => all_lags(travel_ms, travel_ms, 2 * tolerance_ms)
+  }
+
+  Timetable { tolerance_ms, travel_ms, lags }
 }
 
 // The table has this wave's travel time from each node to each of these sites.
@@ -65,9 +71,8 @@ spec fn Timetable.is_within(self, span: Duration, slack: Int) -> Bool {
   }
 }
 
-fn Timetable.lags_to(self, other: Timetable) -> List<List<Lags>> {
-  slack = Duration.from_ms(@tolerance_ms + other.tolerance_ms)
-  @travel_ms.map(from => other.travel_ms.map(to => lags_between(from, to, slack)))
+fn all_lags(p_ms: [List<i32>], other_ms: [List<i32>], tolerances_ms: Int) -> List<List<Lags>> {
+  p_ms.map(from => other_ms.map(to => lags_between(from, to, Duration.from_ms(tolerances_ms))))
 }
 
 fn lags_between(from: [i32], to: [i32], slack: Duration) -> Lags {
@@ -85,15 +90,13 @@ pub fn Locator.new(volcano: Volcano, sites: [Site]) -> Locator {
 
   nodes = grid.nodes(volcano)
   p = Timetable(volcano.p_wave(), nodes, sites)
-  s = volcano.wave(:s).map(wave => Timetable(wave, nodes, sites))
+  s = volcano.wave(:s).map(wave => Timetable(wave, nodes, sites, p))
 
   // An earthquake's arrivals may be `longest` and the slack apart. A pick that shows that a station
   // wasn't silent may be as far from them, and its arrival may have begun another slack earlier.
   longest = if s is some(times) { max(p.longest_ms(), times.longest_ms()) } else { p.longest_ms() }
   span = Duration.from_ms(longest + 2 * slack_ms(p, s))
-  p_lags = p.lags_to(p)
-  s_lags = if s is some(times) { p.lags_to(times) } else { [] }
-  Locator { volcano, nodes, span, p, s, p_lags, s_lags }
+  Locator { volcano, nodes, span, p, s }
 }
 
 fn Locator.timetable(self, phase: Phase) -> read Timetable? {
@@ -129,12 +132,8 @@ pub fn Locator.can_include(self, arrivals: [Arrival], first: Size, index: Size) 
   if start.phase != :p { return false }
   if other.phase == :p and (index < first or other.site == start.site) { return false }
 
-  lags = if other.phase == :p {
-    @p_lags[start.site][other.site]
-  } else {
-    @s_lags[start.site][other.site]
-  }
-
+  times = @timetable(other.phase) else panic("an arrival's wave has a speed")
+  lags = times.lags[start.site][other.site]
   lags.shortest <= other.time - start.time <= lags.longest
 }
 
