@@ -13,7 +13,7 @@ import tasks
 import ./audit
 import ./catalog { Catalog, Delivery }
 import ./history { History }
-import ./network { Listing, Network, Progress }
+import ./network { Network, Progress, Roster }
 import ./period { Period, WindowLength }
 import ./report
 import ./volcano { Volcano }
@@ -72,8 +72,8 @@ fn asked_period(options: Options, saved: Catalog?, now: Moment) -> Period {
 }
 
 // A mixed-up address would otherwise add another network's picks to the catalog for good.
-fn check_names(listings: [Listing], before: Catalog) {
-  names = listings.map(listing => listing.bookmark.network).sorted()
+fn check_names(rosters: [Roster], before: Catalog) {
+  names = rosters.map(roster => roster.bookmark.network).sorted()
   known = before.bookmarks.map(bookmark => bookmark.network).sorted()
   if names.size == 2 and names[0] == names[1] {
     fail Failure.bad_setup("both addresses lead to the network {names[0]}")
@@ -104,20 +104,20 @@ fn note_failure(message: Text, may_carry_on: Bool) {
   _ = report_error(1, message)
 }
 
-spec fn has_a_network_failed() -> Bool { Network.listing failed _ or Network.delivery failed _ }
+spec fn has_a_network_failed() -> Bool { Network.roster failed _ or Network.delivery failed _ }
 
 // Returns a delivery for each network that answered every request.
 fn fetch(networks: [Network], before: Catalog, wanted: Period, options: Options) -> List<Delivery> {
-  claim before Network.delivery(_, listing, period, earlier, _) {
+  claim before Network.delivery(_, roster, period, earlier, _) {
     period == wanted
-      and (if earlier is some(known) { is_own_progress(known, before, listing.bookmark.network) })
+      and (if earlier is some(known) { is_own_progress(known, before, roster.bookmark.network) })
   }
 
   claim if succeeds and has_a_network_failed() { options.carry_on and before.lacks_any(result) }
 
   // It takes a catalog to say which network is missing, and which stations are its own.
   may_carry_on = options.carry_on and before.has_two_networks()
-  listings = tasks.map_index(2, i => some(networks[i].listing()) catch e {
+  rosters = tasks.map_index(2, i => some(networks[i].roster()) catch e {
     note_failure(
       "can't get network {["A", "B"][i]}'s stations: {e.operator_message()}",
       may_carry_on,
@@ -125,13 +125,13 @@ fn fetch(networks: [Network], before: Catalog, wanted: Period, options: Options)
     none
   })
 
-  check_names(listings.filter_map(listing => listing), before)
+  check_names(rosters.filter_map(roster => roster), before)
 
   answers = tasks.map_index(2, i => {
-    listing = try listings[i]
-    name = listing.bookmark.network
+    roster = try rosters[i]
+    name = roster.bookmark.network
     known = if options.refetch { none } else { progress(before, name) }
-    some(networks[i].delivery(listing, wanted, known, options.window)) catch e {
+    some(networks[i].delivery(roster, wanted, known, options.window)) catch e {
       note_failure("can't get {name}'s picks: {e.operator_message()}", may_carry_on)
       none
     }

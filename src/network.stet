@@ -30,8 +30,9 @@ data StationList is Json { network: NetworkName, cursor: Text?, stations: List<S
 data SentPick { id: Text, station: Text, time: Moment, phase: Text? }
 data PickList is Json { picks: List<SentPick> }
 
-// A network's name and stations, and how far its uploads had come when they were read.
-pub data Listing { bookmark: Bookmark, stations: List<Station> }
+// A network's name and whole list of stations, and how far its uploads had come when they were
+// read.
+pub data Roster { bookmark: Bookmark, stations: List<Station> }
 
 pub fn at(url: Url) -> Network {
   // A budget would stop the retries partway through a long fetch from a flaky network.
@@ -40,13 +41,13 @@ pub fn at(url: Url) -> Network {
 }
 
 // Ask for this before any picks. Whatever is uploaded during the run then comes after its cursor.
-pub fn Network.listing(self) -> Listing {
+pub fn Network.roster(self) -> Roster {
   sent = @api.get_json<StationList>("/stations")
   if Set.of(sent.stations.map(station => station.code)).size < sent.stations.size {
     fail error.new(502, "a station's code is listed twice")
   }
 
-  Listing {
+  Roster {
     bookmark: Bookmark { network: sent.network, cursor: sent.cursor },
     stations: sent.stations.map(station => Station {
       name: "{sent.network}.{station.code}",
@@ -112,17 +113,17 @@ spec fn was_fetched(moment: Moment, progress: Progress?) -> Bool {
 // its late uploads.
 pub fn Network.delivery(
   self,
-  listing: Listing,
+  roster: Roster,
   wanted: Period,
   progress: Progress?,
   length: WindowLength,
 ) -> Delivery {
   // The cursor that's kept is the one from before any picks were asked for.
-  claim if succeeds { result.bookmark == listing.bookmark }
+  claim if succeeds { result.bookmark == roster.bookmark }
 
-  name = listing.bookmark.network
+  name = roster.bookmark.network
   var found = List<Pick>()
   if progress is some(Progress { fetched, cursor }) { found = @picks(name, fetched, cursor) }
   for window in new_windows(wanted, progress, length) { found += @picks(name, window, none) }
-  Delivery { bookmark: listing.bookmark, stations: listing.stations, picks: found }
+  Delivery { bookmark: roster.bookmark, stations: roster.stations, picks: found }
 }

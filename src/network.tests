@@ -2,8 +2,8 @@ import ./samples { at_ms, first_hour }
 
 const station = `{"code":"ASK","latitude":65.05,"longitude":-16.8,"elevation_m":955.6,"online":[{"from":"2027-03-01T00:00:00Z"}]}`
 
-fn listing_from(body: Str) -> Listing {
-  with Http = web.FakeHttp { replies: [web.reply(200, body)] } { at("http://vi.example").listing() }
+fn roster_from(body: Str) -> Roster {
+  with Http = web.FakeHttp { replies: [web.reply(200, body)] } { at("http://vi.example").roster() }
 }
 
 fn list_of(stations: Str) -> Text {
@@ -11,24 +11,24 @@ fn list_of(stations: Str) -> Text {
 }
 
 test "stations are named for their network" {
-  listing = listing_from(list_of(station))
-  expect listing.bookmark == Bookmark { network: "VI", cursor: "c7" }
+  roster = roster_from(list_of(station))
+  expect roster.bookmark == Bookmark { network: "VI", cursor: "c7" }
   online = [Uptime { from: at_ms(0), to: none }]
-  expect listing.stations
+  expect roster.stations
     == [Station { name: "VI.ASK", latitude: 65.05, longitude: -16.8, elevation_m: 956, online }]
 }
 
 test "a list that makes no sense is refused" {
-  expect listing_from(list_of("{station},{station}")) fails _
-  expect listing_from(list_of(station.replace("65.05", "95"))) fails _
-  expect listing_from(list_of(station.replace("955.6", "1e30"))) fails _
-  expect listing_from(list_of(station).replace("VI", "V.I")) fails _
+  expect roster_from(list_of("{station},{station}")) fails _
+  expect roster_from(list_of(station.replace("65.05", "95"))) fails _
+  expect roster_from(list_of(station.replace("955.6", "1e30"))) fails _
+  expect roster_from(list_of(station).replace("VI", "V.I")) fails _
 }
 
 test "the most extreme times that can be sent can also be saved" {
   time = each("9999-12-31T23:59:59-01:00", "0000-01-01T00:00:00+01:00")
   start =
-    listing_from(list_of(station.replace("2027-03-01T00:00:00Z", time))).stations[0].online[0].from
+    roster_from(list_of(station.replace("2027-03-01T00:00:00Z", time))).stations[0].online[0].from
   expect json.try_decode<Moment>(json.encode(start)) == start
 }
 
@@ -40,9 +40,9 @@ test "new time is fetched in windows, and old time is asked for late uploads" {
     cursor: "c&6",
   }
 
-  listing = listing_from(list_of(station))
+  roster = roster_from(list_of(station))
   with Http = edit http {
-    expect at("http://vi.example").delivery(listing, first_hour(), progress, 20m).picks
+    expect at("http://vi.example").delivery(roster, first_hour(), progress, 20m).picks
       == [Pick { id: "VI/9", station: "VI.ASK", time: at_ms(1_799_999) }]
   }
 
@@ -58,9 +58,9 @@ test "new time is fetched in windows, and old time is asked for late uploads" {
 }
 
 fn picks_from(replies: List<web.SendResult>) -> List<Pick> {
-  listing = listing_from(list_of(station))
+  roster = roster_from(list_of(station))
   with Http = web.FakeHttp { replies } {
-    at("http://vi.example").delivery(listing, first_hour(), none, 30m).picks
+    at("http://vi.example").delivery(roster, first_hour(), none, 30m).picks
   }
 }
 
