@@ -8,12 +8,12 @@ import error
 import io
 import json
 import settings
-import system
-import tasks
 import ./audit
-import ./catalog { Catalog, Delivery }
+import ./catalog { Catalog }
+import ./failure { Failure }
+import ./fetching { Plan }
 import ./history { History }
-import ./network { Network, Progress, Roster }
+import ./network { Network }
 import ./period { Period, WindowLength }
 import ./report
 import ./volcano { Volcano }
@@ -37,9 +37,6 @@ Options is cli.Cli {
   to as "--to TIME",
   window as "--window LENGTH"
 }
-
-// The ways that a run can fail. Each one holds the message for the user.
-type Failure = network_failed(Text) | bad_setup(Text) | not_saved(Text)
 
 // The only way to change the catalog is `save`, and `run` claims when that's called.
 claim never uses files except [files.read, io.make_folders, io.lock, save]
@@ -69,81 +66,6 @@ fn asked_period(options: Options, saved: Catalog?, now: Moment) -> Period {
   }
 
   asked
-}
-
-// A mixed-up address would otherwise add another network's picks to the catalog for good.
-fn check_names(rosters: [Roster], before: Catalog) {
-  names = rosters.map(roster => roster.bookmark.network).sorted()
-  known = before.bookmarks.map(bookmark => bookmark.network).sorted()
-  if names.size == 2 and names[0] == names[1] {
-    fail Failure.bad_setup("both addresses lead to the network {names[0]}")
-  }
-
-  if not known.is_empty() and (known.size != 2 or not names.all(name => known.has(name))) {
-    fail Failure.bad_setup("the catalog is for {known.join(" and ")}, not {names.join(" and ")}")
-  }
-}
-
-fn progress(before: Catalog, name: Str) -> Progress? {
-  claim if result is some(known) { is_own_progress(known, before, name) }
-
-  bookmark = try before.bookmarks.first_where(bookmark => bookmark.network == name)
-  Progress { fetched: before.fetched_from(name), cursor: try bookmark.cursor }
-}
-
-// The cursor is one that this network gave. Another's could make it skip late uploads for good.
-spec fn is_own_progress(known: Progress, before: Catalog, name: Str) -> Bool {
-  known.fetched == before.fetched_from(name) and any bookmark in before.bookmarks {
-    bookmark.network == name and bookmark.cursor == known.cursor
-  }
-}
-
-// Ends the run, unless it may go on with the other network.
-fn note_failure(message: Text, may_carry_on: Bool) {
-  if not may_carry_on { fail Failure.network_failed(message) }
-  _ = report_error(1, message)
-}
-
-spec fn has_a_network_failed() -> Bool { Network.roster failed _ or Network.delivery failed _ }
-
-// Returns a delivery for each network that answered every request.
-fn fetch(networks: [Network], before: Catalog, wanted: Period, options: Options) -> List<Delivery> {
-  claim before Network.delivery(_, roster, period, earlier, _) {
-    period == wanted
-      and (if earlier is some(known) { is_own_progress(known, before, roster.bookmark.network) })
-  }
-
-  claim if succeeds and has_a_network_failed() { options.carry_on and before.lacks_any(result) }
-
-  // It takes a catalog to say which network is missing, and which stations are its own.
-  may_carry_on = options.carry_on and before.has_two_networks()
-  rosters = tasks.map_index(2, i => some(networks[i].roster()) catch e {
-    note_failure(
-      "can't get network {["A", "B"][i]}'s stations: {e.operator_message()}",
-      may_carry_on,
-    )
-    none
-  })
-
-  check_names(rosters.filter_map(roster => roster), before)
-
-  answers = tasks.map_index(2, i => {
-    roster = try rosters[i]
-    name = roster.bookmark.network
-    known = if options.refetch { none } else { progress(before, name) }
-    some(networks[i].delivery(roster, wanted, known, options.window)) catch e {
-      note_failure("can't get {name}'s picks: {e.operator_message()}", may_carry_on)
-      none
-    }
-  })
-
-  var deliveries = List<Delivery>()
-  for answer in take answers {
-    if take answer is some(delivery) { deliveries.push(delivery) }
-  }
-
-  if deliveries.is_empty() { fail Failure.network_failed("both networks failed") }
-  deliveries
 }
 
 spec fn history_in(loaded: Catalog?) -> History {
@@ -181,14 +103,14 @@ fn run(options: Options) {
 
   // If a network has failed, the report is made from a catalog that has it begin by saying so.
   claim before report.report(reported, _, _, _, _) {
-    not has_a_network_failed() or (options.carry_on and reported.seen.absent is not none)
+    not fetching.has_a_network_failed() or (options.carry_on and reported.seen.absent is not none)
   }
 
   // Nothing is reported unless it has passed the audit either.
   claim before report.report(reported, _, _, _, _) { audit.passes(reported, _) returned true }
 
   networks = configured_networks() catch e { fail Failure.bad_setup("{e}") }
-  rules = settings.json_file<Volcano>(options.volcano.path()) catch e {
+  volcano = settings.json_file<Volcano>(options.volcano.path()) catch e {
     fail Failure.bad_setup("{e}")
   }
 
@@ -204,13 +126,20 @@ fn run(options: Options) {
   }
 
   wanted = before.seen.fetched.joined_with(asked)
-  after = before.updated(rules, wanted, fetch(networks, before, wanted, options))
-  if not audit.passes(after, rules) {
+  plan = Plan {
+    wanted,
+    window: options.window,
+    refetch: options.refetch,
+    carry_on: options.carry_on,
+  }
+
+  after = before.updated(volcano, wanted, fetching.fetch(networks, before, plan))
+  if not audit.passes(after, volcano) {
     fail Failure.not_saved("the catalog breaks its own rules, so it may be damaged")
   }
 
   changes = history.changes(before.history, after.history)
-  has_s_speed = rules.s_wave_speed_m_per_s is not none
+  has_s_speed = volcano.s_wave_speed_m_per_s is not none
   io.write_stdout(report.report(after, changes, asked, options.picks, has_s_speed)) catch e {
     fail Failure.not_saved("can't print the report, so nothing was saved: {e}")
   }
@@ -222,18 +151,11 @@ fn run(options: Options) {
   }
 }
 
-fn report_error(exit_code: u8, message: Str) -> u8 {
-  io.report(exit_code, "tremors: {system.unquoted_line(message)}")
-}
-
 fn main() -> u8 {
   options = cli.read<Options>("tremors") catch e { return cli.report(e) }
-  run(options) catch failure {
-    return match failure {
-      :network_failed(message) => report_error(1, message)
-      :bad_setup(message) => report_error(2, message)
-      :not_saved(message) => report_error(3, message)
-    }
+  run(options) catch reason {
+    reason.log()
+    return reason.exit_code()
   }
 
   0
