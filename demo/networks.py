@@ -6,6 +6,7 @@ They're at /NORTH and /SOUTH. Three stations hold their picks back until a POST 
 """
 import bisect
 import collections
+import contextlib
 import datetime
 import http.server
 import json
@@ -72,9 +73,20 @@ class World:
             phase = "S" if s_rng.random() < s_share / 2 else None
             picks.append(Pick(rng.uniform(0, seconds), str(len(picks)), station, None, phase))
 
-        self.picks = sorted(picks, key=lambda pick: pick.time)
-        self.times = [pick.time for pick in self.picks]
-        self.batches = 1  # The late stations' picks are the second batch.
+        self.picks = []  # in time order
+        self.add_picks(picks)
+        self.has_late_picks = False
+
+    def add_picks(self, picks):
+        self.picks = sorted(self.picks + picks, key=lambda pick: pick.time)
+
+    def upload_late_picks(self):
+        """Has the late stations upload the picks that they've held back."""
+        self.has_late_picks = True
+
+    def cursor(self):
+        """Counts the uploads so far. The prompt stations make the first, and the late ones the second."""
+        return 2 if self.has_late_picks else 1
 
     def station_list(self, network):
         listed = []
@@ -87,20 +99,22 @@ class World:
             if station.network == network:
                 listed.append({"code": station.code, "latitude": latitude, "longitude": longitude,
                                "elevation_m": station.place[2] * 1000, "online": online})
-        return {"network": network, "cursor": str(self.batches), "stations": listed}
+        return {"network": network, "cursor": str(self.cursor()), "stations": listed}
 
     def pick_list(self, network, query):
-        first, end = (bisect.bisect_left(self.times, seconds_at(query[key])) for key in ("from", "to"))
-        batches = range(int(query.get("since", 0)), self.batches)
+        first, end = (bisect.bisect_left(self.picks, seconds_at(query[key]), key=lambda pick: pick.time)
+                      for key in ("from", "to"))
+        uploads = range(int(query.get("since", 0)), self.cursor())
         return {"picks": [
             {"id": pick.id, "station": pick.station.code, "time": stamp(pick.time), "phase": pick.phase}
             for pick in self.picks[first:end]
-            if pick.station.network == network and int(pick.station.is_late) in batches
+            if pick.station.network == network and int(pick.station.is_late) in uploads
         ]}
 
 
-def serve(world, port):
-    """Starts serving in the background, until the program ends."""
+@contextlib.contextmanager
+def serving(world, port):
+    """Serves the world in the background, until the `with` block ends."""
 
     class Handler(http.server.BaseHTTPRequestHandler):
         def do_GET(self):
@@ -114,7 +128,7 @@ def serve(world, port):
                 self.send_error(404)
 
         def do_POST(self):
-            world.batches = 2
+            world.upload_late_picks()
             self.reply({})
 
         def reply(self, value):
@@ -127,11 +141,14 @@ def serve(world, port):
         def log_message(self, *_):
             pass
 
-    server = http.server.ThreadingHTTPServer(("127.0.0.1", port), Handler)
-    threading.Thread(target=server.serve_forever, daemon=True).start()
-    return server
+    with http.server.ThreadingHTTPServer(("127.0.0.1", port), Handler) as server:
+        threading.Thread(target=server.serve_forever, daemon=True).start()
+        try:
+            yield
+        finally:
+            server.shutdown()
 
 
 if __name__ == "__main__":
-    serve(World(seconds=7200, quakes=5, stray_picks=3), int(sys.argv[1]))
-    threading.Event().wait(600)
+    with serving(World(seconds=7200, quakes=5, stray_picks=3), int(sys.argv[1])):
+        threading.Event().wait(600)

@@ -33,15 +33,15 @@ def run(folder, seconds, down=None):
 def check(seconds, quakes, stray_picks):
     pathlib.Path("volcano.json").write_text((demo / "askja.json").read_text())
     world = networks.World(seconds, quakes, stray_picks)
-    world.batches = 2
-    networks.serve(world, int(os.environ["PORT"]))
-    whole = run("at-once", seconds)
-    for down in ("NORTH", "SOUTH"):
-        early_quakes, early_picks = run(down, seconds / 2)
-        found, pick_ids = run(down, seconds, down)
-        assert pick_ids == early_picks | {id for id in whole[1] if not id.startswith(down)}
-        assert len(found) - len(early_quakes) > (len(whole[0]) - len(early_quakes)) / 2
-        assert run(down, seconds) == whole, "the failure made a lasting difference"
+    world.upload_late_picks()
+    with networks.serving(world, int(os.environ["PORT"])):
+        whole = run("at-once", seconds)
+        for down in ("NORTH", "SOUTH"):
+            early_quakes, early_picks = run(down, seconds / 2)
+            found, pick_ids = run(down, seconds, down)
+            assert pick_ids == early_picks | {id for id in whole[1] if not id.startswith(down)}
+            assert len(found) - len(early_quakes) > (len(whole[0]) - len(early_quakes)) / 2
+            assert run(down, seconds) == whole, "the failure made a lasting difference"
 
 
 if __name__ == "__main__":

@@ -1,5 +1,6 @@
 #!/usr/bin/env python3
 # Times the built program on swarms whose earthquakes are only seconds apart.
+import itertools
 import json
 import math
 import os
@@ -20,42 +21,41 @@ class Swarm(networks.World):
 
     def __init__(self):
         super().__init__(SECONDS, 0, 0, places=40)
-        self.rng = random.Random(4)
+        self.rng, self.ids = random.Random(4), itertools.count()
         self.stations = [station._replace(outage=None, is_late=False) for station in self.stations]
 
-    def add(self, quake, is_late=False, error=0):
+    def picks_of(self, quake, is_late=False, error=0):
         """Every listing picks both of its waves, up to `error` seconds wrong."""
         for station in self.stations:
             distance = math.dist(quake.place, station.place)
             for phase, speed in ((None, networks.KM_PER_SECOND), ("S", networks.S_KM_PER_SECOND)):
                 moment = quake.time + distance / speed + self.rng.uniform(-error, error)
-                self.picks.append(networks.Pick(moment, str(len(self.picks)), station._replace(
-                    is_late=is_late or station.is_late), quake, phase))
+                yield networks.Pick(moment, str(next(self.ids)), station._replace(
+                    is_late=is_late or station.is_late), quake, phase)
 
-    def serve(self):
-        self.picks.sort(key=lambda pick: pick.time)
-        self.times = [pick.time for pick in self.picks]
-        return networks.serve(self, int(os.environ["PORT"]))
+
+def check_long_run(count):
+    began = time.monotonic()
+    found = run("long", SECONDS, "1h")
+    assert time.monotonic() - began < 30
+    assert len(found) == count and len(saved("long")[1]) == 96 * count
+    for quake in found:
+        place = quake["place"]
+        assert (place["latitude"], place["longitude"], place["depth_m"]) == (65.05, -16.75, 3000)
+        assert arrival_count(quake, "p") == arrival_count(quake, "s") == 40
+        assert sum(len(reading["picks"]) for reading in quake["readings"]) == 96
 
 
 def check_long_swarm():
     """1,000 earthquakes, 2 s apart, and then one more."""
-    world = Swarm()
+    world, picks = Swarm(), []
     for i in range(1001):
-        world.add(networks.Quake(600 + 2 * i, (0, 0, -3)), is_late=i == 1000)
-    server = world.serve()
-    for world.batches, count in ((1, 1000), (2, 1001)):
-        began = time.monotonic()
-        found = run("long", SECONDS, "1h")
-        assert time.monotonic() - began < 30
-        assert len(found) == count and len(saved("long")[1]) == 96 * count
-        for quake in found:
-            place = quake["place"]
-            assert (place["latitude"], place["longitude"], place["depth_m"]) == (65.05, -16.75, 3000)
-            assert arrival_count(quake, "p") == arrival_count(quake, "s") == 40
-            assert sum(len(reading["picks"]) for reading in quake["readings"]) == 96
-    server.shutdown()
-    server.server_close()
+        picks += world.picks_of(networks.Quake(600 + 2 * i, (0, 0, -3)), is_late=i == 1000)
+    world.add_picks(picks)
+    with networks.serving(world, int(os.environ["PORT"])):
+        check_long_run(1000)
+        world.upload_late_picks()
+        check_long_run(1001)
 
 
 def check_drawn_swarm(seed):
@@ -64,17 +64,16 @@ def check_drawn_swarm(seed):
     late = {station.place for station in rng.sample(world.stations, seed)}
     world.stations = [station._replace(is_late=station.place in late) for station in world.stations]
     place, moment = (rng.uniform(-6, 6), rng.uniform(-6, 6), -rng.uniform(2, 8)), 600
-    error = rng.uniform(0, 0.06)
+    error, picks = rng.uniform(0, 0.06), []
     for _ in range(count):
         moment += rng.uniform(1.8, 2.4)
-        world.add(networks.Quake(moment, place), error=error)
-    server = world.serve()
+        picks += world.picks_of(networks.Quake(moment, place), error=error)
+    world.add_picks(picks)
     before = resource.getrusage(resource.RUSAGE_CHILDREN).ru_utime
-    found = run(f"drawn-{seed}", SECONDS, "1h")
+    with networks.serving(world, int(os.environ["PORT"])):
+        found = run(f"drawn-{seed}", SECONDS, "1h")
     assert resource.getrusage(resource.RUSAGE_CHILDREN).ru_utime - before < 0.03 * count
     assert [arrival_count(quake, "p") for quake in found] == [40 - len(late)] * count
-    server.shutdown()
-    server.server_close()
 
 
 if __name__ == "__main__":

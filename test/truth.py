@@ -69,11 +69,9 @@ def run(folder, seconds, window):
 def pick_again(world, network):
     """Has a network repeat each of its picks under a new id, among the late uploads."""
     rng = random.Random(2)
-    repeats = [pick._replace(time=pick.time + rng.uniform(-0.04, 0.04), id=f"{pick.id}-again",
-                             station=pick.station._replace(is_late=True))
-               for pick in world.picks if pick.station.network == network]
-    world.picks = sorted(world.picks + repeats, key=lambda pick: pick.time)
-    world.times = [pick.time for pick in world.picks]
+    world.add_picks([pick._replace(time=pick.time + rng.uniform(-0.04, 0.04), id=f"{pick.id}-again",
+                                   station=pick.station._replace(is_late=True))
+                     for pick in world.picks if pick.station.network == network])
 
 
 def check(name, seconds, quakes, stray_picks, places, spacing_m=1000, picked_again_by=None, s_share=0):
@@ -86,13 +84,11 @@ def check(name, seconds, quakes, stray_picks, places, spacing_m=1000, picked_aga
     if picked_again_by:
         pick_again(world, picked_again_by)
     print(f"{name}: {len(world.picks)} picks")
-    server = networks.serve(world, int(os.environ["PORT"]))
-    run(name, seconds / 2, "6h")
-    world.batches = 2
-    found = run(name, seconds, "6h")
-    assert found == run(f"{name}-at-once", seconds, f"{seconds // 97}s"), "the runs made a difference"
-    server.shutdown()
-    server.server_close()
+    with networks.serving(world, int(os.environ["PORT"])):
+        run(name, seconds / 2, "6h")
+        world.upload_late_picks()
+        found = run(name, seconds, "6h")
+        assert found == run(f"{name}-at-once", seconds, f"{seconds // 97}s"), "the runs made a difference"
 
     unused = {f"{pick.station.network}/{pick.id}": pick for pick in world.picks}
     misses_km, depth_misses_km = {}, []
