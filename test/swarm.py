@@ -1,17 +1,14 @@
 #!/usr/bin/env python3
 # Times the built program on swarms whose earthquakes are only seconds apart.
 import itertools
-import json
 import math
-import os
-import pathlib
 import random
 import resource
 import sys
 import time
 
 sys.dont_write_bytecode = True
-from truth import arrival_count, demo, networks, run, saved
+from harness import arrival_count, networks, run, saved, serving, write_settings
 
 SECONDS = 6 * 3600
 
@@ -52,7 +49,7 @@ def check_long_swarm():
     for i in range(1001):
         picks += world.picks_of(networks.Quake(600 + 2 * i, (0, 0, -3)), is_late=i == 1000)
     world.add_picks(picks)
-    with networks.serving(world, int(os.environ["PORT"])):
+    with serving(world):
         check_long_run(1000)
         world.upload_late_picks()
         check_long_run(1001)
@@ -70,15 +67,13 @@ def check_drawn_swarm(seed):
         picks += world.picks_of(networks.Quake(moment, place), error=error)
     world.add_picks(picks)
     before = resource.getrusage(resource.RUSAGE_CHILDREN).ru_utime
-    with networks.serving(world, int(os.environ["PORT"])):
+    with serving(world):
         found = run(f"drawn-{seed}", SECONDS, "1h")
     assert resource.getrusage(resource.RUSAGE_CHILDREN).ru_utime - before < 0.03 * count
     assert [arrival_count(quake, "p") for quake in found] == [40 - len(late)] * count
 
 
-if __name__ == "__main__":
-    volcano = json.loads((demo / "askja.json").read_text())
-    pathlib.Path("volcano.json").write_text(json.dumps({**volcano, "s_wave_speed_m_per_s": 3100}))
-    for seed in range(4):
-        check_drawn_swarm(seed)
-    check_long_swarm()
+write_settings(has_s_speed=True)
+for seed in range(4):
+    check_drawn_swarm(seed)
+check_long_swarm()
