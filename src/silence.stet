@@ -137,6 +137,11 @@ fn Origin.due(self, wave: Wave, site: Site) -> Due {
 // A small earthquake isn't felt far away, so only a site within its reach can be silent. A late
 // pick from far away then can't add to the silence.
 fn is_silent(site: Site, record: Record, origin: Origin, volcano: Volcano) -> Bool {
+  claim if result {
+    volcano.p_wave().travel_time(origin.source, site.point) < origin.reach
+      and record.has_missed(origin.due(volcano.p_wave(), site), none)
+  }
+
   p_wave = volcano.p_wave()
   if p_wave.travel_time(origin.source, site.point) >= origin.reach { return false }
   record.has_missed(origin.due(p_wave, site), volcano.wave(:s).map(wave => origin.due(wave, site)))
