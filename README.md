@@ -39,9 +39,9 @@ The second run prints this report:
 "RMS s" and "Worst s" are the typical and the largest timing error, which is how far a pick is from the time that the earthquake's place predicts. The leftover picks are those that belong to no earthquake. To start the example again, stop the demo's server and remove tmp/askja.
 
 ## Running it
-    tmp/main SETTINGS FOLDER [OPTIONS]
+    tmp/main VOLCANO FOLDER [OPTIONS]
 
-SETTINGS is a JSON file such as demo/askja.json, and FOLDER is where the catalog is kept, as catalog.json. The variables NETWORK_A_URL and NETWORK_B_URL give the two networks' addresses.
+VOLCANO is a JSON file of settings, such as demo/askja.json, and FOLDER is where the catalog is kept, as catalog.json. The variables NETWORK_A_URL and NETWORK_B_URL give the two networks' addresses.
 
 | Option | Meaning |
 |-|-|
