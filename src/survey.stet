@@ -126,6 +126,7 @@ pub fn survey(volcano: Volcano, seen: Observations, last: Survey = Survey {}) ->
 
       // These are what `follows_rules` asks for.
       prove findings.are_sound(part, volcano, sites)
+      prove every arrival in part { arrivals.has(arrival) }
       prove every arrival in part {
         every pick in arrival.picks { seen.picks.has(pick) }
       }
