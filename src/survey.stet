@@ -110,6 +110,7 @@ pub fn survey(volcano: Volcano, seen: Observations, last: Survey = Survey {}) ->
   var next = Survey {}
   parts = independent_parts(search, arrivals)
   for at, part in parts {
+    // Each new earthquake so far is sound, and was found in an earlier part.
     invariant new_ones_are_sound(next.earthquakes, last, volcano, seen)
     invariant new_ones_are_from(next.earthquakes, last, parts, at)
 
